@@ -1,0 +1,86 @@
+// What the fish in one pen still have to wait out after their medication.
+import time { Date }
+
+// Degrees are exact decimals, so that rounding can never clear a group a day early.
+pub type DegreeDays = Decimal(3)
+
+// Salmon can't live outside this range, so such a value is in Fahrenheit or is a sensor's error
+// code. Counting it would clear a pen too soon.
+pub type Celsius = DegreeDays where -5 <= it <= 35
+
+// A withdrawal that some of a group's fish haven't finished.
+pub data Hold { group: Text, medicine: Text, last_dose: Date, owed: DegreeDays }
+
+// Fish in one pen share its temperature, so `other` can't outlast a hold that covers it. The date
+// matters because a hold gets nothing for the day of its dose.
+pub fn Hold.covers(self, other: Hold) -> Bool {
+  @group == other.group
+    and @medicine == other.medicine
+    and @last_dose >= other.last_dose
+    and @owed >= other.owed
+}
+
+// Returns what's left of the hold once `day` has ended, or none if the fish have cleared.
+pub fn Hold.after_day(self, day: Date, temperature: Celsius?) -> Hold? {
+  spec left = if temperature is some(degrees) and day > @last_dose {
+    @owed.units - degrees.units
+  } else {
+    @owed.units
+  }
+
+  claim (result is none) == (left <= 0)
+  claim if result is some(hold) {
+    hold.owed.units == left
+      and hold.group == @group
+      and hold.medicine == @medicine
+      and hold.last_dose == @last_dose
+  }
+
+  var owed = @owed
+  if temperature is some(degrees) and day > @last_dose { owed -= degrees }
+  if owed <= 0 { none } else { Hold { ..self, owed } }
+}
+
+// The unfinished withdrawals of one pen's fish.
+pub type Ledger { pub readonly holds: List<Hold> = [] }
+
+pub fn Ledger.new() -> Ledger { Ledger {} }
+
+pub spec fn Ledger.enforces(self, hold: Hold) -> Bool {
+  any kept in @holds { kept.covers(hold) }
+}
+
+// Drops any hold that another covers. Otherwise moves back and forth would double the list.
+pub fn Ledger.add(edit self, hold: Hold) {
+  claim @enforces(hold)
+  claim every earlier: Hold {
+    if (old self).enforces(earlier) { @enforces(earlier) }
+  }
+
+  claim every kept in @holds { kept == hold or (old @holds).has(kept) }
+
+  if @holds.any(kept => kept.covers(hold)) { return }
+  @holds.retain(kept => not hold.covers(kept))
+  @holds.push(hold)
+}
+
+pub fn Ledger.add_all(edit self, other: Ledger) {
+  claim every hold in other.holds { @enforces(hold) }
+  claim every hold in old @holds { @enforces(hold) }
+  claim every kept in @holds { other.holds.has(kept) or (old @holds).has(kept) }
+
+  for hold in other.holds { @add(hold) }
+}
+
+pub fn Ledger.end_day(edit self, day: Date, temperature: Celsius?) {
+  claim @holds == (old @holds).filter_map(hold => hold.after_day(day, temperature))
+
+  // A day with no temperature brings no fish any closer to clearing.
+  claim if temperature is none {
+    every hold in old @holds {
+      if hold.owed > 0 { @holds.has(hold) }
+    }
+  }
+
+  @holds = @holds.filter_map(hold => hold.after_day(day, temperature))
+}
