@@ -1,0 +1,52 @@
+// Reads a CSV file into rows that remember their lines, so that any mistake can be pointed to.
+import csv
+
+pub type Sheet = pens | stock | deaths | transfers | treatments | temperatures | growth
+
+pub fn Sheet.file_name(self) -> Text { "{@name}.csv" }
+
+// A mistake in the user's files.
+pub data Problem { message: Text }
+
+pub data Place { sheet: Sheet, line: Int }
+
+pub fn Place.problem(self, message: Str) -> Problem {
+  Problem { message: "{@sheet.file_name()}, line {@line}: {message}" }
+}
+
+pub fn Sheet.problem(self, message: Str) -> Problem {
+  Problem { message: "{@file_name()}: {message}" }
+}
+
+pub fn Sheet.read<T: csv.Csv + Owned>(self, text: Str) -> List<(Place, T)> {
+  @decode<T>(text) catch e {
+    fail match e {
+      csv.ParseError(bad) => Place { sheet: self, line: bad.line }.problem("{bad.kind.message()}")
+      csv.RecordError(bad) => {
+        hint = if bad.hint.is_empty() { "" } else { " ({bad.hint})" }
+        Place { sheet: self, line: bad.line }.problem("{bad.column} {bad.message}{hint}")
+      }
+      MissingColumn(missing) => @problem("the first line has no column called {missing.column}")
+    }
+  }
+}
+
+fn Sheet.decode<T: csv.Csv + Owned>(self, text: Str) -> List<(Place, T)> {
+  var reader = csv.named_reader(text, ','), rows = List<(Place, T)>()
+  reader.rename_columns(name => name.trim().lower_ascii())
+
+  // Without this, a file whose only record sits where the header should be would look empty.
+  for column in csv.column_names<T>() {
+    if not reader.names.has(column) { fail MissingColumn { column } }
+  }
+
+  while reader.next() {
+    if reader.row.all(cell => cell.is_blank()) { continue }
+    row = reader.decode<T>(csv.RecordOptions { trim_cells: true })
+    rows.push((Place { sheet: self, line: reader.line }, row))
+  }
+
+  rows
+}
+
+type MissingColumn { column: Text }
