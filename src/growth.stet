@@ -6,7 +6,7 @@ import ./withdrawal { Celsius }
 pub type Grams = F64 where it > 0.0 and it.is_finite(), "must be above 0"
 
 type GrowthPercent = F64 where -100.0 < it <= 100.0, "must be above -100 and at most 100"
-type FeedPercent = F64 where 0.0 <= it <= 100.0, "must be from 0 to 100"
+type FeedPercent = F64 where 0.0 <= it <= 100.0, "must be 0 to 100"
 
 data Row { weight_g: Grams, temp_c: Celsius, growth_pct: GrowthPercent, feed_pct: FeedPercent }
 

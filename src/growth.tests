@@ -38,6 +38,6 @@ test "a table with a gap, a repeat or a bad number is refused" {
   expect problem_with("100,4,1,1\n100.0,4,2,2")
     == "growth.csv, line 3: this weight and temperature already have a row"
   expect problem_with("0,4,1,1") == "growth.csv, line 2: weight_g must be above 0"
-  expect problem_with("1,4,1,-1") == "growth.csv, line 2: feed_pct must be from 0 to 100"
+  expect problem_with("1,4,1,-1") == "growth.csv, line 2: feed_pct must be 0 to 100"
   expect problem_with("1,4,NaN,1").starts_with("growth.csv, line 2: growth_pct must be")
 }

@@ -1,0 +1,53 @@
+// Each pen's daily water temperature. A missing day is never filled in from its neighbors.
+import csv
+import time { Date }
+import ./roster { Name, PenId, Roster, every_pen }
+import ./sheet { Sheet }
+import ./withdrawal { Celsius }
+
+pub type Source = measured | forecast
+
+pub data Reading { celsius: Celsius, source: Source }
+
+data Row { date: Date, pen: Name, temp_c: Celsius?, source: Source }
+
+Row is csv.Csv
+
+// `pen` is none for a temperature that's given for every pen.
+data Slot { date: Date, pen: PenId?, source: Source }
+
+pub type Temperatures { by_slot: Map<Slot, Celsius> }
+
+pub fn Temperatures.read(text: Str, roster: Roster) -> Temperatures {
+  var by_slot = Map<Slot, Celsius>()
+  for (place, row) in Sheet.temperatures.read<Row>(text) {
+    pen: PenId? = if row.pen == every_pen { none } else { roster.id(row.pen, place) }
+    celsius = row.temp_c else continue
+    slot = Slot { date: row.date, pen, source: row.source }
+    if by_slot.has(slot) {
+      fail place.problem("pen {row.pen} already has a {row.source.name} temperature on {row.date}")
+    }
+
+    by_slot[slot] = celsius
+  }
+
+  Temperatures { by_slot }
+}
+
+// A measurement beats a forecast. Between two of a kind, the pen's own beats the whole farm's.
+pub fn Temperatures.on(self, date: Date, pen: PenId) -> Reading? {
+  claim (result is none) == every source: Source {
+    not @by_slot.has(Slot { date, pen, source })
+      and not @by_slot.has(Slot { date, pen: none, source })
+  }
+
+  @from(:measured, date, pen) else @from(:forecast, date, pen)
+}
+
+fn Temperatures.from(self, source: Source, date: Date, pen: PenId) -> Reading? {
+  own = @by_slot.get(Slot { date, pen, source })
+  celsius = try (own else @by_slot.get(Slot { date, pen: none, source }))
+  Reading { celsius, source }
+}
+
+pub fn Temperatures.last_date(self) -> Date? { @by_slot.map((slot, _) => slot.date).max() }
