@@ -1,0 +1,141 @@
+// Everything that the manager supplies, checked and arranged by date.
+import csv
+import time { Date }
+import ./growth { Grams, GrowthTable }
+import ./roster { Name, PenId, Roster }
+import ./sheet { Place, Problem, Sheet }
+import ./stock { Count, max_fish }
+import ./temperatures { Temperatures }
+import ./withdrawal { DegreeDays }
+
+type SomeFish = Int where 1 <= it <= max_fish
+type Withdrawal = DegreeDays where 0 <= it <= 1_000_000
+
+data StockRow { date: Date, pen: Name, group: Name, count: SomeFish, weight_g: Grams }
+data DeathRow { date: Date, pen: Name, count: Count }
+data TransferRow { date: Date, from: Name, to: Name, count: Text }
+
+data TreatmentRow {
+  pen: Name,
+  medicine: Name,
+  first_dose: Date,
+  last_dose: Date,
+  withdrawal_degree_days: Withdrawal,
+}
+
+StockRow is csv.Csv
+DeathRow is csv.Csv
+TransferRow is csv.Csv
+TreatmentRow is csv.Csv
+
+pub type Amount = all | exactly(Count)
+
+pub data Stocking { pen: PenId, group: Text, count: Count, grams: Grams }
+pub data Transfer { place: Place, from: PenId, to: PenId, amount: Amount } where from != to
+pub data Deaths { place: Place, pen: PenId, count: Count }
+
+// One date's records, in the order of their files.
+pub data Events {
+  stockings: List<Stocking> = [],
+  transfers: List<Transfer> = [],
+  deaths: List<Deaths> = [],
+}
+
+// A dose on every day from the first to the last.
+pub data Course {
+  place: Place,
+  medicine: Text,
+  first_dose: Date,
+  last_dose: Date,
+  withdrawal: DegreeDays,
+}
+
+pub data Farm {
+  roster: Roster,
+  events: Map<Date, Events>,
+  courses: List<List<Course>>,  // By pen.
+  temperatures: Temperatures,
+  growth: GrowthTable,
+}
+
+// `text_of` returns a file's contents.
+pub fn Farm.read<E>(text_of: fn(Sheet) -> Text fails E) -> Farm {
+  roster = Roster.read(text_of(:pens))
+  var events = Map<Date, Events>()
+  read_stock(text_of(:stock), roster, edit events)
+  read_transfers(text_of(:transfers), roster, edit events)
+  read_deaths(text_of(:deaths), roster, edit events)
+  courses = read_treatments(text_of(:treatments), roster)
+  temperatures = Temperatures.read(text_of(:temperatures), roster)
+  Farm { roster, events, courses, temperatures, growth: GrowthTable.read(text_of(:growth)) }
+}
+
+fn read_stock(text: Str, roster: Roster, edit events: Map<Date, Events>) {
+  // Only stocking adds fish, so with this total in range no pen can ever hold too many.
+  var total: Count = 0
+  for (place, row) in Sheet.stock.read<StockRow>(text) {
+    total = Count.of(total + row.count)
+      else fail place.problem("that makes more than {max_fish.with_commas()} fish")
+    pen = roster.id(row.pen, place)
+    stocking = Stocking { pen, group: row.group, count: row.count, grams: row.weight_g }
+    events.get_or_insert(row.date, Events {}).stockings.push(stocking)
+  }
+
+  if total == 0 { fail Sheet.stock.problem("there are no fish to project") }
+}
+
+fn read_transfers(text: Str, roster: Roster, edit events: Map<Date, Events>) {
+  for (place, row) in Sheet.transfers.read<TransferRow>(text) {
+    from = roster.id(row.from, place)
+    to = roster.id(row.to, place)
+    if from == to {
+      fail place.problem("fish can't be moved to the pen that they're in")
+    }
+
+    amount =
+      parse_amount(row.count) else fail place.problem("count must be a number of fish, or all")
+    events.get_or_insert(row.date, Events {}).transfers.push(Transfer { place, from, to, amount })
+  }
+}
+
+fn parse_amount(text: Str) -> Amount? {
+  if text.equals_no_case_ascii("all") { return :all }
+  :exactly(try SomeFish.of(try text.to_int()))
+}
+
+fn read_deaths(text: Str, roster: Roster, edit events: Map<Date, Events>) {
+  for (place, row) in Sheet.deaths.read<DeathRow>(text) {
+    deaths = Deaths { place, pen: roster.id(row.pen, place), count: row.count }
+    events.get_or_insert(row.date, Events {}).deaths.push(deaths)
+  }
+}
+
+fn read_treatments(text: Str, roster: Roster) -> List<List<Course>> {
+  var courses = List.filled(roster.entries.size, List<Course>())
+  for (place, row) in Sheet.treatments.read<TreatmentRow>(text) {
+    if row.last_dose < row.first_dose { fail place.problem("last_dose is before first_dose") }
+    courses[roster.id(row.pen, place)].push(Course {
+      place,
+      medicine: row.medicine,
+      first_dose: row.first_dose,
+      last_dose: row.last_dose,
+      withdrawal: row.withdrawal_degree_days,
+    })
+  }
+
+  courses
+}
+
+// Returns the first and last dates to project. The last is the day after the last record, when
+// fish that cleared on that record's temperature can be harvested.
+pub fn Farm.period(self) -> (Date, Date) {
+  var dates = @events.keys()
+  for courses in @courses {
+    for course in courses { dates.extend([course.first_dose, course.last_dose]) }
+  }
+
+  first = dates.min() else panic("a farm has some stock")
+  if @temperatures.last_date() is some(date) { dates.push(date) }
+  last = dates.max() else panic("a farm has some stock")
+  (first, last.plus_days(1) else fail Problem { message: "a record's date is too late: {last}" })
+}

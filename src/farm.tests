@@ -1,0 +1,51 @@
+import ./helpers { Files, day, steady }
+
+fn problem_with(files: Files) -> Text {
+  _ = files.farm().period() catch e { return e.message }
+  "no problem"
+}
+
+test "one day's transfers keep their order" {
+  farm = Files { transfers: "2027-01-05,P1,P2,10\n2027-01-02,P1,P3,1\n2027-01-05,P2,P3,ALL" }.farm()
+  expect farm.events[day(5)].transfers.map(move => move.amount) == [:exactly(10), :all]
+}
+
+test "the period runs to the day after the last record of any kind" {
+  expect Files {}.farm().period() == (day(1), day(2))
+  expect Files { temperatures: steady("*", -9, 9, 10) }.farm().period() == (day(1), day(10))
+  expect Files { treatments: "P1,Slice,2026-12-30,2027-01-20,1" }.farm().period()
+    == (day(-1), day(21))
+  expect problem_with(Files { deaths: "9999-12-31,P1,1" })
+    == "a record's date is too late: 9999-12-31"
+}
+
+test "a misspelled pen is refused in every file" {
+  files = each(
+    Files { stock: "2027-01-01,p2,A,1,1" },
+    Files { deaths: "2027-01-01,p2,1" },
+    Files { transfers: "2027-01-01,P1,p2,1" },
+    Files { transfers: "2027-01-01,p2,P1,1" },
+    Files { treatments: "p2,Slice,2027-01-01,2027-01-01,1" },
+  )
+  expect problem_with(files).ends_with(".csv, line 2: pen p2 isn't in pens.csv")
+}
+
+test "stock that can't be right is refused" {
+  expect problem_with(Files { stock: "" }) == "stock.csv: there are no fish to project"
+  expect problem_with(Files { stock: "2027-01-01,P1,A,{max_fish},1\n2027-01-01,P2,B,1,1" })
+    == "stock.csv, line 3: that makes more than 1,000,000,000,000 fish"
+}
+
+test "a transfer that can't be right is refused" {
+  expect problem_with(Files { transfers: "2027-01-01,P1,P1,5" })
+    == "transfers.csv, line 2: fish can't be moved to the pen that they're in"
+  expect problem_with(Files { transfers: "2027-01-01,P1,P2,{each("0", "-5", "1.5", "")}" })
+    == "transfers.csv, line 2: count must be a number of fish, or all"
+}
+
+test "a treatment that can't be right is refused" {
+  expect problem_with(Files { treatments: "P1,Slice,2027-01-02,2027-01-01,100" })
+    == "treatments.csv, line 2: last_dose is before first_dose"
+  expect problem_with(Files { treatments: "P1,Slice,2027-01-01,2027-01-01,{each("", "-1")}" })
+    .starts_with("treatments.csv, line 2: withdrawal_degree_days ")
+}
