@@ -1,0 +1,129 @@
+// Plays the farm's records forward, a day at a time.
+import time { Date }
+import ./farm { Events, Farm, Transfer }
+import ./pen { Pen, transfer }
+import ./roster { PenId }
+import ./sheet { Problem }
+import ./stock { Count }
+import ./temperatures { Reading }
+
+// One pen on one day. The fish and their weight are as they stand after the day's transfers, and
+// before its deaths and growth.
+pub data Day {
+  date: Date,
+  fish: Count,
+  kilograms: F64,
+  temperature: Reading?,
+  deaths: Count,
+  feed_kilograms: F64?,  // This is unknown on a day with no temperature.
+  is_beyond_table: Bool,
+}
+
+// `days` has every date of the farm's period, in order.
+pub data Outlook { pen: Text, days: List<Day> }
+
+pub fn project(farm: Farm) -> List<Outlook> {
+  var outlooks = farm.roster.entries.map(entry => Outlook { pen: entry.pen, days: [] })
+  var run = Run.new(farm)
+  (first, last) = farm.period()
+  for date in first.through(last) {
+    events = farm.events.get(date) else Events {}
+    run.start_day(events)
+    for id, edit outlook in outlooks { outlook.days.push(run.finish_day(id, date, events)) }
+  }
+
+  outlooks
+}
+
+// The lists are by pen.
+type Run { farm: read Farm, pens: List<Pen>, last_death_record: List<Date?> }
+
+fn Run.new(farm: Farm) -> Run {
+  pen_count = farm.roster.entries.size
+  var last_death_record = List<Date?>.filled(pen_count, none)
+  for date in farm.events.keys().sorted() {
+    for deaths in farm.events[date].deaths { last_death_record[deaths.pen] = date }
+  }
+
+  Run { farm, pens: List.filled(pen_count, Pen.empty()), last_death_record }
+}
+
+fn Run.start_day(edit self, events: Events) {
+  for stocking in events.stockings {
+    @pens[stocking.pen].add_fish(stocking.group, stocking.count, stocking.grams)
+  }
+
+  for at, move in events.transfers {
+    count = @count_to_move(move, later: events.transfers[at + 1..], events)
+    @pens.edit_two(move.from, move.to, (from, to) => transfer(edit from, edit to, count))
+  }
+}
+
+fn Run.count_to_move(self, move: Transfer, later: [Transfer], events: Events) -> Count {
+  fish = @pens[move.from].stock.fish
+  name = @farm.roster.name(move.from)
+  match move.amount {
+    :exactly(count) => {
+      if count <= fish { return count }
+      fail move.place.problem("can't move {count} fish, as pen {name} has {fish} by then")
+    }
+    :all => {
+      // The day's dead stay behind, unless the pen is refilled and they can come from those fish.
+      is_refilled = later.any(next => next.to == move.from)
+      dead = events.deaths.filter(deaths => deaths.pen == move.from and not is_refilled)
+      count = fish - dead.sum(deaths => i128(deaths.count))
+      if count > 0 { return Int(count) }
+      fail move.place.problem("pen {name} has no live fish to move by then")
+    }
+  }
+}
+
+fn Run.finish_day(edit self, id: PenId, date: Date, events: Events) -> Day {
+  temperature = @farm.temperatures.on(date, id)
+  celsius = temperature?.celsius
+  stock = @pens[id].stock
+  kilograms = stock.kilograms()
+  if not kilograms.is_finite() {
+    fail Problem {
+      message: "the fish in pen {@farm.roster.name(id)} are too heavy to count by {date}",
+    }
+  }
+
+  growth = @farm.growth
+  feed_kilograms = celsius.map(degrees => {
+    stock.lots.sum(lot => lot.kilograms() * (growth.rates_for(lot.grams, degrees).feed / 100.0))
+  })
+
+  is_beyond_table =
+    celsius is some(degrees) and stock.lots.any(lot => not growth.covers(lot.grams, degrees))
+  fish = stock.fish
+
+  deaths = @remove_dead(id, date, events)
+  if celsius is some(degrees) {
+    @pens[id].grow(grams => grams * (1.0 + growth.rates_for(grams, degrees).growth / 100.0))
+  }
+
+  Day { date, fish, kilograms, temperature, deaths, feed_kilograms, is_beyond_table }
+}
+
+// Expected mortality takes over where a pen's records end, so that no death is counted twice.
+fn Run.remove_dead(edit self, id: PenId, date: Date, events: Events) -> Count {
+  entry = @farm.roster.entries[id]
+  edit pen = @pens[id]
+  is_recorded = @last_death_record[id] is some(last) and date <= last
+  if not is_recorded { return pen.remove_expected_dead(entry.daily_mortality_pct) }
+
+  before = pen.stock.fish
+  for deaths in events.deaths {
+    if deaths.pen != id { continue }
+    if deaths.count > pen.stock.fish {
+      fail deaths.place.problem(
+        "{deaths.count} fish can't die, as pen {entry.pen} has {pen.stock.fish} by then"
+      )
+    }
+
+    pen.remove_dead(deaths.count)
+  }
+
+  before - pen.stock.fish
+}
