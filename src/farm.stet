@@ -50,6 +50,8 @@ pub data Course {
   withdrawal: DegreeDays,
 }
 
+pub fn Course.has_dose_on(self, date: Date) -> Bool { @first_dose <= date <= @last_dose }
+
 pub data Farm {
   roster: Roster,
   events: Map<Date, Events>,

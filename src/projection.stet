@@ -4,8 +4,10 @@ import ./farm { Events, Farm, Transfer }
 import ./pen { Pen, transfer }
 import ./roster { PenId }
 import ./sheet { Problem }
+import ./status { Status }
 import ./stock { Count }
 import ./temperatures { Reading }
+import ./withdrawal { Ledger }
 
 // One pen on one day. The fish and their weight are as they stand after the day's transfers, and
 // before its deaths and growth.
@@ -17,6 +19,7 @@ pub data Day {
   deaths: Count,
   feed_kilograms: F64?,  // This is unknown on a day with no temperature.
   is_beyond_table: Bool,
+  status: Status,
 }
 
 // `days` has every date of the farm's period, in order.
@@ -28,7 +31,7 @@ pub fn project(farm: Farm) -> List<Outlook> {
   (first, last) = farm.period()
   for date in first.through(last) {
     events = farm.events.get(date) else Events {}
-    run.start_day(events)
+    run.start_day(date, events)
     for id, edit outlook in outlooks { outlook.days.push(run.finish_day(id, date, events)) }
   }
 
@@ -36,7 +39,12 @@ pub fn project(farm: Farm) -> List<Outlook> {
 }
 
 // The lists are by pen.
-type Run { farm: read Farm, pens: List<Pen>, last_death_record: List<Date?> }
+type Run {
+  farm: read Farm,
+  pens: List<Pen>,
+  departed: List<Ledger> = [],  // The holds of the fish that have left today.
+  last_death_record: List<Date?>,
+}
 
 fn Run.new(farm: Farm) -> Run {
   pen_count = farm.roster.entries.size
@@ -48,14 +56,37 @@ fn Run.new(farm: Farm) -> Run {
   Run { farm, pens: List.filled(pen_count, Pen.empty()), last_death_record }
 }
 
-fn Run.start_day(edit self, events: Events) {
+fn Run.start_day(edit self, date: Date, events: Events) {
   for stocking in events.stockings {
     @pens[stocking.pen].add_fish(stocking.group, stocking.count, stocking.grams)
   }
 
+  // The records don't say whether a dose came before or after a transfer, so it counts both for
+  // the fish that leave and for those that arrive.
+  for id in 0..@pens.size {
+    @check_doses_reach_fish(id, date, events)
+    @give_doses(id, date)
+  }
+
+  @departed = List.filled(@pens.size, Ledger.new())
   for at, move in events.transfers {
     count = @count_to_move(move, later: events.transfers[at + 1..], events)
+    @departed[move.from].add_all(@pens[move.from].ledger)
     @pens.edit_two(move.from, move.to, (from, to) => transfer(edit from, edit to, count))
+    @give_doses(move.to, date)
+  }
+}
+
+// A dose in an empty pen means that a record is wrong, and that the treated fish are elsewhere.
+fn Run.check_doses_reach_fish(self, id: PenId, date: Date, events: Events) {
+  if @pens[id].stock.fish > 0 or events.transfers.any(move => move.to == id) { return }
+  course = @farm.courses[id].first_where(course => course.has_dose_on(date)) else return
+  fail course.place.problem("pen {@farm.roster.name(id)} has no fish to dose on {date}")
+}
+
+fn Run.give_doses(edit self, id: PenId, date: Date) {
+  for course in @farm.courses[id] {
+    if course.has_dose_on(date) { @pens[id].dose(date, course.medicine, course.withdrawal) }
   }
 }
 
@@ -97,13 +128,15 @@ fn Run.finish_day(edit self, id: PenId, date: Date, events: Events) -> Day {
   is_beyond_table =
     celsius is some(degrees) and stock.lots.any(lot => not growth.covers(lot.grams, degrees))
   fish = stock.fish
+  status = Status.of(@pens[id], @departed[id])
 
   deaths = @remove_dead(id, date, events)
   if celsius is some(degrees) {
     @pens[id].grow(grams => grams * (1.0 + growth.rates_for(grams, degrees).growth / 100.0))
   }
 
-  Day { date, fish, kilograms, temperature, deaths, feed_kilograms, is_beyond_table }
+  @pens[id].count_degrees(date, celsius)
+  Day { date, fish, kilograms, temperature, deaths, feed_kilograms, is_beyond_table, status }
 }
 
 // Expected mortality takes over where a pen's records end, so that no death is counted twice.

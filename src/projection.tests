@@ -72,3 +72,100 @@ test "a weight that overflows is refused" {
   files = Files { growth: "1000,10,100,1", temperatures: steady("P1", 1, 1100, 10) }
   expect problem_with(files).starts_with("the fish in pen P1 are too heavy to count by 2029-")
 }
+
+// Each day's status, with what each group owes as the day starts.
+fn statuses(files: Files, pen: PenId) -> Text {
+  words = days_of(files, pen).map(each => match each.status {
+    :empty => "-"
+    :clear => "clear"
+    :blocked(holds) => holds.map(hold => "{hold.group}{F64(hold.owed)}").join("+")
+  })
+
+  words.join(" ")
+}
+
+test "a pen is blocked from its first dose until the day after it reaches its degree-days" {
+  files = Files {
+    treatments: "P1,Slice,2027-01-02,2027-01-03,20",
+    temperatures: steady("*", 1, 5, 10),
+  }
+
+  expect statuses(files, 0) == "clear A20 A20 A20 A10 clear"
+}
+
+test "a gap in the temperatures delays clearance by its length" {
+  files = Files {
+    treatments: "P1,Slice,2027-01-01,2027-01-01,20",
+    temperatures: steady("P1", 2, 2, 10) + steady("P1", 5, 5, 10) + steady("P2", 1, 5, 10),
+  }
+
+  expect statuses(files, 0) == "A20 A20 A10 A10 A10 clear"
+}
+
+test "one fish from a mixed pen blocks its new pen, at that pen's temperature" {
+  files = Files {
+    stock: "2027-01-01,P1,A,1,1000\n2027-01-01,P2,B,9999999,1000\n2027-01-01,P3,C,10,1000",
+    treatments: "P1,Slice,2027-01-01,2027-01-01,20",
+    transfers: "2027-01-02,P1,P2,all\n2027-01-03,P2,P3,1",
+    temperatures: steady("P2", 1, 4, 10) + steady("P3", 1, 4, 5),
+  }
+
+  expect statuses(files, 0) == "A20 - - - -"
+  expect statuses(files, 1) == "clear A20 A10 clear clear"
+  expect statuses(files, 2) == "clear clear A10 A5 clear"
+}
+
+test "a pen waits for the slowest of its groups" {
+  files = Files {
+    stock: "2027-01-01,P1,A,10,1000\n2027-01-01,P2,B,10,1000",
+    treatments: "P1,Slice,2027-01-01,2027-01-01,10\nP2,Salmosan,2027-01-01,2027-01-01,30",
+    transfers: "2027-01-02,P2,P1,5",
+    temperatures: steady("*", 1, 4, 10),
+  }
+
+  expect statuses(files, 0) == "A10 B30+A10 B20 B10 clear"
+}
+
+test "a dose reaches fish that leave, arrive or pass through that day" {
+  files = Files {
+    stock: "2027-01-01,P1,A,10,1000\n2027-01-01,P2,B,10,1000",
+    treatments: "P2,Slice,2027-01-02,2027-01-02,10",
+    transfers: "2027-01-02,P1,P2,5\n2027-01-02,P2,P3,all",
+  }
+
+  expect statuses(files, 0) == "clear clear clear"
+  expect statuses(files, 2) == "- B10+A10 B10+A10"
+}
+
+test "fish that leave during a course start counting the next day" {
+  files = Files {
+    treatments: "P1,Slice,2027-01-01,2027-01-04,10",
+    transfers: "2027-01-02,P1,P2,5",
+    temperatures: steady("*", 1, 5, 10),
+  }
+
+  expect statuses(files, 0) == "A10 A10 A10 A10 A10 clear"
+  expect statuses(files, 1) == "- A10 A10 clear clear clear"
+}
+
+test "a pen that's emptied and refilled is blocked only on the day of the change" {
+  files = Files {
+    stock: "2027-01-01,P1,A,10,1000\n2027-01-01,P2,B,10,1000",
+    treatments: "P1,Slice,2027-01-01,2027-01-01,10",
+    transfers: "2027-01-02,P1,P3,all\n2027-01-02,P2,P1,all",
+  }
+
+  expect statuses(files, 0) == "A10 A10 clear"
+}
+
+test "a dose that reaches no fish is refused" {
+  expect problem_with(Files { treatments: "P2,Slice,2027-01-01,2027-01-01,10" })
+    == "treatments.csv, line 2: pen P2 has no fish to dose on 2027-01-01"
+
+  moved = Files {
+    treatments: "P1,Slice,2027-01-01,2027-01-05,10",
+    transfers: "2027-01-02,P1,P2,all",
+  }
+
+  expect problem_with(moved) == "treatments.csv, line 2: pen P1 has no fish to dose on 2027-01-03"
+}

@@ -1,0 +1,34 @@
+// Whether a pen may be harvested on a day.
+import ./pen { Pen }
+import ./withdrawal { Hold, Ledger }
+
+pub type Holds = List<Hold> where it.size > 0
+
+// A blocked pen's holds are sorted with the longest first.
+pub type Status = empty | blocked(Holds) | clear
+
+// `departed` has the holds of fish that left the pen today. They block it until tomorrow, even if
+// none stayed, since a harvest could come before their transfer.
+pub fn Status.of(pen: Pen, departed: Ledger) -> Status {
+  claim (result is :empty) == (pen.stock.fish == 0)
+  claim (result is :clear)
+    == (pen.stock.fish > 0 and pen.ledger.holds.is_empty() and departed.holds.is_empty())
+
+  // The holds that are named are real, none is left out, and the first owes the most.
+  claim if result is :blocked(holds) {
+    every hold in holds { pen.ledger.holds.has(hold) or departed.holds.has(hold) }
+  }
+
+  claim if result is :blocked(holds) {
+    every hold in pen.ledger.holds {
+      holds[0].owed >= hold.owed and any named in holds { named.covers(hold) }
+    }
+  }
+
+  if pen.stock.fish == 0 { return :empty }
+
+  var ledger = pen.ledger
+  ledger.add_all(departed)
+  if ledger.holds.is_empty() { return :clear }
+  :blocked(ledger.holds.sorted_by(hold => -hold.owed.units))
+}
