@@ -141,3 +141,26 @@ pub fn Farm.period(self) -> (Date, Date) {
   last = dates.max() else panic("a farm has some stock")
   (first, last.plus_days(1) else fail Problem { message: "a record's date is too late: {last}" })
 }
+
+// Returns the date of each pen's starting count. It has none if its first fish come by transfer.
+pub fn Farm.starting_counts(self) -> List<Date?> {
+  var dates = List<Date?>.filled(@roster.entries.size, none)
+
+  // Going backward, each arrival replaces the later ones. A day's stocking precedes its transfers.
+  for date in reverse @events.keys().sorted() {
+    for move in @events[date].transfers { dates[move.to] = none }
+    for stocking in @events[date].stockings { dates[stocking.pen] = date }
+  }
+
+  dates
+}
+
+// Returns the date of each pen's last row in deaths.csv.
+pub fn Farm.last_death_records(self) -> List<Date?> {
+  var dates = List<Date?>.filled(@roster.entries.size, none)
+  for date in @events.keys().sorted() {
+    for deaths in @events[date].deaths { dates[deaths.pen] = date }
+  }
+
+  dates
+}

@@ -43,17 +43,17 @@ type Run {
   farm: read Farm,
   pens: List<Pen>,
   departed: List<Ledger> = [],  // The holds of the fish that have left today.
+  starting_count: List<Date?>,
   last_death_record: List<Date?>,
 }
 
 fn Run.new(farm: Farm) -> Run {
-  pen_count = farm.roster.entries.size
-  var last_death_record = List<Date?>.filled(pen_count, none)
-  for date in farm.events.keys().sorted() {
-    for deaths in farm.events[date].deaths { last_death_record[deaths.pen] = date }
+  Run {
+    farm,
+    pens: List.filled(farm.roster.entries.size, Pen.empty()),
+    starting_count: farm.starting_counts(),
+    last_death_record: farm.last_death_records(),
   }
-
-  Run { farm, pens: List.filled(pen_count, Pen.empty()), last_death_record }
 }
 
 fn Run.start_day(edit self, date: Date, events: Events) {
@@ -64,6 +64,7 @@ fn Run.start_day(edit self, date: Date, events: Events) {
   // The records don't say whether a dose came before or after a transfer, so it counts both for
   // the fish that leave and for those that arrive.
   for id in 0..@pens.size {
+    if @starting_count[id] == date { @catch_up(id, date) }
     @check_doses_reach_fish(id, date, events)
     @give_doses(id, date)
   }
@@ -77,9 +78,21 @@ fn Run.start_day(edit self, date: Date, events: Events) {
   }
 }
 
+// The fish of a starting count were already in their pen, so its earlier doses and temperatures
+// are theirs.
+fn Run.catch_up(edit self, id: PenId, today: Date) {
+  first_dose = @farm.courses[id].map(course => course.first_dose).min() else return
+  for date in first_dose.through(today) {
+    if date == today { break }
+    @give_doses(id, date)
+    @pens[id].count_degrees(date, @farm.temperatures.on(date, id)?.celsius)
+  }
+}
+
 // A dose in an empty pen means that a record is wrong, and that the treated fish are elsewhere.
 fn Run.check_doses_reach_fish(self, id: PenId, date: Date, events: Events) {
   if @pens[id].stock.fish > 0 or events.transfers.any(move => move.to == id) { return }
+  if @starting_count[id] is some(start) and date < start { return }  // See catch_up.
   course = @farm.courses[id].first_where(course => course.has_dose_on(date)) else return
   fail course.place.problem("pen {@farm.roster.name(id)} has no fish to dose on {date}")
 }

@@ -169,3 +169,29 @@ test "a dose that reaches no fish is refused" {
 
   expect problem_with(moved) == "treatments.csv, line 2: pen P1 has no fish to dose on 2027-01-03"
 }
+
+test "a dose from before the starting count still has to be waited out" {
+  files = Files { treatments: "P1,Slice,2026-12-20,2026-12-29,40" }
+  expect statuses(files, 0).ends_with("- A40 A40")
+  expect statuses(Files { ..files, temperatures: steady("P1", -20, 2, 10) }, 0)
+    .ends_with("- A20 A10 clear")
+}
+
+test "fish that are stocked later don't inherit a pen's earlier doses" {
+  files = Files {
+    stock: "2027-01-01,P1,A,10,1000\n2027-01-02,P1,B,10,1000",
+    treatments: "P1,Slice,2026-12-31,2026-12-31,40",
+  }
+
+  expect statuses(files, 0) == "- A40 A40 A40"
+}
+
+test "a pen whose first fish come by transfer can't have been dosed before that" {
+  files = Files {
+    stock: "2027-01-01,P1,A,10,1000\n2027-01-05,P2,B,10,1000",
+    transfers: "2027-01-03,P1,P2,5",
+    treatments: "P2,Slice,2027-01-02,2027-01-02,40",
+  }
+
+  expect problem_with(files) == "treatments.csv, line 2: pen P2 has no fish to dose on 2027-01-02"
+}
