@@ -6,7 +6,7 @@ import ./roster { PenId }
 import ./sheet { Problem }
 import ./status { Status }
 import ./stock { Count }
-import ./temperatures { Reading }
+import ./temperatures { Reading, Temperatures }
 import ./withdrawal { Ledger }
 
 // One pen on one day. The fish and their weight are as they stand after the day's transfers, and
@@ -20,6 +20,7 @@ pub data Day {
   feed_kilograms: F64?,  // This is unknown on a day with no temperature.
   is_beyond_table: Bool,
   status: Status,
+  rests_on_forecast: Bool = false,  // The pen is clear, but not by measured temperatures alone.
 }
 
 // `days` has every date of the farm's period, in order.
@@ -27,12 +28,21 @@ pub data Outlook { pen: Text, days: List<Day> }
 
 pub fn project(farm: Farm) -> List<Outlook> {
   var outlooks = farm.roster.entries.map(entry => Outlook { pen: entry.pen, days: [] })
-  var run = Run.new(farm)
+
+  // A second run, without the forecasts, shows which clear days depend on them.
+  measured = farm.temperatures.without_forecasts()
+  var run = Run.new(farm, farm.temperatures), measured_run = Run.new(farm, measured)
   (first, last) = farm.period()
   for date in first.through(last) {
     events = farm.events.get(date) else Events {}
     run.start_day(date, events)
-    for id, edit outlook in outlooks { outlook.days.push(run.finish_day(id, date, events)) }
+    measured_run.start_day(date, events)
+    for id, edit outlook in outlooks {
+      var day = run.finish_day(id, date, events)
+      measured_day = measured_run.finish_day(id, date, events)
+      day.rests_on_forecast = day.status is :clear and measured_day.status is not :clear
+      outlook.days.push(day)
+    }
   }
 
   outlooks
@@ -41,15 +51,17 @@ pub fn project(farm: Farm) -> List<Outlook> {
 // The lists are by pen.
 type Run {
   farm: read Farm,
+  temperatures: read Temperatures,
   pens: List<Pen>,
   departed: List<Ledger> = [],  // The holds of the fish that have left today.
   starting_count: List<Date?>,
   last_death_record: List<Date?>,
 }
 
-fn Run.new(farm: Farm) -> Run {
+fn Run.new(farm: Farm, temperatures: Temperatures) -> Run {
   Run {
     farm,
+    temperatures,
     pens: List.filled(farm.roster.entries.size, Pen.empty()),
     starting_count: farm.starting_counts(),
     last_death_record: farm.last_death_records(),
@@ -85,7 +97,7 @@ fn Run.catch_up(edit self, id: PenId, today: Date) {
   for date in first_dose.through(today) {
     if date == today { break }
     @give_doses(id, date)
-    @pens[id].count_degrees(date, @farm.temperatures.on(date, id)?.celsius)
+    @pens[id].count_degrees(date, @temperatures.on(date, id)?.celsius)
   }
 }
 
@@ -123,7 +135,7 @@ fn Run.count_to_move(self, move: Transfer, later: [Transfer], events: Events) ->
 }
 
 fn Run.finish_day(edit self, id: PenId, date: Date, events: Events) -> Day {
-  temperature = @farm.temperatures.on(date, id)
+  temperature = @temperatures.on(date, id)
   celsius = temperature?.celsius
   stock = @pens[id].stock
   kilograms = stock.kilograms()

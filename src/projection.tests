@@ -195,3 +195,15 @@ test "a pen whose first fish come by transfer can't have been dosed before that"
 
   expect problem_with(files) == "treatments.csv, line 2: pen P2 has no fish to dose on 2027-01-02"
 }
+
+test "a clear day rests on a forecast until measurements alone would clear it, in any pen" {
+  files = Files {
+    treatments: "P1,Slice,2027-01-01,2027-01-01,20",
+    transfers: "2027-01-04,P1,P2,5",
+    temperatures: steady("*", 2, 2, 10, "forecast") + steady("*", 3, 4, 10),
+  }
+
+  expect statuses(files, 1) == "- - - clear clear"
+  expect days_of(files, each(0, 1)).map(each => each.rests_on_forecast)
+    == [false, false, false, true, false]
+}

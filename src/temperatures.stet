@@ -51,3 +51,9 @@ fn Temperatures.from(self, source: Source, date: Date, pen: PenId) -> Reading? {
 }
 
 pub fn Temperatures.last_date(self) -> Date? { @by_slot.map((slot, _) => slot.date).max() }
+
+pub fn Temperatures.without_forecasts(self) -> Temperatures {
+  var by_slot = @by_slot
+  by_slot.retain((slot, _) => slot.source is :measured)
+  Temperatures { by_slot }
+}
