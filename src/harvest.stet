@@ -1,0 +1,21 @@
+// Reads harvest dates off a pen's projected days.
+import time { Date }
+import ./projection { Day }
+
+// Returns the position of the earliest harvest. Clear days before a later block are passed over, so
+// that a harvest which slips can't run into a withdrawal.
+pub fn earliest(days: [Day]) -> Size? {
+  claim (result is not none) == (days.size > 0 and days[days.size - 1].status is :clear)
+  claim if result is some(first) {
+    first < days.size and every at in first..days.size { days[at].status is :clear }
+  }
+
+  claim if result is some(first) { first == 0 or days[first - 1].status is not :clear }
+
+  first = days.find_last_where(day => day.status is not :clear).map(at => at + 1) else 0
+  if first < days.size { first } else { none }
+}
+
+// Returns the day whose status holds on `date`, or none before the records begin. After they end
+// there are no temperatures, so the last day's status stands.
+pub fn day_for(days: [Day], date: Date) -> read Day? { days.last_where(day => day.date <= date) }

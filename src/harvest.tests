@@ -1,0 +1,33 @@
+import ./helpers { Files, day, steady }
+import ./projection { project }
+
+fn days_with(treatments: Str, transfers: Str = "") -> List<Day> {
+  project(Files { treatments, transfers, temperatures: steady("*", 1, 9, 10) }.farm())[0].days
+}
+
+fn earliest_date(days: [Day]) -> Date? { earliest(days).map(at => days[at].date) }
+
+test "an untreated pen can be harvested from its starting count" {
+  expect earliest_date(days_with("")) == day(1)
+}
+
+test "the earliest harvest comes after the last block" {
+  days = days_with("P1,Slice,2027-01-01,2027-01-01,10\nP1,Slice,2027-01-06,2027-01-06,10")
+  expect earliest_date(days) == day(8)
+  expect day_for(days, day(4))?.status is some(:clear)
+}
+
+test "the last temperature can clear a pen for the day after it" {
+  expect earliest_date(days_with("P1,Slice,2027-01-01,2027-01-01,80")) == day(10)
+}
+
+test "a pen that outlasts the temperatures stays blocked for good" {
+  days = days_with("P1,Slice,2027-01-01,2027-01-01,80.001")
+  expect earliest_date(days) is none
+  expect day_for(days, day(100_000))?.status is some(:blocked(_))
+}
+
+test "a pen has no harvest once it's emptied, or before the records" {
+  expect earliest_date(days_with("", transfers: "2027-01-05,P1,P2,all")) is none
+  expect day_for(days_with(""), day(0)) is none
+}
