@@ -1,0 +1,31 @@
+// The words and figures that the reports share.
+import ./projection { Day }
+import ./withdrawal { DegreeDays, Hold }
+
+pub fn degrees(value: DegreeDays) -> Text { value.text().without_trailing_zeros() }
+
+pub fn kilograms(value: F64) -> Text { value.to_fixed(1).with_commas() }
+
+// Returns each group's longest hold. `holds` has the longest first, and so does the result.
+pub fn longest_by_group(holds: [Hold]) -> List<Hold> {
+  var groups = Set<Text>(), longest = List<Hold>()
+  for hold in holds {
+    if groups.add(hold.group) { longest.push(hold) }
+  }
+
+  longest
+}
+
+pub fn blockers(holds: [Hold]) -> Text {
+  longest_by_group(holds)
+    .map(hold => "{hold.group} ({hold.medicine}, {degrees(hold.owed)} degree-days to go)")
+    .join(", ")
+}
+
+pub fn status(day: Day) -> Text {
+  match day.status {
+    :empty => "empty"
+    :blocked(holds) => "BLOCKED by {blockers(holds)}"
+    :clear => if day.rests_on_forecast { "clear on forecast" } else { "clear" }
+  }
+}

@@ -1,0 +1,16 @@
+Pen P1
+Date        Water C             Fish  Deaths  Mean g  Biomass kg  Feed kg  Harvest
+2027-01-01       10            1,000       0   1,000     1,000.0     20.0  BLOCKED by A (Slice, 20 degree-days to go)
+2027-01-02       10              900       0   1,020       918.0     18.4  BLOCKED by A (Slice, 20 degree-days to go)
+2027-01-03       10  forecast    900       0   1,040       936.4     18.7  BLOCKED by A (Slice, 10 degree-days to go)
+2027-01-04       10  forecast    900       0   1,061       955.1     19.1  clear on forecast
+2027-01-05        -              900       0   1,082       974.2        -  clear on forecast
+
+Pen P2
+Date        Water C             Fish  Deaths  Mean g  Biomass kg  Feed kg  Harvest
+2027-01-01        4            2,000      10   4,000     8,000.0     80.0  clear
+2027-01-02        4            2,090       0   3,896     8,141.6     81.4  BLOCKED by A (Slice, 20 degree-days to go)
+2027-01-03        -            2,090       0   3,934     8,223.0        -  BLOCKED by A (Slice, 16 degree-days to go)
+2027-01-04     4.25  forecast  2,090       0   3,934     8,223.0     85.7  BLOCKED by A (Slice, 16 degree-days to go)
+2027-01-05        -            2,090       0   3,975     8,308.7        -  BLOCKED by A (Slice, 11.75 degree-days to go)
+
