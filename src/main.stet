@@ -6,6 +6,7 @@ import ./daily
 import ./farm { Farm }
 import ./projection { Outlook }
 import ./sheet { Problem }
+import ./summary
 
 // Projects each salmon pen's biomass and feed, and blocks its harvest until every group in it has
 // cleared its medication. FOLDER holds pens.csv, stock.csv, deaths.csv, transfers.csv,
@@ -25,6 +26,9 @@ fn load(folder: cli.File) -> List<Outlook> {
 
 fn print_report(outlooks: [Outlook]) {
   for outlook in outlooks { io.write_stdout(daily.text(outlook)) }
+
+  // This comes last, so that it stays on the screen.
+  io.write_stdout(summary.text(outlooks))
 }
 
 fn run(command: Command) -> u8 {

@@ -27,7 +27,7 @@ fn mixed_farm() -> Files {
 
 const mixed_farm_report: [u8] = embed "../test/mixed_farm.txt"
 
-test "prints each pen's days" with scenarios {
+test "prints each pen's days, and then its earliest harvest" with scenarios {
   with_farm(mixed_farm(), () => {
     expect run_command("project farm").stdout.bytes == mixed_farm_report
   })

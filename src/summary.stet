@@ -1,0 +1,78 @@
+// The end of the report: each pen's earliest harvest, and what the reader should know about it.
+import unicode
+import ./harvest
+import ./projection { Day, Outlook }
+import ./wording { blockers, kilograms, longest_by_group }
+
+pub fn text(outlooks: [Outlook]) -> Text {
+  var rows: List<List<Text>> = [["Pen", "Earliest harvest", "Fish", "Biomass kg", "Held up by"]]
+  for outlook in outlooks { rows.push(row(outlook)) }
+  var report = unicode.format_table(rows, [:left, :left, :right, :right])
+
+  notes = outlooks.flat_map(outlook => notes_on(outlook))
+  if not notes.is_empty() { report.add("\nNotes\n") }
+  for note in notes { report.add("- {note}\n") }
+  report
+}
+
+fn row(outlook: Outlook) -> List<Text> {
+  days = outlook.days
+  first = harvest.earliest(days) else {
+    last = days[days.size - 1]
+    :blocked(holds) = last.status else return [outlook.pen, "none: empty"]
+    return [outlook.pen, "BLOCKED: no date yet", "", "", blockers(holds)]
+  }
+
+  day = days[first]
+  basis = if days[first..].any(later => later.rests_on_forecast) { " (forecast)" } else { "" }
+  held_up_by = if first > 0 and days[first - 1].status is :blocked(holds) {
+    longest_by_group(holds)
+      .map(hold => "{hold.group} ({hold.medicine}, last dose {hold.last_dose})")
+      .join(", ")
+  } else {
+    ""
+  }
+
+  [outlook.pen, "{day.date}{basis}", day.fish.with_commas(), kilograms(day.kilograms), held_up_by]
+}
+
+fn notes_on(outlook: Outlook) -> List<Text> {
+  var notes = List<Text>()
+  pen = outlook.pen
+  days = outlook.days
+  last = days[days.size - 1]
+  if last.status is :blocked(_) {
+    notes.push("{pen} is still blocked on {last.date}. To get a date, add its later temperatures.")
+  }
+
+  before_harvest = days[..harvest.earliest(days) else days.size]
+  if dates_where(before_harvest, day => day.status is :clear) is some(dates) {
+    notes.push("{pen} is clear {dates}, but doesn't stay so.")
+  }
+
+  // The last day comes after all the records, so it's no gap in them.
+  gaps = dates_where(days[..days.size - 1], day => day.fish > 0 and day.temperature is none)
+  if gaps is some(dates) {
+    notes.push(
+      "{pen} has no temperature {dates}, so no degree-days, growth or feed are counted then."
+    )
+  }
+
+  if dates_where(days, day => day.is_beyond_table) is some(dates) {
+    notes.push("{pen} is outside growth.csv {dates}, so the table's nearest edge is used.")
+  }
+
+  notes
+}
+
+// Words the matching days, as in "on 2027-01-04, from 2027-01-09 to 2027-01-12".
+fn dates_where(days: [Day], matches: fn(Day) -> Bool) -> Text? {
+  var spans = List<Text>()
+  for run in days.chunks_by(day => matches(day)) {
+    if not matches(run[0]) { continue }
+    (first, last) = (run[0].date, run[run.size - 1].date)
+    spans.push(if first == last { "on {first}" } else { "from {first} to {last}" })
+  }
+
+  if spans.is_empty() { none } else { spans.join(", ") }
+}

@@ -1,0 +1,42 @@
+import ./helpers { Files, steady }
+import ./projection { project }
+
+fn first_pen(files: Files) -> Outlook { project(files.farm())[0] }
+
+test "an untreated pen is held up by nobody" {
+  expect row(first_pen(Files {})) == ["P1", "2027-01-01", "1,000", "1,000.0", ""]
+  expect notes_on(first_pen(Files { temperatures: steady("*", 1, 3, 10) })).is_empty()
+}
+
+test "the group that clears last is the one that's named" {
+  files = Files {
+    stock: "2027-01-01,P1,A,10,1000\n2027-01-01,P2,B,10,1000",
+    treatments: "P1,Slice,2027-01-01,2027-01-01,10\nP2,Salmosan,2027-01-01,2027-01-01,30",
+    transfers: "2027-01-02,P2,P1,5",
+    temperatures: steady("*", 1, 9, 10),
+  }
+
+  expect row(first_pen(files))
+    == ["P1", "2027-01-05", "15", "15.0", "B (Salmosan, last dose 2027-01-01)"]
+}
+
+test "a group with two medicines is named once, for the longer" {
+  files = Files {
+    treatments: "P1,Slice,2027-01-01,2027-01-01,10\nP1,Salmosan,2027-01-01,2027-01-01,30",
+  }
+
+  expect row(first_pen(files))[4] == "A (Salmosan, 30 degree-days to go)"
+}
+
+test "the notes give each stretch of days" {
+  files = Files {
+    treatments: "P1,Slice,2027-01-03,2027-01-03,10",
+    temperatures: steady("*", 2, 4, 10) + steady("*", 7, 7, 11),
+  }
+
+  expect notes_on(first_pen(files)) == [
+    "P1 is clear from 2027-01-01 to 2027-01-02, but doesn't stay so.",
+    "P1 has no temperature on 2027-01-01, from 2027-01-05 to 2027-01-06, so no degree-days, growth or feed are counted then.",
+    "P1 is outside growth.csv on 2027-01-07, so the table's nearest edge is used.",
+  ]
+}
