@@ -2,10 +2,12 @@
 import cli
 import io
 import system
+import time { Date }
+import ./booking
 import ./daily
 import ./farm { Farm }
 import ./projection { Outlook }
-import ./sheet { Problem }
+import ./sheet { Problem, Sheet }
 import ./summary
 
 // Projects each salmon pen's biomass and feed, and blocks its harvest until every group in it has
@@ -13,9 +15,12 @@ import ./summary
 // treatments.csv, temperatures.csv and growth.csv.
 type Command =
   | project(folder: cli.File)  // print each pen's days and its earliest harvest date
+  // exit with 0 if PEN may be harvested on DATE, and 1 if not
+  | check(folder: cli.File, pen: Text, date: Date)
 
 Command is cli.Cli
 
+const no_harvest: u8 = 1
 const trouble: u8 = 2
 
 // Every file has to be there, so that a lost treatments.csv can't pass for a farm with no doses.
@@ -33,10 +38,19 @@ fn print_report(outlooks: [Outlook]) {
 
 fn run(command: Command) -> u8 {
   match command {
-    :project(folder) => print_report(load(folder))
+    :project(folder) => {
+      print_report(load(folder))
+      0
+    }
+    :check(folder, pen, date) => {
+      outlooks = load(folder)
+      outlook = outlooks.first_where(each => each.pen == pen)
+        else fail Sheet.pens.problem("there's no pen {pen}")
+      answer = booking.check(outlook, date)
+      io.write_stdout(answer.text)
+      if answer.may_harvest { 0 } else { no_harvest }
+    }
   }
-
-  0
 }
 
 fn main() -> u8 {

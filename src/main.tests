@@ -55,3 +55,38 @@ test "a missing file isn't taken for an empty one" with scenarios {
     },
   )
 }
+
+test "check allows a harvest only on a clear day" with scenarios {
+  with_farm(mixed_farm(), () => {
+    expect run_command("check farm P1 2027-01-04") == CommandResult {
+      stdout: "Pen P1 on 2027-01-04: clear on forecast, with 900 fish, 955.1 kg.\n",
+    }
+
+    expect run_command("check farm P1 2027-01-03") == CommandResult {
+      exit_code: 1,
+      stdout: "Pen P1 on 2027-01-03: BLOCKED by A (Slice, 10 degree-days to go).\n"
+        + "Its earliest harvest is 2027-01-04 (forecast).\n",
+    }
+
+    expect run_command("check farm P3 2027-01-03")
+      == CommandResult { exit_code: 1, stdout: "Pen P3 on 2027-01-03: no fish on record.\n" }
+    expect run_command("check farm P4 2027-01-03")
+      == CommandResult { exit_code: 2, stderr: "salmon: pens.csv: there's no pen P4\n" }
+    expect run_command("check farm P1 2027-02-30").exit_code == 2
+  })
+}
+
+test "check counts no day outside the records" with scenarios {
+  with_farm(mixed_farm(), () => {
+    expect run_command("check farm P2 9999-12-31") == CommandResult {
+      exit_code: 1,
+      stdout: "Pen P2 on 9999-12-31: BLOCKED by A (Slice, 11.75 degree-days to go).\n"
+        + "The records give it no harvest date yet.\n",
+    }
+
+    expect run_command("check farm P1 2027-06-01").stdout
+      .ends_with("974.2 kg as of 2027-01-05, where the projection ends.\n")
+    expect run_command("check farm P2 2026-12-31")
+      == CommandResult { exit_code: 1, stdout: "Pen P2 on 2026-12-31: no fish on record.\n" }
+  })
+}

@@ -24,7 +24,7 @@ fn row(outlook: Outlook) -> List<Text> {
   }
 
   day = days[first]
-  basis = if days[first..].any(later => later.rests_on_forecast) { " (forecast)" } else { "" }
+  date = wording.harvest_date(days[first..])
   held_up_by = if first > 0 and days[first - 1].status is :blocked(holds) {
     longest_by_group(holds)
       .map(hold => "{hold.group} ({hold.medicine}, last dose {hold.last_dose})")
@@ -33,7 +33,7 @@ fn row(outlook: Outlook) -> List<Text> {
     ""
   }
 
-  [outlook.pen, "{day.date}{basis}", day.fish.with_commas(), kilograms(day.kilograms), held_up_by]
+  [outlook.pen, date, day.fish.with_commas(), kilograms(day.kilograms), held_up_by]
 }
 
 fn notes_on(outlook: Outlook) -> List<Text> {

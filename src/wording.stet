@@ -29,3 +29,9 @@ pub fn status(day: Day) -> Text {
     :clear => if day.rests_on_forecast { "clear on forecast" } else { "clear" }
   }
 }
+
+// `clear_days` starts at the earliest harvest.
+pub fn harvest_date(clear_days: [Day]) -> Text {
+  basis = if clear_days.any(day => day.rests_on_forecast) { " (forecast)" } else { "" }
+  "{clear_days[0].date}{basis}"
+}

@@ -23,6 +23,10 @@ example=$(dirname "$0")/../example
 expect_exit 0 "$PROGRAM" project "$example"
 expect_text out 'BLOCKED by Spring-25 (Emamectin, 175 degree-days to go)'
 
+expect_exit 1 "$PROGRAM" check "$example" P2 2027-01-31
+expect_text out 'BLOCKED by Spring-25'
+expect_exit 0 "$PROGRAM" check "$example" P2 2027-02-01
+
 expect_exit 2 "$PROGRAM" project missing
 expect_text err 'no such file or folder'
 
