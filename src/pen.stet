@@ -33,11 +33,14 @@ pub fn Pen.dose(edit self, day: Date, medicine: Str, withdrawal: DegreeDays) {
     @ledger.enforces(Hold { group: lot.group, medicine, last_dose: day, owed: withdrawal })
   }
 
-  claim every hold in old @ledger.holds { @ledger.enforces(hold) }
+  claim every hold in old @ledger.holds {
+    @ledger.enforces(hold) or (hold.medicine == medicine and hold.owed <= withdrawal)
+  }
+
   claim identical(@stock, old @stock)
 
   for lot in @stock.lots {
-    @ledger.add(Hold { group: lot.group, medicine, last_dose: day, owed: withdrawal })
+    @ledger.add_dose(Hold { group: lot.group, medicine, last_dose: day, owed: withdrawal })
   }
 }
 

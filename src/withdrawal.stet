@@ -11,12 +11,12 @@ pub type Celsius = DegreeDays where -5 <= it <= 35
 // A withdrawal that some of a group's fish haven't finished.
 pub data Hold { group: Text, medicine: Text, last_dose: Date, owed: DegreeDays }
 
-// Fish in one pen share its temperature, so `other` can't outlast a hold that covers it. The date
-// matters because a hold gets nothing for the day of its dose.
+// Fish in one pen share its temperature, so `other` can't outlast a hold that covers it. The dates
+// have to be equal, because on the day of its dose a hold ignores both warmth and frost.
 pub fn Hold.covers(self, other: Hold) -> Bool {
   @group == other.group
     and @medicine == other.medicine
-    and @last_dose >= other.last_dose
+    and @last_dose == other.last_dose
     and @owed >= other.owed
 }
 
@@ -41,6 +41,18 @@ pub fn Hold.after_day(self, day: Date, temperature: Celsius?) -> Hold? {
   if owed <= 0 { none } else { Hold { ..self, owed } }
 }
 
+pub proof fn cover_lasts(kept: Hold, dropped: Hold, day: Date, temperature: Celsius?) {
+  require kept.covers(dropped)
+  claim if dropped.after_day(day, temperature) is some(left) {
+    kept.after_day(day, temperature) is some(cover) and cover.covers(left)
+  }
+}
+
+// A withdrawal runs from the last dose, but a new dose never shortens one.
+pub fn Hold.restarts(self, earlier: Hold) -> Bool {
+  @group == earlier.group and @medicine == earlier.medicine and @owed >= earlier.owed
+}
+
 // The unfinished withdrawals of one pen's fish.
 pub type Ledger { pub readonly holds: List<Hold> = [] }
 
@@ -62,6 +74,17 @@ pub fn Ledger.add(edit self, hold: Hold) {
   if @holds.any(kept => kept.covers(hold)) { return }
   @holds.retain(kept => not hold.covers(kept))
   @holds.push(hold)
+}
+
+// Records a dose that all of the group's fish in this pen were given.
+pub fn Ledger.add_dose(edit self, dose: Hold) {
+  claim @enforces(dose)
+  claim every earlier: Hold {
+    if (old self).enforces(earlier) { @enforces(earlier) or dose.restarts(earlier) }
+  }
+
+  @holds.retain(earlier => not dose.restarts(earlier))
+  @add(dose)
 }
 
 pub fn Ledger.add_all(edit self, other: Ledger) {

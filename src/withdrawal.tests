@@ -27,14 +27,14 @@ test "a new dose restarts the count" {
   var ledger = Ledger.new()
   ledger.add(dosed_on(1, 30))
   ledger.end_day(day(2), 10)
-  ledger.add(dosed_on(3, 30))
+  ledger.add_dose(dosed_on(3, 30))
   expect ledger.holds == [dosed_on(3, 30)]
 }
 
 test "a later, shorter withdrawal doesn't replace a longer one" {
   var ledger = Ledger.new()
   ledger.add(dosed_on(1, 31))
-  ledger.add(dosed_on(2, 30))
+  ledger.add_dose(dosed_on(2, 30))
   ledger.end_day(day(2), 10)
   expect ledger.holds == [dosed_on(1, 21), dosed_on(2, 30)]
 }
@@ -46,4 +46,12 @@ test "mixing the same fish again adds no holds" {
   before = ledger
   ledger.add_all(before)
   expect ledger.holds == before.holds
+}
+
+test "fish that were dosed today don't hide a frost from those that they join" {
+  var ledger = Ledger.new()
+  ledger.add(dosed_on(1, 30))
+  ledger.add(dosed_on(2, 30))
+  ledger.end_day(day(2), -1)
+  expect ledger.holds == [dosed_on(1, 31), dosed_on(2, 30)]
 }
