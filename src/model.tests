@@ -1,0 +1,166 @@
+// Compares the projection of generated farms with a slow model, which shares none of its code.
+//
+// The model never merges or drops anything. Each batch of fish keeps a diary of every dose and
+// temperature that it has met, and a transfer copies every diary in the pen.
+import ./helpers { Files, day }
+import ./projection { project }
+
+const pen_count = 3
+const batch_size = 8
+
+type PenNumber = Int where 0 <= it < pen_count
+type Group = a | b | c
+type Medicine = slice | salmosan
+type Withdrawal = Int where 0 <= it <= 25
+type Water = Int where -2 <= it <= 12
+type Fraction = one | half | all
+
+data Move { from: PenNumber, to: PenNumber, fraction: Fraction }
+data Dose { pen: PenNumber, medicine: Medicine, withdrawal: Withdrawal }
+
+data Plan {
+  stocked: (PenNumber, Group)?,
+  moves: [Move?; 2],
+  dose: Dose?,
+  died: (PenNumber, Fraction)?,
+  water: [Water?; pen_count],
+}
+
+type Entry = dosed(date: Int, medicine: Medicine, withdrawal: Int) | swam(date: Int, celsius: Int?)
+
+data Batch { group: Group, diary: List<Entry> }
+data ModelPen { fish: Int = 0, batches: List<Batch> = [] }
+
+// The most that the batch owes for any dose that it hasn't yet waited out.
+fn Batch.owed(self) -> Int? {
+  var debts = List<Int>()
+  for at, entry in @diary {
+    :dosed(dose_date, medicine, withdrawal) = entry else continue
+    var sum = 0, is_over = false
+    for later in @diary[at + 1..] {
+      // The count runs from a medicine's last dose, unless that would shorten the wait.
+      if later is :dosed(_, again, period) and again == medicine and period >= withdrawal - sum {
+        is_over = true
+      }
+
+      :swam(date, celsius) = later else continue
+      if date > dose_date and celsius is some(degrees) { sum += degrees }
+      if sum >= withdrawal { is_over = true }
+    }
+
+    if not is_over { debts.push(withdrawal - sum) }
+  }
+
+  debts.max()
+}
+
+fn ModelPen.part(self, fraction: Fraction) -> Int {
+  match fraction {
+    :one => min(1, @fish)
+    :half => @fish / 2
+    :all => @fish
+  }
+}
+
+fn ModelPen.lose(edit self, count: Int) {
+  @fish -= count
+  if @fish == 0 { @batches.clear() }
+}
+
+fn ModelPen.note(edit self, entry: Entry) {
+  for edit batch in @batches { batch.diary.push(entry) }
+}
+
+// What the report should say of a pen on a day. `owed` is by group.
+data Expected { fish: Int, owed: List<Int?> }
+
+// Plays the plans, writing as files the records that are possible.
+data Model {
+  pens: List<ModelPen> = List.filled(pen_count, ModelPen {}),
+  files: Files = Files { stock: "" },
+  expected: List<List<Expected>> = [],
+}
+
+fn Model.play(edit self, date: Int, plan: Plan) {
+  if plan.stocked is some((pen, group)) {
+    @pens[pen].fish += batch_size
+    @pens[pen].batches.push(Batch { group, diary: [] })
+    @files.stock.add("{day(date)},P{pen + 1},{group.name},{batch_size},1000\n")
+  }
+
+  var departed = List.filled(pen_count, List<Batch>())
+  @give(plan.dose, date)
+  for move in plan.moves.filter_map(each => each) {
+    count = @pens[move.from].part(move.fraction)
+    if count == 0 or move.from == move.to { continue }
+    batches = copy @pens[move.from].batches
+    departed[move.from].extend(batches)
+    @pens[move.to].batches.extend(batches)
+    @pens[move.to].fish += count
+    @pens[move.from].lose(count)
+    @files.transfers.add("{day(date)},P{move.from + 1},P{move.to + 1},{count}\n")
+    @give(plan.dose, date)
+  }
+
+  @expected.push(List.filled_by(pen_count, pen => {
+    batches = if @pens[pen].fish > 0 { @pens[pen].batches + departed[pen] } else { List<Batch>() }
+    owed = Group.all.map(group => {
+      batches.filter(batch => batch.group == group).filter_map(batch => batch.owed()).max()
+    })
+
+    Expected { fish: @pens[pen].fish, owed }
+  }))
+
+  if plan.died is some((pen, fraction)) {
+    count = @pens[pen].part(fraction)
+    @pens[pen].lose(count)
+    @files.deaths.add("{day(date)},P{pen + 1},{count}\n")
+  }
+
+  for pen, celsius in plan.water {
+    @pens[pen].note(:swam(date, celsius.map(degrees => Int(degrees))))
+    if celsius is some(degrees) {
+      @files.temperatures.add("{day(date)},P{pen + 1},{degrees},measured\n")
+    }
+  }
+}
+
+fn Model.give(edit self, planned: Dose?, date: Int) {
+  dose = planned else return
+  if @pens[dose.pen].fish == 0 { return }
+  @pens[dose.pen].note(:dosed(date, dose.medicine, dose.withdrawal))
+  row = "P{dose.pen + 1},{dose.medicine.name},{day(date)},{day(date)},{dose.withdrawal}\n"
+  if not @files.treatments.contains(row) { @files.treatments.add(row) }
+}
+
+fn quiet_day() -> Plan {
+  Plan { stocked: none, moves: [none, none], dose: none, died: none, water: [none, none, none] }
+}
+
+// The diaries can double with each move.
+type Plans = List<Plan> where it.size <= 12
+
+test "counts, blocks and the groups that are named match the model" (plans: Plans) {
+  // The first day has fish, and the last has a record, so that the projection covers every plan.
+  first = Plan { ..quiet_day(), stocked: (0, :a) }
+  last = Plan { ..quiet_day(), stocked: (1, :b) }
+  var model = Model {}
+  for at, plan in [first] + plans + [last, quiet_day()] { model.play(at + 1, plan) }
+
+  for pen, outlook in project(model.files.farm()) {
+    expect outlook.days.size == model.expected.size
+    for at, actual in outlook.days {
+      expected = model.expected[at][pen]
+      expect actual.fish == expected.fish
+      expect (actual.kilograms - F64(expected.fish)).abs() < 1e-9
+      expect (actual.status is :clear)
+        == (expected.fish > 0 and expected.owed.all(owed => owed is none))
+      :blocked(holds) = actual.status else continue
+      owed = Group.all.map(group => {
+        holds.first_where(hold => hold.group == group.name).map(hold => hold.owed.to_int(:floor))
+      })
+
+      expect owed == expected.owed
+    }
+  }
+}
