@@ -1,5 +1,7 @@
 // The daily projection, which leaves out the days when a pen is empty.
+import csv
 import unicode
+import ./harvest
 import ./projection { Day, Outlook }
 import ./wording { degrees, kilograms }
 
@@ -25,6 +27,37 @@ pub fn text(outlook: Outlook) -> Text {
   if rows.size == 1 { return "" }
   table = unicode.format_table(rows, [:left, :right, :left, :right, :right, :right, :right, :right])
   "Pen {outlook.pen}\n{table}\n"
+}
+
+// The same days for a spreadsheet. An unknown value is an empty cell.
+pub fn spreadsheet(outlooks: [Outlook]) -> Text {
+  var sheet = csv.Writer.for_people(',', line_ending: :lf)
+  sheet.write_row([
+    "date", "pen", "temp_c", "source", "fish", "deaths", "mean_g", "biomass_kg", "feed_kg",
+    "outside_table", "harvest", "earliest_harvest",
+  ])
+  for outlook in outlooks {
+    earliest = harvest.earliest(outlook.days).map(at => "{outlook.days[at].date}") else ""
+    for day in outlook.days {
+      if day.status is :empty { continue }
+      sheet.write_row([
+        "{day.date}",
+        outlook.pen,
+        day.temperature.map(reading => degrees(reading.celsius)) else "",
+        day.temperature.map(reading => "{reading.source.name}") else "",
+        "{day.fish}",
+        "{day.deaths}",
+        mean_grams(day).to_fixed(1),
+        day.kilograms.to_fixed(1),
+        day.feed_kilograms.map(feed => feed.to_fixed(1)) else "",
+        if day.is_beyond_table { "yes" } else { "no" },
+        wording.status(day),
+        earliest,
+      ])
+    }
+  }
+
+  sheet.take_text()
 }
 
 fn mean_grams(day: Day) -> F64 { day.kilograms / F64(day.fish) * 1000.0 }

@@ -14,11 +14,16 @@ import ./summary
 // cleared its medication. FOLDER holds pens.csv, stock.csv, deaths.csv, transfers.csv,
 // treatments.csv, temperatures.csv and growth.csv.
 type Command =
-  | project(folder: cli.File)  // print each pen's days and its earliest harvest date
+  | project(folder: cli.File, Output)  // print each pen's days and its earliest harvest date
   // exit with 0 if PEN may be harvested on DATE, and 1 if not
   | check(folder: cli.File, pen: Text, date: Date)
 
+data Output {
+  csv: Bool,  // print the days as CSV, for a spreadsheet
+}
+
 Command is cli.Cli
+Output is cli.Cli
 
 const no_harvest: u8 = 1
 const trouble: u8 = 2
@@ -38,8 +43,9 @@ fn print_report(outlooks: [Outlook]) {
 
 fn run(command: Command) -> u8 {
   match command {
-    :project(folder) => {
-      print_report(load(folder))
+    :project(folder, output) => {
+      outlooks = load(folder)
+      if output.csv { io.write_stdout(daily.spreadsheet(outlooks)) } else { print_report(outlooks) }
       0
     }
     :check(folder, pen, date) => {

@@ -90,3 +90,21 @@ test "check counts no day outside the records" with scenarios {
       == CommandResult { exit_code: 1, stdout: "Pen P2 on 2026-12-31: no fish on record.\n" }
   })
 }
+
+// The CSV library quotes every cell of a row that has a minus sign, to guard against formulas.
+test "prints the days as CSV" with scenarios {
+  files = Files {
+    treatments: "P1,Slice,2027-01-01,2027-01-01,5",
+    temperatures: steady("P1", 1, 1, -1) + steady("P1", 2, 2, 10, "forecast"),
+  }
+
+  with_farm(files, () => {
+    expect run_command("project farm --csv").stdout == """
+      date,pen,temp_c,source,fish,deaths,mean_g,biomass_kg,feed_kg,outside_table,harvest,earliest_harvest
+      "2027-01-01","P1","-1","measured","1000","0","1000.0","1000.0","10.0","yes","BLOCKED by A (Slice, 5 degree-days to go)","2027-01-03"
+      2027-01-02,P1,10,forecast,1000,0,1000.0,1000.0,10.0,no,"BLOCKED by A (Slice, 5 degree-days to go)",2027-01-03
+      2027-01-03,P1,,,1000,0,1000.0,1000.0,,no,clear on forecast,2027-01-03
+
+      """
+  })
+}
