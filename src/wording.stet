@@ -17,15 +17,30 @@ pub fn longest_by_group(holds: [Hold]) -> List<Hold> {
 }
 
 pub fn blockers(holds: [Hold]) -> Text {
-  longest_by_group(holds)
-    .map(hold => "{hold.group} ({hold.medicine}, {degrees(hold.owed)} degree-days to go)")
-    .join(", ")
+  longest_by_group(holds).map(hold => blocker(hold)).join(", ")
+}
+
+fn blocker(hold: Hold) -> Text {
+  "{hold.group} ({hold.medicine}, {degrees(hold.owed)} degree-days to go)"
+}
+
+// A daily row has room for a few groups. `check` names them all.
+const groups_per_row = 3
+
+fn first_blockers(holds: [Hold]) -> Text {
+  longest = longest_by_group(holds)
+  named = longest.first_items(groups_per_row).map(hold => blocker(hold)).join(", ")
+  if longest.size > groups_per_row {
+    "{named} and {longest.size - groups_per_row} more"
+  } else {
+    named
+  }
 }
 
 pub fn status(day: Day) -> Text {
   match day.status {
     :empty => "empty"
-    :blocked(holds) => "BLOCKED by {blockers(holds)}"
+    :blocked(holds) => "BLOCKED by {first_blockers(holds)}"
     :clear => if day.rests_on_forecast { "clear on forecast" } else { "clear" }
   }
 }

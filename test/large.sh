@@ -1,0 +1,49 @@
+#!/bin/sh
+# Runs a farm far larger than a real site: 50 pens for three years, with a transfer every day, so
+# that the groups spread through the pens. Nobody dies, so every day must have all of the fish.
+set -eu
+
+mkdir farm
+cp "$(dirname "$0")/../example/growth.csv" farm/
+awk -v pens=50 'BEGIN {
+  print "pen,daily_mortality_pct" > "farm/pens.csv"
+  print "date,pen,group,count,weight_g" > "farm/stock.csv"
+  print "date,pen,count" > "farm/deaths.csv"
+  print "date,from,to,count" > "farm/transfers.csv"
+  print "pen,medicine,first_dose,last_dose,withdrawal_degree_days" > "farm/treatments.csv"
+  print "date,pen,temp_c,source" > "farm/temperatures.csv"
+  for (pen = 0; pen < pens; pen++) {
+    print "P" pen ",0" > "farm/pens.csv"
+    print "2025-01-01,P" pen ",G" pen ",100000,100" > "farm/stock.csv"
+  }
+
+  srand(1)
+  split("31 28 31 30 31 30 31 31 30 31 30 31", lengths)
+  for (year = 2025; year <= 2027; year++) for (month = 1; month <= 12; month++) {
+    for (day = 1; day <= lengths[month]; day++) {
+      date = sprintf("%d-%02d-%02d", year, month, day)
+      source = year < 2027 ? "measured" : "forecast"
+      for (pen = 0; pen < pens; pen++) {
+        printf "%s,P%d,%.1f,%s\n", date, pen, 4 + rand() * 8, source > "farm/temperatures.csv"
+      }
+
+      from = int(rand() * pens)
+      to = (from + 1 + int(rand() * (pens - 1))) % pens
+      print date ",P" from ",P" to ",77" > "farm/transfers.csv"
+      print "P" int(rand() * pens) ",M" day % 3 "," date "," date ",500" > "farm/treatments.csv"
+    }
+  }
+}'
+
+"$PROGRAM" project farm > report
+grep -q 'Earliest harvest' report
+
+"$PROGRAM" project farm --csv > days.csv
+awk -F, 'NR > 1 { fish[$1] += $5 } END {
+  for (date in fish) {
+    days++
+    if (fish[date] != 5000000) { print date " has " fish[date] " fish"; exit 1 }
+  }
+
+  if (days != 1096) { print "there are " days " days"; exit 1 }
+}' days.csv
