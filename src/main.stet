@@ -34,18 +34,21 @@ fn load(folder: cli.File) -> List<Outlook> {
   projection.project(farm)
 }
 
+// This ends the program quietly if the reader has gone, as `| head` does.
+fn print(text: Str) { io.with_stdout(add => add(text)) }
+
 fn print_report(outlooks: [Outlook]) {
-  for outlook in outlooks { io.write_stdout(daily.text(outlook)) }
+  for outlook in outlooks { print(daily.text(outlook)) }
 
   // This comes last, so that it stays on the screen.
-  io.write_stdout(summary.text(outlooks))
+  print(summary.text(outlooks))
 }
 
 fn run(command: Command) -> u8 {
   match command {
     :project(folder, output) => {
       outlooks = load(folder)
-      if output.csv { io.write_stdout(daily.spreadsheet(outlooks)) } else { print_report(outlooks) }
+      if output.csv { print(daily.spreadsheet(outlooks)) } else { print_report(outlooks) }
       0
     }
     :check(folder, pen, date) => {
@@ -53,7 +56,7 @@ fn run(command: Command) -> u8 {
       outlook = outlooks.first_where(each => each.pen == pen)
         else fail Sheet.pens.problem("there's no pen {pen}")
       answer = booking.check(outlook, date)
-      io.write_stdout(answer.text)
+      print(answer.text)
       if answer.may_harvest { 0 } else { no_harvest }
     }
   }

@@ -1,5 +1,5 @@
 // These tests run the real main on a simulated machine.
-import server/scenarios { CommandResult, run_command, write_file }
+import server/scenarios { CommandResult, run_command, start_command, write_file }
 import ./helpers { Files, steady }
 import ./sheet { Sheet }
 
@@ -106,5 +106,13 @@ test "prints the days as CSV" with scenarios {
       2027-01-03,P1,,,1000,0,1000.0,1000.0,,no,clear on forecast,2027-01-03
 
       """
+  })
+}
+
+test "a reader that goes away ends the tool with 141" with scenarios {
+  with_farm(mixed_farm(), () => {
+    process = start_command("project farm")
+    process.close_output()
+    expect process.wait_for_exit(1m) == 141
   })
 }
