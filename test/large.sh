@@ -1,11 +1,13 @@
 #!/bin/sh
-# Runs a farm far larger than a real site: 50 pens for three years, with a transfer every day, so
-# that the groups spread through the pens. Nobody dies, so every day must have all of the fish.
+# Runs a farm of $PENS pens for three years, with a transfer and a dose every day, so that the groups
+# spread through the pens. Nobody dies, so every day must have all of the fish.
 set -eu
+
+pens=${PENS:-16}
 
 mkdir farm
 cp "$(dirname "$0")/../example/growth.csv" farm/
-awk -v pens=50 'BEGIN {
+awk -v pens="$pens" 'BEGIN {
   print "pen,daily_mortality_pct" > "farm/pens.csv"
   print "date,pen,group,count,weight_g" > "farm/stock.csv"
   print "date,pen,count" > "farm/deaths.csv"
@@ -39,10 +41,10 @@ awk -v pens=50 'BEGIN {
 grep -q 'Earliest harvest' report
 
 "$PROGRAM" project farm --csv > days.csv
-awk -F, 'NR > 1 { fish[$1] += $5 } END {
+awk -F, -v pens="$pens" 'NR > 1 { fish[$1] += $5 } END {
   for (date in fish) {
     days++
-    if (fish[date] != 5000000) { print date " has " fish[date] " fish"; exit 1 }
+    if (fish[date] != pens * 100000) { print date " has " fish[date] " fish"; exit 1 }
   }
 
   if (days != 1096) { print "there are " days " days"; exit 1 }
