@@ -116,3 +116,30 @@ test "a reader that goes away ends the tool with 141" with scenarios {
     expect process.wait_for_exit(1m) == 141
   })
 }
+
+// Changes one character of a file, or cuts the file off there.
+test "a damaged file is refused or reported on, and never crashes the program" (
+  damaged: Sheet,
+  position: u16,
+  new_byte: Ascii?,
+) {
+  var bytes = copy mixed_farm().text(damaged).bytes
+  at = Int(position) % bytes.size
+  if new_byte is some(byte) { bytes[at] = byte } else { bytes.truncate(at) }
+  text = bytes.into_text() else panic("the files are ASCII")
+
+  farm = Farm.read(sheet => if sheet == damaged {
+    text
+  } else {
+    mixed_farm().text(sheet)
+  }) catch _ {
+    return
+  }
+
+  // A changed century is valid, but takes too long here. slow/largest.sh runs one.
+  (first, last) = farm.period() catch _ { return }
+  if last.year - first.year >= 100 { return }
+
+  outlooks = projection.project(farm) catch _ { return }
+  expect summary.text(outlooks).starts_with("Pen")
+}
