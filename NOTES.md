@@ -26,3 +26,31 @@ line here says otherwise.
    their degree-days go on at the new pen's temperature.
 5. A day with no temperature never counts toward clearance.
 6. A record that can't be right stops the run. It's never skipped, least of all a medication record.
+
+## Other rules
+- A dose from before a pen's starting count applies to that count's fish, at that pen's
+  temperatures. If they were elsewhere then, start them in that pen and record the transfer.
+- Any other dose in an empty pen is refused. If a course follows its fish to a new pen, it needs a
+  row for each pen.
+- A new dose of a medicine restarts its count, but never shortens what's owed. Different medicines
+  are counted side by side.
+- On the day of a transfer, the moved fish count the new pen's temperature.
+- A pen that treated fish leave is blocked for that day, even if it's refilled with clean ones.
+- A pen's withdrawals end early only if transfers or recorded deaths empty it. Expected mortality
+  never takes the last fish.
+- Deaths come from every group in proportion. Expected deaths are whole fish, and the fractions
+  carry over to the next day.
+- `all` leaves that day's recorded dead behind, unless a later transfer that day refills the pen.
+- A measured temperature beats a forecast, and then a pen's own beats `*`. Two of the same kind for
+  one pen and day are refused. A row with an empty `temp_c` is the same as no row.
+- On a day with no temperature the fish don't grow and their feed is unknown. The report says so.
+- Beyond the growth table, its nearest edge is used. The report says so.
+- Fish that rejoin their own group share its mean weight from then on. Other groups keep their own.
+- The report leaves out a pen's empty days, and a pen that ends empty has no earliest harvest.
+- A daily row names the three groups that owe the most. `check` names them all.
+- After the projection ends, `check` gives the status of its last day.
+- Names are compared exactly, apart from spaces around them.
+- A temperature is from -5 to 35 °C, which keeps out most Fahrenheit values and sensor error codes.
+  Temperatures and degree-days have at most three decimals, and mortality six.
+- To keep the arithmetic exact, a farm has at most a trillion fish, and a withdrawal is at most a
+  million degree-days.
