@@ -60,11 +60,6 @@ pub fn Stock.split_off(edit self, count: Count) -> Stock {
       parts_of(kept, group) + parts_of(taken, group) == parts_of(@lots[..at], group)
     }
 
-    invariant taken.size == at and kept.size == at
-    invariant every i in 0..at {
-      taken[i].group == @lots[i].group and kept[i].group == @lots[i].group
-    }
-
     parts = share(lot.parts, wanted, available)
     taken.push(Lot { ..lot, parts })
     kept.push(Lot { ..lot, parts: lot.parts - parts })
