@@ -106,9 +106,9 @@ pub fn Pen.grow(edit self, grown: fn(F64) -> F64) {
   @stock.grow(grown)
 }
 
-pub fn Pen.count_degrees(edit self, day: Date, temperature: Celsius?) {
+pub fn Pen.count_degrees(edit self, temperature: Celsius?) {
   claim identical(@stock, old @stock)
-  claim @ledger.holds == (old @ledger.holds).filter_map(hold => hold.after_day(day, temperature))
+  claim @ledger.holds == (old @ledger.holds).filter_map(hold => hold.after_day(temperature))
 
-  @ledger.end_day(day, temperature)
+  @ledger.end_day(temperature)
 }

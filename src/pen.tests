@@ -9,6 +9,7 @@ fn pen_of(group: Str, count: Count) -> Pen {
 fn treated_pen(count: Count) -> Pen {
   var pen = pen_of("A", count)
   pen.dose(day(1), "Slice", 100)
+  pen.count_degrees(10)  // This ends the day of the dose.
   pen
 }
 
@@ -24,10 +25,10 @@ test "a dose reaches every group in the pen, and none that comes later" {
 
 test "moved fish go on counting at the new pen's temperature" {
   var from = treated_pen(10), to = pen_of("B", 10)
-  from.count_degrees(day(2), 10)
+  from.count_degrees(10)
   transfer(edit from, edit to, 1)
-  from.count_degrees(day(3), 10)
-  to.count_degrees(day(3), 4)
+  from.count_degrees(10)
+  to.count_degrees(4)
   expect from.owed() == ["A 80.000"]
   expect to.owed() == ["A 86.000"]
 }
@@ -35,8 +36,8 @@ test "moved fish go on counting at the new pen's temperature" {
 test "a group that's joined again waits for its slowest fish" {
   var warm = treated_pen(10), cold = Pen.empty()
   transfer(edit warm, edit cold, 5)
-  warm.count_degrees(day(2), 12)
-  cold.count_degrees(day(2), 4)
+  warm.count_degrees(12)
+  cold.count_degrees(4)
   transfer(edit cold, edit warm, 5)
   expect warm.owed() == ["A 96.000"]
   expect cold.owed().is_empty()

@@ -97,7 +97,7 @@ fn Run.catch_up(edit self, id: PenId, today: Date) {
   for date in first_dose.through(today) {
     if date == today { break }
     @give_doses(id, date)
-    @pens[id].count_degrees(date, @temperatures.on(date, id)?.celsius)
+    @pens[id].count_degrees(@temperatures.on(date, id)?.celsius)
   }
 }
 
@@ -160,7 +160,7 @@ fn Run.finish_day(edit self, id: PenId, date: Date, events: Events) -> Day {
     @pens[id].grow(grams => grams * (1.0 + growth.rates_for(grams, degrees).growth / 100.0))
   }
 
-  @pens[id].count_degrees(date, celsius)
+  @pens[id].count_degrees(celsius)
   Day { date, fish, kilograms, temperature, deaths, feed_kilograms, is_beyond_table, status }
 }
 

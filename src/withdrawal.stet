@@ -9,20 +9,26 @@ pub type DegreeDays = Decimal(3)
 pub type Celsius = DegreeDays where -5 <= it <= 35
 
 // A withdrawal that some of a group's fish haven't finished.
-pub data Hold { group: Text, medicine: Text, last_dose: Date, owed: DegreeDays }
+pub data Hold {
+  group: Text,
+  medicine: Text,
+  last_dose: Date,
+  owed: DegreeDays,
+  is_dosed_today: Bool = true,
+}
 
-// Fish in one pen share its temperature, so `other` can't outlast a hold that covers it. The dates
-// have to be equal, because on the day of its dose a hold ignores both warmth and frost.
+// Fish in one pen share its temperature, so `other` can't outlast a hold that covers it. A hold
+// that's dosed today ignores both warmth and frost, so it can only be compared with another such.
 pub fn Hold.covers(self, other: Hold) -> Bool {
   @group == other.group
     and @medicine == other.medicine
-    and @last_dose == other.last_dose
+    and @is_dosed_today == other.is_dosed_today
     and @owed >= other.owed
 }
 
-// Returns what's left of the hold once `day` has ended, or none if the fish have cleared.
-pub fn Hold.after_day(self, day: Date, temperature: Celsius?) -> Hold? {
-  spec left = if temperature is some(degrees) and day > @last_dose {
+// Returns what's left of the hold once the day has ended, or none if the fish have cleared.
+pub fn Hold.after_day(self, temperature: Celsius?) -> Hold? {
+  spec left = if temperature is some(degrees) and not @is_dosed_today {
     @owed.units - degrees.units
   } else {
     @owed.units
@@ -34,17 +40,18 @@ pub fn Hold.after_day(self, day: Date, temperature: Celsius?) -> Hold? {
       and hold.group == @group
       and hold.medicine == @medicine
       and hold.last_dose == @last_dose
+      and not hold.is_dosed_today
   }
 
   var owed = @owed
-  if temperature is some(degrees) and day > @last_dose { owed -= degrees }
-  if owed <= 0 { none } else { Hold { ..self, owed } }
+  if temperature is some(degrees) and not @is_dosed_today { owed -= degrees }
+  if owed <= 0 { none } else { Hold { ..self, owed, is_dosed_today: false } }
 }
 
-pub proof fn cover_lasts(kept: Hold, dropped: Hold, day: Date, temperature: Celsius?) {
+pub proof fn cover_lasts(kept: Hold, dropped: Hold, temperature: Celsius?) {
   require kept.covers(dropped)
-  claim if dropped.after_day(day, temperature) is some(left) {
-    kept.after_day(day, temperature) is some(cover) and cover.covers(left)
+  claim if dropped.after_day(temperature) is some(left) {
+    kept.after_day(temperature) is some(cover) and cover.covers(left)
   }
 }
 
@@ -95,15 +102,15 @@ pub fn Ledger.add_all(edit self, other: Ledger) {
   for hold in other.holds { @add(hold) }
 }
 
-pub fn Ledger.end_day(edit self, day: Date, temperature: Celsius?) {
-  claim @holds == (old @holds).filter_map(hold => hold.after_day(day, temperature))
+pub fn Ledger.end_day(edit self, temperature: Celsius?) {
+  claim @holds == (old @holds).filter_map(hold => hold.after_day(temperature))
 
   // A day with no temperature brings no fish any closer to clearing.
   claim if temperature is none {
     every hold in old @holds {
-      if hold.owed > 0 { @holds.has(hold) }
+      if hold.owed > 0 { @holds.has(Hold { ..hold, is_dosed_today: false }) }
     }
   }
 
-  @holds = @holds.filter_map(hold => hold.after_day(day, temperature))
+  @holds = @holds.filter_map(hold => hold.after_day(temperature))
 }
