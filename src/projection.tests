@@ -177,6 +177,27 @@ test "a dose from before the starting count still has to be waited out" {
     .ends_with("- A20 A10 clear")
 }
 
+test "every course from before the starting count is waited out, and not just the latest" {
+  long = "P1,Slice,2026-12-27,2026-12-28,60\n"
+  short = "P1,Salmosan,2026-12-30,2026-12-30,10\n"
+  files = Files {
+    treatments: each(long + short, short + long),
+    temperatures: steady("P1", -9, 3, 10),
+  }
+
+  expect statuses(files, 0) == "- - - - - A30 A20 A10 clear"
+}
+
+test "the days before a starting count are counted at that pen's own temperatures" {
+  files = Files {
+    stock: "2027-01-01,P1,A,10,1000\n2027-01-01,P2,B,10,1000",
+    treatments: "P2,Slice,2026-12-28,2026-12-28,12",
+    temperatures: steady("P1", -3, 2, 20) + steady("P2", -3, -2, 3) + steady("P2", 0, 2, 4),
+  }
+
+  expect statuses(files, 1) == "- - - - B5 B1 clear"
+}
+
 test "fish that are stocked later don't inherit a pen's earlier doses" {
   files = Files {
     stock: "2027-01-01,P1,A,10,1000\n2027-01-02,P1,B,10,1000",
