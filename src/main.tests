@@ -76,6 +76,54 @@ test "check allows a harvest only on a clear day" with scenarios {
   })
 }
 
+test "check and the summary name every group that blocks a pen, the longest first" with scenarios {
+  // Each group is dosed in a pen of its own, and then they all join the untreated A.
+  files = Files {
+    pens: "P1,0\nP2,0\nP3,0\nP4,0\nP5,0",
+    stock: [(1, "A"), (2, "B"), (3, "C"), (4, "D"), (5, "E")]
+      .map(((pen, group)) => "2027-01-01,P{pen},{group},10,1000")
+      .join("\n"),
+    treatments: [(2, 20), (3, 40), (4, 10), (5, 30)]
+      .map(((pen, owed)) => "P{pen},Slice,2027-01-01,2027-01-01,{owed}")
+      .join("\n"),
+    transfers: [2, 3, 4, 5].map(pen => "2027-01-02,P{pen},P1,all").join("\n"),
+  }
+
+  groups = "C (Slice, 40 degree-days to go), E (Slice, 30 degree-days to go), "
+    + "B (Slice, 20 degree-days to go), D (Slice, 10 degree-days to go)"
+  with_farm(files, () => {
+    expect run_command("check farm P1 2027-01-02") == CommandResult {
+      exit_code: 1,
+      stdout: "Pen P1 on 2027-01-02: BLOCKED by {groups}.\n"
+        + "The records give it no harvest date yet.\n",
+    }
+
+    expect run_command("project farm").stdout.contains("  {groups}\nP2   none: empty\n")
+  })
+}
+
+test "a harvest date is marked if any clear day from then on rests on a forecast" with scenarios {
+  files = each(
+    // The first clear day needs the forecast, and by the next the measurements are enough.
+    Files {
+      treatments: "P1,Slice,2027-01-01,2027-01-01,10",
+      temperatures: steady("*", 2, 2, 10, "forecast") + steady("*", 3, 4, 10),
+    },
+    // The measurements clear the pen, and then fish arrive that only a forecast has cleared.
+    Files {
+      stock: "2027-01-01,P1,A,10,1000\n2027-01-01,P2,B,10,1000",
+      treatments: "P1,Slice,2027-01-01,2027-01-01,10\nP2,Slice,2027-01-01,2027-01-01,10",
+      transfers: "2027-01-04,P2,P1,5",
+      temperatures: steady("P1", 2, 2, 10) + steady("P2", 2, 2, 10, "forecast"),
+    },
+  )
+  with_farm(files, () => {
+    expect run_command("project farm").stdout.contains("\nP1   2027-01-03 (forecast) ")
+    expect run_command("check farm P1 2027-01-02").stdout
+      .ends_with("Its earliest harvest is 2027-01-03 (forecast).\n")
+  })
+}
+
 test "check counts no day outside the records" with scenarios {
   with_farm(mixed_farm(), () => {
     expect run_command("check farm P2 9999-12-31") == CommandResult {
