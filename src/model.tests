@@ -14,6 +14,7 @@ type Medicine = slice | salmosan
 type Withdrawal = Int where 0 <= it <= 25
 type Water = Int where -2 <= it <= 12
 type Fraction = one | half | all_but_one | all
+type Rows = missing | blank | measured(Water) | forecast(Water) | both(Water, Water)
 type CourseDays = Int where 1 <= it <= 4
 
 data Move { from: PenNumber, to: PenNumber, fraction: Fraction, prefers_all: Bool }
@@ -24,10 +25,21 @@ data Plan {
   moves: [Move?; 2],
   dose: Dose?,
   died: (PenNumber, Fraction)?,
-  water: [Water?; pen_count],
+  water: [Rows; pen_count],
+  farm_water: Rows,
 }
 
-type Entry = dosed(date: Int, medicine: Medicine, withdrawal: Int) | swam(date: Int, celsius: Int?)
+fn Rows.measurement(self) -> Int? {
+  if self is :measured(degrees) | :both(degrees, _) { degrees } else { none }
+}
+
+fn Rows.prediction(self) -> Int? {
+  if self is :forecast(degrees) | :both(_, degrees) { degrees } else { none }
+}
+
+type Entry =
+  | dosed(date: Int, medicine: Medicine, withdrawal: Int)
+  | swam(date: Int, measured: Int?, forecast: Int?)
 
 data Batch { group: Group, diary: List<Entry> }
 
@@ -45,7 +57,7 @@ data Course { dose: Dose, start: Int, dates: List<Int> = [] }
 data Made { move: Move, count: Int, left: Int }
 
 // The most that the batch owes for any dose that it hasn't yet waited out.
-fn Batch.owed(self) -> Int? {
+fn Batch.owed(self, trusts_forecasts: Bool = true) -> Int? {
   var debts = List<Int>()
   for at, entry in @diary {
     :dosed(dose_date, medicine, withdrawal) = entry else continue
@@ -56,7 +68,8 @@ fn Batch.owed(self) -> Int? {
         is_over = true
       }
 
-      :swam(date, celsius) = later else continue
+      :swam(date, measured, forecast) = later else continue
+      celsius = if trusts_forecasts { measured else forecast } else { measured }
       if date > dose_date and celsius is some(degrees) { sum += degrees }
       if sum >= withdrawal { is_over = true }
     }
@@ -87,7 +100,7 @@ fn ModelPen.note(edit self, entry: Entry) {
 }
 
 // What the report should say of a pen on a day. `owed` is by group.
-data Expected { fish: Int, owed: List<Int?> }
+data Expected { fish: Int, owed: List<Int?>, owes_by_measurements: Bool }
 
 // Plays the plans, writing as files the records that are possible.
 data Model {
@@ -118,7 +131,8 @@ fn Model.play(edit self, date: Int, plan: Plan) {
       batches.filter(batch => batch.group == group).filter_map(batch => batch.owed()).max()
     })
 
-    Expected { fish: @pens[pen].fish, owed }
+    owes_by_measurements = batches.any(batch => batch.owed(trusts_forecasts: false) is not none)
+    Expected { fish: @pens[pen].fish, owed, owes_by_measurements }
   }))
 
   var recorded_dead = List.filled(pen_count, 0)
@@ -129,11 +143,12 @@ fn Model.play(edit self, date: Int, plan: Plan) {
   }
 
   @write_transfers(date, made, recorded_dead)
-  for pen, celsius in plan.water {
-    @pens[pen].note(:swam(date, celsius.map(degrees => Int(degrees))))
-    if celsius is some(degrees) {
-      @files.temperatures.add("{day(date)},P{pen + 1},{degrees},measured\n")
-    }
+  @write_temperatures(date, "*", plan.farm_water)
+  for pen, rows in plan.water {
+    @write_temperatures(date, "P{pen + 1}", rows)
+    measured = rows.measurement() else plan.farm_water.measurement()
+    forecast = rows.prediction() else plan.farm_water.prediction()
+    @pens[pen].note(:swam(date, measured, forecast))
   }
 }
 
@@ -184,6 +199,13 @@ fn Model.write_transfers(edit self, date: Int, made: [Made], recorded_dead: [Int
   }
 }
 
+fn Model.write_temperatures(edit self, date: Int, pen: Str, rows: Rows) {
+  edit file = @files.temperatures
+  if rows is :blank { file.add("{day(date)},{pen},,measured\n") }
+  if rows.measurement() is some(degrees) { file.add("{day(date)},{pen},{degrees},measured\n") }
+  if rows.prediction() is some(degrees) { file.add("{day(date)},{pen},{degrees},forecast\n") }
+}
+
 // Ends every course, and writes its row.
 fn Model.write_treatments(edit self) {
   for pen in 0..pen_count { @forget_past(pen) }
@@ -199,7 +221,14 @@ fn Model.write_treatments(edit self) {
 }
 
 fn quiet_day() -> Plan {
-  Plan { stocked: none, moves: [none, none], dose: none, died: none, water: [none, none, none] }
+  Plan {
+    stocked: none,
+    moves: [none, none],
+    dose: none,
+    died: none,
+    water: [:missing; pen_count],
+    farm_water: :missing,
+  }
 }
 
 // The diaries can double with each move.
@@ -225,6 +254,7 @@ test "counts, blocks and the groups that are named match the model" (
       expect (actual.kilograms - F64(expected.fish)).abs() < 1e-9
       expect (actual.status is :clear)
         == (expected.fish > 0 and expected.owed.all(owed => owed is none))
+      expect actual.rests_on_forecast == (actual.status is :clear and expected.owes_by_measurements)
       :blocked(holds) = actual.status else continue
       owed = Group.all.map(group => {
         holds.first_where(hold => hold.group == group.name).map(hold => hold.owed.to_int(:floor))
