@@ -15,7 +15,30 @@ type Withdrawal = Int where 0 <= it <= 25
 type Water = Int where -2 <= it <= 12
 type Fraction = one | half | all_but_one | all
 type Rows = missing | blank | measured(Water) | forecast(Water) | both(Water, Water)
+type Kilograms = Int where 1 <= it <= 4
 type CourseDays = Int where 1 <= it <= 4
+
+table DeathRate | percent: Str | per_thousand: Int {
+  zero          | "0"          | 0
+  low           | "4.5"        | 45
+  high          | "30"         | 300
+  total         | "100"        | 1000
+}
+
+// What's the same on every day. If `weights` is given, it has each pen's weight for new stock, and
+// the fish grow. Otherwise they all stay at 1 kg.
+data Setup {
+  first_pen: PenNumber,
+  mortality: [DeathRate; pen_count],
+  weights: [Kilograms; pen_count]?,
+}
+
+// Returns the percentages of growth and of feed. growth.csv has just the corners of this surface.
+fn Setup.rates(self, kilograms: F64, celsius: Int) -> (F64, F64) {
+  if @weights is none { return (0.0, 1.0) }
+  (weight, warmth) = (kilograms.clamp(1.5, 3.5), F64(celsius.clamp(0, 10)))
+  (1.0 + warmth * (4.0 - weight) / 2.0, 5.0 - weight + warmth * weight / 4.0)
+}
 
 data Move { from: PenNumber, to: PenNumber, fraction: Fraction, prefers_all: Bool }
 data Dose { pen: PenNumber, medicine: Medicine, withdrawal: Withdrawal, days: CourseDays }
@@ -43,9 +66,14 @@ type Entry =
 
 data Batch { group: Group, diary: List<Entry> }
 
+// One group's part of a pen.
+data Share { fish: F64 = 0.0, kilograms: F64 = 0.0 }
+
 data ModelPen {
   fish: Int = 0,
   batches: List<Batch> = [],
+  shares: List<Share> = Group.all.map(_ => Share {}),
+  thousandths_dying: Int = 0,
   // Until the pen has had fish, this is the diary that a starting count would come with.
   past: List<Entry>? = List<Entry>(),
 }
@@ -89,9 +117,48 @@ fn ModelPen.part(self, fraction: Fraction) -> Int {
   }
 }
 
-fn ModelPen.lose(edit self, count: Int) {
+// Returns each group's part of the fish that went.
+fn ModelPen.lose(edit self, count: Int) -> List<Share> {
+  if count == 0 { return [] }
+  lost = @shares_of(count)
+  @shares = @shares_of(@fish - count)
   @fish -= count
-  if @fish == 0 { @batches.clear() }
+  if @fish == 0 { self = ModelPen { past: none } }
+  lost
+}
+
+fn ModelPen.shares_of(self, count: Int) -> List<Share> {
+  part = F64(count) / F64(@fish)
+  @shares.map(share => Share { fish: share.fish * part, kilograms: share.kilograms * part })
+}
+
+fn Share.add(edit self, other: Share) {
+  @fish += other.fish
+  @kilograms += other.kilograms
+}
+
+fn ModelPen.expect_deaths(edit self, rate: DeathRate) -> Int {
+  var dead = 0
+  @thousandths_dying += @fish * rate.per_thousand
+  while @thousandths_dying >= 1000 {
+    @thousandths_dying -= 1000
+    if @fish - dead > 1 { dead += 1 }
+  }
+
+  dead
+}
+
+fn ModelPen.feed(self, setup: Setup, celsius: Int) -> F64 {
+  @shares
+    .filter(share => share.fish > 0.0)
+    .sum(share => share.kilograms * setup.rates(share.kilograms / share.fish, celsius).1 / 100.0)
+}
+
+fn ModelPen.grow(edit self, setup: Setup, celsius: Int) {
+  for edit share in @shares {
+    if share.fish == 0.0 { continue }
+    share.kilograms *= 1.0 + setup.rates(share.kilograms / share.fish, celsius).0 / 100.0
+  }
 }
 
 fn ModelPen.note(edit self, entry: Entry) {
@@ -100,17 +167,36 @@ fn ModelPen.note(edit self, entry: Entry) {
 }
 
 // What the report should say of a pen on a day. `owed` is by group.
-data Expected { fish: Int, owed: List<Int?>, owes_by_measurements: Bool }
+data Expected {
+  fish: Int,
+  owed: List<Int?>,
+  owes_by_measurements: Bool,
+  kilograms: F64,
+  deaths: Int = 0,
+  feed: F64? = none,
+}
 
 // Plays the plans, writing as files the records that are possible.
 data Model {
+  setup: Setup,
   pens: List<ModelPen> = List.filled(pen_count, ModelPen {}),
   courses: List<Course> = [],
   files: Files = Files { stock: "" },
   expected: List<List<Expected>> = [],
 }
 
-fn Model.play(edit self, date: Int, plan: Plan) {
+fn Model.new(setup: Setup) -> Model {
+  var files = Files { pens: "", stock: "", growth: "" }
+  for pen, rate in setup.mortality { files.pens.add("P{pen + 1},{rate.percent}\n") }
+  for (grams, celsius) in [(1500, 0), (1500, 10), (3500, 0), (3500, 10)] {
+    (growth, feed) = setup.rates(F64(grams) / 1000.0, celsius)
+    files.growth.add("{grams},{celsius},{growth},{feed}\n")
+  }
+
+  Model { setup, files }
+}
+
+fn Model.play(edit self, date: Int, plan: Plan, later: [Plan]) {
   if plan.stocked is some((pen, group)) { @stock(date, pen, group) }
   if plan.dose is some(dose) { @courses.push(Course { dose, start: date }) }
 
@@ -132,13 +218,13 @@ fn Model.play(edit self, date: Int, plan: Plan) {
     })
 
     owes_by_measurements = batches.any(batch => batch.owed(trusts_forecasts: false) is not none)
-    Expected { fish: @pens[pen].fish, owed, owes_by_measurements }
+    kilograms = @pens[pen].shares.sum(share => share.kilograms)
+    Expected { fish: @pens[pen].fish, owed, owes_by_measurements, kilograms }
   }))
 
   var recorded_dead = List.filled(pen_count, 0)
   if plan.died is some((pen, fraction)) {
     recorded_dead[pen] = @pens[pen].part(fraction)
-    @pens[pen].lose(recorded_dead[pen])
     @files.deaths.add("{day(date)},P{pen + 1},{recorded_dead[pen]}\n")
   }
 
@@ -149,14 +235,32 @@ fn Model.play(edit self, date: Int, plan: Plan) {
     measured = rows.measurement() else plan.farm_water.measurement()
     forecast = rows.prediction() else plan.farm_water.prediction()
     @pens[pen].note(:swam(date, measured, forecast))
+
+    is_recorded = ([plan] + later).any(each => each.died is some((named, _)) and named == pen)
+    @end_day(date, pen, measured else forecast, if is_recorded { recorded_dead[pen] } else { none })
   }
+}
+
+fn Model.end_day(edit self, date: Int, number: PenNumber, celsius: Int?, recorded_dead: Int?) {
+  edit pen = @pens[number]
+  edit expected = @expected[date - 1][number]
+  expected.feed = celsius.map(degrees => pen.feed(@setup, degrees))
+  expected.deaths = recorded_dead else pen.expect_deaths(@setup.mortality[number])
+  _ = pen.lose(expected.deaths)
+  if celsius is some(degrees) { pen.grow(@setup, degrees) }
 }
 
 fn Model.stock(edit self, date: Int, pen: PenNumber, group: Group) {
   diary = @pens[pen].past.take() else List<Entry>()
+  weight = @setup.weights.map(weights => Int(weights[pen])) else 1
   @pens[pen].fish += batch_size
+  @pens[pen].shares[Int(group)].add(Share {
+    fish: F64(batch_size),
+    kilograms: F64(batch_size * weight),
+  })
+
   @pens[pen].batches.push(Batch { group, diary })
-  @files.stock.add("{day(date)},P{pen + 1},{group.name},{batch_size},1000\n")
+  @files.stock.add("{day(date)},P{pen + 1},{group.name},{batch_size},{weight * 1000}\n")
 }
 
 fn Model.move(edit self, move: Move, count: Int) {
@@ -164,7 +268,8 @@ fn Model.move(edit self, move: Move, count: Int) {
   batches = copy @pens[move.from].batches
   @pens[move.to].batches.extend(batches)
   @pens[move.to].fish += count
-  @pens[move.from].lose(count)
+  moved = @pens[move.from].lose(count)
+  for group, share in moved { @pens[move.to].shares[group].add(share) }
 }
 
 // A pen that turns out to have no starting count had no fish to dose.
@@ -234,24 +339,30 @@ fn quiet_day() -> Plan {
 // The diaries can double with each move.
 type Plans = List<Plan> where it.size <= 12
 
-test "counts, blocks and the groups that are named match the model" (
-  first_pen: PenNumber,
+test "counts, weights, blocks and the groups that are named match the model" (
+  setup: Setup,
   plans: Plans,
 ) {
   // The first day has fish, and the last has a record, so that the projection covers every plan.
-  first = Plan { ..quiet_day(), stocked: (first_pen, :a) }
+  first = Plan { ..quiet_day(), stocked: (setup.first_pen, :a) }
   last = Plan { ..quiet_day(), stocked: (1, :b) }
-  var model = Model {}
-  for at, plan in [first] + plans + [last] { model.play(at + 1, plan) }
+  all_plans = [first] + plans + [last]
+  var model = Model.new(setup)
+  for at, plan in all_plans { model.play(at + 1, plan, later: all_plans[at + 1..]) }
   model.write_treatments()
-  model.play(plans.size + 3, quiet_day())
+  model.play(all_plans.size + 1, quiet_day(), later: [])
 
+  // The program rounds a group's part to a millionth of a fish, which shows if weights differ.
+  tolerance = if setup.weights is none { 1e-9 } else { 1e-3 }
   for pen, outlook in project(model.files.farm()) {
     expect outlook.days.size == model.expected.size
     for at, actual in outlook.days {
       expected = model.expected[at][pen]
       expect actual.fish == expected.fish
-      expect (actual.kilograms - F64(expected.fish)).abs() < 1e-9
+      expect actual.deaths == expected.deaths
+      expect (actual.kilograms - expected.kilograms).abs() < tolerance
+      expect (actual.feed_kilograms is none) == (expected.feed is none)
+      expect ((actual.feed_kilograms else 0.0) - (expected.feed else 0.0)).abs() < tolerance
       expect (actual.status is :clear)
         == (expected.fish > 0 and expected.owed.all(owed => owed is none))
       expect actual.rests_on_forecast == (actual.status is :clear and expected.owes_by_measurements)
