@@ -41,6 +41,17 @@ pub fn Temperatures.on(self, date: Date, pen: PenId) -> Reading? {
       and not @by_slot.has(Slot { date, pen: none, source })
   }
 
+  claim if result is some(reading) {
+    spec own = Slot { date, pen, source: reading.source }
+    spec farm_wide = Slot { date, pen: none, source: reading.source }
+    @by_slot.get(if @by_slot.has(own) { own } else { farm_wide }) == reading.celsius
+  }
+
+  claim if result?.source == :forecast {
+    not @by_slot.has(Slot { date, pen, source: :measured })
+      and not @by_slot.has(Slot { date, pen: none, source: :measured })
+  }
+
   @from(:measured, date, pen) else @from(:forecast, date, pen)
 }
 
@@ -53,6 +64,14 @@ fn Temperatures.from(self, source: Source, date: Date, pen: PenId) -> Reading? {
 pub fn Temperatures.last_date(self) -> Date? { @by_slot.map((slot, _) => slot.date).max() }
 
 pub fn Temperatures.without_forecasts(self) -> Temperatures {
+  // Every measurement is kept, and nothing else is.
+  claim every date: Date {
+    every pen: PenId {
+      result.on(date, pen)
+        == if @on(date, pen)?.source == :measured { @on(date, pen) } else { none }
+    }
+  }
+
   var by_slot = @by_slot
   by_slot.retain((slot, _) => slot.source is :measured)
   Temperatures { by_slot }
