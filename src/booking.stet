@@ -7,8 +7,9 @@ import ./wording { blockers, kilograms }
 pub data Answer { may_harvest: Bool, text: Text }
 
 pub fn check(outlook: Outlook, date: Date) -> Answer {
-  claim result.may_harvest
-    == (harvest.day_for(outlook.days, date) is some(day) and day.status is :clear)
+  claim result.may_harvest == any at, day in outlook.days {
+    harvest.is_latest(outlook.days, at, date) and day.status is :clear
+  }
 
   subject = "Pen {outlook.pen} on {date}"
   no_fish = Answer { may_harvest: false, text: "{subject}: no fish on record.\n" }

@@ -16,6 +16,20 @@ pub fn earliest(days: [Day]) -> Size? {
   if first < days.size { first } else { none }
 }
 
+// Whether `days[at]` is the last of the days up to `date`.
+pub spec fn is_latest(days: [Day], at: Int, date: Date) -> Bool {
+  0 <= at < days.size
+    and days[at].date <= date
+    and every later in at + 1..days.size { days[later].date > date }
+}
+
 // Returns the day whose status holds on `date`, or none before the records begin. After they end
 // there are no temperatures, so the last day's status stands.
-pub fn day_for(days: [Day], date: Date) -> read Day? { days.last_where(day => day.date <= date) }
+pub fn day_for(days: [Day], date: Date) -> read Day? {
+  claim (result is none) == every day in days { day.date > date }
+  claim if result is some(day) {
+    any at in 0..days.size { is_latest(days, at, date) and identical(day, days[at]) }
+  }
+
+  days.last_where(day => day.date <= date)
+}
