@@ -128,18 +128,52 @@ fn read_treatments(text: Str, roster: Roster) -> List<List<Course>> {
   courses
 }
 
+// Nothing happens to any fish before `first`.
+pub spec fn Farm.starts_by(self, first: Date) -> Bool {
+  every date, _ in @events { first <= date } and every courses in @courses {
+    every course in courses { first <= course.first_dose }
+  }
+}
+
+// Every record, of any kind, is from before `last`.
+pub spec fn Farm.ends_before(self, last: Date) -> Bool {
+  every date, _ in @events { date < last }
+    and every courses in @courses {
+      every course in courses { course.last_dose < last }
+    }
+    and every date: Date {
+      every pen: PenId { date < last or @temperatures.on(date, pen) is none }
+    }
+}
+
 // Returns the first and last dates to project. The last is the day after the last record, when
 // fish that cleared on that record's temperature can be harvested.
 pub fn Farm.period(self) -> (Date, Date) {
+  claim if succeeds {
+    result.0 < result.1 and @starts_by(result.0) and @ends_before(result.1)
+  }
+
   var dates = @events.keys()
-  for courses in @courses {
-    for course in courses { dates.extend([course.first_dose, course.last_dose]) }
+  for pen, courses in @courses {
+    invariant every date, _ in @events { dates.has(date) }
+    invariant every done in 0..pen {
+      every course in @courses[done] {
+        dates.has(course.first_dose) and dates.has(course.last_dose)
+      }
+    }
+
+    dates.append(courses.map(course => course.first_dose))
+    dates.append(courses.map(course => course.last_dose))
   }
 
   first = dates.min() else panic("a farm has some stock")
+  prove @starts_by(first)
   if @temperatures.last_date() is some(date) { dates.push(date) }
   last = dates.max() else panic("a farm has some stock")
-  (first, last.plus_days(1) else fail Problem { message: "a record's date is too late: {last}" })
+  end = last.plus_days(1) else fail Problem { message: "a record's date is too late: {last}" }
+  prove last < end
+  prove every date in dates { date < end }
+  (first, end)
 }
 
 // Returns the date of each pen's starting count. It has none if its first fish come by transfer.

@@ -27,25 +27,50 @@ pub data Day {
 pub data Outlook { pen: Text, days: List<Day> }
 
 pub fn project(farm: Farm) -> List<Outlook> {
+  // Each pen is reported under its own name, on every date of the period.
+  claim if succeeds { result.size == farm.roster.entries.size }
+  claim if succeeds {
+    spec (first, last) = farm.period()
+    every id, outlook in result {
+      outlook.pen == farm.roster.entries[id].pen and has_dates(outlook.days, first.through(last))
+    }
+  }
+
   var outlooks = farm.roster.entries.map(entry => Outlook { pen: entry.pen, days: [] })
 
   // A second run, without the forecasts, shows which clear days depend on them.
   measured = farm.temperatures.without_forecasts()
   var run = Run.new(farm, farm.temperatures), measured_run = Run.new(farm, measured)
   (first, last) = farm.period()
-  for date in first.through(last) {
+  dates = first.through(last)
+  for at, date in dates {
+    invariant outlooks.size == farm.roster.entries.size
+    invariant every id, outlook in outlooks {
+      outlook.pen == farm.roster.entries[id].pen and has_dates(outlook.days, dates[..at])
+    }
+
     events = farm.events.get(date) else Events {}
     run.start_day(date, events)
     measured_run.start_day(date, events)
-    for id, edit outlook in outlooks {
+    for id in 0..outlooks.size {
+      invariant outlooks.size == farm.roster.entries.size
+      invariant every each, outlook in outlooks {
+        outlook.pen == farm.roster.entries[each].pen
+          and has_dates(outlook.days, dates[..if each < id { at + 1 } else { at }])
+      }
+
       var day = run.finish_day(id, date, events)
       measured_day = measured_run.finish_day(id, date, events)
       day.rests_on_forecast = day.status is :clear and measured_day.status is not :clear
-      outlook.days.push(day)
+      outlooks[id].days.push(day)
     }
   }
 
   outlooks
+}
+
+pub spec fn has_dates(days: [Day], dates: [Date]) -> Bool {
+  days.size == dates.size and every at, day in days { day.date == dates[at] }
 }
 
 // The lists are by pen.

@@ -61,7 +61,15 @@ fn Temperatures.from(self, source: Source, date: Date, pen: PenId) -> Reading? {
   Reading { celsius, source }
 }
 
-pub fn Temperatures.last_date(self) -> Date? { @by_slot.map((slot, _) => slot.date).max() }
+pub fn Temperatures.last_date(self) -> Date? {
+  claim every date: Date {
+    every pen: PenId {
+      if @on(date, pen) is not none { result is some(last) and date <= last }
+    }
+  }
+
+  @by_slot.map((slot, _) => slot.date).max()
+}
 
 pub fn Temperatures.without_forecasts(self) -> Temperatures {
   // Every measurement is kept, and nothing else is.
