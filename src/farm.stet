@@ -60,6 +60,8 @@ pub data Farm {
   growth: GrowthTable,
 }
 
+pub spec fn Farm.events_on(self, date: Date) -> Events { @events.get(date) else Events {} }
+
 // `text_of` returns a file's contents.
 pub fn Farm.read<E>(text_of: fn(Sheet) -> Text fails E) -> Farm {
   roster = Roster.read(text_of(:pens))

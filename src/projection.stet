@@ -36,6 +36,11 @@ pub fn project(farm: Farm) -> List<Outlook> {
     }
   }
 
+  claim if succeeds {
+    spec (first, last) = farm.period()
+    every at, date in first.through(last) { adds_up(farm, result, at, date) }
+  }
+
   var outlooks = farm.roster.entries.map(entry => Outlook { pen: entry.pen, days: [] })
 
   // A second run, without the forecasts, shows which clear days depend on them.
@@ -49,15 +54,30 @@ pub fn project(farm: Farm) -> List<Outlook> {
       outlook.pen == farm.roster.entries[id].pen and has_dates(outlook.days, dates[..at])
     }
 
+    invariant run.pens.size == outlooks.size and run.fish() == survivors(outlooks, at - 1)
+    invariant every past in 0..at { adds_up(farm, outlooks, past, dates[past]) }
+
     events = farm.events.get(date) else Events {}
     run.start_day(date, events)
     measured_run.start_day(date, events)
+    spec earlier = outlooks
+    spec morning = run.pens
     for id in 0..outlooks.size {
       invariant outlooks.size == farm.roster.entries.size
       invariant every each, outlook in outlooks {
         outlook.pen == farm.roster.entries[each].pen
           and has_dates(outlook.days, dates[..if each < id { at + 1 } else { at }])
       }
+
+      invariant run.pens.size == outlooks.size
+      invariant every each in id..outlooks.size { identical(run.pens[each], morning[each]) }
+      invariant every past in -1..at {
+        fish_on(outlooks, past) == fish_on(earlier, past)
+          and survivors(outlooks, past) == survivors(earlier, past)
+      }
+
+      invariant fish_on(outlooks, at) == morning[..id].sum(pen => pen.stock.fish)
+      invariant survivors(outlooks, at) + morning[id..].sum(pen => pen.stock.fish) == run.fish()
 
       var day = run.finish_day(id, date, events)
       measured_day = measured_run.finish_day(id, date, events)
@@ -71,6 +91,21 @@ pub fn project(farm: Farm) -> List<Outlook> {
 
 pub spec fn has_dates(days: [Day], dates: [Date]) -> Bool {
   days.size == dates.size and every at, day in days { day.date == dates[at] }
+}
+
+// The farm has the fish that were alive the night before, and those stocked since, and no others.
+pub spec fn adds_up(farm: Farm, outlooks: [Outlook], at: Int, date: Date) -> Bool {
+  stocked = farm.events_on(date).stockings.sum(stocking => stocking.count)
+  fish_on(outlooks, at) == survivors(outlooks, at - 1) + stocked
+}
+
+// These add up one day's rows for all of the pens. Before the first day there are none.
+pub spec fn fish_on(outlooks: [Outlook], at: Int) -> Int {
+  outlooks.sum(outlook => if outlook.days.get(at) is some(day) { day.fish } else { 0 })
+}
+
+pub spec fn survivors(outlooks: [Outlook], at: Int) -> Int {
+  outlooks.sum(outlook => if outlook.days.get(at) is some(day) { day.fish - day.deaths } else { 0 })
 }
 
 // The lists are by pen.
@@ -93,7 +128,13 @@ fn Run.new(farm: Farm, temperatures: Temperatures) -> Run {
   }
 }
 
+spec fn Run.fish(self) -> Int { @pens.sum(pen => pen.stock.fish) }
+
 fn Run.start_day(edit self, date: Date, events: Events) {
+  claim if succeeds {
+    @fish() == (old self).fish() + events.stockings.sum(stocking => stocking.count)
+  }
+
   for stocking in events.stockings {
     @pens[stocking.pen].add_fish(stocking.group, stocking.count, stocking.grams)
   }
@@ -160,6 +201,14 @@ fn Run.count_to_move(self, move: Transfer, later: [Transfer], events: Events) ->
 }
 
 fn Run.finish_day(edit self, id: PenId, date: Date, events: Events) -> Day {
+  require id < @pens.size
+  claim if succeeds {
+    result.date == date and result.fish == (old @pens)[id].stock.fish
+  }
+
+  claim if succeeds { @fish() == (old self).fish() - result.deaths }
+  claim every other in 0..@pens.size { other == id or identical(@pens[other], (old @pens)[other]) }
+
   temperature = @temperatures.on(date, id)
   celsius = temperature?.celsius
   stock = @pens[id].stock
