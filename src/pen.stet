@@ -1,7 +1,8 @@
 // One pen's fish together with their withdrawals, so that neither can move without the other.
 import time { Date }
+import ./plain_pen { PlainPen }
 import ./stock { Count, Stock, has_group, max_fish, parts_of }
-import ./withdrawal { Celsius, DegreeDays, Hold, Ledger }
+import ./withdrawal { Celsius, DegreeDays, Hold, Ledger, stand_for }
 
 // The percentage of a pen's fish that are expected to die each day.
 pub type Percent = Decimal(6)
@@ -19,11 +20,32 @@ pub type Pen {
   dying: Fraction = 0,
 }
 
-pub fn Pen.empty() -> Pen { Pen { stock: Stock.empty(), ledger: Ledger.new() } }
+// Each change to a pen claims to keep this true of the plain pen that has had the same change.
+pub spec fn Pen.matches(self, plain: PlainPen) -> Bool {
+  opaque
+
+  claim if result { @stock.fish == plain.fish }
+
+  @stock.fish == plain.fish
+    and @dying == plain.dying
+    and every lot in @stock.lots { plain.groups.has(lot.group) }
+    and every group in plain.groups { has_group(@stock.lots, group) }
+    and every debt in plain.debts { plain.groups.has(debt.group) }
+    and stand_for(@ledger.holds, plain.debts)
+}
+
+pub fn Pen.empty() -> Pen {
+  claim result.matches(PlainPen {})
+
+  Pen { stock: Stock.empty(), ledger: Ledger.new() }
+}
 
 pub fn Pen.add_fish(edit self, group: Str, count: Count, grams: F64) {
   require @stock.fish + count <= max_fish
   claim @stock.fish == old @stock.fish + count and @ledger.holds == old @ledger.holds
+  claim every plain: PlainPen {
+    if (old self).matches(plain) { @matches(plain.stocked(group, count)) }
+  }
 
   @stock.mix_in(Stock.of(group, count, grams))
 }
@@ -38,8 +60,19 @@ pub fn Pen.dose(edit self, day: Date, medicine: Str, withdrawal: DegreeDays) {
   }
 
   claim identical(@stock, old @stock)
+  claim every plain: PlainPen {
+    if (old self).matches(plain) { @matches(plain.dosed(day, medicine, withdrawal.units)) }
+  }
 
-  for lot in @stock.lots {
+  for at, lot in @stock.lots {
+    invariant @dying == old @dying
+    invariant every hold in @ledger.holds {
+      spec is_dosed = has_group(@stock.lots[..at], hold.group)
+      (is_dosed and hold == Hold { group: hold.group, medicine, last_dose: day, owed: withdrawal })
+        or ((old @ledger.holds).has(hold)
+          and not (is_dosed and hold.medicine == medicine and hold.owed <= withdrawal))
+    }
+
     @ledger.add_dose(Hold { group: lot.group, medicine, last_dose: day, owed: withdrawal })
   }
 }
@@ -61,9 +94,25 @@ pub fn transfer(edit from: Pen, edit to: Pen, count: Count) {
   claim every hold in old to.ledger.holds { to.ledger.enforces(hold) }
   claim if from.stock.fish > 0 { from.ledger.holds == old from.ledger.holds }
 
-  // No withdrawal is made up.
+  // No group or withdrawal is made up.
+  claim every lot in to.stock.lots {
+    has_group(old from.stock.lots, lot.group) or has_group(old to.stock.lots, lot.group)
+  }
+
   claim every hold in to.ledger.holds {
     (old from.ledger.holds).has(hold) or (old to.ledger.holds).has(hold)
+  }
+
+  claim every plain: PlainPen {
+    if (old from).matches(plain) { from.matches(plain.less(count)) }
+  }
+
+  claim every source: PlainPen {
+    every plain: PlainPen {
+      if (old from).matches(source) and (old to).matches(plain) {
+        to.matches(plain.joined_by(count, source))
+      }
+    }
   }
 
   to.ledger.add_all(from.ledger)
@@ -75,6 +124,9 @@ pub fn Pen.remove_dead(edit self, count: Count) {
   require count <= @stock.fish
   claim @stock.fish == old @stock.fish - count
   claim if @stock.fish > 0 { @ledger.holds == old @ledger.holds }
+  claim every plain: PlainPen {
+    if (old self).matches(plain) { @matches(plain.less(count)) }
+  }
 
   if count > 0 { _ = @take_out(count) }
 }
@@ -85,6 +137,9 @@ pub fn Pen.remove_expected_dead(edit self, mortality: Mortality) -> Count {
   claim @stock.fish == old @stock.fish - result
   claim @ledger.holds == old @ledger.holds
   claim if old @stock.fish > 0 { @stock.fish > 0 }
+  claim every plain: PlainPen {
+    if (old self).matches(plain) { @matches(plain.thinned(mortality.units)) }
+  }
 
   if @stock.fish == 0 { return 0 }
   fractions = i128(@stock.fish) * mortality.units + @dying
@@ -102,6 +157,9 @@ fn Pen.take_out(edit self, count: Count) -> Stock {
 
 pub fn Pen.grow(edit self, grown: fn(F64) -> F64) {
   claim @stock.fish == old @stock.fish and @ledger.holds == old @ledger.holds
+  claim every plain: PlainPen {
+    if (old self).matches(plain) { @matches(plain) }
+  }
 
   @stock.grow(grown)
 }
@@ -109,6 +167,9 @@ pub fn Pen.grow(edit self, grown: fn(F64) -> F64) {
 pub fn Pen.count_degrees(edit self, temperature: Celsius?) {
   claim identical(@stock, old @stock)
   claim @ledger.holds == (old @ledger.holds).filter_map(hold => hold.after_day(temperature))
+  claim every plain: PlainPen {
+    if (old self).matches(plain) { @matches(plain.warmed(temperature?.units else 0)) }
+  }
 
   @ledger.end_day(temperature)
 }

@@ -1,11 +1,23 @@
 // Whether a pen may be harvested on a day.
 import ./pen { Pen }
-import ./withdrawal { Hold, Ledger }
+import ./plain_pen { Debt, PlainPen }
+import ./withdrawal { Hold, Ledger, stand_for }
 
 pub type Holds = List<Hold> where it.size > 0
 
 // A blocked pen's holds are sorted with the longest first.
 pub type Status = empty | blocked(Holds) | clear
+
+// Whether this is the right status for a pen that has this many fish, and these debts against it.
+pub spec fn Status.fits(self, fish: Int, debts: [Debt]) -> Bool {
+  match self {
+    :empty => fish == 0
+    :clear => fish > 0 and debts.is_empty()
+    :blocked(holds) => fish > 0
+      and stand_for(holds, debts)
+      and every at in 1..holds.size { holds[at - 1].owed >= holds[at].owed }
+  }
+}
 
 // `departed` has the holds of fish that left the pen today. They block it until tomorrow, even if
 // none stayed, since a harvest could come before their transfer.
@@ -22,6 +34,14 @@ pub fn Status.of(pen: Pen, departed: Ledger) -> Status {
   claim if result is :blocked(holds) {
     every hold in pen.ledger.holds {
       holds[0].owed >= hold.owed and any named in holds { named.covers(hold) }
+    }
+  }
+
+  claim every plain: PlainPen {
+    every gone: List<Debt> {
+      if pen.matches(plain) and stand_for(departed.holds, gone) {
+        result.fits(plain.fish, plain.debts + gone)
+      }
     }
   }
 

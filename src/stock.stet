@@ -48,6 +48,9 @@ pub fn Stock.split_off(edit self, count: Count) -> Stock {
     every lot in old @lots { has_group(@lots, lot.group) }
   }
 
+  claim every lot in result.lots { has_group(old @lots, lot.group) }
+  claim every lot in @lots { has_group(old @lots, lot.group) }
+
   var taken = List<Lot>(), kept = List<Lot>()
 
   // Each lot gives its share of what's still wanted, so the last one makes up for the rounding.
@@ -121,6 +124,7 @@ fn add_lot(edit lots: List<Lot>, arrival: Lot) {
 // Gives each lot the weight that `grown` returns for its present one.
 pub fn Stock.grow(edit self, grown: fn(F64) -> F64) {
   claim @fish == old @fish
+  claim every group: Text { has_group(@lots, group) == has_group(old @lots, group) }
 
   @lots = @lots.map(lot => Lot { ..lot, grams: grown(lot.grams) })
 }

@@ -1,5 +1,6 @@
 // What the fish in one pen still have to wait out after their medication.
 import time { Date }
+import ./plain_pen { Debt }
 
 // Degrees are exact decimals, so that rounding can never clear a group a day early.
 pub type DegreeDays = Decimal(3)
@@ -60,6 +61,30 @@ pub fn Hold.restarts(self, earlier: Hold) -> Bool {
   @group == earlier.group and @medicine == earlier.medicine and @owed >= earlier.owed
 }
 
+pub spec fn Hold.debt(self) -> Debt {
+  Debt {
+    group: @group,
+    medicine: @medicine,
+    dosed_on: @last_dose,
+    owed: @owed.units,
+    is_new: @is_dosed_today,
+  }
+}
+
+pub spec fn Hold.outlasts(self, debt: Debt) -> Bool {
+  @group == debt.group
+    and @medicine == debt.medicine
+    and @is_dosed_today == debt.is_new
+    and @owed.units >= debt.owed
+}
+
+// Each hold is one of the debts, and each debt has a hold that lasts at least as long.
+pub spec fn stand_for(holds: [Hold], debts: [Debt]) -> Bool {
+  every hold in holds { debts.has(hold.debt()) } and every debt in debts {
+    any hold in holds { hold.outlasts(debt) }
+  }
+}
+
 // The unfinished withdrawals of one pen's fish.
 pub type Ledger { pub readonly holds: List<Hold> = [] }
 
@@ -90,6 +115,10 @@ pub fn Ledger.add_dose(edit self, dose: Hold) {
     if (old self).enforces(earlier) { @enforces(earlier) or dose.restarts(earlier) }
   }
 
+  claim every kept in @holds {
+    kept == dose or ((old @holds).has(kept) and not dose.restarts(kept))
+  }
+
   @holds.retain(earlier => not dose.restarts(earlier))
   @add(dose)
 }
@@ -110,6 +139,17 @@ pub fn Ledger.end_day(edit self, temperature: Celsius?) {
     every hold in old @holds {
       if hold.owed > 0 { @holds.has(Hold { ..hold, is_dosed_today: false }) }
     }
+  }
+
+  // Each hold that's left is an earlier one with the day taken off, and none that's owed is lost.
+  spec warmth = temperature?.units else 0
+  claim every left in @holds {
+    left.owed > 0 and any hold in old @holds { left.debt() == hold.debt().warmed(warmth) }
+  }
+
+  claim every hold in old @holds {
+    hold.debt().warmed(warmth).owed <= 0
+      or any left in @holds { left.debt() == hold.debt().warmed(warmth) }
   }
 
   @holds = @holds.filter_map(hold => hold.after_day(temperature))

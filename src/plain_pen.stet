@@ -1,0 +1,68 @@
+// What each kind of record means for one pen. Only claims use this. It shares no code with Pen, and
+// never merges one debt into another.
+import time { Date }
+
+// What some of a group's fish still owe for one dose, in thousandths of a degree-day.
+pub spec data Debt { group: Text, medicine: Text, dosed_on: Date, owed: Int, is_new: Bool }
+
+pub spec data PlainPen {
+  fish: Int = 0,
+  dying: Int = 0,  // Expected deaths that are carried over, in millionths of a percent of a fish.
+  groups: List<Text> = [],
+  debts: List<Debt> = [],
+}
+
+pub spec fn PlainPen.stocked(self, group: Text, count: Int) -> PlainPen {
+  PlainPen { ..self, fish: @fish + count, groups: @groups + [group] }
+}
+
+// A dose reaches every group. It restarts the count for its medicine, unless more is owed than
+// that.
+pub spec fn PlainPen.dosed(self, date: Date, medicine: Text, owed: Int) -> PlainPen {
+  claim every debt: Debt {
+    result.debts.has(debt)
+      == ((@debts.has(debt) and (debt.medicine != medicine or debt.owed > owed))
+        or (@groups.has(debt.group)
+          and debt == Debt { group: debt.group, medicine, dosed_on: date, owed, is_new: true }))
+  }
+
+  kept = @debts.filter(debt => debt.medicine != medicine or debt.owed > owed)
+  added = @groups.map(group => Debt { group, medicine, dosed_on: date, owed, is_new: true })
+  PlainPen { ..self, debts: kept + added }
+}
+
+// However few fish come, they bring every group and every debt of the pen that they left.
+pub spec fn PlainPen.joined_by(self, count: Int, from: PlainPen) -> PlainPen {
+  PlainPen {
+    ..self,
+    fish: @fish + count,
+    groups: @groups + from.groups,
+    debts: @debts + from.debts,
+  }
+}
+
+// Every group and every debt stays until the last fish has gone.
+pub spec fn PlainPen.less(self, count: Int) -> PlainPen {
+  if count > 0 and count == @fish { PlainPen {} } else { PlainPen { ..self, fish: @fish - count } }
+}
+
+// `rate` is in millionths of a percent. The last fish is spared.
+pub spec fn PlainPen.thinned(self, rate: Int) -> PlainPen {
+  due = @fish * rate + @dying
+  dead = min(due / 100_000_000, max(@fish - 1, 0))
+  PlainPen { ..self, fish: @fish - dead, dying: due % 100_000_000 }
+}
+
+// Ends a day that counts for `warmth` thousandths of a degree-day. A debt ends once it's paid.
+pub spec fn PlainPen.warmed(self, warmth: Int) -> PlainPen {
+  claim every debt in @debts {
+    debt.warmed(warmth).owed <= 0 or result.debts.has(debt.warmed(warmth))
+  }
+
+  PlainPen { ..self, debts: @debts.map(debt => debt.warmed(warmth)).filter(debt => debt.owed > 0) }
+}
+
+// The day of the dose doesn't count.
+pub spec fn Debt.warmed(self, warmth: Int) -> Debt {
+  Debt { ..self, owed: if @is_new { @owed } else { @owed - warmth }, is_new: false }
+}
