@@ -48,7 +48,7 @@ pub data Course {
   first_dose: Date,
   last_dose: Date,
   withdrawal: DegreeDays,
-}
+} where first_dose <= last_dose
 
 pub fn Course.has_dose_on(self, date: Date) -> Bool { @first_dose <= date <= @last_dose }
 
@@ -155,9 +155,19 @@ pub fn Farm.period(self) -> (Date, Date) {
     result.0 < result.1 and @starts_by(result.0) and @ends_before(result.1)
   }
 
+  claim if succeeds {
+    every date: Date { @starts_by(date) == (date <= result.0) }
+  }
+
   var dates = @events.keys()
   for pen, courses in @courses {
     invariant every date, _ in @events { dates.has(date) }
+    invariant every start: Date {
+      if @starts_by(start) {
+        every date in dates { start <= date }
+      }
+    }
+
     invariant every done in 0..pen {
       every course in @courses[done] {
         dates.has(course.first_dose) and dates.has(course.last_dose)
@@ -178,24 +188,105 @@ pub fn Farm.period(self) -> (Date, Date) {
   (first, end)
 }
 
+pub spec fn Events.stocks(self, pen: PenId) -> Bool {
+  any stocking in @stockings { stocking.pen == pen }
+}
+
+pub spec fn Events.fills(self, pen: PenId) -> Bool {
+  @stocks(pen) or any move in @transfers { move.to == pen }
+}
+
+// The pen is stocked on `date`, and no fish came to it before that.
+pub spec fn Farm.is_starting_count(self, pen: PenId, date: Date) -> Bool {
+  @events_on(date).stocks(pen)
+    and every other, events in @events { other >= date or not events.fills(pen) }
+}
+
 // Returns the date of each pen's starting count. It has none if its first fish come by transfer.
 pub fn Farm.starting_counts(self) -> List<Date?> {
+  claim result.size == @roster.entries.size
+  claim every pen, start in result {
+    every date: Date { (start == date) == @is_starting_count(pen, date) }
+  }
+
   var dates = List<Date?>.filled(@roster.entries.size, none)
 
   // Going backward, each arrival replaces the later ones. A day's stocking precedes its transfers.
-  for date in reverse @events.keys().sorted() {
-    for move in @events[date].transfers { dates[move.to] = none }
-    for stocking in @events[date].stockings { dates[stocking.pen] = date }
+  busy_dates = @events.keys().sorted()
+  for at, date in reverse busy_dates {
+    invariant dates.size == @roster.entries.size
+    invariant every pen, start in dates {
+      every day: Date {
+        (start == day)
+          == (busy_dates[at..].has(day)
+            and @events_on(day).stocks(pen)
+            and every other in busy_dates[at..] {
+              other >= day or not @events_on(other).fills(pen)
+            })
+      }
+    }
+
+    @events[date].note_arrivals(date, edit dates)
   }
 
   dates
 }
 
+fn Events.note_arrivals(self, date: Date, edit starts: List<Date?>) {
+  claim starts.size == old starts.size
+  claim every pen, start in starts {
+    if @stocks(pen) {
+      start == date
+    } else if @fills(pen) {
+      start is none
+    } else {
+      start == (old starts)[pen]
+    }
+  }
+
+  for move in @transfers { starts[move.to] = none }
+  for stocking in @stockings { starts[stocking.pen] = date }
+}
+
+pub spec fn Events.has_deaths(self, pen: PenId) -> Bool {
+  any row in @deaths { row.pen == pen }
+}
+
+// The pen has a row in deaths.csv on `date` or later.
+pub spec fn Farm.records_deaths(self, pen: PenId, date: Date) -> Bool {
+  any other, events in @events { other >= date and events.has_deaths(pen) }
+}
+
 // Returns the date of each pen's last row in deaths.csv.
 pub fn Farm.last_death_records(self) -> List<Date?> {
+  claim result.size == @roster.entries.size
+  claim every pen, record in result {
+    every date: Date {
+      (record is some(last) and date <= last) == @records_deaths(pen, date)
+    }
+  }
+
   var dates = List<Date?>.filled(@roster.entries.size, none)
-  for date in @events.keys().sorted() {
+  busy_dates = @events.keys().sorted()
+  for at, date in busy_dates {
+    invariant dates.size == @roster.entries.size
+    invariant every pen, record in dates {
+      if record is some(last) {
+        busy_dates[..at].has(last) and @events_on(last).has_deaths(pen)
+      }
+    }
+
+    invariant every pen, record in dates {
+      every day in busy_dates[..at] {
+        if @events_on(day).has_deaths(pen) { record is some(last) and day <= last }
+      }
+    }
+
+    spec earlier = dates
     for deaths in @events[date].deaths { dates[deaths.pen] = date }
+    prove every pen, record in dates {
+      if @events_on(date).has_deaths(pen) { record == date } else { record == earlier[pen] }
+    }
   }
 
   dates
