@@ -1,14 +1,17 @@
 // Applies one day's records to the pens.
 import time { Date }
+import ./calendar
 import ./farm { Events, Farm, Transfer }
 import ./pen { Pen, transfer }
+import ./plain_pen { Debt, PlainPen }
 import ./projection { Day }
+import ./replay { Replay, dosed, number_moved, stocked }
 import ./roster { PenId }
 import ./sheet { Problem }
 import ./status { Status }
 import ./stock { Count }
 import ./temperatures { Temperatures }
-import ./withdrawal { Ledger }
+import ./withdrawal { Ledger, stand_for }
 
 // The lists are by pen.
 pub type Run {
@@ -19,8 +22,20 @@ pub type Run {
   starting_count: List<Date?>,
   last_death_record: List<Date?>,
 }
+  claim every id, start in @starting_count {
+    every date: Date { (start == date) == @farm.is_starting_count(id, date) }
+  }
+  claim every id, record in @last_death_record {
+    every date: Date {
+      (record is some(last) and date <= last) == @farm.records_deaths(id, date)
+    }
+  }
 
 pub fn Run.new(farm: Farm, temperatures: Temperatures) -> Run {
+  claim identical(result.replay(), Replay { farm, temperatures })
+  claim result.pens.size == farm.roster.entries.size and result.fish() == 0
+  claim every pen in result.pens { pen.matches(PlainPen {}) }
+
   Run {
     farm,
     temperatures,
@@ -32,12 +47,31 @@ pub fn Run.new(farm: Farm, temperatures: Temperatures) -> Run {
 
 pub spec fn Run.fish(self) -> Int { @pens.sum(pen => pen.stock.fish) }
 
+pub spec fn Run.replay(self) -> Replay { Replay { farm: @farm, temperatures: @temperatures } }
+
+pub spec fn Run.has(self, id: PenId, plain: PlainPen) -> Bool {
+  id < @pens.size and @pens[id].matches(plain)
+}
+
+// The pen is as the records have it after the day's first `moves` transfers.
+pub spec fn Run.is_at(self, id: PenId, date: Date, moves: Int) -> Bool {
+  @has(id, @replay().after_moves(id, date, moves))
+    and id < @departed.size
+    and stand_for(@departed[id].holds, @replay().departed(id, date, moves).debts)
+}
+
 pub fn Run.start_day(edit self, date: Date, events: Events) {
+  proved require identical(events, @farm.events_on(date))
+  proved require every id in 0..@pens.size { @has(id, @replay().at_dawn(id, date)) }
+  claim if succeeds {
+    every id in 0..@pens.size { @is_at(id, date, events.transfers.size) }
+  }
+
   claim if succeeds {
     @fish() == (old self).fish() + events.stockings.sum(stocking => stocking.count)
   }
 
-  @add_stock(events)
+  @add_stock(date, events)
 
   // The records don't say whether a dose came before or after a transfer, so it counts both for
   // the fish that leave and for those that arrive.
@@ -45,18 +79,38 @@ pub fn Run.start_day(edit self, date: Date, events: Events) {
   @make_transfers(date, events)
 }
 
-fn Run.add_stock(edit self, events: Events) {
+fn Run.add_stock(edit self, date: Date, events: Events) {
+  proved require every id in 0..@pens.size { @has(id, @replay().at_dawn(id, date)) }
+  claim every id in 0..@pens.size {
+    @has(id, stocked(@replay().at_dawn(id, date), id, events.stockings))
+  }
+
   claim @fish() == (old self).fish() + events.stockings.sum(stocking => stocking.count)
 
-  for stocking in events.stockings {
+  for at, stocking in events.stockings {
+    invariant every id in 0..@pens.size {
+      @has(id, stocked(@replay().at_dawn(id, date), id, events.stockings[..at]))
+    }
+
     @pens[stocking.pen].add_fish(stocking.group, stocking.count, stocking.grams)
   }
 }
 
 fn Run.dose_pens(edit self, date: Date, events: Events) {
+  proved require every id in 0..@pens.size {
+    @has(id, stocked(@replay().at_dawn(id, date), id, @farm.events_on(date).stockings))
+  }
+
+  claim if succeeds {
+    every id in 0..@pens.size { @has(id, @replay().after_moves(id, date, 0)) }
+  }
+
   claim @fish() == (old self).fish()
 
   for id in 0..@pens.size {
+    invariant every done in 0..id { @has(done, @replay().after_moves(done, date, 0)) }
+    invariant every other in id..@pens.size { identical(@pens[other], (old @pens)[other]) }
+
     if @starting_count[id] == date { @catch_up(id, date) }
     @check_doses_reach_fish(id, date, events)
     @give_doses(id, date)
@@ -64,22 +118,69 @@ fn Run.dose_pens(edit self, date: Date, events: Events) {
 }
 
 fn Run.make_transfers(edit self, date: Date, events: Events) {
+  proved require identical(events, @farm.events_on(date))
+  proved require every id in 0..@pens.size { @has(id, @replay().after_moves(id, date, 0)) }
+  claim if succeeds {
+    every id in 0..@pens.size { @is_at(id, date, events.transfers.size) }
+  }
+
   claim @fish() == (old self).fish()
 
   @departed = List.filled(@pens.size, Ledger.new())
-  for at, move in events.transfers {
-    count = @count_to_move(move, later: events.transfers[at + 1..], events)
-    @departed[move.from].add_all(@pens[move.from].ledger)
-    @pens.edit_two(move.from, move.to, (from, to) => transfer(edit from, edit to, count))
-    @give_doses(move.to, date)
+  for at in 0..events.transfers.size {
+    invariant every id in 0..@pens.size { @is_at(id, date, at) }
+
+    @make_transfer(date, events, at)
   }
+}
+
+fn Run.make_transfer(edit self, date: Date, events: Events, at: Size) {
+  proved require identical(events, @farm.events_on(date))
+  proved require every id in 0..@pens.size { @is_at(id, date, at) }
+  claim if succeeds {
+    every id in 0..@pens.size { @is_at(id, date, at + 1) }
+  }
+
+  claim @fish() == (old self).fish()
+
+  move = events.transfers[at]
+  count = @count_to_move(move, later: events.transfers[at + 1..], events)
+  prove @is_at(move.from, date, at)
+  @departed[move.from].add_all(@pens[move.from].ledger)
+  prove stand_for(@departed[move.from].holds, @replay().departed(move.from, date, at + 1).debts)
+  @pens.edit_two(move.from, move.to, (from, to) => transfer(edit from, edit to, count))
+  @give_doses(move.to, date)
+  prove @is_at(move.from, date, at + 1)
+  prove @is_at(move.to, date, at + 1)
+}
+
+// No pen but this one has changed.
+spec fn differ_only_at(pens: [Pen], earlier: [Pen], id: PenId) -> Bool {
+  pens.size == earlier.size
+    and every other, pen in pens { other == id or identical(pen, earlier[other]) }
 }
 
 // The fish of a starting count were already in their pen, so its earlier doses and temperatures
 // are theirs.
 fn Run.catch_up(edit self, id: PenId, today: Date) {
+  claim differ_only_at(@pens, old @pens, id) and @fish() == (old self).fish()
+  claim every plain: PlainPen {
+    if (old self).has(id, plain) { @has(id, @replay().kept_until(plain, id, today)) }
+  }
+
   first_dose = @farm.courses[id].map(course => course.first_dose).min() else return
-  for date in first_dose.through(today) {
+  dates = first_dose.through(today)
+  proof calendar.lists_each_day(first_dose, today)
+  prove every course in @replay().courses(id) { first_dose <= course.first_dose }
+  prove any course in @replay().courses(id) { first_dose == course.first_dose }
+  for at, date in dates {
+    invariant differ_only_at(@pens, old @pens, id) and @fish() == (old self).fish()
+    invariant every plain: PlainPen {
+      if (old self).has(id, plain) {
+        @has(id, @replay().kept_until(plain, id, dates.get(at) else today))
+      }
+    }
+
     if date == today { break }
     @give_doses(id, date)
     @pens[id].count_degrees(@temperatures.on(date, id)?.celsius)
@@ -95,12 +196,26 @@ fn Run.check_doses_reach_fish(self, id: PenId, date: Date, events: Events) {
 }
 
 fn Run.give_doses(edit self, id: PenId, date: Date) {
-  for course in @farm.courses[id] {
+  claim differ_only_at(@pens, old @pens, id) and @fish() == (old self).fish()
+  claim every plain: PlainPen {
+    if (old self).has(id, plain) { @has(id, dosed(plain, @replay().courses(id), date)) }
+  }
+
+  for at, course in @farm.courses[id] {
+    invariant every plain: PlainPen {
+      if (old self).has(id, plain) { @has(id, dosed(plain, @farm.courses[id][..at], date)) }
+    }
+
     if course.has_dose_on(date) { @pens[id].dose(date, course.medicine, course.withdrawal) }
   }
 }
 
 fn Run.count_to_move(self, move: Transfer, later: [Transfer], events: Events) -> Count {
+  require move.from < @pens.size
+  claim if succeeds {
+    result == number_moved(move, later, events, @pens[move.from].stock.fish)
+  }
+
   fish = @pens[move.from].stock.fish
   name = @farm.roster.name(move.from)
   match move.amount {
@@ -120,13 +235,18 @@ fn Run.count_to_move(self, move: Transfer, later: [Transfer], events: Events) ->
 }
 
 pub fn Run.finish_day(edit self, id: PenId, date: Date, events: Events) -> Day {
-  require id < @pens.size
+  proved require identical(events, @farm.events_on(date))
+  proved require @is_at(id, date, events.transfers.size)
+  claim if succeeds { result.date == date and result.agrees_with(@replay(), id) }
   claim if succeeds {
-    result.date == date and result.fish == (old @pens)[id].stock.fish
+    @has(id, @replay().ended(@replay().at_noon(id, date), id, date))
   }
 
-  claim if succeeds { @fish() == (old self).fish() - result.deaths }
-  claim every other in 0..@pens.size { other == id or identical(@pens[other], (old @pens)[other]) }
+  claim if succeeds {
+    result.fish == (old @pens)[id].stock.fish and @fish() == (old self).fish() - result.deaths
+  }
+
+  claim differ_only_at(@pens, old @pens, id)
 
   temperature = @temperatures.on(date, id)
   celsius = temperature?.celsius
@@ -159,13 +279,30 @@ pub fn Run.finish_day(edit self, id: PenId, date: Date, events: Events) -> Day {
 
 // Expected mortality takes over where a pen's records end, so that no death is counted twice.
 fn Run.remove_dead(edit self, id: PenId, date: Date, events: Events) -> Count {
+  proved require id < @pens.size, identical(events, @farm.events_on(date))
+  claim differ_only_at(@pens, old @pens, id)
+  claim if succeeds {
+    @fish() == (old self).fish() - result
+      and @pens[id].stock.fish == (old @pens)[id].stock.fish - result
+  }
+
+  claim every plain: PlainPen {
+    if succeeds and (old self).has(id, plain) { @has(id, @replay().surviving(plain, id, date)) }
+  }
+
   entry = @farm.roster.entries[id]
   edit pen = @pens[id]
   is_recorded = @last_death_record[id] is some(last) and date <= last
   if not is_recorded { return pen.remove_expected_dead(entry.daily_mortality_pct) }
 
   before = pen.stock.fish
-  for deaths in events.deaths {
+  for at, deaths in events.deaths {
+    invariant pen.stock.fish <= before
+    invariant before - pen.stock.fish == replay.recorded_dead(events.deaths[..at], id)
+    invariant every plain: PlainPen {
+      if (old self).has(id, plain) { pen.matches(plain.less(before - pen.stock.fish)) }
+    }
+
     if deaths.pen != id { continue }
     if deaths.count > pen.stock.fish {
       fail deaths.place.problem(

@@ -1,7 +1,9 @@
 // Plays the farm's records forward, a day at a time.
 import time { Date }
+import ./calendar
 import ./farm { Events, Farm }
 import ./playback { Run }
+import ./replay { Replay }
 import ./roster { PenId }
 import ./status { Status }
 import ./stock { Count }
@@ -19,6 +21,15 @@ pub data Day {
   is_beyond_table: Bool,
   status: Status,
   rests_on_forecast: Bool = false,  // The pen is clear, but not by measured temperatures alone.
+}
+
+// The day's temperature, counts and status are the ones that the records give this pen.
+pub spec fn Day.agrees_with(self, replay: Replay, id: PenId) -> Bool {
+  pen = replay.at_noon(id, @date)
+  @temperature == replay.temperatures.on(@date, id)
+    and @fish == pen.fish
+    and @fish - @deaths == replay.surviving(pen, id, @date).fish
+    and @status.fits(pen.fish, replay.debts(id, @date))
 }
 
 // `days` has every date of the farm's period, in order.
@@ -39,6 +50,14 @@ pub fn project(farm: Farm) -> List<Outlook> {
     every at, date in first.through(last) { adds_up(farm, result, at, date) }
   }
 
+  claim if succeeds {
+    every id, outlook in result {
+      every day in outlook.days {
+        day.agrees_with(Replay { farm, temperatures: farm.temperatures }, id)
+      }
+    }
+  }
+
   var outlooks = farm.roster.entries.map(entry => Outlook { pen: entry.pen, days: [] })
 
   // A second run, without the forecasts, shows which clear days depend on them.
@@ -55,6 +74,21 @@ pub fn project(farm: Farm) -> List<Outlook> {
 
     invariant run.pens.size == outlooks.size and run.fish() == survivors(outlooks, at - 1)
     invariant every past in 0..at { adds_up(farm, outlooks, past, dates[past]) }
+
+    invariant measured_run.pens.size == outlooks.size
+    invariant every id, outlook in outlooks {
+      every day in outlook.days { day.agrees_with(run.replay(), id) }
+    }
+
+    invariant if at < dates.size {
+      every id in 0..outlooks.size { run.has(id, run.replay().at_dawn(id, dates[at])) }
+    }
+
+    invariant if at < dates.size {
+      every id in 0..outlooks.size {
+        measured_run.has(id, measured_run.replay().at_dawn(id, dates[at]))
+      }
+    }
 
     events = farm.events.get(date) else Events {}
     run.start_day(date, events)
@@ -77,6 +111,27 @@ pub fn project(farm: Farm) -> List<Outlook> {
 
       invariant fish_on(outlooks, at) == morning[..id].sum(pen => pen.stock.fish)
       invariant survivors(outlooks, at) + morning[id..].sum(pen => pen.stock.fish) == run.fish()
+
+      invariant measured_run.pens.size == outlooks.size
+      invariant every each, outlook in outlooks {
+        every day in outlook.days { day.agrees_with(run.replay(), each) }
+      }
+
+      invariant every each in id..outlooks.size {
+        run.is_at(each, date, events.transfers.size)
+          and measured_run.is_at(each, date, events.transfers.size)
+      }
+
+      invariant every each in 0..id {
+        run.has(each, run.replay().ended(run.replay().at_noon(each, date), each, date))
+      }
+
+      invariant every each in 0..id {
+        measured_run.has(
+          each,
+          measured_run.replay().ended(measured_run.replay().at_noon(each, date), each, date),
+        )
+      }
 
       var day = run.finish_day(id, date, events)
       measured_day = measured_run.finish_day(id, date, events)

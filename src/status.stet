@@ -38,9 +38,9 @@ pub fn Status.of(pen: Pen, departed: Ledger) -> Status {
   }
 
   claim every plain: PlainPen {
-    every gone: List<Debt> {
-      if pen.matches(plain) and stand_for(departed.holds, gone) {
-        result.fits(plain.fish, plain.debts + gone)
+    every gone: PlainPen {
+      if pen.matches(plain) and stand_for(departed.holds, gone.debts) {
+        result.fits(plain.fish, plain.debts + gone.debts)
       }
     }
   }

@@ -1,0 +1,119 @@
+// What the records say is in any pen at any moment, worked out afresh from the start. Only claims
+// use this, and it shares no code with the projection, apart from `Temperatures.on`.
+import time { Date }
+import ./calendar { age, day_before }
+import ./farm { Course, Deaths, Events, Farm, Stocking, Transfer }
+import ./plain_pen { Debt, PlainPen }
+import ./roster { PenId }
+import ./temperatures { Temperatures }
+
+// `temperatures` is the farm's, or just those that were measured.
+pub spec data Replay { farm: Farm, temperatures: Temperatures }
+
+// The pen as `date` begins.
+pub spec fn Replay.at_dawn(self, id: PenId, date: Date) -> PlainPen {
+  decreases (age(date), 0)
+
+  if @farm.starts_by(date) { return PlainPen {} }
+  yesterday = day_before(date)
+  @ended(@after_moves(id, yesterday, @move_count(yesterday)), id, yesterday)
+}
+
+// The pen once it's been stocked and dosed, and the day's first `moves` transfers have been made.
+pub spec fn Replay.after_moves(self, id: PenId, date: Date, moves: Int) -> PlainPen {
+  decreases (age(date), 1 + max(moves, 0))
+
+  events = @farm.events_on(date)
+  move = events.transfers.get(moves - 1)
+    else return @treated(stocked(@at_dawn(id, date), id, events.stockings), id, date)
+
+  pen = @after_moves(id, date, moves - 1)
+  source = @after_moves(move.from, date, moves - 1)
+  count = number_moved(move, events.transfers[moves..], events, source.fish)
+  if id == move.from { return pen.less(count) }
+  if id == move.to { dosed(pen.joined_by(count, source), @courses(id), date) } else { pen }
+}
+
+// The pen as the day's row of the report shows it.
+pub spec fn Replay.at_noon(self, id: PenId, date: Date) -> PlainPen {
+  @after_moves(id, date, @move_count(date))
+}
+
+// The fish that left the pen in the day's first `moves` transfers.
+pub spec fn Replay.departed(self, id: PenId, date: Date, moves: Int) -> PlainPen {
+  decreases max(moves, 0)
+
+  move = @farm.events_on(date).transfers.get(moves - 1) else return PlainPen {}
+  earlier = @departed(id, date, moves - 1)
+  if move.from != id { return earlier }
+  pen = @after_moves(id, date, moves - 1)
+  earlier.joined_by(pen.fish - @after_moves(id, date, moves).fish, pen)
+}
+
+// Everything that stands in the way of harvesting the pen on `date`.
+pub spec fn Replay.debts(self, id: PenId, date: Date) -> [Debt] {
+  @at_noon(id, date).debts + @departed(id, date, @move_count(date)).debts
+}
+
+pub spec fn Replay.move_count(self, date: Date) -> Int { @farm.events_on(date).transfers.size }
+
+pub spec fn Replay.courses(self, id: PenId) -> [Course] {
+  if id < @farm.courses.size { @farm.courses[id] } else { [] }
+}
+
+// A day with no temperature counts for nothing.
+pub spec fn Replay.warmth(self, id: PenId, date: Date) -> Int {
+  if @temperatures.on(date, id) is some(reading) { reading.celsius.units } else { 0 }
+}
+
+pub spec fn stocked(pen: PlainPen, id: PenId, rows: [Stocking]) -> PlainPen {
+  row = rows.last() else return pen
+  earlier = stocked(pen, id, rows[..rows.size - 1])
+  if row.pen == id { earlier.stocked(row.group, row.count) } else { earlier }
+}
+
+pub spec fn dosed(pen: PlainPen, courses: [Course], date: Date) -> PlainPen {
+  course = courses.last() else return pen
+  earlier = dosed(pen, courses[..courses.size - 1], date)
+  if date < course.first_dose or date > course.last_dose { return earlier }
+  earlier.dosed(date, course.medicine, course.withdrawal.units)
+}
+
+// Gives the day's doses. A starting count gets the pen's earlier ones first.
+pub spec fn Replay.treated(self, pen: PlainPen, id: PenId, date: Date) -> PlainPen {
+  caught_up = if @farm.is_starting_count(id, date) { @kept_until(pen, id, date) } else { pen }
+  dosed(caught_up, @courses(id), date)
+}
+
+// These fish as `date` begins, if they've been in the pen since before its first dose.
+pub spec fn Replay.kept_until(self, pen: PlainPen, id: PenId, date: Date) -> PlainPen {
+  decreases age(date)
+
+  if every course in @courses(id) { date <= course.first_dose } { return pen }
+  yesterday = day_before(date)
+  dosed(@kept_until(pen, id, yesterday), @courses(id), yesterday).warmed(@warmth(id, yesterday))
+}
+
+// The size of a transfer from a pen that has `fish`. `later` has the rest of that day's.
+pub spec fn number_moved(move: Transfer, later: [Transfer], events: Events, fish: Int) -> Int {
+  if move.amount is :exactly(count) { return count }
+  is_refilled = any next in later { next.to == move.from }
+  if is_refilled { fish } else { fish - recorded_dead(events.deaths, move.from) }
+}
+
+pub spec fn recorded_dead(rows: [Deaths], id: PenId) -> Int {
+  rows.sum(row => if row.pen == id { row.count } else { 0 })
+}
+
+pub spec fn Replay.surviving(self, pen: PlainPen, id: PenId, date: Date) -> PlainPen {
+  if @farm.records_deaths(id, date) {
+    return pen.less(recorded_dead(@farm.events_on(date).deaths, id))
+  }
+
+  entry = @farm.roster.entries.get(id) else return pen
+  pen.thinned(entry.daily_mortality_pct.units)
+}
+
+pub spec fn Replay.ended(self, pen: PlainPen, id: PenId, date: Date) -> PlainPen {
+  @surviving(pen, id, date).warmed(@warmth(id, date))
+}
