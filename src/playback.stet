@@ -34,7 +34,9 @@ pub type Run {
 pub fn Run.new(farm: Farm, temperatures: Temperatures) -> Run {
   claim identical(result.replay(), Replay { farm, temperatures })
   claim result.pens.size == farm.roster.entries.size and result.fish() == 0
-  claim every pen in result.pens { pen.matches(PlainPen {}) }
+  claim every date: Date {
+    if farm.starts_by(date) { result.is_ready_for(date) }
+  }
 
   Run {
     farm,
@@ -49,18 +51,65 @@ pub spec fn Run.fish(self) -> Int { @pens.sum(pen => pen.stock.fish) }
 
 pub spec fn Run.replay(self) -> Replay { Replay { farm: @farm, temperatures: @temperatures } }
 
-pub spec fn Run.has(self, id: PenId, plain: PlainPen) -> Bool {
+spec fn Run.has(self, id: PenId, plain: PlainPen) -> Bool {
   id < @pens.size and @pens[id].matches(plain)
 }
 
 // The pen is as the records have it after the day's first `moves` transfers.
-pub spec fn Run.is_at(self, id: PenId, date: Date, moves: Int) -> Bool {
+spec fn Run.is_at(self, id: PenId, date: Date, moves: Int) -> Bool {
   @has(id, @replay().after_moves(id, date, moves))
     and id < @departed.size
     and stand_for(@departed[id].holds, @replay().departed(id, date, moves).debts)
 }
 
-pub fn Run.start_day(edit self, date: Date, events: Events) {
+pub spec fn Run.is_ready_for(self, date: Date) -> Bool {
+  opaque
+
+  every id in 0..@pens.size { @has(id, @replay().at_dawn(id, date)) }
+}
+
+// Returns the day's row for each pen.
+pub fn Run.play(edit self, date: Date, events: Events) -> List<Day> {
+  proved require identical(events, @farm.events_on(date)), @is_ready_for(date)
+  claim if succeeds { result.size == @pens.size }
+  claim if succeeds {
+    every id, day in result { day.date == date and day.agrees_with(@replay(), id) }
+  }
+
+  claim if succeeds {
+    every id in 0..@pens.size { @replay().doses_reach_fish(id, date) }
+  }
+
+  claim if succeeds {
+    result.sum(day => day.fish) == (old self).fish() + events.stockings.sum(row => row.count)
+      and result.sum(day => day.fish - day.deaths) == @fish()
+  }
+
+  claim every next: Date {
+    if succeeds and calendar.day_before(next) == date and not @farm.starts_by(next) {
+      @is_ready_for(next)
+    }
+  }
+
+  @start_day(date, events)
+  spec noon = @pens
+  var days = List<Day>()
+  days.reserve(@pens.size)
+  for id in 0..@pens.size {
+    invariant days.size == id
+    invariant every done, day in days { day.date == date and day.agrees_with(@replay(), done) }
+    invariant every done in 0..id { @has(done, @replay().at_dusk(done, date)) }
+    invariant every other in id..@pens.size { identical(@pens[other], noon[other]) }
+    invariant days.sum(day => day.fish) == noon[..id].sum(pen => pen.stock.fish)
+    invariant days.sum(day => day.deaths) + @fish() == noon.sum(pen => pen.stock.fish)
+
+    days.push(@finish_day(id, date, events))
+  }
+
+  days
+}
+
+fn Run.start_day(edit self, date: Date, events: Events) {
   proved require identical(events, @farm.events_on(date))
   proved require every id in 0..@pens.size { @has(id, @replay().at_dawn(id, date)) }
   claim if succeeds {
@@ -69,6 +118,10 @@ pub fn Run.start_day(edit self, date: Date, events: Events) {
 
   claim if succeeds {
     @fish() == (old self).fish() + events.stockings.sum(stocking => stocking.count)
+  }
+
+  claim if succeeds {
+    every id in 0..@pens.size { @replay().doses_reach_fish(id, date) }
   }
 
   @add_stock(date, events)
@@ -97,8 +150,9 @@ fn Run.add_stock(edit self, date: Date, events: Events) {
 }
 
 fn Run.dose_pens(edit self, date: Date, events: Events) {
+  proved require identical(events, @farm.events_on(date))
   proved require every id in 0..@pens.size {
-    @has(id, stocked(@replay().at_dawn(id, date), id, @farm.events_on(date).stockings))
+    @has(id, stocked(@replay().at_dawn(id, date), id, events.stockings))
   }
 
   claim if succeeds {
@@ -106,14 +160,18 @@ fn Run.dose_pens(edit self, date: Date, events: Events) {
   }
 
   claim @fish() == (old self).fish()
+  claim if succeeds {
+    every id in 0..@pens.size { @replay().doses_reach_fish(id, date) }
+  }
 
   for id in 0..@pens.size {
+    invariant every done in 0..id { @replay().doses_reach_fish(done, date) }
     invariant every done in 0..id { @has(done, @replay().after_moves(done, date, 0)) }
     invariant every other in id..@pens.size { identical(@pens[other], (old @pens)[other]) }
 
     if @starting_count[id] == date { @catch_up(id, date) }
-    @check_doses_reach_fish(id, date, events)
     @give_doses(id, date)
+    @check_doses_reach_fish(id, date, events)
   }
 }
 
@@ -189,6 +247,10 @@ fn Run.catch_up(edit self, id: PenId, today: Date) {
 
 // A dose in an empty pen means that a record is wrong, and that the treated fish are elsewhere.
 fn Run.check_doses_reach_fish(self, id: PenId, date: Date, events: Events) {
+  proved require identical(events, @farm.events_on(date))
+  proved require @has(id, @replay().after_moves(id, date, 0))
+  claim succeeds == @replay().doses_reach_fish(id, date)
+
   if @pens[id].stock.fish > 0 or events.transfers.any(move => move.to == id) { return }
   if @starting_count[id] is some(start) and date < start { return }  // See catch_up.
   course = @farm.courses[id].first_where(course => course.has_dose_on(date)) else return
@@ -234,13 +296,11 @@ fn Run.count_to_move(self, move: Transfer, later: [Transfer], events: Events) ->
   }
 }
 
-pub fn Run.finish_day(edit self, id: PenId, date: Date, events: Events) -> Day {
+fn Run.finish_day(edit self, id: PenId, date: Date, events: Events) -> Day {
   proved require identical(events, @farm.events_on(date))
   proved require @is_at(id, date, events.transfers.size)
   claim if succeeds { result.date == date and result.agrees_with(@replay(), id) }
-  claim if succeeds {
-    @has(id, @replay().ended(@replay().at_noon(id, date), id, date))
-  }
+  claim if succeeds { @has(id, @replay().at_dusk(id, date)) }
 
   claim if succeeds {
     result.fish == (old @pens)[id].stock.fish and @fish() == (old self).fish() - result.deaths

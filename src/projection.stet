@@ -7,7 +7,7 @@ import ./replay { Replay }
 import ./roster { PenId }
 import ./status { Status }
 import ./stock { Count }
-import ./temperatures { Reading }
+import ./temperatures { Reading, Temperatures }
 
 // One pen on one day. The fish and their weight are as they stand after the day's transfers, and
 // before its deaths and growth.
@@ -32,6 +32,18 @@ pub spec fn Day.agrees_with(self, replay: Replay, id: PenId) -> Bool {
     and @status.fits(pen.fish, replay.debts(id, @date))
 }
 
+// The day agrees with the records, and no dose of it is lost on an empty pen. If it's clear, it's
+// marked just when the `measured` temperatures alone wouldn't clear it.
+pub spec fn Day.is_right(self, farm: Farm, measured: Temperatures, id: PenId) -> Bool {
+  opaque
+
+  replay = Replay { farm, temperatures: farm.temperatures }
+  is_clear_as_measured = Replay { farm, temperatures: measured }.is_clear(id, @date)
+  @agrees_with(replay, id)
+    and replay.doses_reach_fish(id, @date)
+    and @rests_on_forecast == (@status is :clear and not is_clear_as_measured)
+}
+
 // `days` has every date of the farm's period, in order.
 pub data Outlook { pen: Text, days: List<Day> }
 
@@ -51,10 +63,9 @@ pub fn project(farm: Farm) -> List<Outlook> {
   }
 
   claim if succeeds {
+    spec measurements = farm.temperatures.without_forecasts()
     every id, outlook in result {
-      every day in outlook.days {
-        day.agrees_with(Replay { farm, temperatures: farm.temperatures }, id)
-      }
+      every day in outlook.days { day.is_right(farm, measurements, id) }
     }
   }
 
@@ -66,81 +77,67 @@ pub fn project(farm: Farm) -> List<Outlook> {
   var measured_run = Run.new(farm, measured)
   (first, last) = farm.period()
   dates = first.through(last)
+  proof calendar.lists_each_day(first, last)
   for at, date in dates {
     invariant outlooks.size == farm.roster.entries.size
+    invariant run.pens.size == outlooks.size and measured_run.pens.size == outlooks.size
     invariant every id, outlook in outlooks {
       outlook.pen == farm.roster.entries[id].pen and has_dates(outlook.days, dates[..at])
     }
 
-    invariant run.pens.size == outlooks.size and run.fish() == survivors(outlooks, at - 1)
-    invariant every past in 0..at { adds_up(farm, outlooks, past, dates[past]) }
-
-    invariant measured_run.pens.size == outlooks.size
     invariant every id, outlook in outlooks {
-      every day in outlook.days { day.agrees_with(run.replay(), id) }
+      every day in outlook.days { day.is_right(farm, measured, id) }
     }
 
+    invariant run.fish() == survivors(outlooks, at - 1)
+    invariant every past in 0..at { adds_up(farm, outlooks, past, dates[past]) }
     invariant if at < dates.size {
-      every id in 0..outlooks.size { run.has(id, run.replay().at_dawn(id, dates[at])) }
-    }
-
-    invariant if at < dates.size {
-      every id in 0..outlooks.size {
-        measured_run.has(id, measured_run.replay().at_dawn(id, dates[at]))
-      }
+      run.is_ready_for(dates[at]) and measured_run.is_ready_for(dates[at])
     }
 
     events = farm.events.get(date) else Events {}
-    run.start_day(date, events)
-    measured_run.start_day(date, events)
-    spec earlier = outlooks
-    spec morning = run.pens
-    for id in 0..outlooks.size {
-      invariant outlooks.size == farm.roster.entries.size
-      invariant every each, outlook in outlooks {
-        outlook.pen == farm.roster.entries[each].pen
-          and has_dates(outlook.days, dates[..if each < id { at + 1 } else { at }])
-      }
-
-      invariant run.pens.size == outlooks.size
-      invariant every each in id..outlooks.size { identical(run.pens[each], morning[each]) }
-      invariant every past in -1..at {
-        fish_on(outlooks, past) == fish_on(earlier, past)
-          and survivors(outlooks, past) == survivors(earlier, past)
-      }
-
-      invariant fish_on(outlooks, at) == morning[..id].sum(pen => pen.stock.fish)
-      invariant survivors(outlooks, at) + morning[id..].sum(pen => pen.stock.fish) == run.fish()
-
-      invariant measured_run.pens.size == outlooks.size
-      invariant every each, outlook in outlooks {
-        every day in outlook.days { day.agrees_with(run.replay(), each) }
-      }
-
-      invariant every each in id..outlooks.size {
-        run.is_at(each, date, events.transfers.size)
-          and measured_run.is_at(each, date, events.transfers.size)
-      }
-
-      invariant every each in 0..id {
-        run.has(each, run.replay().ended(run.replay().at_noon(each, date), each, date))
-      }
-
-      invariant every each in 0..id {
-        measured_run.has(
-          each,
-          measured_run.replay().ended(measured_run.replay().at_noon(each, date), each, date),
-        )
-      }
-
-      var day = run.finish_day(id, date, events)
-      measured_day = measured_run.finish_day(id, date, events)
-      day.rests_on_forecast = day.status is :clear and measured_day.status is not :clear
-      outlooks[id].days.push(day)
-    }
+    var days = run.play(date, events)
+    spec unmarked = days
+    mark_forecasts(edit days, measured_run.play(date, events))
+    prove every id, day in days { day.is_right(farm, measured, id) }
+    prove days.sum(day => day.fish) == unmarked.sum(day => day.fish)
+    prove days.sum(day => day.fish - day.deaths) == unmarked.sum(day => day.fish - day.deaths)
+    add_days(edit outlooks, days, proof_only(at))
   }
 
   outlooks
+}
+
+fn mark_forecasts(edit days: List<Day>, measured_days: [Day]) {
+  require days.size == measured_days.size
+  claim days.size == old days.size
+  claim every id, day in old days {
+    spec rests_on_forecast = day.status is :clear and measured_days[id].status is not :clear
+    identical(days[id], Day { ..day, rests_on_forecast })
+  }
+
+  for id, edit day in days {
+    day.rests_on_forecast = day.status is :clear and measured_days[id].status is not :clear
+  }
+}
+
+// Gives each pen its row for day number `at`.
+fn add_days(edit outlooks: List<Outlook>, take days: List<Day>, at: ProofOnly<Int>) {
+  proved require days.size == outlooks.size, every outlook in outlooks { outlook.days.size == at }
+  claim outlooks.size == old outlooks.size
+  claim every id, outlook in old outlooks {
+    outlooks[id].pen == outlook.pen
+      and identical(outlooks[id].days, outlook.days + [(old days)[id]])
+  }
+
+  claim fish_on(outlooks, at) == (old days).sum(day => day.fish)
+  claim survivors(outlooks, at) == (old days).sum(day => day.fish - day.deaths)
+  claim every past in -1..at {
+    fish_on(outlooks, past) == fish_on(old outlooks, past)
+      and survivors(outlooks, past) == survivors(old outlooks, past)
+  }
+
+  for id, day in take days { outlooks[id].days.push(day) }
 }
 
 pub spec fn has_dates(days: [Day], dates: [Date]) -> Bool {

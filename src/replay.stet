@@ -39,6 +39,10 @@ pub spec fn Replay.at_noon(self, id: PenId, date: Date) -> PlainPen {
   @after_moves(id, date, @move_count(date))
 }
 
+pub spec fn Replay.at_dusk(self, id: PenId, date: Date) -> PlainPen {
+  @ended(@at_noon(id, date), id, date)
+}
+
 // The fish that left the pen in the day's first `moves` transfers.
 pub spec fn Replay.departed(self, id: PenId, date: Date, moves: Int) -> PlainPen {
   decreases max(moves, 0)
@@ -53,6 +57,10 @@ pub spec fn Replay.departed(self, id: PenId, date: Date, moves: Int) -> PlainPen
 // Everything that stands in the way of harvesting the pen on `date`.
 pub spec fn Replay.debts(self, id: PenId, date: Date) -> [Debt] {
   @at_noon(id, date).debts + @departed(id, date, @move_count(date)).debts
+}
+
+pub spec fn Replay.is_clear(self, id: PenId, date: Date) -> Bool {
+  @at_noon(id, date).fish > 0 and @debts(id, date).is_empty()
 }
 
 pub spec fn Replay.move_count(self, date: Date) -> Int { @farm.events_on(date).transfers.size }
@@ -92,6 +100,14 @@ pub spec fn Replay.kept_until(self, pen: PlainPen, id: PenId, date: Date) -> Pla
   if every course in @courses(id) { date <= course.first_dose } { return pen }
   yesterday = day_before(date)
   dosed(@kept_until(pen, id, yesterday), @courses(id), yesterday).warmed(@warmth(id, yesterday))
+}
+
+// If the pen is dosed on `date`, it has fish, or some are moved in, or they're yet to be counted.
+pub spec fn Replay.doses_reach_fish(self, id: PenId, date: Date) -> Bool {
+  every course in @courses(id) { date < course.first_dose or date > course.last_dose }
+    or @after_moves(id, date, 0).fish > 0
+    or any move in @farm.events_on(date).transfers { move.to == id }
+    or any start: Date { date < start and @farm.is_starting_count(id, start) }
 }
 
 // The size of a transfer from a pen that has `fish`. `later` has the rest of that day's.

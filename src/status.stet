@@ -14,6 +14,7 @@ pub spec fn Status.fits(self, fish: Int, debts: [Debt]) -> Bool {
     :empty => fish == 0
     :clear => fish > 0 and debts.is_empty()
     :blocked(holds) => fish > 0
+      and not debts.is_empty()
       and stand_for(holds, debts)
       and every at in 1..holds.size { holds[at - 1].owed >= holds[at].owed }
   }
