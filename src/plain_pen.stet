@@ -48,8 +48,9 @@ pub spec fn PlainPen.less(self, count: Int) -> PlainPen {
 
 // `rate` is in millionths of a percent. The last fish is spared.
 pub spec fn PlainPen.thinned(self, rate: Int) -> PlainPen {
+  if @fish <= 0 { return self }
   due = @fish * rate + @dying
-  dead = min(due / 100_000_000, max(@fish - 1, 0))
+  dead = min(due / 100_000_000, @fish - 1)
   PlainPen { ..self, fish: @fish - dead, dying: due % 100_000_000 }
 }
 

@@ -62,6 +62,14 @@ pub fn project(farm: Farm) -> List<Outlook> {
     every at, date in first.through(last) { adds_up(farm, result, at, date) }
   }
 
+  // So a pen is clear just when it has fish and none is in withdrawal. See also one_fish.stet.
+  claim if succeeds {
+    spec replay = Replay { farm, temperatures: farm.temperatures }
+    every id, outlook in result {
+      every day in outlook.days { day.agrees_with(replay, id) }
+    }
+  }
+
   claim if succeeds {
     spec measurements = farm.temperatures.without_forecasts()
     every id, outlook in result {

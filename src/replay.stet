@@ -81,6 +81,8 @@ pub spec fn stocked(pen: PlainPen, id: PenId, rows: [Stocking]) -> PlainPen {
 }
 
 pub spec fn dosed(pen: PlainPen, courses: [Course], date: Date) -> PlainPen {
+  claim result.fish == pen.fish
+
   course = courses.last() else return pen
   earlier = dosed(pen, courses[..courses.size - 1], date)
   if date < course.first_dose or date > course.last_dose { return earlier }
@@ -114,7 +116,7 @@ pub spec fn Replay.doses_reach_fish(self, id: PenId, date: Date) -> Bool {
 pub spec fn number_moved(move: Transfer, later: [Transfer], events: Events, fish: Int) -> Int {
   if move.amount is :exactly(count) { return count }
   is_refilled = any next in later { next.to == move.from }
-  if is_refilled { fish } else { fish - recorded_dead(events.deaths, move.from) }
+  if is_refilled { fish } else { max(fish - recorded_dead(events.deaths, move.from), 0) }
 }
 
 pub spec fn recorded_dead(rows: [Deaths], id: PenId) -> Int {
