@@ -1,15 +1,25 @@
 // Answers whether one pen may be harvested on one date.
 import time { Date }
+import ./calendar
+import ./farm { Course, Farm }
 import ./harvest
-import ./projection { Outlook }
+import ./plain_pen { PlainPen }
+import ./projection { Outlook, has_dates, project }
+import ./replay { Replay, dosed }
+import ./roster { PenId }
 import ./wording { blockers, kilograms }
 
 pub data Answer { may_harvest: Bool, text: Text }
 
-pub fn check(outlook: Outlook, date: Date) -> Answer {
-  claim result.may_harvest == any at, day in outlook.days {
+// The last projected day up to `date` is clear.
+pub spec fn allows(outlook: Outlook, date: Date) -> Bool {
+  any at, day in outlook.days {
     harvest.is_latest(outlook.days, at, date) and day.status is :clear
   }
+}
+
+pub fn check(outlook: Outlook, date: Date) -> Answer {
+  claim result.may_harvest == allows(outlook, date)
 
   subject = "Pen {outlook.pen} on {date}"
   no_fish = Answer { may_harvest: false, text: "{subject}: no fish on record.\n" }
@@ -31,4 +41,50 @@ pub fn check(outlook: Outlook, date: Date) -> Answer {
 fn when_it_clears(outlook: Outlook) -> Text {
   first = harvest.earliest(outlook.days) else return "The records give it no harvest date yet."
   "Its earliest harvest is {wording.harvest_date(outlook.days[first..])}."
+}
+
+// A booking is judged by what the records say of that pen on that date, or on the last date of the
+// projection if it's later. None is allowed before the records begin.
+pub proof fn follows_the_records(farm: Farm, id: PenId, date: Date) {
+  claim if project(farm) returns outlooks
+      and id < outlooks.size
+      and farm.period() returns (first, last) {
+    spec replay = Replay { farm, temperatures: farm.temperatures }
+    allows(outlooks[id], date) == (date >= first and replay.is_clear(id, min(date, last)))
+  }
+
+  if project(farm) returns outlooks and id < outlooks.size and farm.period() returns (first, last) {
+    finds_the_day(outlooks[id], first, last, date)
+  }
+}
+
+proof fn finds_the_day(outlook: Outlook, first: Date, last: Date, date: Date) {
+  require first <= last, has_dates(outlook.days, first.through(last))
+  claim every at, day in outlook.days {
+    harvest.is_latest(outlook.days, at, date) == (day.date == min(date, last))
+  }
+
+  claim (date >= first) == any day in outlook.days { day.date == min(date, last) }
+
+  calendar.lists_each_day(first, last)
+  calendar.lists_in_order(first, last, min(date, last))
+}
+
+// It's safe to judge a later booking by the last date: after that, no debt can arise.
+pub proof fn stays_paid(replay: Replay, id: PenId, last: Date, date: Date) {
+  require replay.farm.ends_before(last), last <= date, replay.debts(id, last).is_empty()
+  decreases calendar.age(date)
+  claim replay.debts(id, date).is_empty()
+
+  if last < date {
+    stays_paid(replay, id, last, calendar.day_before(date))
+    prove replay.at_dawn(id, date).debts.is_empty()
+    prove replay.move_count(date) == 0 and replay.farm.events_on(date).stockings.is_empty()
+    ended_courses_do_nothing(replay.at_dawn(id, date), replay.courses(id), date)
+  }
+}
+
+proof fn ended_courses_do_nothing(pen: PlainPen, courses: [Course], date: Date) {
+  require every course in courses { course.last_dose < date }
+  claim dosed(pen, courses, date) == pen
 }

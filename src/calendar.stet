@@ -30,3 +30,11 @@ pub proof fn lists_each_day(first: Date, last: Date) {
 
   claim every at in 1..dates.size { first < dates[at] and dates[at - 1] == day_before(dates[at]) }
 }
+
+pub proof fn lists_in_order(first: Date, last: Date, date: Date) {
+  spec dates = first.through(last)
+  claim dates.has(date) == (first <= date <= last)
+  claim every later in 0..dates.size {
+    every at in 0..later { dates[at] < dates[later] }
+  }
+}

@@ -30,6 +30,10 @@ const trouble: u8 = 2
 
 // Every file has to be there, so that a lost treatments.csv can't pass for a farm with no doses.
 fn load(folder: cli.File) -> List<Outlook> {
+  claim if succeeds {
+    last projection.project returned outlooks and identical(outlooks, result)
+  }
+
   farm = Farm.read(sheet => io.read_text("{folder.path()}/{sheet.file_name()}"))
   projection.project(farm)
 }
@@ -45,6 +49,15 @@ fn print_report(outlooks: [Outlook]) {
 }
 
 fn run(command: Command) -> u8 {
+  // `check` gives 0 just when the projection allows the pen and the date that were asked about.
+  claim if succeeds and command is :check(_, name, day) {
+    any load(_) returned projected {
+      any each in projected {
+        each.pen == name and (result == 0) == booking.allows(each, day)
+      }
+    }
+  }
+
   match command {
     :project(folder, output) => {
       outlooks = load(folder)
