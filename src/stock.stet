@@ -78,6 +78,9 @@ pub fn Stock.split_off(edit self, count: Count) -> Stock {
 fn share(parts: Int, wanted: Int, available: Int) -> Int {
   require 0 <= parts <= available, 0 <= wanted <= available
   claim 0 <= result <= min(parts, wanted) and wanted - result <= available - parts
+  claim if available > 0 {
+    result * available <= parts * wanted < (result + 1) * available
+  }
 
   if available == 0 { return 0 }
   parts.mul_div(wanted, available, :floor) else never

@@ -40,3 +40,12 @@ test "the largest stock can be split" {
   expect stock.split_off(max_fish - 1).fish == max_fish - 1
   expect stock.fish == 1
 }
+
+test "a group that's thinned to nothing can move on, and rejoin its own" {
+  var stock = mixed(1, 9_999_999), thin = stock.split_off(2)
+  var joined = Stock.of("B", 1, 3000.0)
+  joined.mix_in(thin.split_off(1))
+  joined.mix_in(thin)
+  expect joined.split_off(1).parts() == [("B", 1_000_000), ("A", 0)]
+  expect joined.kilograms() == 6.0
+}

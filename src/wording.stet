@@ -8,8 +8,27 @@ pub fn kilograms(value: F64) -> Text { value.to_fixed(1).with_commas() }
 
 // Returns each group's longest hold. `holds` has the longest first, and so does the result.
 pub fn longest_by_group(holds: [Hold]) -> List<Hold> {
+  // No group is left out or named twice, and each is named for its first hold.
+  claim every hold in holds {
+    any named in result { named.group == hold.group }
+  }
+
+  claim every named in result {
+    holds.first_where(hold => hold.group == named.group) == named
+  }
+
+  claim every later in 0..result.size {
+    every at in 0..later { result[at].group != result[later].group }
+  }
+
   var groups = Set<Text>(), longest = List<Hold>()
-  for hold in holds {
+  for at, hold in holds {
+    invariant every group: Text {
+      groups.has(group) == any named in longest { named.group == group }
+    }
+
+    invariant every done in holds[..at] { groups.has(done.group) }
+
     if groups.add(hold.group) { longest.push(hold) }
   }
 
