@@ -114,9 +114,27 @@ fn read_deaths(text: Str, roster: Roster, edit events: Map<Date, Events>) {
   }
 }
 
+spec fn TreatmentRow.is_among(self, courses: [List<Course>], roster: Roster) -> Bool {
+  roster.find(@pen) is some(id) and id < courses.size and any course in courses[id] {
+    course.medicine == @medicine
+      and course.first_dose == @first_dose
+      and course.last_dose == @last_dose
+      and course.withdrawal == @withdrawal_degree_days
+  }
+}
+
 fn read_treatments(text: Str, roster: Roster) -> List<List<Course>> {
+  // No row is skipped, changed or given to another pen.
+  claim if succeeds {
+    Sheet.treatments.read<TreatmentRow>(text) returns rows
+      and every (_, row) in rows { row.is_among(result, roster) }
+  }
+
   var courses = List.filled(roster.entries.size, List<Course>())
-  for (place, row) in Sheet.treatments.read<TreatmentRow>(text) {
+  placed_rows = Sheet.treatments.read<TreatmentRow>(text)
+  for at, (place, row) in placed_rows {
+    invariant every (_, done) in placed_rows[..at] { done.is_among(courses, roster) }
+
     if row.last_dose < row.first_dose { fail place.problem("last_dose is before first_dose") }
     courses[roster.id(row.pen, place)].push(Course {
       place,

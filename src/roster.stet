@@ -21,10 +21,15 @@ pub data Entry { pen: Name, daily_mortality_pct: Mortality }
 Entry is csv.Csv
 
 pub type Roster { pub readonly entries: List<Entry>, ids: Map<Text, PenId> }
+  claim every id, entry in @entries { @ids.get(entry.pen) == id }
+  claim every name, id in @ids { id < @entries.size and @entries[id].pen == name }
 
 pub fn Roster.read(text: Str) -> Roster {
   var entries = List<Entry>(), ids = Map<Text, PenId>()
   for (place, entry) in Sheet.pens.read<Entry>(text) {
+    invariant every id, listed in entries { ids.get(listed.pen) == id }
+    invariant every name, id in ids { id < entries.size and entries[id].pen == name }
+
     if entry.pen == every_pen { fail place.problem("a pen can't be called {every_pen}") }
     if ids.has(entry.pen) { fail place.problem("pen {entry.pen} is listed twice") }
     ids[entry.pen] = entries.size
@@ -34,7 +39,13 @@ pub fn Roster.read(text: Str) -> Roster {
   Roster { entries, ids }
 }
 
-pub fn Roster.find(self, name: Str) -> PenId? { @ids.get(name) }
+pub fn Roster.find(self, name: Str) -> PenId? {
+  claim every id: PenId {
+    (result == id) == (id < @entries.size and @entries[id].pen == name)
+  }
+
+  @ids.get(name)
+}
 
 // Looks up a pen that's named by the row at `place`.
 pub fn Roster.id(self, name: Str, place: Place) -> PenId {

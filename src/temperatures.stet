@@ -16,11 +16,28 @@ Row is csv.Csv
 // `pen` is none for a temperature that's given for every pen.
 data Slot { date: Date, pen: PenId?, source: Source }
 
+spec fn Row.gives(self, slot: Slot, celsius: Celsius, roster: Roster) -> Bool {
+  is_for_pen = if slot.pen is some(id) { roster.find(@pen) == id } else { @pen == every_pen }
+  is_for_pen and @date == slot.date and @source == slot.source and @temp_c == celsius
+}
+
 pub type Temperatures { by_slot: Map<Slot, Celsius> }
 
 pub fn Temperatures.read(text: Str, roster: Roster) -> Temperatures {
+  // Each temperature comes from a row for its own date, pen and source.
+  claim if succeeds {
+    Sheet.temperatures.read<Row>(text) returns rows and every slot, celsius in result.by_slot {
+      any (_, row) in rows { row.gives(slot, celsius, roster) }
+    }
+  }
+
   var by_slot = Map<Slot, Celsius>()
-  for (place, row) in Sheet.temperatures.read<Row>(text) {
+  placed_rows = Sheet.temperatures.read<Row>(text)
+  for (place, row) in placed_rows {
+    invariant every filled, degrees in by_slot {
+      any (_, each) in placed_rows { each.gives(filled, degrees, roster) }
+    }
+
     pen: PenId? = if row.pen == every_pen { none } else { roster.id(row.pen, place) }
     celsius = row.temp_c else continue
     slot = Slot { date: row.date, pen, source: row.source }
