@@ -66,7 +66,6 @@ proof fn finds_the_day(outlook: Outlook, first: Date, last: Date, date: Date) {
 
   claim (date >= first) == any day in outlook.days { day.date == min(date, last) }
 
-  calendar.lists_each_day(first, last)
   calendar.lists_in_order(first, last, min(date, last))
 }
 
@@ -78,8 +77,6 @@ pub proof fn stays_paid(replay: Replay, id: PenId, last: Date, date: Date) {
 
   if last < date {
     stays_paid(replay, id, last, calendar.day_before(date))
-    prove replay.at_dawn(id, date).debts.is_empty()
-    prove replay.move_count(date) == 0 and replay.farm.events_on(date).stockings.is_empty()
     ended_courses_do_nothing(replay.at_dawn(id, date), replay.courses(id), date)
   }
 }

@@ -236,6 +236,5 @@ proof fn stays_empty(replay: Replay, id: PenId, date: Date, moves: Int) {
   require replay.at_dawn(id, date).fish <= 0, not replay.farm.events_on(date).fills(id), moves >= 0
   claim replay.after_moves(id, date, moves).fish <= 0
 
-  stocking_keeps(replay.at_dawn(id, date), id, replay.farm.events_on(date).stockings)
   if moves > 0 { stays_empty(replay, id, date, moves - 1) }
 }

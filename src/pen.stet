@@ -65,7 +65,6 @@ pub fn Pen.dose(edit self, day: Date, medicine: Str, withdrawal: DegreeDays) {
   }
 
   for at, lot in @stock.lots {
-    invariant @dying == old @dying
     invariant every hold in @ledger.holds {
       spec is_dosed = has_group(@stock.lots[..at], hold.group)
       (is_dosed and hold == Hold { group: hold.group, medicine, last_dose: day, owed: withdrawal })

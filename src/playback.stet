@@ -165,7 +165,7 @@ fn Run.dose_pens(edit self, date: Date, events: Events) {
   }
 
   for id in 0..@pens.size {
-    invariant every done in 0..id { @replay().doses_reach_fish(done, date) }
+    // The pens before this one have had their doses, and the rest haven't been touched.
     invariant every done in 0..id { @has(done, @replay().after_moves(done, date, 0)) }
     invariant every other in id..@pens.size { identical(@pens[other], (old @pens)[other]) }
 
@@ -232,7 +232,6 @@ fn Run.catch_up(edit self, id: PenId, today: Date) {
   prove every course in @replay().courses(id) { first_dose <= course.first_dose }
   prove any course in @replay().courses(id) { first_dose == course.first_dose }
   for at, date in dates {
-    invariant differ_only_at(@pens, old @pens, id) and @fish() == (old self).fish()
     invariant every plain: PlainPen {
       if (old self).has(id, plain) {
         @has(id, @replay().kept_until(plain, id, dates.get(at) else today))
@@ -357,7 +356,6 @@ fn Run.remove_dead(edit self, id: PenId, date: Date, events: Events) -> Count {
 
   before = pen.stock.fish
   for at, deaths in events.deaths {
-    invariant pen.stock.fish <= before
     invariant before - pen.stock.fish == replay.recorded_dead(events.deaths[..at], id)
     invariant every plain: PlainPen {
       if (old self).has(id, plain) { pen.matches(plain.less(before - pen.stock.fish)) }

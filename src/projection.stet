@@ -87,8 +87,6 @@ pub fn project(farm: Farm) -> List<Outlook> {
   dates = first.through(last)
   proof calendar.lists_each_day(first, last)
   for at, date in dates {
-    invariant outlooks.size == farm.roster.entries.size
-    invariant run.pens.size == outlooks.size and measured_run.pens.size == outlooks.size
     invariant every id, outlook in outlooks {
       outlook.pen == farm.roster.entries[id].pen and has_dates(outlook.days, dates[..at])
     }

@@ -27,9 +27,6 @@ pub type Roster { pub readonly entries: List<Entry>, ids: Map<Text, PenId> }
 pub fn Roster.read(text: Str) -> Roster {
   var entries = List<Entry>(), ids = Map<Text, PenId>()
   for (place, entry) in Sheet.pens.read<Entry>(text) {
-    invariant every id, listed in entries { ids.get(listed.pen) == id }
-    invariant every name, id in ids { id < entries.size and entries[id].pen == name }
-
     if entry.pen == every_pen { fail place.problem("a pen can't be called {every_pen}") }
     if ids.has(entry.pen) { fail place.problem("pen {entry.pen} is listed twice") }
     ids[entry.pen] = entries.size

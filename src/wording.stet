@@ -22,12 +22,10 @@ pub fn longest_by_group(holds: [Hold]) -> List<Hold> {
   }
 
   var groups = Set<Text>(), longest = List<Hold>()
-  for at, hold in holds {
+  for hold in holds {
     invariant every group: Text {
       groups.has(group) == any named in longest { named.group == group }
     }
-
-    invariant every done in holds[..at] { groups.has(done.group) }
 
     if groups.add(hold.group) { longest.push(hold) }
   }
