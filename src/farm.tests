@@ -32,6 +32,8 @@ test "a misspelled pen is refused in every file" {
 
 test "stock that can't be right is refused" {
   expect problem_with(Files { stock: "" }) == "stock.csv: there are no fish to project"
+  expect problem_with(Files { stock: "2027-01-01,P1,A,1,1\n2027-01-01,P2,B,0,1" })
+    .starts_with("stock.csv, line 3: count must be")
   expect problem_with(Files { stock: "2027-01-01,P1,A,{max_fish},1\n2027-01-01,P2,B,1,1" })
     == "stock.csv, line 3: that makes more than 1,000,000,000,000 fish"
 }
@@ -46,6 +48,7 @@ test "a transfer that can't be right is refused" {
 test "a treatment that can't be right is refused" {
   expect problem_with(Files { treatments: "P1,Slice,2027-01-02,2027-01-01,100" })
     == "treatments.csv, line 2: last_dose is before first_dose"
-  expect problem_with(Files { treatments: "P1,Slice,2027-01-01,2027-01-01,{each("", "-1")}" })
-    .starts_with("treatments.csv, line 2: withdrawal_degree_days ")
+  expect problem_with(Files {
+    treatments: "P1,Slice,2027-01-01,2027-01-01,{each("", "-1", "1000001")}",
+  }).starts_with("treatments.csv, line 2: withdrawal_degree_days ")
 }

@@ -28,6 +28,17 @@ test "beyond the table, the nearest edge is used" {
   expect not square().covers(2000.0, each(3.999, 12.001))
 }
 
+test "a larger table is interpolated between the nearest rows" {
+  rates = GrowthTable.read(
+    header
+      + "1000,4,1,1\n1000,8,4,1\n1000,16,2,1\n"
+      + "2000,4,1,1\n2000,8,8,2\n2000,16,4,4\n"
+      + "4000,4,1,1\n4000,8,2,6\n4000,16,0,8\n"
+  )
+  expect rates.rates_for(3000.0, 12) == Rates { growth: 3.5, feed: 5.0 }
+  expect rates.covers(4000.0, 16)
+}
+
 test "a table may have a single row" {
   expect GrowthTable.read(header + "1,8,1,2").rates_for(5.0, 3) == Rates { growth: 1.0, feed: 2.0 }
 }
@@ -39,5 +50,7 @@ test "a table with a gap, a repeat or a bad number is refused" {
     == "growth.csv, line 3: this weight and temperature already have a row"
   expect problem_with("0,4,1,1") == "growth.csv, line 2: weight_g must be above 0"
   expect problem_with("1,4,1,-1") == "growth.csv, line 2: feed_pct must be 0 to 100"
+  expect problem_with("1,4,{each(-100, 101)},1")
+    == "growth.csv, line 2: growth_pct must be above -100 and at most 100"
   expect problem_with("1,4,NaN,1").starts_with("growth.csv, line 2: growth_pct must be")
 }

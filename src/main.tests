@@ -157,6 +157,30 @@ test "prints the days as CSV" with scenarios {
   })
 }
 
+test "every pen is printed, with its own figures and its own earliest harvest" with scenarios {
+  files = Files {
+    stock: "2027-01-01,P1,A,100,2000\n2027-01-01,P2,B,300,3000\n2027-01-01,P3,C,500,4000",
+    deaths: "2027-01-01,P2,7",
+    treatments: "P2,Slice,2027-01-01,2027-01-01,5\nP3,Slice,2027-01-01,2027-01-01,0",
+    temperatures: steady("*", 1, 1, 10),
+    growth: "1000,10,0,1\n4000,10,0,1",
+  }
+
+  with_farm(files, () => {
+    expect run_command("project farm --csv").stdout.lines()[1..] == [
+      "2027-01-01,P1,10,measured,100,0,2000.0,200.0,2.0,no,clear,2027-01-01",
+      "2027-01-02,P1,,,100,0,2000.0,200.0,,no,clear,2027-01-01",
+      `2027-01-01,P2,10,measured,300,7,3000.0,900.0,9.0,no,"BLOCKED by B (Slice, 5 degree-days to go)",`,
+      `2027-01-02,P2,,,293,0,3000.0,879.0,,no,"BLOCKED by B (Slice, 5 degree-days to go)",`,
+      `2027-01-01,P3,10,measured,500,0,4000.0,2000.0,20.0,no,"BLOCKED by C (Slice, 0 degree-days to go)",2027-01-02`,
+      "2027-01-02,P3,,,500,0,4000.0,2000.0,,no,clear,2027-01-02",
+    ]
+
+    expect run_command("project farm").stdout.lines().filter(line => line.starts_with("Pen P"))
+      == ["Pen P1", "Pen P2", "Pen P3"]
+  })
+}
+
 test "a reader that goes away ends the tool with 141" with scenarios {
   with_farm(mixed_farm(), () => {
     process = start_command("project farm")

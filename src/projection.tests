@@ -93,6 +93,17 @@ test "a pen is blocked from its first dose until the day after it reaches its de
   expect statuses(files, 0) == "clear A20 A20 A20 A10 clear"
 }
 
+test "a repeated dose restarts the count, so a frost on its day doesn't count either" {
+  once = Files {
+    treatments: "P1,Slice,2027-01-01,2027-01-01,10",
+    temperatures: steady("*", 2, 2, -1) + steady("*", 3, 3, 10),
+  }
+
+  expect statuses(once, 0) == "A10 A10 A11 A1"
+  expect statuses(Files { ..once, treatments: "P1,Slice,2027-01-01,2027-01-02,10" }, 0)
+    == "A10 A10 A10 clear"
+}
+
 test "a gap in the temperatures delays clearance by its length" {
   files = Files {
     treatments: "P1,Slice,2027-01-01,2027-01-01,20",

@@ -20,6 +20,17 @@ test "the group that clears last is the one that's named" {
     == ["P1", "2027-01-05", "15", "15.0", "B (Salmosan, last dose 2027-01-01)"]
 }
 
+test "groups that clear on the same day are all named" {
+  files = Files {
+    stock: "2027-01-01,P1,A,10,1000\n2027-01-01,P1,B,10,1000",
+    treatments: "P1,Slice,2027-01-01,2027-01-02,10",
+    temperatures: steady("*", 1, 3, 10),
+  }
+
+  expect row(first_pen(files))[4]
+    == "A (Slice, last dose 2027-01-02), B (Slice, last dose 2027-01-02)"
+}
+
 test "a group with two medicines is named once, for the longer" {
   files = Files {
     treatments: "P1,Slice,2027-01-01,2027-01-01,10\nP1,Salmosan,2027-01-01,2027-01-01,30",
