@@ -1,12 +1,12 @@
 // The harm that must never happen, told of a single fish: that it's harvested before the water that
 // it has swum in since its last dose adds up to its withdrawal period.
 //
-// This knows nothing of holds or debts. It asks the replay only which pens have fish, and which
-// groups were there for the dose.
+// Its degree-days are added up here, apart from any pen's holds or debts. Beyond the records, it
+// asks the replay only which pens have fish, and which groups were there for the dose.
 import time { Date }
 import ./calendar { age, day_before }
 import ./farm { Course, Farm, Stocking }
-import ./plain_pen { Debt, PlainPen }
+import ./plain_pen { PlainPen }
 import ./projection { Day, project }
 import ./replay { Replay, dosed, number_moved, stocked }
 import ./roster { PenId }

@@ -3,7 +3,7 @@ import time { Date }
 import ./calendar
 import ./farm { Events, Farm, Transfer }
 import ./pen { Pen, transfer }
-import ./plain_pen { Debt, PlainPen }
+import ./plain_pen { PlainPen }
 import ./projection { Day }
 import ./replay { Replay, dosed, number_moved, stocked }
 import ./roster { PenId }

@@ -62,7 +62,7 @@ pub fn project(farm: Farm) -> List<Outlook> {
     every at, date in first.through(last) { adds_up(farm, result, at, date) }
   }
 
-  // So a pen is clear just when it has fish and none is in withdrawal. See also one_fish.stet.
+  // A pen is clear just when it has fish and none is in withdrawal. See also one_fish.stet.
   claim if succeeds {
     spec replay = Replay { farm, temperatures: farm.temperatures }
     every id, outlook in result {
