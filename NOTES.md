@@ -8,6 +8,8 @@ line here says otherwise.
   reach their degree-days on the 10th can be harvested from the 11th.
 - **Do days below 0 °C subtract?** Yes, since the spec says "running sum". But a group that has
   reached its degree-days stays cleared through a later frost.
+- **Does a frost count on the day of a repeated dose?** No, since the count runs from the last dose.
+  So in water below 0 °C, fish that are dosed again can clear sooner than they would have otherwise.
 - **What is the earliest harvest date if a pen clears and is then blocked again?** The day after its
   last block. The daily rows still show the clear days before that.
 - **Is a dose given to a pen or to a group?** To a pen, and so to every group that's in it at any
@@ -32,8 +34,8 @@ line here says otherwise.
   temperatures. If they were elsewhere then, start them in that pen and record the transfer.
 - Any other dose in an empty pen is refused. If a course follows its fish to a new pen, it needs a
   row for each pen.
-- A new dose of a medicine restarts its count, but never shortens what's owed. Different medicines
-  are counted side by side.
+- A new dose of a medicine restarts its count, but never shortens what's owed that morning.
+  Different medicines are counted side by side.
 - On the day of a transfer, the moved fish count the new pen's temperature.
 - A pen that treated fish leave is blocked for that day, even if it's refilled with clean ones.
 - A pen's withdrawals end early only if transfers or recorded deaths empty it. Expected mortality

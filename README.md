@@ -41,19 +41,40 @@ A day's stocking comes first, then its transfers in the file's order, and then i
 growth. A row of the report shows the pen just after the transfers. NOTES.md has the finer rules.
 
 ## What's proved, and what's tested
-These steps are proved, for every input that they accept:
-- A transfer moves exactly the number asked for, and creates or loses no fish of any group.
-- It brings every group to the new pen with all that it owes, and lifts no withdrawal from the fish
-  that stay or from those that they join. Nor do deaths, while a fish is left.
-- A dose puts every group in the pen into withdrawal.
-- A day takes exactly its temperature off what's owed, and a withdrawal ends only when nothing is.
-  A day with no temperature takes nothing off, and nor does the day of the dose.
-- A pen is given the status "clear" just when it has fish, and neither they nor any that left that
-  day are in withdrawal. A blocked status lists only real withdrawals, and the first owes at least
-  as much as any fish in the pen.
-- The earliest harvest is the first day from which every projected day is clear.
+### Proved
+These hold of the whole projection, for every farm that's accepted. They start from the records as
+they were read, and stop at the rows before they're printed.
+- **No fish in withdrawal is in a clear pen.** Take any dosed fish, along any route that the
+  transfers allow. Until the temperatures of the pens that it was in have added up to its withdrawal
+  since its last dose, its pen is blocked, in its group's name, for at least what it has to go. A
+  day with no temperature adds nothing. (src/one_fish.stet)
+- **The fish add up.** Each day the farm has the previous day's fish, less that day's deaths, plus
+  the new stock. A transfer also keeps each group's total.
+- **Every pen has a row for every date, and the row follows from the records.** Its temperature,
+  fish, deaths and status are those of a plain replay, which covers `all`, expected mortality and
+  doses from before a starting count. So a pen is blocked only for a real withdrawal, no group that
+  owes is left out, and the longest comes first. (src/replay.stet and src/plain_pen.stet, which are
+  NOTES.md's reading of the spec: a proof can't show that the reading is right.)
+- **A temperature is that day's,** and that pen's or `*`'s. A measurement comes first, and then the
+  pen's own.
+- **A clear day is marked as a forecast** just when the measurements alone wouldn't clear the pen.
+- **A dose can't be lost on an empty pen.** One that would reach no fish stops the run.
+- **`check` answers 0** just when the pen that was asked for is clear on that date. A later date
+  than the projection's last is judged by the last, after which no withdrawal can begin.
+- **The earliest harvest** is the first day from which every projected day is clear.
 
-Applying those steps to the right pens on the right days is only tested, by examples and against a
-separate model on generated farms. Reading the files, sharing a move in proportion, expected
-mortality, growth, feed, the forecast mark and the printed reports are only tested, by examples.
-That no move or death takes more fish than a pen has is checked on every run.
+Three things are proved of the rows that the CSV reader returns. Every treatment is kept, unchanged
+and under its own pen. Every temperature comes from a row for its date, pen and source. And a pen's
+name finds that pen alone.
+
+### Only tested
+- That a valid farm is accepted. The proofs say nothing of a run that's refused or crashes.
+- The rest of reading the command line and the files, and refusing their other mistakes.
+- Biomass, growth and feed, and that a whole move or loss is shared among the groups in proportion.
+- The printed words and figures, including the lists of groups and a date's "(forecast)".
+
+The first and third are also compared with a separate model on generated farms (src/model.tests), as
+are the counts, the blocks and the forecast mark. Those farms have three pens, and last up to 15 days.
+
+### Checked on every run
+No move or death takes more fish than a pen has, and no count or sum of degree-days overflows.
