@@ -71,7 +71,8 @@ name finds that pen alone.
 - That a valid farm is accepted. The proofs say nothing of a run that's refused or crashes.
 - The rest of reading the command line and the files, and refusing their other mistakes.
 - Biomass, growth and feed, and that a whole move or loss is shared among the groups in proportion.
-- The printed words and figures, including the lists of groups and a date's "(forecast)".
+- The printed words and figures, including the lists of groups and a date's "(forecast)", and
+  passing `check`'s answer on as the exit code.
 
 The first and third are also compared with a separate model on generated farms (src/model.tests), as
 are the counts, the blocks and the forecast mark. Those farms have three pens, and last up to 15 days.
