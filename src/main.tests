@@ -40,6 +40,22 @@ test "a bad record stops the run before anything is printed" with scenarios {
   })
 }
 
+test "a dose can't vanish between two ditto marks" with scenarios {
+  with_farm(Files {}, () => {
+    write_file(
+      "farm/treatments.csv",
+      """
+        pen,medicine,first_dose,last_dose,withdrawal_degree_days,vet
+        P1,Salmosan,2026-12-01,2026-12-01,0,Ann
+        P1,Salmosan,2026-12-15,2026-12-15,0,"
+        P1,Slice,2026-12-30,2026-12-30,175,"
+        """,
+    )
+    stderr = "salmon: treatments.csv, line 3: a quote on this line takes in the row below it\n"
+    expect run_command("check farm P1 2027-01-01") == CommandResult { exit_code: 2, stderr }
+  })
+}
+
 test "a missing file isn't taken for an empty one" with scenarios {
   missing = each(Sheet.all)
   files = Sheet.all
