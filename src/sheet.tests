@@ -26,3 +26,43 @@ test "a mistake is reported with its line" {
   expect problem_with("date,count\n2027-02-03,1,000\n")
     == "deaths.csv, line 2: a row has a different number of cells than the header"
 }
+
+// What someone might put in a column of their own. A slip has a quote that isn't CSV's.
+table Note   | cell: Str                       | is_slip: Bool {
+  empty      | ""                              | false
+  plain      | "seals"                         | false
+  quoted     | `"lice, heavy"`                 | false
+  two_lines  | "\"gills, fins\nnet checked\""  | false
+  paragraphs | "\"gills\r\n\r\n6\"\" tear\n\"" | false
+  ditto      | `"`                             | true
+  unclosed   | `"lice, heavy`                  | true
+  inches     | `6"`                            | true
+}
+
+type Column = Int where 0 <= it <= 2
+type Notes = List<Note> where it.size <= 4
+
+test "every row that's written is read, unless a slip stops the run" (
+  column: Column,
+  heading: Note,
+  notes: Notes,
+  uses_crlf: Bool,
+) {
+  ending = if uses_crlf { "\r\n" } else { "\n" }
+  var text = with_note(["date", "count"], column, heading) + ending
+  for count, note in notes {
+    text.add(with_note(["2027-01-02", "{count}"], column, note) + ending)
+  }
+
+  rows = Sheet.deaths.read<Sample>(text) catch _ {
+    expect heading.is_slip or notes.any(note => note.is_slip)
+    return
+  }
+
+  expect rows.map(((_, row)) => row.count) == List.filled_by(notes.size, count => count)
+}
+
+fn with_note(take cells: List<Text>, column: Column, note: Note) -> Text {
+  cells.insert(column, note.cell)
+  cells.join(",")
+}
