@@ -51,6 +51,8 @@ line here says otherwise.
 - The report leaves out a pen's empty days, and a pen that ends empty has no earliest harvest.
 - A daily row names the three groups that owe the most. `check` names them all.
 - After the projection ends, `check` gives the status of its last day.
+- A quoted cell may have several lines. But it's refused if its commas make its first and last
+  lines look like two rows, since stray quotes, such as ditto marks, would hide a record that way.
 - Names are compared exactly, apart from spaces around them.
 - A temperature is from -5 to 35 °C, which keeps out most Fahrenheit values and sensor error codes.
   Temperatures and degree-days have at most three decimals, and mortality six.

@@ -26,27 +26,42 @@ pub fn Sheet.read<T: csv.Csv + Owned>(self, text: Str) -> List<(Place, T)> {
         hint = if bad.hint.is_empty() { "" } else { " ({bad.hint})" }
         Place { sheet: self, line: bad.line }.problem("{bad.column} {bad.message}{hint}")
       }
-      MissingColumn(missing) => @problem("the first line has no column called {missing.column}")
+      Problem(problem) => problem
     }
   }
 }
 
 fn Sheet.decode<T: csv.Csv + Owned>(self, text: Str) -> List<(Place, T)> {
   var reader = csv.named_reader(text, ','), rows = List<(Place, T)>()
+  Place { sheet: self, line: reader.line }.check_quotes(reader.names)
   reader.rename_columns(name => name.trim().lower_ascii())
 
   // Without this, a file whose only record sits where the header should be would look empty.
   for column in csv.column_names<T>() {
-    if not reader.names.has(column) { fail MissingColumn { column } }
+    if not reader.names.has(column) {
+      fail @problem("the first line has no column called {column}")
+    }
   }
 
   while reader.next() {
     if reader.row.all(cell => cell.is_blank()) { continue }
-    row = reader.decode<T>(csv.RecordOptions { trim_cells: true })
-    rows.push((Place { sheet: self, line: reader.line }, row))
+    place = Place { sheet: self, line: reader.line }
+    place.check_quotes(reader.row)
+    rows.push((place, reader.decode<T>(csv.RecordOptions { trim_cells: true })))
   }
 
   rows
 }
 
-type MissingColumn { column: Text }
+// Two stray quotes in one column, such as ditto marks, make a single cell of all that's between
+// them. Unlike a note of several lines, it starts with the rest of one row and ends with the start
+// of another.
+fn Place.check_quotes(self, cells: [Text]) {
+  for column, cell in cells {
+    (first_line, some(_)) = cell.cut('\n') else continue
+    (_, some(last_line)) = cell.cut_last('\n') else continue
+    if first_line.count(",") >= cells.size - 1 - column and last_line.count(",") == column {
+      fail @problem("a quote on this line takes in the row below it")
+    }
+  }
+}
