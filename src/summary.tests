@@ -51,3 +51,14 @@ test "the notes give each stretch of days" {
     "P1 is outside growth.csv on 2027-01-07, so the table's nearest edge is used.",
   ]
 }
+
+test "the notes give the days with no temperature between a dose and the starting count" {
+  files = Files {
+    treatments: "P1,Slice,2026-12-01,2026-12-03,20",
+    temperatures: steady("*", 1, 2, 10),
+  }
+
+  expect notes_on(first_pen(files)) == [
+    "P1 has no temperature from 2026-12-04 to 2026-12-31, between a dose and its starting count, so no degree-days are counted then.",
+  ]
+}
