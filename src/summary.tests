@@ -1,4 +1,4 @@
-import ./helpers { Files, steady }
+import ./helpers { Files, day, steady }
 import ./projection { project }
 
 fn first_pen(files: Files) -> Outlook { project(files.farm())[0] }
@@ -61,4 +61,35 @@ test "the notes give the days with no temperature between a dose and the startin
   expect notes_on(first_pen(files)) == [
     "P1 has no temperature from 2026-12-04 to 2026-12-31, between a dose and its starting count, so no degree-days are counted then.",
   ]
+}
+
+type DayNumber = Int where 1 <= it <= 8
+type PenNumber = Int where 0 <= it <= 1
+
+test "a day's missing temperature is noted whenever it changes what any pen owes" (
+  counted: DayNumber,
+  last_doses: [DayNumber; 2],
+  moved: DayNumber,
+  gap: DayNumber,
+  gap_pen: PenNumber,
+) {
+  complete = Files {
+    stock: "{day(counted)},P1,A,10,1000",
+    treatments: last_doses.map(last => "P1,M{last},{day(last - 1)},{day(last)},30").join("\n"),
+    transfers: "{day(max(moved, counted))},P1,P2,5",
+    temperatures: steady("P1", 1, 9, 10) + steady("P2", 1, 9, 10),
+  }
+
+  missing_row = steady("P{gap_pen + 1}", gap, gap, 10)
+  with_gap = Files { ..complete, temperatures: complete.temperatures.replace(missing_row, "") }
+  (whole, broken) = (project(complete.farm()), project(with_gap.farm()))
+  if statuses(broken) != statuses(whole) {
+    expect text(broken).contains("P{gap_pen + 1} has no temperature on {day(gap)},")
+  }
+
+  expect not text(whole).contains("no temperature")
+}
+
+fn statuses(outlooks: [Outlook]) -> List<Text> {
+  outlooks.flat_map(outlook => outlook.days.map(each => wording.status(each)))
 }
