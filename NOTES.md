@@ -31,7 +31,8 @@ line here says otherwise.
 
 ## Other rules
 - A dose from before a pen's starting count applies to that count's fish, at that pen's
-  temperatures. If they were elsewhere then, start them in that pen and record the transfer.
+  temperatures, and the report gives the days between that have none. If the fish were elsewhere
+  then, start them in that pen and record the transfer.
 - Any other dose in an empty pen is refused. If a course follows its fish to a new pen, it needs a
   row for each pen.
 - A new dose of a medicine restarts its count, but never shortens what's owed that morning.

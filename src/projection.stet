@@ -44,8 +44,17 @@ pub spec fn Day.is_right(self, farm: Farm, measured: Temperatures, id: PenId) ->
     and @rests_on_forecast == (@status is :clear and not is_clear_as_measured)
 }
 
-// `days` has every date of the farm's period, in order.
-pub data Outlook { pen: Text, days: List<Day> }
+pub data Outlook {
+  pen: Text,
+  starting_count: Date?,
+  first_course_end: Date?,  // The earliest last dose.
+  days: List<Day> = [],     // Every date of the farm's period, in order.
+}
+
+// On such a date the pen's row is empty, but its temperature counts for the starting count's fish.
+pub fn Outlook.is_between_dose_and_count(self, date: Date) -> Bool {
+  @first_course_end is some(dosed) and @starting_count is some(counted) and dosed < date < counted
+}
 
 pub fn project(farm: Farm) -> List<Outlook> {
   // Each pen is reported under its own name, on every date of the period.
@@ -77,7 +86,12 @@ pub fn project(farm: Farm) -> List<Outlook> {
     }
   }
 
-  var outlooks = farm.roster.entries.map(entry => Outlook { pen: entry.pen, days: [] })
+  starting_counts = farm.starting_counts()
+  var outlooks = List.filled_by(farm.roster.entries.size, id => Outlook {
+    pen: farm.roster.name(id),
+    starting_count: starting_counts[id],
+    first_course_end: farm.courses[id].map(course => course.last_dose).min(),
+  })
 
   // A second run, without the forecasts, shows which clear days depend on them.
   measured = farm.temperatures.without_forecasts()

@@ -50,6 +50,16 @@ fn notes_on(outlook: Outlook) -> List<Text> {
     notes.push("{pen} is clear {dates}, but doesn't stay so.")
   }
 
+  early_gaps = dates_where(
+    days,
+    day => outlook.is_between_dose_and_count(day.date) and day.temperature is none,
+  )
+  if early_gaps is some(dates) {
+    notes.push(
+      "{pen} has no temperature {dates}, between a dose and its starting count, so no degree-days are counted then."
+    )
+  }
+
   // The last day comes after all the records, so it's no gap in them.
   gaps = dates_where(days[..days.size - 1], day => day.fish > 0 and day.temperature is none)
   if gaps is some(dates) {
