@@ -66,3 +66,8 @@ fn with_note(take cells: List<Text>, column: Column, note: Note) -> Text {
   cells.insert(column, note.cell)
   cells.join(",")
 }
+
+test "other columns may share a name" {
+  rows = Sheet.deaths.read<Sample>("date,count,feed,unit,oxygen,unit\n2027-01-02,7,80,kg,9,mg/l\n")
+  expect rows == [(Place { sheet: :deaths, line: 2 }, Sample { date: day(2), count: 7 })]
+}
