@@ -71,3 +71,25 @@ test "other columns may share a name" {
   rows = Sheet.deaths.read<Sample>("date,count,feed,unit,oxygen,unit\n2027-01-02,7,80,kg,9,mg/l\n")
   expect rows == [(Place { sheet: :deaths, line: 2 }, Sample { date: day(2), count: 7 })]
 }
+
+test "a file is read the same whatever other columns it has" (
+  others: List<(Column, Note, Note)>,
+  has_mark: Bool,
+) {
+  var header: List<Text> = ["Date", " count"], row: List<Text> = ["2027-01-02", "7"]
+  for (column, heading, note) in others {
+    if heading.is_slip or note.is_slip { continue }
+    header.insert(column, heading.cell)
+    row.insert(column, note.cell)
+  }
+
+  above = (if has_mark { "\u{feff}" } else { "" }) + header.join(",") + "\n"
+  place = Place { sheet: :deaths, line: above.count("\n") + 1 }
+  expect Sheet.deaths.read<Sample>(above + row.join(","))
+    == [(place, Sample { date: day(2), count: 7 })]
+}
+
+test "a column that's used can't be given twice" {
+  expect problem_with("date,count,{each("count", " Count")}\n2027-01-02,7,8\n")
+    == "deaths.csv, line 1: two columns have the same name"
+}
