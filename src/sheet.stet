@@ -32,12 +32,14 @@ pub fn Sheet.read<T: csv.Csv + Owned>(self, text: Str) -> List<(Place, T)> {
 }
 
 fn Sheet.decode<T: csv.Csv + Owned>(self, text: Str) -> List<(Place, T)> {
-  var reader = csv.named_reader(text, ','), rows = List<(Place, T)>()
+  columns = csv.column_names<T>()
+  distinct = number_other_columns(text, columns)
+  var reader = csv.named_reader(distinct, ','), rows = List<(Place, T)>()
   Place { sheet: self, line: reader.line }.check_quotes(reader.names)
-  reader.rename_columns(name => name.trim().lower_ascii())
+  reader.rename_columns(heading => column_name(heading))
 
   // Without this, a file whose only record sits where the header should be would look empty.
-  for column in csv.column_names<T>() {
+  for column in columns {
     if not reader.names.has(column) {
       fail @problem("the first line has no column called {column}")
     }
@@ -51,6 +53,22 @@ fn Sheet.decode<T: csv.Csv + Owned>(self, text: Str) -> List<(Place, T)> {
   }
 
   rows
+}
+
+fn column_name(heading: Str) -> Text { heading.trim().lower_ascii() }
+
+// The CSV reader refuses any repeated heading, even if neither column is used.
+fn number_other_columns(text: Str, used: [Text]) -> Text {
+  var header = csv.reader(text, ','), changes = List<csv.Change>()
+  if not header.next() { return text }
+  for at, heading in header.row {
+    if used.has(column_name(heading)) { continue }
+    changes.push(:set(header.row_number, at, "{at} {heading}"))
+  }
+
+  csv.with_changes(text, csv.Writer.for_programs(','), changes) catch csv.MissingRow(_) {
+    panic("the header was just read")
+  }
 }
 
 // Two stray quotes in one column, such as ditto marks, make a single cell of all that's between
