@@ -47,7 +47,8 @@ they were read, and stop at the rows before they're printed.
 - **No fish in withdrawal is in a clear pen.** Take any dosed fish, along any route that the
   transfers allow. Until the temperatures of the pens that it was in have added up to its withdrawal
   since its last dose, its pen is blocked, in its group's name, for at least what it has to go. A
-  day with no temperature adds nothing. (src/one_fish.stet)
+  day with no temperature adds nothing. (src/one_fish.stet. A dose from before a starting count is
+  covered only by the replay below.)
 - **The fish add up.** Each day the farm has the previous day's fish, less that day's deaths, plus
   the new stock. A transfer also keeps each group's total.
 - **Every pen has a row for every date, and the row follows from the records.** Its temperature,
@@ -58,14 +59,16 @@ they were read, and stop at the rows before they're printed.
 - **A temperature is that day's,** and that pen's or `*`'s. A measurement comes first, and then the
   pen's own.
 - **A clear day is marked as a forecast** just when the measurements alone wouldn't clear the pen.
-- **A dose can't be lost on an empty pen.** One that would reach no fish stops the run.
+- **A dose in an empty pen stops the run,** unless that pen's starting count is still to come. Then
+  it goes to that count's fish, however much later they're counted.
 - **`check` answers 0** just when the pen that was asked for is clear on that date. A later date
   than the projection's last is judged by the last, after which no withdrawal can begin.
 - **The earliest harvest** is the first day from which every projected day is clear.
 
 Three things are proved of the rows that the CSV reader returns. Every treatment is kept, unchanged
 and under its own pen. Every temperature comes from a row for its date, pen and source. And a pen's
-name finds that pen alone.
+name finds that pen alone. That every line of a file becomes a row, and that no temperature is left
+out, are only tested.
 
 ### Only tested
 - That a valid farm is accepted. The proofs say nothing of a run that's refused or crashes.
