@@ -20,6 +20,22 @@ line here says otherwise.
   group's part of it is an estimate with fractions. However small that part is, it brings the
   group's whole withdrawal with it.
 
+These can give an earlier date, or none, and are for the owner to decide:
+
+- **Should a date that's years from the rest be refused?** It's accepted. A dose typed as 2072 for
+  2027 leaves the pen clear today, and a death typed so turns off expected mortality until then.
+  Memory grows with the span too: the year 9999 takes example/ up to 3 GB.
+- **How long before a starting count may a dose be?** Any time. So a dose that's entered by mistake
+  for a pen that's first stocked months later is accepted, and the treated pen stays clear.
+- **Should a pen's own forecast or blank reading beat a measured `*`?** It doesn't, so a pen that's
+  colder than the rest counts the farm's warmer water on any day that it has no measurement.
+- **May a move of an exact count empty a pen whose count is an estimate?** Yes. If 10 of 1,000 fish
+  are expected to die, moving 990 ends the pen's withdrawals, and moving 995 is refused.
+- **Should `check` exit with 0 on a forecast?** It does, so a script can't tell that from a pen
+  that's clear by measurements. The CSV's `earliest_harvest` has no forecast mark either.
+- **Must a file end with a line break?** No, so one that's cut short can't be told from a whole
+  one, and a last withdrawal of 175 that's cut to 17 is believed.
+
 ## Rules that must always hold
 1. I'm never told that I can harvest a pen while any group in it is still in withdrawal.
 2. When a pen is blocked, I'm told which group is holding it up.
@@ -54,6 +70,7 @@ line here says otherwise.
 - After the projection ends, `check` gives the status of its last day.
 - A quoted cell may have several lines. But it's refused if its commas make its first and last
   lines look like two rows, since stray quotes, such as ditto marks, would hide a record that way.
+- A file that's a link to somewhere outside the farm's folder is refused.
 - Names are compared exactly, apart from spaces around them.
 - A temperature is from -5 to 35 °C, which keeps out most Fahrenheit values and sensor error codes.
   Temperatures and degree-days have at most three decimals, and mortality six.
