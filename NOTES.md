@@ -1,40 +1,13 @@
 # Notes
 
 ## Open questions about the spec
-Where the spec is silent, the program takes the reading that gives the later harvest date, unless a
-line here says otherwise.
-
-- **Which days count?** Neither the day of the last dose nor the day of the harvest does. Fish that
-  reach their degree-days on the 10th can be harvested from the 11th.
-- **Do days below 0 °C subtract?** Yes, since the spec says "running sum". But a group that has
-  reached its degree-days stays cleared through a later frost.
-- **Does a frost count on the day of a repeated dose?** No, since the count runs from the last dose.
-  So in water below 0 °C, fish that are dosed again can clear sooner than they would have otherwise.
-- **What is the earliest harvest date if a pen clears and is then blocked again?** The day after its
-  last block. The daily rows still show the clear days before that.
-- **Is a dose given to a pen or to a group?** To a pen, and so to every group that's in it at any
-  time that day. The same group's fish in other pens aren't treated. Fish that leave during a course
-  have their last dose on the day that they leave.
-- **Can a forecast clear a pen?** Yes, since the spec allows forecasts, and the report says so.
-- **How does a move of one fish carry "some of every group"?** A pen's count is whole fish, but each
-  group's part of it is an estimate with fractions. However small that part is, it brings the
-  group's whole withdrawal with it.
-
-These can give an earlier date, or none, and are for the owner to decide:
-
 - **Should a date that's years from the rest be refused?** It's accepted. A dose typed as 2072 for
   2027 leaves the pen clear today, and a death typed so turns off expected mortality until then.
   Memory grows with the span too: the year 9999 takes example/ up to 3 GB.
-- **How long before a starting count may a dose be?** Any time. So a dose that's entered by mistake
-  for a pen that's first stocked months later is accepted, and the treated pen stays clear.
-- **Should a pen's own forecast or blank reading beat a measured `*`?** It doesn't, so a pen that's
-  colder than the rest counts the farm's warmer water on any day that it has no measurement.
-- **May a move of an exact count empty a pen whose count is an estimate?** Yes. If 10 of 1,000 fish
-  are expected to die, moving 990 ends the pen's withdrawals, and moving 995 is refused.
+- **Should a pen's own forecast beat a measured `*`?** It doesn't, so a pen that's colder than the
+  rest counts the farm's warmer water on any day that it has no measurement.
 - **Should `check` exit with 0 on a forecast?** It does, so a script can't tell that from a pen
   that's clear by measurements. The CSV's `earliest_harvest` has no forecast mark either.
-- **Must a file end with a line break?** No, so one that's cut short can't be told from a whole
-  one, and a last withdrawal of 175 that's cut to 17 is believed.
 
 ## Rules that must always hold
 1. I'm never told that I can harvest a pen while any group in it is still in withdrawal.
@@ -46,17 +19,33 @@ These can give an earlier date, or none, and are for the owner to decide:
 6. A record that can't be right stops the run. It's never skipped, least of all a medication record.
 
 ## Other rules
-- A dose from before a pen's starting count applies to that count's fish, at that pen's
-  temperatures, and the report gives the days between that have none. If the fish were elsewhere
-  then, start them in that pen and record the transfer.
+- Neither the day of the last dose nor the day of the harvest counts. Fish that reach their
+  degree-days on the 10th can be harvested from the 11th.
+- Days below 0 °C subtract. But a group that has reached its degree-days stays cleared through a
+  later frost.
+- A frost on the day of a repeated dose doesn't count, since the count runs from the last dose. So
+  in water below 0 °C, fish that are dosed again can clear sooner than they would have otherwise.
+- If a pen clears and is then blocked again, its earliest harvest is the day after its last block.
+  The daily rows still show the clear days before that.
+- A forecast can clear a pen, and the report says so.
+- A dose is given to a pen, and so to every group that's in it at any time that day. The same
+  group's fish in other pens aren't treated. Fish that leave during a course have their last dose on
+  the day that they leave.
+- A dose may come any time before a pen's starting count. It applies to that count's fish, at that
+  pen's temperatures, and the report gives the days between that have none. If the fish were
+  elsewhere then, start them in that pen and record the transfer.
 - Any other dose in an empty pen is refused. If a course follows its fish to a new pen, it needs a
   row for each pen.
 - A new dose of a medicine restarts its count, but never shortens what's owed that morning.
   Different medicines are counted side by side.
+- A pen's count is whole fish, but each group's part of it is an estimate with fractions. So a move
+  of one fish carries some of every group, and with it each group's whole withdrawal.
 - On the day of a transfer, the moved fish count the new pen's temperature.
 - A pen that treated fish leave is blocked for that day, even if it's refilled with clean ones.
 - A pen's withdrawals end early only if transfers or recorded deaths empty it. Expected mortality
   never takes the last fish.
+- An exact move of all of a pen's fish empties it, even if its count is an estimate. If 10 of 1,000
+  fish are expected to die, moving 990 ends the pen's withdrawals, and moving 995 is refused.
 - Deaths come from every group in proportion. Expected deaths are whole fish, and the fractions
   carry over to the next day.
 - `all` leaves that day's recorded dead behind, unless a later transfer that day refills the pen.
@@ -70,6 +59,7 @@ These can give an earlier date, or none, and are for the owner to decide:
 - After the projection ends, `check` gives the status of its last day.
 - A quoted cell may have several lines. But it's refused if its commas make its first and last
   lines look like two rows, since stray quotes, such as ditto marks, would hide a record that way.
+- A file needn't end with a line break, so one that's cut short in its last number is believed.
 - A file that's a link to somewhere outside the farm's folder is refused.
 - Names are compared exactly, apart from spaces around them.
 - A temperature is from -5 to 35 °C, which keeps out most Fahrenheit values and sensor error codes.
