@@ -56,6 +56,25 @@ test "a dose can't vanish between two ditto marks" with scenarios {
   })
 }
 
+test "a mistyped year stops the run, and can't hide a dose or clear it early" with scenarios {
+  (dose, gap) = each(
+    (
+      "P1,X,2072-01-01,2072-01-02,175",
+      "2027-01-04 (temperatures.csv, line 5) and 2072-01-01 (treatments.csv, line 2)",
+    ),
+    (
+      "P1,X,2026-01-03,2026-01-03,25",
+      "2026-01-03 (treatments.csv, line 2) and 2027-01-01 (stock.csv, line 2)",
+    ),
+  )
+  with_farm(Files { treatments: dose, temperatures: steady("*", 1, 4, 10) }, () => {
+    stderr = "salmon: {gap} are more than 180 days apart, with no record between them. "
+      + "If both dates are right, add temperatures between them.\n"
+    expect run_command(each("check farm P1 2027-01-04", "project farm", "project farm --csv"))
+      == CommandResult { exit_code: 2, stderr }
+  })
+}
+
 test "a missing file isn't taken for an empty one" with scenarios {
   missing = each(Sheet.all)
   files = Sheet.all
