@@ -1,6 +1,6 @@
 // Everything that the manager supplies, checked and arranged by date.
 import csv
-import time { Date }
+import time { Date, epoch_day }
 import ./growth { Grams, GrowthTable }
 import ./roster { Name, PenId, Roster }
 import ./sheet { Place, Problem, Sheet }
@@ -62,8 +62,34 @@ pub data Farm {
 
 pub spec fn Farm.events_on(self, date: Date) -> Events { @events.get(date) else Events {} }
 
+// Some row has this date, apart from a temperature that's left empty.
+pub spec fn Farm.has_record_on(self, date: Date) -> Bool {
+  events = @events_on(date)
+  events.stockings.size + events.transfers.size + events.deaths.size > 0
+    or @temperatures.has_row_on(date)
+    or any courses in @courses {
+      any course in courses { course.first_dose == date or course.last_dose == date }
+    }
+}
+
+// These are neighbors among the dates of the records, and are more than 180 days apart.
+pub spec fn Farm.is_gap(self, early: Date, late: Date) -> Bool {
+  @has_record_on(early)
+    and @has_record_on(late)
+    and epoch_day(late) - epoch_day(early) > 180
+    and every date: Date { not (early < date < late and @has_record_on(date)) }
+}
+
+pub spec fn Farm.has_gap(self) -> Bool {
+  any early: Date {
+    any late: Date { @is_gap(early, late) }
+  }
+}
+
 // `text_of` returns a file's contents.
 pub fn Farm.read<E>(text_of: fn(Sheet) -> Text fails E) -> Farm {
+  claim if succeeds { not result.has_gap() }
+
   roster = Roster.read(text_of(:pens))
   var events = Map<Date, Events>()
   read_stock(text_of(:stock), roster, edit events)

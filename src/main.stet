@@ -49,6 +49,10 @@ fn print_report(outlooks: [Outlook]) {
 }
 
 fn run(command: Command) -> u8 {
+  // Neither command answers for a farm whose dates have a gap, or spends any memory on its days.
+  claim if succeeds { projection.project returned _ }
+  claim before projection.project(farm) { not farm.has_gap() }
+
   // `check` gives 0 just when the projection allows the pen and the date that were asked about.
   claim if succeeds and command is :check(_, name, day) {
     any load(_) returned projected {

@@ -78,6 +78,10 @@ fn Temperatures.from(self, source: Source, date: Date, pen: PenId) -> Reading? {
   Reading { celsius, source }
 }
 
+pub spec fn Temperatures.has_row_on(self, date: Date) -> Bool {
+  any slot, _ in @by_slot { slot.date == date }
+}
+
 pub fn Temperatures.last_date(self) -> Date? {
   claim every date: Date {
     every pen: PenId {
