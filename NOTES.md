@@ -1,9 +1,6 @@
 # Notes
 
 ## Open questions about the spec
-- **Should a date that's years from the rest be refused?** It's accepted. A dose typed as 2072 for
-  2027 leaves the pen clear today, and a death typed so turns off expected mortality until then.
-  Memory grows with the span too: the year 9999 takes example/ up to 3 GB.
 - **Should a pen's own forecast beat a measured `*`?** It doesn't, so a pen that's colder than the
   rest counts the farm's warmer water on any day that it has no measurement.
 - **Should `check` exit with 0 on a forecast?** It does, so a script can't tell that from a pen
@@ -17,6 +14,7 @@
    their degree-days go on at the new pen's temperature.
 5. A day with no temperature never counts toward clearance.
 6. A record that can't be right stops the run. It's never skipped, least of all a medication record.
+7. A farm with more than 180 days between neighboring dates never gets an answer.
 
 ## Other rules
 - Neither the day of the last dose nor the day of the harvest counts. Fish that reach their
@@ -31,9 +29,9 @@
 - A dose is given to a pen, and so to every group that's in it at any time that day. The same
   group's fish in other pens aren't treated. Fish that leave during a course have their last dose on
   the day that they leave.
-- A dose may come any time before a pen's starting count. It applies to that count's fish, at that
-  pen's temperatures, and the report gives the days between that have none. If the fish were
-  elsewhere then, start them in that pen and record the transfer.
+- A dose may come any time before a pen's starting count, within rule 7. It applies to that count's
+  fish, at that pen's temperatures, and the report gives the days between that have none. If the
+  fish were elsewhere then, start them in that pen and record the transfer.
 - Any other dose in an empty pen is refused. If a course follows its fish to a new pen, it needs a
   row for each pen.
 - A new dose of a medicine restarts its count, but never shortens what's owed that morning.

@@ -40,6 +40,12 @@ are ignored, and dates are written as 2027-01-31.
 A day's stocking comes first, then its transfers in the file's order, and then its deaths and
 growth. A row of the report shows the pen just after the transfers. NOTES.md has the finer rules.
 
+To catch a mistyped year, all the dates in the files are put in order, with both dates of each
+treatment, and without the temperature rows whose `temp_c` is empty. If two neighbors are more than
+180 days apart, the run stops, and points to the earliest such pair. If both dates are right, add
+temperatures between them. **A wrong date that's nearer than that is believed.** The date that you
+give to `check` isn't a record, and may be any date.
+
 ## What's proved, and what's tested
 ### Proved
 These hold of the whole projection, for every farm that's accepted. They start from the records as
@@ -61,6 +67,8 @@ they were read, and stop at the rows before they're printed.
 - **A clear day is marked as a forecast** just when the measurements alone wouldn't clear the pen.
 - **A dose in an empty pen stops the run,** unless that pen's starting count is still to come. Then
   it goes to that count's fish, however much later they're counted.
+- **A farm with more than 180 days between neighboring dates is never projected,** by either
+  command. That no other farm is refused for its dates, and what the message says, are only tested.
 - **`check` answers 0** just when the pen that was asked for is clear on that date. A later date
   than the projection's last is judged by the last, after which no withdrawal can begin.
 - **The earliest harvest** is the first day from which every projected day is clear.

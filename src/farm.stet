@@ -6,6 +6,7 @@ import ./roster { Name, PenId, Roster }
 import ./sheet { Place, Problem, Sheet }
 import ./stock { Count, max_fish }
 import ./temperatures { Temperatures }
+import ./timeline { Dated, has_date }
 import ./withdrawal { DegreeDays }
 
 type SomeFish = Int where 1 <= it <= max_fish
@@ -30,7 +31,7 @@ TreatmentRow is csv.Csv
 
 pub type Amount = all | exactly(Count)
 
-pub data Stocking { pen: PenId, group: Text, count: Count, grams: Grams }
+pub data Stocking { place: Place, pen: PenId, group: Text, count: Count, grams: Grams }
 pub data Transfer { place: Place, from: PenId, to: PenId, amount: Amount } where from != to
 pub data Deaths { place: Place, pen: PenId, count: Count }
 
@@ -67,9 +68,13 @@ pub spec fn Farm.has_record_on(self, date: Date) -> Bool {
   events = @events_on(date)
   events.stockings.size + events.transfers.size + events.deaths.size > 0
     or @temperatures.has_row_on(date)
-    or any courses in @courses {
-      any course in courses { course.first_dose == date or course.last_dose == date }
-    }
+    or @starts_or_ends_course(date)
+}
+
+pub spec fn Farm.starts_or_ends_course(self, date: Date) -> Bool {
+  any courses in @courses {
+    any course in courses { course.first_dose == date or course.last_dose == date }
+  }
 }
 
 // These are neighbors among the dates of the records, and are more than 180 days apart.
@@ -97,7 +102,42 @@ pub fn Farm.read<E>(text_of: fn(Sheet) -> Text fails E) -> Farm {
   read_deaths(text_of(:deaths), roster, edit events)
   courses = read_treatments(text_of(:treatments), roster)
   temperatures = Temperatures.read(text_of(:temperatures), roster)
-  Farm { roster, events, courses, temperatures, growth: GrowthTable.read(text_of(:growth)) }
+  farm = Farm { roster, events, courses, temperatures, growth: GrowthTable.read(text_of(:growth)) }
+  farm.check_gaps()
+  farm
+}
+
+fn Farm.check_gaps(self) {
+  claim if succeeds { not @has_gap() }
+
+  rows = @event_rows() + @course_rows() + @temperatures.dated_rows()
+  prove every date: Date { has_date(rows, date) == @has_record_on(date) }
+  timeline.check_gaps(rows)
+  prove every early: Date {
+    every late: Date { not @is_gap(early, late) }
+  } by {
+    timeline.has_neighbor(rows, early, late)
+  }
+}
+
+fn Farm.event_rows(self) -> List<Dated> {
+  claim every date: Date {
+    has_date(result, date) == (@events_on(date).first_place() is not none)
+  }
+
+  @events.filter_map((date, events) => Dated { date, place: try events.first_place() })
+}
+
+fn Farm.course_rows(self) -> List<Dated> {
+  claim every date: Date { has_date(result, date) == @starts_or_ends_course(date) }
+
+  all = @courses.flat_map(courses => courses)
+  all.map(course => Dated { date: course.first_dose, place: course.place })
+    + all.map(course => Dated { date: course.last_dose, place: course.place })
+}
+
+fn Events.first_place(self) -> Place? {
+  @stockings.first()?.place else @transfers.first()?.place else @deaths.first()?.place
 }
 
 fn read_stock(text: Str, roster: Roster, edit events: Map<Date, Events>) {
@@ -107,7 +147,7 @@ fn read_stock(text: Str, roster: Roster, edit events: Map<Date, Events>) {
     total = Count.of(total + row.count)
       else fail place.problem("that makes more than {max_fish.with_commas()} fish")
     pen = roster.id(row.pen, place)
-    stocking = Stocking { pen, group: row.group, count: row.count, grams: row.weight_g }
+    stocking = Stocking { place, pen, group: row.group, count: row.count, grams: row.weight_g }
     events.get_or_insert(row.date, Events {}).stockings.push(stocking)
   }
 

@@ -15,7 +15,7 @@ test "the period runs to the day after the last record of any kind" {
   expect Files { temperatures: steady("*", -9, 9, 10) }.farm().period() == (day(1), day(10))
   expect Files { treatments: "P1,Slice,2026-12-30,2027-01-20,1" }.farm().period()
     == (day(-1), day(21))
-  expect problem_with(Files { deaths: "9999-12-31,P1,1" })
+  expect problem_with(Files { stock: "9999-12-30,P1,A,10,1000", deaths: "9999-12-31,P1,1" })
     == "a record's date is too late: 9999-12-31"
 }
 

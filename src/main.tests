@@ -56,6 +56,12 @@ test "a dose can't vanish between two ditto marks" with scenarios {
   })
 }
 
+fn refusal_of_gap(dates: Str) -> CommandResult {
+  stderr = "salmon: {dates} are more than 180 days apart, with no record between them. "
+    + "If both dates are right, add temperatures between them.\n"
+  CommandResult { exit_code: 2, stderr }
+}
+
 test "a mistyped year stops the run, and can't hide a dose or clear it early" with scenarios {
   (dose, gap) = each(
     (
@@ -68,11 +74,34 @@ test "a mistyped year stops the run, and can't hide a dose or clear it early" wi
     ),
   )
   with_farm(Files { treatments: dose, temperatures: steady("*", 1, 4, 10) }, () => {
-    stderr = "salmon: {gap} are more than 180 days apart, with no record between them. "
-      + "If both dates are right, add temperatures between them.\n"
     expect run_command(each("check farm P1 2027-01-04", "project farm", "project farm --csv"))
-      == CommandResult { exit_code: 2, stderr }
+      == refusal_of_gap(gap)
   })
+}
+
+test "a gap of 180 days is accepted, and so is a far date with no temperature" with scenarios {
+  january = steady("*", 1, 4, 10)
+  with_farm(
+    Files { temperatures: january + "2027-07-03,*,10,forecast\n2072-01-01,*,,forecast" },
+    () => {
+      expect run_command("check farm P1 2029-01-01") == CommandResult {
+        stdout: "Pen P1 on 2029-01-01: clear, with 1,000 fish, 1,000.0 kg as of 2027-07-04, "
+          + "where the projection ends.\n",
+      }
+    },
+  )
+}
+
+test "a gap of 181 days is refused, even with an empty temperature in it" with scenarios {
+  january = steady("*", 1, 4, 10)
+  with_farm(
+    Files { temperatures: january + "2027-04-10,*,,forecast\n2027-07-04,*,10,forecast" },
+    () => {
+      expect run_command("check farm P1 2027-01-04") == refusal_of_gap(
+        "2027-01-04 (temperatures.csv, line 5) and 2027-07-04 (temperatures.csv, line 7)"
+      )
+    },
+  )
 }
 
 test "a missing file isn't taken for an empty one" with scenarios {
@@ -242,10 +271,6 @@ test "a damaged file is refused or reported on, and never crashes the program" (
   }) catch _ {
     return
   }
-
-  // A changed century is valid, but takes too long here. slow/largest.sh runs one.
-  (first, last) = farm.period() catch _ { return }
-  if last.year - first.year >= 100 { return }
 
   outlooks = projection.project(farm) catch _ { return }
   expect summary.text(outlooks).starts_with("Pen")

@@ -10,9 +10,9 @@ pub data Problem { message: Text }
 
 pub data Place { sheet: Sheet, line: Int }
 
-pub fn Place.problem(self, message: Str) -> Problem {
-  Problem { message: "{@sheet.file_name()}, line {@line}: {message}" }
-}
+pub fn Place.name(self) -> Text { "{@sheet.file_name()}, line {@line}" }
+
+pub fn Place.problem(self, message: Str) -> Problem { Problem { message: "{@name()}: {message}" } }
 
 pub fn Sheet.problem(self, message: Str) -> Problem {
   Problem { message: "{@file_name()}: {message}" }

@@ -2,7 +2,8 @@
 import csv
 import time { Date }
 import ./roster { Name, PenId, Roster, every_pen }
-import ./sheet { Sheet }
+import ./sheet { Place, Sheet }
+import ./timeline { Dated, has_date }
 import ./withdrawal { Celsius }
 
 pub type Source = measured | forecast
@@ -15,27 +16,28 @@ Row is csv.Csv
 
 // `pen` is none for a temperature that's given for every pen.
 data Slot { date: Date, pen: PenId?, source: Source }
+data Entry { celsius: Celsius, place: Place }
 
 spec fn Row.gives(self, slot: Slot, celsius: Celsius, roster: Roster) -> Bool {
   is_for_pen = if slot.pen is some(id) { roster.find(@pen) == id } else { @pen == every_pen }
   is_for_pen and @date == slot.date and @source == slot.source and @temp_c == celsius
 }
 
-pub type Temperatures { by_slot: Map<Slot, Celsius> }
+pub type Temperatures { by_slot: Map<Slot, Entry> }
 
 pub fn Temperatures.read(text: Str, roster: Roster) -> Temperatures {
   // Each temperature comes from a row for its own date, pen and source.
   claim if succeeds {
-    Sheet.temperatures.read<Row>(text) returns rows and every slot, celsius in result.by_slot {
-      any (_, row) in rows { row.gives(slot, celsius, roster) }
+    Sheet.temperatures.read<Row>(text) returns rows and every slot, entry in result.by_slot {
+      any (_, row) in rows { row.gives(slot, entry.celsius, roster) }
     }
   }
 
-  var by_slot = Map<Slot, Celsius>()
+  var by_slot = Map<Slot, Entry>()
   placed_rows = Sheet.temperatures.read<Row>(text)
   for (place, row) in placed_rows {
-    invariant every filled, degrees in by_slot {
-      any (_, each) in placed_rows { each.gives(filled, degrees, roster) }
+    invariant every filled, entry in by_slot {
+      any (_, each) in placed_rows { each.gives(filled, entry.celsius, roster) }
     }
 
     pen: PenId? = if row.pen == every_pen { none } else { roster.id(row.pen, place) }
@@ -45,7 +47,7 @@ pub fn Temperatures.read(text: Str, roster: Roster) -> Temperatures {
       fail place.problem("pen {row.pen} already has a {row.source.name} temperature on {row.date}")
     }
 
-    by_slot[slot] = celsius
+    by_slot[slot] = Entry { celsius, place }
   }
 
   Temperatures { by_slot }
@@ -61,7 +63,7 @@ pub fn Temperatures.on(self, date: Date, pen: PenId) -> Reading? {
   claim if result is some(reading) {
     spec own = Slot { date, pen, source: reading.source }
     spec farm_wide = Slot { date, pen: none, source: reading.source }
-    @by_slot.get(if @by_slot.has(own) { own } else { farm_wide }) == reading.celsius
+    @by_slot.get(if @by_slot.has(own) { own } else { farm_wide })?.celsius == reading.celsius
   }
 
   claim if result?.source == :forecast {
@@ -74,12 +76,18 @@ pub fn Temperatures.on(self, date: Date, pen: PenId) -> Reading? {
 
 fn Temperatures.from(self, source: Source, date: Date, pen: PenId) -> Reading? {
   own = @by_slot.get(Slot { date, pen, source })
-  celsius = try (own else @by_slot.get(Slot { date, pen: none, source }))
-  Reading { celsius, source }
+  entry = try (own else @by_slot.get(Slot { date, pen: none, source }))
+  Reading { celsius: entry.celsius, source }
 }
 
 pub spec fn Temperatures.has_row_on(self, date: Date) -> Bool {
   any slot, _ in @by_slot { slot.date == date }
+}
+
+pub fn Temperatures.dated_rows(self) -> List<Dated> {
+  claim every date: Date { has_date(result, date) == @has_row_on(date) }
+
+  @by_slot.map((slot, entry) => Dated { date: slot.date, place: entry.place })
 }
 
 pub fn Temperatures.last_date(self) -> Date? {

@@ -27,6 +27,11 @@ expect_exit 1 "$PROGRAM" check "$example" P2 2027-01-31
 expect_text out 'BLOCKED by Spring-25'
 expect_exit 0 "$PROGRAM" check "$example" P2 2027-02-01
 
+cp -r "$example" far
+echo '9999-01-01,*,8,forecast' >> far/temperatures.csv
+expect_exit 2 "$PROGRAM" check far P3 9998-12-31
+expect_text err '9999-01-01 (temperatures.csv, line 69)'
+
 expect_exit 2 "$PROGRAM" project missing
 expect_text err 'no such file or folder'
 
