@@ -188,6 +188,21 @@ test "a harvest date is marked if any clear day from then on rests on a forecast
   })
 }
 
+test "a cold pen isn't credited with the farm's warmer water" with scenarios {
+  files = Files {
+    treatments: "P1,X,2027-01-01,2027-01-01,30",
+    temperatures: steady("*", 1, 4, 10) + steady("P1", 2, 4, 6, "forecast"),
+  }
+
+  with_farm(files, () => {
+    expect run_command("check farm P1 2027-01-05") == CommandResult {
+      exit_code: 1,
+      stdout: "Pen P1 on 2027-01-05: BLOCKED by A (X, 12 degree-days to go).\n"
+        + "The records give it no harvest date yet.\n",
+    }
+  })
+}
+
 test "check counts no day outside the records" with scenarios {
   with_farm(mixed_farm(), () => {
     expect run_command("check farm P2 9999-12-31") == CommandResult {
