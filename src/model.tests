@@ -60,6 +60,17 @@ fn Rows.prediction(self) -> Int? {
   if self is :forecast(degrees) | :both(_, degrees) { degrees } else { none }
 }
 
+// Returns a pen's temperature as a measurement or as a forecast, and never as both.
+fn water_of(own: Rows, farm: Rows) -> (Int?, Int?) {
+  if own.measurement() is some(degrees) { return (degrees, none) }
+  if own.prediction() is some(degrees) {
+    is_farm_as_cold = farm.measurement() is some(farm_degrees) and farm_degrees <= degrees
+    if not is_farm_as_cold { return (none, degrees) }
+  }
+
+  if farm.measurement() is some(degrees) { (degrees, none) } else { (none, farm.prediction()) }
+}
+
 type Entry =
   | dosed(date: Int, medicine: Medicine, withdrawal: Int)
   | swam(date: Int, measured: Int?, forecast: Int?)
@@ -232,8 +243,7 @@ fn Model.play(edit self, date: Int, plan: Plan, later: [Plan]) {
   @write_temperatures(date, "*", plan.farm_water)
   for pen, rows in plan.water {
     @write_temperatures(date, "P{pen + 1}", rows)
-    measured = rows.measurement() else plan.farm_water.measurement()
-    forecast = rows.prediction() else plan.farm_water.prediction()
+    (measured, forecast) = water_of(rows, plan.farm_water)
     @pens[pen].note(:swam(date, measured, forecast))
 
     is_recorded = ([plan] + later).any(each => each.died is some((named, _)) and named == pen)

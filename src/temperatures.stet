@@ -55,6 +55,13 @@ pub fn Temperatures.read(text: Str, roster: Roster) -> Temperatures {
 
 // A measurement beats a forecast. Between two of a kind, the pen's own beats the whole farm's.
 pub fn Temperatures.on(self, date: Date, pen: PenId) -> Reading? {
+  // Unless the pen itself was measured, it's never counted warmer than its own forecast.
+  claim if @by_slot.get(Slot { date, pen, source: :forecast }) is some(forecast)
+      and not @by_slot.has(Slot { date, pen, source: :measured })
+      and result is some(reading) {
+    reading.celsius <= forecast.celsius
+  }
+
   claim (result is none) == every source: Source {
     not @by_slot.has(Slot { date, pen, source })
       and not @by_slot.has(Slot { date, pen: none, source })
