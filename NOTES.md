@@ -1,8 +1,10 @@
 # Notes
 
 ## Open questions about the spec
-- **Should a pen's own forecast beat a measured `*`?** It doesn't, so a pen that's colder than the
-  rest counts the farm's warmer water on any day that it has no measurement.
+- **Should a measured `*` below 0 °C count against a pen whose own forecast is colder still?** It
+  doesn't: like any forecast day, that day counts for nothing in deciding whether measurements alone
+  clear the pen. So with 10 degree-days to go, a day at `*` -1 and a forecast -2, then a forecast 5
+  and a measured 10, the pen is plainly "clear". Counting the -1 would make it "clear on forecast".
 - **Should `check` exit with 0 on a forecast?** It does, so a script can't tell that from a pen
   that's clear by measurements. The CSV's `earliest_harvest` has no forecast mark either.
 
@@ -15,6 +17,7 @@
 5. A day with no temperature never counts toward clearance.
 6. A record that can't be right stops the run. It's never skipped, least of all a medication record.
 7. A farm with more than 180 days between neighboring dates never gets an answer.
+8. Unless a pen was itself measured that day, it's never counted warmer than its own forecast.
 
 ## Other rules
 - Neither the day of the last dose nor the day of the harvest counts. Fish that reach their
@@ -47,8 +50,8 @@
 - Deaths come from every group in proportion. Expected deaths are whole fish, and the fractions
   carry over to the next day.
 - `all` leaves that day's recorded dead behind, unless a later transfer that day refills the pen.
-- A measured temperature beats a forecast, and then a pen's own beats `*`. Two of the same kind for
-  one pen and day are refused. A row with an empty `temp_c` is the same as no row.
+- Two temperatures of the same kind for one pen and day are refused. A row with an empty `temp_c` is
+  the same as no row.
 - On a day with no temperature the fish don't grow and their feed is unknown. The report says so.
 - Beyond the growth table, its nearest edge is used. The report says so.
 - Fish that rejoin their own group share its mean weight from then on. Other groups keep their own.

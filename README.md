@@ -40,6 +40,15 @@ are ignored, and dates are written as 2027-01-31.
 A day's stocking comes first, then its transfers in the file's order, and then its deaths and
 growth. A row of the report shows the pen just after the transfers. NOTES.md has the finer rules.
 
+A pen's temperature for a day, for degree-days, growth and feed alike, is the first of these:
+1. its own measurement
+2. its own forecast, unless a measured `*` is as cold or colder
+3. the measured `*`
+4. the forecast `*`
+
+A day that uses the pen's own forecast is a forecast day, even if `*` was measured. It counts for
+nothing in deciding whether measurements alone clear the pen.
+
 To catch a mistyped year, all the dates in the files are put in order, with both dates of each
 treatment, and without the temperature rows whose `temp_c` is empty. If two neighbors are more than
 180 days apart, the run stops, and points to the earliest such pair. If both dates are right, add
@@ -62,9 +71,9 @@ they were read, and stop at the rows before they're printed.
   doses from before a starting count. So a pen is blocked only for a real withdrawal, no group that
   owes is left out, and the longest comes first. (src/replay.stet and src/plain_pen.stet, which are
   NOTES.md's reading of the spec: a proof can't show that the reading is right.)
-- **A temperature is that day's,** and that pen's or `*`'s. A measurement comes first, and then the
-  pen's own.
-- **A clear day is marked as a forecast** just when the measurements alone wouldn't clear the pen.
+- **A temperature is that day's,** and that pen's or `*`'s, in the order above. Unless a pen was
+  itself measured that day, it's never counted warmer than its own forecast.
+- **A clear day is marked as a forecast** just when the measured days alone wouldn't clear the pen.
 - **A dose in an empty pen stops the run,** unless that pen's starting count is still to come. Then
   it goes to that count's fish, however much later they're counted.
 - **A farm with more than 180 days between neighboring dates is never projected,** by either

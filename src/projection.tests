@@ -239,3 +239,27 @@ test "a clear day rests on a forecast until measurements alone would clear it, i
   expect days_of(files, each(0, 1)).map(each => each.rests_on_forecast)
     == [false, false, false, true, false]
 }
+
+test "a pen's own forecast adds nothing to its measured days, even if the farm was measured" {
+  files = Files {
+    treatments: "P1,X,2027-01-01,2027-01-01,25",
+    temperatures: steady("*", 1, 4, 10) + steady("P1", 2, 2, 6, "forecast") + steady("*", 5, 5, 5),
+  }
+
+  expect statuses(files, 0) == "A25 A25 A19 A9 clear clear"
+  expect days_of(files, 0).map(each => each.rests_on_forecast)
+    == [false, false, false, false, true, false]
+}
+
+test "a forecast frost takes nothing from a pen's measured days, even if the farm had one" {
+  files = Files {
+    treatments: "P1,X,2027-01-01,2027-01-01,10",
+    temperatures: steady("*", 2, 2, -1)
+      + steady("P1", 2, 2, -2, "forecast")
+      + steady("P1", 3, 3, 5, "forecast")
+      + steady("*", 4, 4, 10),
+  }
+
+  expect statuses(files, 0) == "A10 A10 A12 A7 clear"
+  expect not days_of(files, 0)[4].rests_on_forecast
+}

@@ -23,9 +23,11 @@ spec fn Row.gives(self, slot: Slot, celsius: Celsius, roster: Roster) -> Bool {
   is_for_pen and @date == slot.date and @source == slot.source and @temp_c == celsius
 }
 
-pub type Temperatures { by_slot: Map<Slot, Entry> }
+pub type Temperatures { by_slot: Map<Slot, Entry>, counts_forecasts: Bool = true }
 
 pub fn Temperatures.read(text: Str, roster: Roster) -> Temperatures {
+  claim if succeeds { result.counts_forecasts }
+
   // Each temperature comes from a row for its own date, pen and source.
   claim if succeeds {
     Sheet.temperatures.read<Row>(text) returns rows and every slot, entry in result.by_slot {
@@ -53,7 +55,6 @@ pub fn Temperatures.read(text: Str, roster: Roster) -> Temperatures {
   Temperatures { by_slot }
 }
 
-// A measurement beats a forecast. Between two of a kind, the pen's own beats the whole farm's.
 pub fn Temperatures.on(self, date: Date, pen: PenId) -> Reading? {
   // Unless the pen itself was measured, it's never counted warmer than its own forecast.
   claim if @by_slot.get(Slot { date, pen, source: :forecast }) is some(forecast)
@@ -62,6 +63,20 @@ pub fn Temperatures.on(self, date: Date, pen: PenId) -> Reading? {
     reading.celsius <= forecast.celsius
   }
 
+  claim result
+    == if @counts_forecasts or @chosen(date, pen)?.source == :measured {
+      @chosen(date, pen)
+    } else {
+      none
+    }
+
+  reading = try @chosen(date, pen)
+  if @counts_forecasts or reading.source is :measured { reading } else { none }
+}
+
+// A pen's own measurement comes first. Then comes its own forecast, unless the whole farm was
+// measured as cold or colder, and then the farm's measurement, and the farm's forecast.
+fn Temperatures.chosen(self, date: Date, pen: PenId) -> Reading? {
   claim (result is none) == every source: Source {
     not @by_slot.has(Slot { date, pen, source })
       and not @by_slot.has(Slot { date, pen: none, source })
@@ -73,17 +88,24 @@ pub fn Temperatures.on(self, date: Date, pen: PenId) -> Reading? {
     @by_slot.get(if @by_slot.has(own) { own } else { farm_wide })?.celsius == reading.celsius
   }
 
-  claim if result?.source == :forecast {
-    not @by_slot.has(Slot { date, pen, source: :measured })
-      and not @by_slot.has(Slot { date, pen: none, source: :measured })
+  spec own_forecast = @by_slot.get(Slot { date, pen, source: :forecast })
+  claim (result?.source == :measured)
+    == (@by_slot.has(Slot { date, pen, source: :measured })
+      or (@by_slot.get(Slot { date, pen: none, source: :measured }) is some(measured)
+        and not (own_forecast is some(forecast) and forecast.celsius < measured.celsius)))
+
+  if @from(:measured, date, pen) is some(own) { return own }
+  farm_measured = @from(:measured, date, none)
+  if @from(:forecast, date, pen) is some(own) {
+    is_farm_as_cold = farm_measured is some(farm) and farm.celsius <= own.celsius
+    if not is_farm_as_cold { return own }
   }
 
-  @from(:measured, date, pen) else @from(:forecast, date, pen)
+  farm_measured else @from(:forecast, date, none)
 }
 
-fn Temperatures.from(self, source: Source, date: Date, pen: PenId) -> Reading? {
-  own = @by_slot.get(Slot { date, pen, source })
-  entry = try (own else @by_slot.get(Slot { date, pen: none, source }))
+fn Temperatures.from(self, source: Source, date: Date, pen: PenId?) -> Reading? {
+  entry = try @by_slot.get(Slot { date, pen, source })
   Reading { celsius: entry.celsius, source }
 }
 
@@ -107,8 +129,10 @@ pub fn Temperatures.last_date(self) -> Date? {
   @by_slot.map((slot, _) => slot.date).max()
 }
 
+// A day that uses a forecast then has no temperature. The forecast's row has to stay, or a pen
+// would fall back on the farm's warmer measurement.
 pub fn Temperatures.without_forecasts(self) -> Temperatures {
-  // Every measurement is kept, and nothing else is.
+  // Every measured day is kept, and no other is.
   claim every date: Date {
     every pen: PenId {
       result.on(date, pen)
@@ -116,7 +140,5 @@ pub fn Temperatures.without_forecasts(self) -> Temperatures {
     }
   }
 
-  var by_slot = @by_slot
-  by_slot.retain((slot, _) => slot.source is :measured)
-  Temperatures { by_slot }
+  Temperatures { ..self, counts_forecasts: false }
 }

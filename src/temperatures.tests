@@ -10,7 +10,7 @@ fn problem_with(rows: Str) -> Text {
   "no problem"
 }
 
-test "a measurement beats a forecast, and then a pen's own beats the farm's" {
+test "a measurement beats a warmer forecast, and then a pen's own beats the farm's" {
   all = temperatures_of("""
     2027-01-01,P1,9,forecast
     2027-01-01,*,8,measured
@@ -22,6 +22,23 @@ test "a measurement beats a forecast, and then a pen's own beats the farm's" {
   expect all.on(day(1), 1) == Reading { celsius: 7, source: :measured }
   expect all.on(day(2), 0) == Reading { celsius: 6, source: :forecast }
   expect all.on(day(2), 1) == Reading { celsius: 5, source: :forecast }
+}
+
+test "a pen's own forecast beats the farm's measurement only if it's colder" {
+  (forecast, expected) = each(
+    ("7.999", Reading { celsius: 7.999, source: :forecast }),
+    ("-2", Reading { celsius: -2, source: :forecast }),
+    ("8", Reading { celsius: 8, source: :measured }),
+    ("", Reading { celsius: 8, source: :measured }),
+  )
+  all = temperatures_of("""
+    2027-01-01,P1,,measured
+    2027-01-01,P1,{forecast},forecast
+    2027-01-01,*,8,measured
+    2027-01-01,*,4,forecast
+    """)
+  expect all.on(day(1), 0) == expected
+  expect all.on(day(1), 1) == Reading { celsius: 8, source: :measured }
 }
 
 test "an empty cell, a missing day and another pen's day have no temperature" {
