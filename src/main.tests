@@ -203,6 +203,29 @@ test "a cold pen isn't credited with the farm's warmer water" with scenarios {
   })
 }
 
+test "check exits with 3 until measured days alone clear the pen" with scenarios {
+  files = Files {
+    treatments: "P1,X,2027-01-01,2027-01-01,25",
+    temperatures: steady("*", 1, 4, 10) + steady("P1", 2, 2, 6, "forecast"),
+  }
+
+  on_forecast = "clear on forecast, with 1,000 fish, 1,000.0 kg"
+  with_farm(files, () => {
+    expect run_command("check farm P1 2027-01-05")
+      == CommandResult { exit_code: 3, stdout: "Pen P1 on 2027-01-05: {on_forecast}.\n" }
+    expect run_command("check farm P1 2028-01-01") == CommandResult {
+      exit_code: 3,
+      stdout: "Pen P1 on 2028-01-01: {on_forecast} as of 2027-01-05, where the projection ends.\n",
+    }
+
+    write_file("farm/temperatures.csv", files.text(:temperatures) + steady("*", 5, 5, 5))
+    expect run_command("check farm P1 2027-01-05").exit_code == 3
+    expect run_command("check farm P1 2027-01-06")
+      == CommandResult { stdout: "Pen P1 on 2027-01-06: clear, with 1,000 fish, 1,000.0 kg.\n" }
+    expect run_command("check farm P1 2028-01-01").exit_code == 0
+  })
+}
+
 test "check counts no day outside the records" with scenarios {
   with_farm(mixed_farm(), () => {
     expect run_command("check farm P2 9999-12-31") == CommandResult {
