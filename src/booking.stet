@@ -18,6 +18,13 @@ pub spec fn allows(outlook: Outlook, date: Date) -> Bool {
   }
 }
 
+// That day is clear by measured days alone too.
+pub spec fn allows_as_measured(outlook: Outlook, date: Date) -> Bool {
+  any at, day in outlook.days {
+    harvest.is_latest(outlook.days, at, date) and day.status is :clear and not day.rests_on_forecast
+  }
+}
+
 pub fn check(outlook: Outlook, date: Date) -> Answer {
   claim result.may_harvest == allows(outlook, date)
 
@@ -51,6 +58,21 @@ pub proof fn follows_the_records(farm: Farm, id: PenId, date: Date) {
       and farm.period() returns (first, last) {
     spec replay = Replay { farm, temperatures: farm.temperatures }
     allows(outlooks[id], date) == (date >= first and replay.is_clear(id, min(date, last)))
+  }
+
+  if project(farm) returns outlooks and id < outlooks.size and farm.period() returns (first, last) {
+    finds_the_day(outlooks[id], first, last, date)
+  }
+}
+
+// It's allowed as measured just if the records also clear the pen with no forecast day counted.
+pub proof fn needs_no_forecast(farm: Farm, id: PenId, date: Date) {
+  claim if project(farm) returns outlooks
+      and id < outlooks.size
+      and farm.period() returns (_, last) {
+    spec replay = Replay { farm, temperatures: farm.temperatures.without_forecasts() }
+    allows_as_measured(outlooks[id], date)
+      == (allows(outlooks[id], date) and replay.is_clear(id, min(date, last)))
   }
 
   if project(farm) returns outlooks and id < outlooks.size and farm.period() returns (first, last) {

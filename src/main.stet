@@ -62,6 +62,13 @@ fn run(command: Command) -> u8 {
     }
   }
 
+  // It gives 0 only if measured days alone clear the pen. See booking.needs_no_forecast.
+  claim if succeeds and command is :check(_, name, day) and result == 0 {
+    any load(_) returned projected {
+      any each in projected { each.pen == name and booking.allows_as_measured(each, day) }
+    }
+  }
+
   match command {
     :project(folder, output) => {
       outlooks = load(folder)
