@@ -5,8 +5,6 @@
   doesn't: like any forecast day, that day counts for nothing in deciding whether measurements alone
   clear the pen. So with 10 degree-days to go, a day at `*` -1 and a forecast -2, then a forecast 5
   and a measured 10, the pen is plainly "clear". Counting the -1 would make it "clear on forecast".
-- **Should `check` exit with 0 on a forecast?** It does, so a script can't tell that from a pen
-  that's clear by measurements. The CSV's `earliest_harvest` has no forecast mark either.
 
 ## Rules that must always hold
 1. I'm never told that I can harvest a pen while any group in it is still in withdrawal.
@@ -18,6 +16,7 @@
 6. A record that can't be right stops the run. It's never skipped, least of all a medication record.
 7. A farm with more than 180 days between neighboring dates never gets an answer.
 8. Unless a pen was itself measured that day, it's never counted warmer than its own forecast.
+9. `check` exits with 0 only if measured days alone clear the pen.
 
 ## Other rules
 - Neither the day of the last dose nor the day of the harvest counts. Fish that reach their

@@ -19,8 +19,9 @@ In example/, some treated fish are moved from P1 into the colder P2, so the repo
 "(forecast)" means that measured temperatures alone don't clear the pen, so run it again before you
 harvest. The projection ends the day after the last record. To see further, add forecasts.
 
-`check` exits with 0 if the pen is clear, even on a forecast, and with 1 if it's blocked or empty.
-Both commands exit with 2 for a mistake in the files, and say where it is.
+`check` exits with 0 if measured days alone clear the pen, with 3 if it's "clear on forecast", and
+with 1 if it's blocked or empty. Both commands exit with 2 for a mistake in the files, and say where
+it is.
 
 ## The files
 A farm is a folder of seven comma-separated UTF-8 files. Copy example/ to start, but its rates and
@@ -78,8 +79,9 @@ they were read, and stop at the rows before they're printed.
   it goes to that count's fish, however much later they're counted.
 - **A farm with more than 180 days between neighboring dates is never projected,** by either
   command. That no other farm is refused for its dates, and what the message says, are only tested.
-- **`check` answers 0** just when the pen that was asked for is clear on that date. A later date
-  than the projection's last is judged by the last, after which no withdrawal can begin.
+- **`check` answers 0** just when the pen that was asked for is clear on that date, and would be by
+  its measured days alone. It answers 3 if the pen is clear only with forecasts, and otherwise 1. A
+  later date than the projection's last is judged by the last, after which no withdrawal can begin.
 - **The earliest harvest** is the first day from which every projected day is clear.
 
 Three things are proved of the rows that the CSV reader returns. Every treatment is kept, unchanged

@@ -9,7 +9,9 @@ import ./replay { Replay, dosed }
 import ./roster { PenId }
 import ./wording { blockers, kilograms }
 
-pub data Answer { may_harvest: Bool, text: Text }
+pub type Verdict = clear | clear_on_forecast | no_harvest
+
+pub data Answer { verdict: Verdict, text: Text }
 
 // The last projected day up to `date` is clear.
 pub spec fn allows(outlook: Outlook, date: Date) -> Bool {
@@ -26,21 +28,23 @@ pub spec fn allows_as_measured(outlook: Outlook, date: Date) -> Bool {
 }
 
 pub fn check(outlook: Outlook, date: Date) -> Answer {
-  claim result.may_harvest == allows(outlook, date)
+  claim (result.verdict is not :no_harvest) == allows(outlook, date)
+  claim (result.verdict is :clear) == allows_as_measured(outlook, date)
 
   subject = "Pen {outlook.pen} on {date}"
-  no_fish = Answer { may_harvest: false, text: "{subject}: no fish on record.\n" }
+  no_fish = Answer { verdict: :no_harvest, text: "{subject}: no fish on record.\n" }
   day = harvest.day_for(outlook.days, date) else return no_fish
   match day.status {
     :empty => no_fish
     :blocked(holds) => Answer {
-      may_harvest: false,
+      verdict: :no_harvest,
       text: "{subject}: BLOCKED by {blockers(holds)}.\n{when_it_clears(outlook)}\n",
     }
     :clear => {
       size = "{day.fish.with_commas()} fish, {kilograms(day.kilograms)} kg"
       as_of = if day.date == date { "" } else { " as of {day.date}, where the projection ends" }
-      Answer { may_harvest: true, text: "{subject}: {wording.status(day)}, with {size}{as_of}.\n" }
+      verdict: Verdict = if day.rests_on_forecast { :clear_on_forecast } else { :clear }
+      Answer { verdict, text: "{subject}: {wording.status(day)}, with {size}{as_of}.\n" }
     }
   }
 }

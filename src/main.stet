@@ -15,7 +15,11 @@ import ./summary
 // treatments.csv, temperatures.csv and growth.csv.
 type Command =
   | project(folder: cli.File, Output)  // print each pen's days and its earliest harvest date
-  // exit with 0 if PEN may be harvested on DATE, and 1 if not
+  // say whether PEN may be harvested on DATE, and exit with:
+  // 0 if measured days alone clear it
+  // 1 if it's blocked or empty
+  // 2 for a mistake in the files or the command
+  // 3 if it's clear only on a forecast
   | check(folder: cli.File, pen: Text, date: Date)
 
 data Output {
@@ -27,6 +31,7 @@ Output is cli.Cli
 
 const no_harvest: u8 = 1
 const trouble: u8 = 2
+const clear_on_forecast: u8 = 3
 
 // Every file has to be there, so that a lost treatments.csv can't pass for a farm with no doses.
 fn load(folder: cli.File) -> List<Outlook> {
@@ -53,11 +58,19 @@ fn run(command: Command) -> u8 {
   claim if succeeds { projection.project returned _ }
   claim before projection.project(farm) { not farm.has_gap() }
 
-  // `check` gives 0 just when the projection allows the pen and the date that were asked about.
+  // `check` gives the projection's answer for the pen and the date that were asked about.
   claim if succeeds and command is :check(_, name, day) {
     any load(_) returned projected {
       any each in projected {
-        each.pen == name and (result == 0) == booking.allows(each, day)
+        spec code = if booking.allows_as_measured(each, day) {
+          0
+        } else if booking.allows(each, day) {
+          3
+        } else {
+          1
+        }
+
+        each.pen == name and result == code
       }
     }
   }
@@ -81,7 +94,11 @@ fn run(command: Command) -> u8 {
         else fail Sheet.pens.problem("there's no pen {pen}")
       answer = booking.check(outlook, date)
       print(answer.text)
-      if answer.may_harvest { 0 } else { no_harvest }
+      match answer.verdict {
+        :clear => 0
+        :clear_on_forecast => clear_on_forecast
+        :no_harvest => no_harvest
+      }
     }
   }
 }

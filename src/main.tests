@@ -123,6 +123,7 @@ test "a missing file isn't taken for an empty one" with scenarios {
 test "check allows a harvest only on a clear day" with scenarios {
   with_farm(mixed_farm(), () => {
     expect run_command("check farm P1 2027-01-04") == CommandResult {
+      exit_code: 3,
       stdout: "Pen P1 on 2027-01-04: clear on forecast, with 900 fish, 955.1 kg.\n",
     }
 

@@ -25,7 +25,9 @@ expect_text out 'BLOCKED by Spring-25 (Emamectin, 175 degree-days to go)'
 
 expect_exit 1 "$PROGRAM" check "$example" P2 2027-01-31
 expect_text out 'BLOCKED by Spring-25'
-expect_exit 0 "$PROGRAM" check "$example" P2 2027-02-01
+expect_exit 3 "$PROGRAM" check "$example" P2 2027-02-01
+expect_text out 'clear on forecast'
+expect_exit 0 "$PROGRAM" check "$example" P4 2027-02-01
 
 cp -r "$example" far
 echo '9999-01-01,*,8,forecast' >> far/temperatures.csv
@@ -37,3 +39,7 @@ expect_text err 'no such file or folder'
 
 expect_exit 0 "$PROGRAM" --help
 expect_text out usage
+expect_text out '0 if measured days alone clear it'
+expect_text out "1 if it's blocked or empty"
+expect_text out '2 for a mistake'
+expect_text out "3 if it's clear only on a forecast"
