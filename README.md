@@ -17,7 +17,9 @@ In example/, some treated fish are moved from P1 into the colder P2, so the repo
     P4   2027-01-01             52,000   249,600.0
 
 "(forecast)" means that measured temperatures alone don't clear the pen, so run it again before you
-harvest. The projection ends the day after the last record. To see further, add forecasts.
+harvest. The CSV's last column, `earliest_on_forecast`, is `yes` for such a date, `no` for any
+other, and empty if there's no date. The projection ends the day after the last record. To see
+further, add forecasts.
 
 `check` exits with 0 if measured days alone clear the pen, with 3 if it's "clear on forecast", and
 with 1 if it's blocked or empty. Both commands exit with 2 for a mistake in the files, and say where
@@ -93,8 +95,8 @@ out, are only tested.
 - That a valid farm is accepted. The proofs say nothing of a run that's refused or crashes.
 - The rest of reading the command line and the files, and refusing their other mistakes.
 - Biomass, growth and feed, and that a whole move or loss is shared among the groups in proportion.
-- The printed words and figures, including the lists of groups and a date's "(forecast)", and
-  passing `check`'s answer on as the exit code.
+- The printed words and figures, including the lists of groups and a date's forecast mark in the
+  summary and the CSV, and passing `check`'s answer on as the exit code.
 
 The first and third are also compared with a separate model on generated farms (src/model.tests), as
 are the counts, the blocks and the forecast mark. Those farms have three pens, and last up to 15 days.

@@ -34,10 +34,12 @@ pub fn spreadsheet(outlooks: [Outlook]) -> Text {
   var sheet = csv.Writer.for_people(',', line_ending: :lf)
   sheet.write_row([
     "date", "pen", "temp_c", "source", "fish", "deaths", "mean_g", "biomass_kg", "feed_kg",
-    "outside_table", "harvest", "earliest_harvest",
+    "outside_table", "harvest", "earliest_harvest", "earliest_on_forecast",
   ])
   for outlook in outlooks {
-    earliest = harvest.earliest(outlook.days).map(at => "{outlook.days[at].date}") else ""
+    first = harvest.earliest(outlook.days)
+    earliest = first.map(at => "{outlook.days[at].date}") else ""
+    on_forecast = first.map(at => yes_or_no(harvest.is_on_forecast(outlook.days[at..]))) else ""
     for day in outlook.days {
       if day.status is :empty { continue }
       sheet.write_row([
@@ -50,14 +52,19 @@ pub fn spreadsheet(outlooks: [Outlook]) -> Text {
         mean_grams(day).to_fixed(1),
         day.kilograms.to_fixed(1),
         day.feed_kilograms.map(feed => feed.to_fixed(1)) else "",
-        if day.is_beyond_table { "yes" } else { "no" },
+        yes_or_no(day.is_beyond_table),
         wording.status(day),
         earliest,
+        on_forecast,
       ])
     }
   }
 
   sheet.take_text()
+}
+
+fn yes_or_no(is_so: Bool) -> Text {
+  if is_so { "yes" } else { "no" }
 }
 
 fn mean_grams(day: Day) -> F64 { day.kilograms / F64(day.fish) * 1000.0 }

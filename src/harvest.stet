@@ -16,6 +16,9 @@ pub fn earliest(days: [Day]) -> Size? {
   if first < days.size { first } else { none }
 }
 
+// Whether the earliest harvest needs a forecast. `clear_days` starts at that harvest.
+pub fn is_on_forecast(clear_days: [Day]) -> Bool { clear_days.any(day => day.rests_on_forecast) }
+
 // Whether `days[at]` is the last of the days up to `date`.
 pub spec fn is_latest(days: [Day], at: Int, date: Date) -> Bool {
   0 <= at < days.size

@@ -1,4 +1,5 @@
 // The words and figures that the reports share.
+import ./harvest
 import ./projection { Day }
 import ./withdrawal { DegreeDays, Hold }
 
@@ -64,6 +65,6 @@ pub fn status(day: Day) -> Text {
 
 // `clear_days` starts at the earliest harvest.
 pub fn harvest_date(clear_days: [Day]) -> Text {
-  basis = if clear_days.any(day => day.rests_on_forecast) { " (forecast)" } else { "" }
+  basis = if harvest.is_on_forecast(clear_days) { " (forecast)" } else { "" }
   "{clear_days[0].date}{basis}"
 }
