@@ -92,6 +92,7 @@ proof fn finds_the_day(outlook: Outlook, first: Date, last: Date, date: Date) {
 
   claim (date >= first) == any day in outlook.days { day.date == min(date, last) }
 
+  // The period has each of its dates once, in order.
   calendar.lists_in_order(first, last, min(date, last))
 }
 

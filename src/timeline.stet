@@ -26,6 +26,7 @@ spec fn is_followed(rows: [Dated], date: Date) -> Bool {
   }
 }
 
+// Two dates that are too far apart have another between them.
 pub proof fn has_neighbor(rows: [Dated], early: Date, late: Date) {
   require is_unbroken(rows)
   claim if has_date(rows, early)
