@@ -1,10 +1,13 @@
 # Notes
 
 ## Open questions about the spec
-- **Should a measured `*` below 0 °C count against a pen whose own forecast is colder still?** It
-  doesn't: like any forecast day, that day counts for nothing in deciding whether measurements alone
-  clear the pen. So with 10 degree-days to go, a day at `*` -1 and a forecast -2, then a forecast 5
-  and a measured 10, the pen is plainly "clear". Counting the -1 would make it "clear on forecast".
+- **Should a later transfer or death that empties a pen end what its planned fish still owed?** It
+  doesn't, since the ticket says that this stays in the pen, and the fish may really still be there.
+  Only measured days, or a done harvest that empties the pen, end it. So the next fish may be "clear
+  on forecast" where the other reading would make them "clear".
+- **Should a planned harvest lapse if its pen is emptied and refilled on the same day?** It doesn't,
+  since the pen never ends a day empty. So it can take the new fish, even smolts, unless its
+  `min_weight_g` stops it.
 
 ## Rules that must always hold
 1. I'm never told that I can harvest a pen while any group in it is still in withdrawal.
@@ -17,6 +20,8 @@
 7. A farm with more than 180 days between neighboring dates never gets an answer.
 8. Unless a pen was itself measured that day, it's never counted warmer than its own forecast.
 9. `check` exits with 0 only if measured days alone clear the pen.
+10. A planned harvest never takes fish from a blocked pen, and a done one that did is always flagged.
+11. Each day's fish are the previous day's, less deaths and harvests, plus new stock.
 
 ## Other rules
 - Neither the day of the last dose nor the day of the harvest counts. Fish that reach their
@@ -28,6 +33,8 @@
 - If a pen clears and is then blocked again, its earliest harvest is the day after its last block.
   The daily rows still show the clear days before that.
 - A forecast can clear a pen, and the report says so.
+- A measured `*` below 0 °C doesn't count against a pen whose own forecast is colder still. Like any
+  forecast day, that day counts for nothing in deciding whether measurements alone clear the pen.
 - A dose is given to a pen, and so to every group that's in it at any time that day. The same
   group's fish in other pens aren't treated. Fish that leave during a course have their last dose on
   the day that they leave.
@@ -42,8 +49,17 @@
   of one fish carries some of every group, and with it each group's whole withdrawal.
 - On the day of a transfer, the moved fish count the new pen's temperature.
 - A pen that treated fish leave is blocked for that day, even if it's refilled with clean ones.
-- A pen's withdrawals end early only if transfers or recorded deaths empty it. Expected mortality
-  never takes the last fish.
+- A pen's withdrawals end early only if transfers, recorded deaths or a done harvest empty it.
+  Expected mortality never takes the last fish.
+- In deciding whether measurements alone clear a pen, the same harvests happen on the same days.
+  What a planned harvest's fish still owed stays in the pen, even while it's empty, and counts the
+  pen's measured days. Fish that are moved out of that pen carry it too.
+- A done harvest that leaves only the day's recorded dead has emptied its pen. That also ends what
+  the pen's planned fish still owed.
+- A planned harvest that's dated before its pen has any fish lapses.
+- Later records see a pen as its planned harvests leave it. So a dose, a transfer, a death or a done
+  harvest that needs the fish that they took is refused.
+- A harvest's `mean_g` is its day's, and `outside_table` is for the pen before harvest.
 - An exact move of all of a pen's fish empties it, even if its count is an estimate. If 10 of 1,000
   fish are expected to die, moving 990 ends the pen's withdrawals, and moving 995 is refused.
 - Deaths come from every group in proportion. Expected deaths are whole fish, and the fractions
@@ -54,13 +70,16 @@
 - On a day with no temperature the fish don't grow and their feed is unknown. The report says so.
 - Beyond the growth table, its nearest edge is used. The report says so.
 - Fish that rejoin their own group share its mean weight from then on. Other groups keep their own.
-- The report leaves out a pen's empty days, and a pen that ends empty has no earliest harvest.
+- The report leaves out a pen's empty days, and a pen whose last day is empty has no earliest
+  harvest.
+- The report's total is of the harvests that happen, both done and planned.
 - A daily row names the three groups that owe the most. `check` names them all.
-- After the projection ends, `check` gives the status of its last day.
+- After the projection ends, `check` gives the status of its last day, before any harvest that day.
 - A quoted cell may have several lines. But it's refused if its commas make its first and last
   lines look like two rows, since stray quotes, such as ditto marks, would hide a record that way.
 - A file needn't end with a line break, so one that's cut short in its last number is believed.
-- A file that's a link to somewhere outside the farm's folder is refused.
+- A file that's a link to somewhere outside the farm's folder is refused. So is a harvests.csv that's
+  a broken link, or that has no header.
 - Names are compared exactly, apart from spaces around them.
 - A temperature is from -5 to 35 °C, which keeps out most Fahrenheit values and sensor error codes.
   Temperatures and degree-days have at most three decimals, and mortality six.
