@@ -15,6 +15,7 @@ type Withdrawal = DegreeDays where 0 <= it <= 1_000_000
 data StockRow { date: Date, pen: Name, group: Name, count: SomeFish, weight_g: Grams }
 data DeathRow { date: Date, pen: Name, count: Count }
 data TransferRow { date: Date, from: Name, to: Name, count: Text }
+data HarvestRow { date: Date, pen: Name, count: Text, kind: Kind, min_weight_g: Grams? }
 
 data TreatmentRow {
   pen: Name,
@@ -27,18 +28,31 @@ data TreatmentRow {
 StockRow is csv.Csv
 DeathRow is csv.Csv
 TransferRow is csv.Csv
+HarvestRow is csv.Csv
 TreatmentRow is csv.Csv
 
 pub type Amount = all | exactly(Count)
+pub type Kind = done | planned
 
 pub data Stocking { place: Place, pen: PenId, group: Text, count: Count, grams: Grams }
 pub data Transfer { place: Place, from: PenId, to: PenId, amount: Amount } where from != to
 pub data Deaths { place: Place, pen: PenId, count: Count }
 
+// If it's planned, `date` is the first day on which it may happen.
+pub data Harvest {
+  place: Place,
+  date: Date,
+  pen: PenId,
+  amount: Amount,
+  kind: Kind,
+  min_grams: Grams?,
+}
+
 // One date's records, in the order of their files.
 pub data Events {
   stockings: List<Stocking> = [],
   transfers: List<Transfer> = [],
+  harvests: List<Harvest> = [],
   deaths: List<Deaths> = [],
 }
 
@@ -66,7 +80,7 @@ pub spec fn Farm.events_on(self, date: Date) -> Events { @events.get(date) else 
 // Some row has this date, apart from a temperature that's left empty.
 pub spec fn Farm.has_record_on(self, date: Date) -> Bool {
   events = @events_on(date)
-  events.stockings.size + events.transfers.size + events.deaths.size > 0
+  events.stockings.size + events.transfers.size + events.harvests.size + events.deaths.size > 0
     or @temperatures.has_row_on(date)
     or @starts_or_ends_course(date)
 }
@@ -91,8 +105,8 @@ pub spec fn Farm.has_gap(self) -> Bool {
   }
 }
 
-// `text_of` returns a file's contents.
-pub fn Farm.read<E>(text_of: fn(Sheet) -> Text fails E) -> Farm {
+// `text_of` returns a file's contents. `exists` is asked only of a file that may be left out.
+pub fn Farm.read<E>(text_of: fn(Sheet) -> Text fails E, exists: fn(Sheet) -> Bool fails E) -> Farm {
   claim if succeeds { not result.has_gap() }
 
   roster = Roster.read(text_of(:pens))
@@ -100,6 +114,7 @@ pub fn Farm.read<E>(text_of: fn(Sheet) -> Text fails E) -> Farm {
   read_stock(text_of(:stock), roster, edit events)
   read_transfers(text_of(:transfers), roster, edit events)
   read_deaths(text_of(:deaths), roster, edit events)
+  if exists(:harvests) { read_harvests(text_of(:harvests), roster, edit events) }
   courses = read_treatments(text_of(:treatments), roster)
   temperatures = Temperatures.read(text_of(:temperatures), roster)
   farm = Farm { roster, events, courses, temperatures, growth: GrowthTable.read(text_of(:growth)) }
@@ -137,7 +152,10 @@ fn Farm.course_rows(self) -> List<Dated> {
 }
 
 fn Events.first_place(self) -> Place? {
-  @stockings.first()?.place else @transfers.first()?.place else @deaths.first()?.place
+  @stockings.first()?.place
+    else @transfers.first()?.place
+    else @deaths.first()?.place
+    else @harvests.first()?.place
 }
 
 fn read_stock(text: Str, roster: Roster, edit events: Map<Date, Events>) {
@@ -162,15 +180,37 @@ fn read_transfers(text: Str, roster: Roster, edit events: Map<Date, Events>) {
       fail place.problem("fish can't be moved to the pen that they're in")
     }
 
-    amount =
-      parse_amount(row.count) else fail place.problem("count must be a number of fish, or all")
+    amount = read_amount(row.count, place)
     events.get_or_insert(row.date, Events {}).transfers.push(Transfer { place, from, to, amount })
   }
+}
+
+fn read_amount(text: Str, place: Place) -> Amount {
+  parse_amount(text) else fail place.problem("count must be a number of fish, or all")
 }
 
 fn parse_amount(text: Str) -> Amount? {
   if text.equals_no_case_ascii("all") { return :all }
   :exactly(try SomeFish.of(try text.to_int()))
+}
+
+fn read_harvests(text: Str, roster: Roster, edit events: Map<Date, Events>) {
+  for (place, row) in Sheet.harvests.read<HarvestRow>(text) {
+    if row.kind is :done and row.min_weight_g is not none {
+      fail place.problem("min_weight_g is only for a planned harvest")
+    }
+
+    harvest = Harvest {
+      place,
+      date: row.date,
+      pen: roster.id(row.pen, place),
+      amount: read_amount(row.count, place),
+      kind: row.kind,
+      min_grams: row.min_weight_g,
+    }
+
+    events.get_or_insert(row.date, Events {}).harvests.push(harvest)
+  }
 }
 
 fn read_deaths(text: Str, roster: Roster, edit events: Map<Date, Events>) {

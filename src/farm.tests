@@ -15,6 +15,8 @@ test "the period runs to the day after the last record of any kind" {
   expect Files { temperatures: steady("*", -9, 9, 10) }.farm().period() == (day(1), day(10))
   expect Files { treatments: "P1,Slice,2026-12-30,2027-01-20,1" }.farm().period()
     == (day(-1), day(21))
+  expect Files { harvests: "2027-01-09,P1,5,done,\n2026-12-30,P1,5,planned," }.farm().period()
+    == (day(-1), day(10))
   expect problem_with(Files { stock: "9999-12-30,P1,A,10,1000", deaths: "9999-12-31,P1,1" })
     == "a record's date is too late: 9999-12-31"
 }
@@ -26,6 +28,7 @@ test "a misspelled pen is refused in every file" {
     Files { transfers: "2027-01-01,P1,p2,1" },
     Files { transfers: "2027-01-01,p2,P1,1" },
     Files { treatments: "p2,Slice,2027-01-01,2027-01-01,1" },
+    Files { harvests: "2027-01-01,p2,1,planned," },
   )
   expect problem_with(files).ends_with(".csv, line 2: pen p2 isn't in pens.csv")
 }
@@ -53,7 +56,24 @@ test "a treatment that can't be right is refused" {
   }).starts_with("treatments.csv, line 2: withdrawal_degree_days ")
 }
 
-type Kind = stocking | deaths | transfer | course | measured | forecast | blank
+test "one day's harvests keep their order" {
+  farm = Files { harvests: "2027-01-05,P2,ALL,planned,4500.5\n2027-01-05,P1,10,done," }.farm()
+  expect farm.events[day(5)].harvests.map(row => (row.pen, row.amount, row.kind, row.min_grams))
+    == [(1, :all, :planned, 4500.5), (0, :exactly(10), :done, none)]
+}
+
+test "a harvest that can't be right is refused" {
+  (cells, message) = each(
+    ("{each("0", "-5", "1.5", "")},planned,", "count must be a number of fish, or all"),
+    ("5,{each("booked", "")},", "kind "),
+    ("5,planned,{each("0", "-1", "heavy", "inf", "NaN")}", "min_weight_g "),
+    ("5,done,4000", "min_weight_g is only for a planned harvest"),
+  )
+  expect problem_with(Files { harvests: "2027-01-01,P1,{cells}" })
+    .starts_with("harvests.csv, line 2: {message}")
+}
+
+type RowKind = stocking | deaths | transfer | harvest | course | measured | forecast | blank
 
 table Step | days: Int {
   same_day | 0
@@ -65,7 +85,7 @@ table Step | days: Int {
 }
 
 // A row that's `step` after the one before. A course lasts for `length`.
-data Written { kind: Kind, step: Step, length: Step }
+data Written { kind: RowKind, step: Step, length: Step }
 
 test "a farm is refused just when its dates have a gap, and the earliest is pointed to" (
   rows: List<Written>,
@@ -99,12 +119,13 @@ test "a farm is refused just when its dates have a gap, and the earliest is poin
   expect files.points_to(second_named else "", day(late))
 }
 
-fn Files.add_row(edit self, kind: Kind, pen: Str, first: Int, last: Int) {
+fn Files.add_row(edit self, kind: RowKind, pen: Str, first: Int, last: Int) {
   date = day(first)
   match kind {
     :stocking => @stock.add("{date},{pen},B,10,1000\n")
     :deaths => @deaths.add("{date},{pen},0\n")
     :transfer => @transfers.add("{date},P1,{pen},1\n")
+    :harvest => @harvests.add("{date},{pen},all,planned,4000\n")
     :course => @treatments.add("{pen},Slice,{date},{day(last)},10\n")
     :measured | :forecast => @temperatures.add("{date},{pen},8,{kind.name}\n")
     :blank => @temperatures.add("{date},{pen},,measured\n")

@@ -17,6 +17,7 @@ pub data Files {
   treatments: Text = "",
   temperatures: Text = "",
   growth: Text = "1000,10,0,1",
+  harvests: Text = "",
 }
 
 pub fn Files.text(self, sheet: Sheet) -> Text {
@@ -28,10 +29,11 @@ pub fn Files.text(self, sheet: Sheet) -> Text {
     :treatments => "pen,medicine,first_dose,last_dose,withdrawal_degree_days\n{@treatments}"
     :temperatures => "date,pen,temp_c,source\n{@temperatures}"
     :growth => "weight_g,temp_c,growth_pct,feed_pct\n{@growth}"
+    :harvests => "date,pen,count,kind,min_weight_g\n{@harvests}"
   }
 }
 
-pub fn Files.farm(self) -> Farm { Farm.read(sheet => @text(sheet)) }
+pub fn Files.farm(self) -> Farm { Farm.read(sheet => @text(sheet), _ => true) }
 
 // Rows of temperatures.csv, with one temperature from the first day to the last.
 pub fn steady(pen: Str, first: Int, last: Int, celsius: Int, source: Str = "measured") -> Text {

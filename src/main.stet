@@ -33,13 +33,17 @@ const no_harvest: u8 = 1
 const trouble: u8 = 2
 const clear_on_forecast: u8 = 3
 
-// Every file has to be there, so that a lost treatments.csv can't pass for a farm with no doses.
+// Every file but harvests.csv has to be there, so that a lost treatments.csv can't pass for a farm
+// with no doses.
 fn load(folder: cli.File) -> List<Outlook> {
   claim if succeeds {
     last projection.project returned outlooks and identical(outlooks, result)
   }
 
-  farm = Farm.read(sheet => io.read_text("{folder.path()}/{sheet.file_name()}"))
+  farm = Farm.read(
+    sheet => io.read_text("{folder.path()}/{sheet.file_name()}"),
+    sheet => io.exists("{folder.path()}/{sheet.file_name()}"),
+  )
   projection.project(farm)
 }
 

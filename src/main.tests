@@ -104,7 +104,7 @@ test "a gap of 181 days is refused, even with an empty temperature in it" with s
   )
 }
 
-test "a missing file isn't taken for an empty one" with scenarios {
+test "a missing file isn't taken for an empty one, unless it's harvests.csv" with scenarios {
   missing = each(Sheet.all)
   files = Sheet.all
     .filter(sheet => sheet != missing)
@@ -115,9 +115,27 @@ test "a missing file isn't taken for an empty one" with scenarios {
     files: files.map(((name, text)) => (name[..], text[..])),
     () => {
       stderr = "salmon: \"farm/{missing.file_name()}\": no such file or folder\n"
-      expect run_command("project farm") == CommandResult { exit_code: 2, stderr }
+      expect run_command("project farm")
+        == if missing is :harvests {
+          CommandResult { stdout: report_on(Files {}) }
+        } else {
+          CommandResult { exit_code: 2, stderr }
+        }
     },
   )
+}
+
+fn report_on(files: Files) -> Text {
+  outlooks = projection.project(files.farm())
+  outlooks.map(outlook => daily.text(outlook)).join("") + summary.text(outlooks)
+}
+
+test "a harvests.csv with no header isn't taken for a missing one" with scenarios {
+  with_farm(Files {}, () => {
+    write_file("farm/harvests.csv", "2027-01-01,P1,all,done,\n")
+    stderr = "salmon: harvests.csv: the first line has no column called date\n"
+    expect run_command("project farm") == CommandResult { exit_code: 2, stderr }
+  })
 }
 
 test "check allows a harvest only on a clear day" with scenarios {
@@ -340,11 +358,10 @@ test "a damaged file is refused or reported on, and never crashes the program" (
   if new_byte is some(byte) { bytes[at] = byte } else { bytes.truncate(at) }
   text = bytes.into_text() else panic("the files are ASCII")
 
-  farm = Farm.read(sheet => if sheet == damaged {
-    text
-  } else {
-    mixed_farm().text(sheet)
-  }) catch _ {
+  farm = Farm.read(
+    sheet => if sheet == damaged { text } else { mixed_farm().text(sheet) },
+    _ => true,
+  ) catch _ {
     return
   }
 

@@ -1,7 +1,7 @@
 // Reads a CSV file into rows that remember their lines, so that any mistake can be pointed to.
 import csv
 
-pub type Sheet = pens | stock | deaths | transfers | treatments | temperatures | growth
+pub type Sheet = pens | stock | deaths | transfers | treatments | temperatures | growth | harvests
 
 pub fn Sheet.file_name(self) -> Text { "{@name}.csv" }
 

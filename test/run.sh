@@ -34,6 +34,11 @@ echo '9999-01-01,*,8,forecast' >> far/temperatures.csv
 expect_exit 2 "$PROGRAM" check far P3 9998-12-31
 expect_text err '9999-01-01 (temperatures.csv, line 69)'
 
+cp -r "$example" linked
+ln -sf gone.csv linked/harvests.csv
+expect_exit 2 "$PROGRAM" project linked
+expect_text err 'harvests.csv'
+
 expect_exit 2 "$PROGRAM" project missing
 expect_text err 'no such file or folder'
 
