@@ -34,7 +34,7 @@ pub fn spreadsheet(outlooks: [Outlook]) -> Text {
   var sheet = csv.Writer.for_people(',', line_ending: :lf)
   sheet.write_row([
     "date", "pen", "temp_c", "source", "fish", "deaths", "mean_g", "biomass_kg", "feed_kg",
-    "outside_table", "harvest", "earliest_harvest", "earliest_on_forecast",
+    "outside_table", "harvest", "earliest_harvest", "earliest_on_forecast", "harvested",
   ])
   for outlook in outlooks {
     first = harvest.earliest(outlook.days)
@@ -56,6 +56,7 @@ pub fn spreadsheet(outlooks: [Outlook]) -> Text {
         wording.status(day),
         earliest,
         on_forecast,
+        "{day.harvested()}",
       ])
     }
   }

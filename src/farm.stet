@@ -372,6 +372,10 @@ fn Events.note_arrivals(self, date: Date, edit starts: List<Date?>) {
   for stocking in @stockings { starts[stocking.pen] = date }
 }
 
+pub fn Events.dead_in(self, pen: PenId) -> i128 {
+  @deaths.sum(row => if row.pen == pen { i128(row.count) } else { 0 })
+}
+
 pub spec fn Events.has_deaths(self, pen: PenId) -> Bool {
   any row in @deaths { row.pen == pen }
 }

@@ -204,7 +204,7 @@ test "a harvest date is marked if any clear day from then on rests on a forecast
     expect run_command("project farm").stdout.contains("\nP1   2027-01-03 (forecast) ")
     expect run_command("check farm P1 2027-01-02").stdout
       .ends_with("Its earliest harvest is 2027-01-03 (forecast).\n")
-    expect run_command("project farm --csv").stdout.lines()[1].ends_with(",2027-01-03,yes")
+    expect run_command("project farm --csv").stdout.lines()[1].ends_with(",2027-01-03,yes,0")
   })
 }
 
@@ -270,10 +270,10 @@ test "prints the days as CSV" with scenarios {
 
   with_farm(files, () => {
     expect run_command("project farm --csv").stdout == """
-      date,pen,temp_c,source,fish,deaths,mean_g,biomass_kg,feed_kg,outside_table,harvest,earliest_harvest,earliest_on_forecast
-      "2027-01-01","P1","-1","measured","1000","0","1000.0","1000.0","10.0","yes","BLOCKED by A (Slice, 5 degree-days to go)","2027-01-03","yes"
-      2027-01-02,P1,10,forecast,1000,0,1000.0,1000.0,10.0,no,"BLOCKED by A (Slice, 5 degree-days to go)",2027-01-03,yes
-      2027-01-03,P1,,,1000,0,1000.0,1000.0,,no,clear on forecast,2027-01-03,yes
+      date,pen,temp_c,source,fish,deaths,mean_g,biomass_kg,feed_kg,outside_table,harvest,earliest_harvest,earliest_on_forecast,harvested
+      "2027-01-01","P1","-1","measured","1000","0","1000.0","1000.0","10.0","yes","BLOCKED by A (Slice, 5 degree-days to go)","2027-01-03","yes","0"
+      2027-01-02,P1,10,forecast,1000,0,1000.0,1000.0,10.0,no,"BLOCKED by A (Slice, 5 degree-days to go)",2027-01-03,yes,0
+      2027-01-03,P1,,,1000,0,1000.0,1000.0,,no,clear on forecast,2027-01-03,yes,0
 
       """
   })
@@ -290,12 +290,12 @@ test "every pen is printed, with its own figures and its own earliest harvest" w
 
   with_farm(files, () => {
     expect run_command("project farm --csv").stdout.lines()[1..] == [
-      "2027-01-01,P1,10,measured,100,0,2000.0,200.0,2.0,no,clear,2027-01-01,no",
-      "2027-01-02,P1,,,100,0,2000.0,200.0,,no,clear,2027-01-01,no",
-      `2027-01-01,P2,10,measured,300,7,3000.0,900.0,9.0,no,"BLOCKED by B (Slice, 5 degree-days to go)",,`,
-      `2027-01-02,P2,,,293,0,3000.0,879.0,,no,"BLOCKED by B (Slice, 5 degree-days to go)",,`,
-      `2027-01-01,P3,10,measured,500,0,4000.0,2000.0,20.0,no,"BLOCKED by C (Slice, 0 degree-days to go)",2027-01-02,no`,
-      "2027-01-02,P3,,,500,0,4000.0,2000.0,,no,clear,2027-01-02,no",
+      "2027-01-01,P1,10,measured,100,0,2000.0,200.0,2.0,no,clear,2027-01-01,no,0",
+      "2027-01-02,P1,,,100,0,2000.0,200.0,,no,clear,2027-01-01,no,0",
+      `2027-01-01,P2,10,measured,300,7,3000.0,900.0,9.0,no,"BLOCKED by B (Slice, 5 degree-days to go)",,,0`,
+      `2027-01-02,P2,,,293,0,3000.0,879.0,,no,"BLOCKED by B (Slice, 5 degree-days to go)",,,0`,
+      `2027-01-01,P3,10,measured,500,0,4000.0,2000.0,20.0,no,"BLOCKED by C (Slice, 0 degree-days to go)",2027-01-02,no,0`,
+      "2027-01-02,P3,,,500,0,4000.0,2000.0,,no,clear,2027-01-02,no,0",
     ]
 
     expect run_command("project farm").stdout.lines().filter(line => line.starts_with("Pen P"))
@@ -323,18 +323,18 @@ test "the CSV says whether each pen's earliest harvest rests on a forecast" with
   with_farm(files, () => {
     expect run_command("project farm --csv").stdout.lines()[1..]
       == """
-        2027-01-01,P1,10,measured,1000,0,4000.0,4000.0,40.0,no,"BLOCKED by A (X, 15 degree-days to go)",2027-01-04,yes
-        2027-01-02,P1,6,forecast,1000,0,4000.0,4000.0,24.0,no,"BLOCKED by A (X, 15 degree-days to go)",2027-01-04,yes
-        2027-01-03,P1,10,measured,1000,0,4000.0,4000.0,40.0,no,"BLOCKED by A (X, 9 degree-days to go)",2027-01-04,yes
-        2027-01-04,P1,,,1000,0,4000.0,4000.0,,no,clear on forecast,2027-01-04,yes
-        2027-01-01,P2,10,measured,1000,0,4000.0,4000.0,40.0,no,"BLOCKED by B (X, 20 degree-days to go)",2027-01-04,no
-        2027-01-02,P2,10,measured,1000,0,4000.0,4000.0,40.0,no,"BLOCKED by B (X, 20 degree-days to go)",2027-01-04,no
-        2027-01-03,P2,10,measured,1000,0,4000.0,4000.0,40.0,no,"BLOCKED by B (X, 10 degree-days to go)",2027-01-04,no
-        2027-01-04,P2,,,1000,0,4000.0,4000.0,,no,clear,2027-01-04,no
-        2027-01-01,P3,10,measured,1000,0,4000.0,4000.0,40.0,no,"BLOCKED by C (X, 30 degree-days to go)",,
-        2027-01-02,P3,12,measured,1000,0,4000.0,4000.0,48.0,no,"BLOCKED by C (X, 30 degree-days to go)",,
-        2027-01-03,P3,10,measured,1000,0,4000.0,4000.0,40.0,no,"BLOCKED by C (X, 18 degree-days to go)",,
-        2027-01-04,P3,,,1000,0,4000.0,4000.0,,no,"BLOCKED by C (X, 8 degree-days to go)",,
+        2027-01-01,P1,10,measured,1000,0,4000.0,4000.0,40.0,no,"BLOCKED by A (X, 15 degree-days to go)",2027-01-04,yes,0
+        2027-01-02,P1,6,forecast,1000,0,4000.0,4000.0,24.0,no,"BLOCKED by A (X, 15 degree-days to go)",2027-01-04,yes,0
+        2027-01-03,P1,10,measured,1000,0,4000.0,4000.0,40.0,no,"BLOCKED by A (X, 9 degree-days to go)",2027-01-04,yes,0
+        2027-01-04,P1,,,1000,0,4000.0,4000.0,,no,clear on forecast,2027-01-04,yes,0
+        2027-01-01,P2,10,measured,1000,0,4000.0,4000.0,40.0,no,"BLOCKED by B (X, 20 degree-days to go)",2027-01-04,no,0
+        2027-01-02,P2,10,measured,1000,0,4000.0,4000.0,40.0,no,"BLOCKED by B (X, 20 degree-days to go)",2027-01-04,no,0
+        2027-01-03,P2,10,measured,1000,0,4000.0,4000.0,40.0,no,"BLOCKED by B (X, 10 degree-days to go)",2027-01-04,no,0
+        2027-01-04,P2,,,1000,0,4000.0,4000.0,,no,clear,2027-01-04,no,0
+        2027-01-01,P3,10,measured,1000,0,4000.0,4000.0,40.0,no,"BLOCKED by C (X, 30 degree-days to go)",,,0
+        2027-01-02,P3,12,measured,1000,0,4000.0,4000.0,48.0,no,"BLOCKED by C (X, 30 degree-days to go)",,,0
+        2027-01-03,P3,10,measured,1000,0,4000.0,4000.0,40.0,no,"BLOCKED by C (X, 18 degree-days to go)",,,0
+        2027-01-04,P3,,,1000,0,4000.0,4000.0,,no,"BLOCKED by C (X, 8 degree-days to go)",,,0
         """.lines()
   })
 }

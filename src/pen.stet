@@ -118,6 +118,18 @@ pub fn transfer(edit from: Pen, edit to: Pen, count: Count) {
   to.stock.mix_in(from.take_out(count))
 }
 
+// Like deaths, a harvest lifts no withdrawal while a fish is left. Returns the fish that it took.
+pub fn Pen.harvest(edit self, count: Count) -> Stock {
+  require 1 <= count <= @stock.fish
+  claim result.fish == count and @stock.fish == old @stock.fish - count
+  claim if @stock.fish > 0 { @ledger.holds == old @ledger.holds }
+  claim every plain: PlainPen {
+    if (old self).matches(plain) { @matches(plain.less(count)) }
+  }
+
+  @take_out(count)
+}
+
 // Deaths lift no withdrawal while a fish is left, since nobody knows which group it's from.
 pub fn Pen.remove_dead(edit self, count: Count) {
   require count <= @stock.fish

@@ -1,11 +1,11 @@
 // Applies one day's records to the pens.
 import time { Date }
 import ./calendar
-import ./farm { Events, Farm, Transfer }
+import ./farm { Events, Farm, Harvest, Transfer }
 import ./pen { Pen, transfer }
 import ./plain_pen { PlainPen }
-import ./projection { Day }
-import ./replay { Replay, dosed, number_moved, stocked }
+import ./projection { Day, Taken }
+import ./replay { Replay, dosed, number_harvested, number_moved, stocked }
 import ./roster { PenId }
 import ./sheet { Problem }
 import ./status { Status }
@@ -82,7 +82,7 @@ pub fn Run.play(edit self, date: Date, events: Events) -> List<Day> {
 
   claim if succeeds {
     result.sum(day => day.fish) == (old self).fish() + events.stockings.sum(row => row.count)
-      and result.sum(day => day.fish - day.deaths) == @fish()
+      and result.sum(day => day.survivors()) == @fish()
   }
 
   claim every next: Date {
@@ -101,7 +101,7 @@ pub fn Run.play(edit self, date: Date, events: Events) -> List<Day> {
     invariant every done in 0..id { @has(done, @replay().at_dusk(done, date)) }
     invariant every other in id..@pens.size { identical(@pens[other], noon[other]) }
     invariant days.sum(day => day.fish) == noon[..id].sum(pen => pen.stock.fish)
-    invariant days.sum(day => day.deaths) + @fish() == noon.sum(pen => pen.stock.fish)
+    invariant days.sum(day => day.survivors()) == @pens[..id].sum(pen => pen.stock.fish)
 
     days.push(@finish_day(id, date, events))
   }
@@ -287,8 +287,7 @@ fn Run.count_to_move(self, move: Transfer, later: [Transfer], events: Events) ->
     :all => {
       // The day's dead stay behind, unless the pen is refilled and they can come from those fish.
       is_refilled = later.any(next => next.to == move.from)
-      dead = events.deaths.filter(deaths => deaths.pen == move.from and not is_refilled)
-      count = fish - dead.sum(deaths => i128(deaths.count))
+      count = if is_refilled { i128(fish) } else { fish - events.dead_in(move.from) }
       if count > 0 { return Int(count) }
       fail move.place.problem("pen {name} has no live fish to move by then")
     }
@@ -302,7 +301,7 @@ fn Run.finish_day(edit self, id: PenId, date: Date, events: Events) -> Day {
   claim if succeeds { @has(id, @replay().at_dusk(id, date)) }
 
   claim if succeeds {
-    result.fish == (old @pens)[id].stock.fish and @fish() == (old self).fish() - result.deaths
+    result.fish == (old @pens)[id].stock.fish and result.survivors() == @pens[id].stock.fish
   }
 
   claim differ_only_at(@pens, old @pens, id)
@@ -318,14 +317,16 @@ fn Run.finish_day(edit self, id: PenId, date: Date, events: Events) -> Day {
   }
 
   growth = @farm.growth
-  feed_kilograms = celsius.map(degrees => {
-    stock.lots.sum(lot => lot.kilograms() * (growth.rates_for(lot.grams, degrees).feed / 100.0))
-  })
-
   is_beyond_table =
     celsius is some(degrees) and stock.lots.any(lot => not growth.covers(lot.grams, degrees))
   fish = stock.fish
   status = Status.of(@pens[id], @departed[id])
+
+  harvests = @make_harvests(id, date, events)
+  feed_kilograms = celsius.map(degrees => {
+    lots = @pens[id].stock.lots
+    lots.sum(lot => lot.kilograms() * (growth.rates_for(lot.grams, degrees).feed / 100.0))
+  })
 
   deaths = @remove_dead(id, date, events)
   if celsius is some(degrees) {
@@ -333,7 +334,56 @@ fn Run.finish_day(edit self, id: PenId, date: Date, events: Events) -> Day {
   }
 
   @pens[id].count_degrees(celsius)
-  Day { date, fish, kilograms, temperature, deaths, feed_kilograms, is_beyond_table, status }
+  Day {
+    date,
+    fish,
+    kilograms,
+    temperature,
+    harvests,
+    deaths,
+    feed_kilograms,
+    is_beyond_table,
+    status,
+  }
+}
+
+fn Run.make_harvests(edit self, id: PenId, date: Date, events: Events) -> List<Taken> {
+  proved require id < @pens.size, identical(events, @farm.events_on(date))
+  claim differ_only_at(@pens, old @pens, id)
+  claim if succeeds {
+    @pens[id].stock.fish == (old @pens)[id].stock.fish - result.sum(taken => taken.fish)
+  }
+
+  claim every plain: PlainPen {
+    if succeeds and (old self).has(id, plain) {
+      @has(id, @replay().harvested(plain, id, date))
+        and result.map(taken => taken.taking()) == @replay().takings(plain, id, date)
+    }
+  }
+
+  harvests = events.harvests.filter(harvest => harvest.pen == id and harvest.kind is :done)
+  var made = List<Taken>()
+  for harvest in harvests {
+    live = @pens[id].stock.fish - events.dead_in(id)
+    fish = @count_to_harvest(harvest, live)
+    made.push(Taken { harvest, fish, kilograms: @pens[id].harvest(fish).kilograms() })
+  }
+
+  made
+}
+
+// The pen has `live` fish besides the day's recorded dead.
+fn Run.count_to_harvest(self, harvest: Harvest, live: i128) -> Count {
+  claim if succeeds { result == number_harvested(harvest, live) and result <= live }
+
+  name = @farm.roster.name(harvest.pen)
+  if live <= 0 {
+    fail harvest.place.problem("pen {name} has no live fish to harvest by then")
+  }
+
+  :exactly(count) = harvest.amount else return Int(live)
+  if count <= live { return count }
+  fail harvest.place.problem("can't harvest {count} fish, as pen {name} has {live} alive by then")
 }
 
 // Expected mortality takes over where a pen's records end, so that no death is counted twice.

@@ -1,34 +1,48 @@
 // Plays the farm's records forward, a day at a time.
 import time { Date }
 import ./calendar
-import ./farm { Events, Farm }
+import ./farm { Events, Farm, Harvest }
 import ./playback { Run }
-import ./replay { Replay }
+import ./replay { Replay, Taking }
 import ./roster { PenId }
 import ./status { Status }
 import ./stock { Count }
 import ./temperatures { Reading, Temperatures }
 
+// The fish that a harvest took.
+pub data Taken { harvest: Harvest, fish: Count, kilograms: F64 }
+
+pub spec fn Taken.taking(self) -> Taking {
+  Taking { place: @harvest.place, kind: @harvest.kind, fish: @fish }
+}
+
 // One pen on one day. The fish and their weight are as they stand after the day's transfers, and
-// before its deaths and growth.
+// before its harvests, deaths and growth.
 pub data Day {
   date: Date,
   fish: Count,
   kilograms: F64,
   temperature: Reading?,
+  harvests: List<Taken>,
   deaths: Count,
-  feed_kilograms: F64?,  // This is unknown on a day with no temperature.
+  feed_kilograms: F64?,  // For the fish that aren't harvested. It's unknown with no temperature.
   is_beyond_table: Bool,
   status: Status,
   rests_on_forecast: Bool = false,  // The pen is clear, but not by measured temperatures alone.
 }
 
-// The day's temperature, counts and status are the ones that the records give this pen.
+pub fn Day.harvested(self) -> Int { @harvests.sum(taken => taken.fish) }
+
+// The fish that are in the pen as the day ends.
+pub spec fn Day.survivors(self) -> Int { @fish - @harvests.sum(taken => taken.fish) - @deaths }
+
+// The day's temperature, counts, harvests and status are the ones that the records give this pen.
 pub spec fn Day.agrees_with(self, replay: Replay, id: PenId) -> Bool {
   pen = replay.at_noon(id, @date)
   @temperature == replay.temperatures.on(@date, id)
     and @fish == pen.fish
-    and @fish - @deaths == replay.surviving(pen, id, @date).fish
+    and @harvests.map(taken => taken.taking()) == replay.takings(pen, id, @date)
+    and @survivors() == replay.surviving(replay.harvested(pen, id, @date), id, @date).fish
     and @status.fits(pen.fish, replay.debts(id, @date))
 }
 
@@ -121,7 +135,7 @@ pub fn project(farm: Farm) -> List<Outlook> {
     mark_forecasts(edit days, measured_run.play(date, events))
     prove every id, day in days { day.is_right(farm, measured, id) }
     prove days.sum(day => day.fish) == unmarked.sum(day => day.fish)
-    prove days.sum(day => day.fish - day.deaths) == unmarked.sum(day => day.fish - day.deaths)
+    prove days.sum(day => day.survivors()) == unmarked.sum(day => day.survivors())
     add_days(edit outlooks, days, proof_only(at))
   }
 
@@ -151,7 +165,7 @@ fn add_days(edit outlooks: List<Outlook>, take days: List<Day>, at: ProofOnly<In
   }
 
   claim fish_on(outlooks, at) == (old days).sum(day => day.fish)
-  claim survivors(outlooks, at) == (old days).sum(day => day.fish - day.deaths)
+  claim survivors(outlooks, at) == (old days).sum(day => day.survivors())
   claim every past in -1..at {
     fish_on(outlooks, past) == fish_on(old outlooks, past)
       and survivors(outlooks, past) == survivors(old outlooks, past)
@@ -164,7 +178,8 @@ pub spec fn has_dates(days: [Day], dates: [Date]) -> Bool {
   days.size == dates.size and every at, day in days { day.date == dates[at] }
 }
 
-// The farm has the fish that were alive the night before, and those stocked since, and no others.
+// The farm has the fish that were neither dead nor harvested the night before, and those stocked
+// since, and no others.
 pub spec fn adds_up(farm: Farm, outlooks: [Outlook], at: Int, date: Date) -> Bool {
   stocked = farm.events_on(date).stockings.sum(stocking => stocking.count)
   fish_on(outlooks, at) == survivors(outlooks, at - 1) + stocked
@@ -176,5 +191,5 @@ pub spec fn fish_on(outlooks: [Outlook], at: Int) -> Int {
 }
 
 pub spec fn survivors(outlooks: [Outlook], at: Int) -> Int {
-  outlooks.sum(outlook => if outlook.days.get(at) is some(day) { day.fish - day.deaths } else { 0 })
+  outlooks.sum(outlook => if outlook.days.get(at) is some(day) { day.survivors() } else { 0 })
 }

@@ -263,3 +263,59 @@ test "a forecast frost takes nothing from a pen's measured days, even if the far
   expect statuses(files, 0) == "A10 A10 A12 A7 clear"
   expect not days_of(files, 0)[4].rests_on_forecast
 }
+
+fn harvested(files: Files, pen: PenId) -> List<Int> {
+  days_of(files, pen).map(each => each.harvested())
+}
+
+test "a row shows the pen before its harvest, but only the fish that remain eat and die" {
+  files = Files {
+    pens: "P1,10",
+    stock: "2027-01-01,P1,A,600,5000\n2027-01-01,P1,B,400,2500",
+    harvests: "2027-01-01,P1,500,done,",
+    temperatures: steady("P1", 1, 1, 10),
+  }
+
+  days = days_of(files, 0)
+  expect days.map(each => (each.fish, each.harvested(), each.deaths))
+    == [(1000, 500, 50), (450, 0, 45)]
+  expect days.map(each => each.kilograms) == [4000.0, 1800.0]
+  expect days[0].feed_kilograms == 20.0
+  expect days[0].harvests[0].kilograms == 2000.0
+}
+
+test "done harvests follow the transfers, in the file's order, and leave the day's dead" {
+  files = Files {
+    transfers: "2027-01-02,P1,P2,300",
+    harvests: "2027-01-02,P2,100,done,\n2027-01-02,P1,5,done,\n2027-01-02,P2,all,done,",
+    deaths: "2027-01-02,P2,3\n2027-01-02,P2,4",
+  }
+
+  expect days_of(files, 1)[1].harvests.map(taken => taken.fish) == [100, 193]
+  expect [0, 1].map(pen => counts(files, pen)) == [[1000, 700, 695], [0, 300, 0]]
+}
+
+test "a done harvest of fish that aren't there is refused" {
+  dying = Files { deaths: "2027-01-02,P1,10" }
+  expect harvested(Files { ..dying, harvests: "2027-01-02,P1,990,done," }, 0) == [0, 990, 0]
+  expect problem_with(Files { ..dying, harvests: "2027-01-02,P1,991,done," })
+    == "harvests.csv, line 2: can't harvest 991 fish, as pen P1 has 990 alive by then"
+
+  rest = "2027-01-02,P1,all,done,\n2027-01-02,P1,{each("1", "all")},done,"
+  expect problem_with(Files { ..dying, harvests: rest })
+    == "harvests.csv, line 3: pen P1 has no live fish to harvest by then"
+  expect problem_with(Files { harvests: "2026-12-31,P1,all,done," })
+    == "harvests.csv, line 2: pen P1 has no live fish to harvest by then"
+}
+
+test "a done harvest happens in a blocked pen, and ends its withdrawals only by emptying it" {
+  files = Files {
+    stock: "2027-01-01,P1,A,10,1000\n2027-01-03,P1,B,10,1000",
+    treatments: "P1,Slice,2027-01-01,2027-01-01,10",
+    deaths: "2027-01-02,P1,{each(0, 1)}",
+  }
+
+  expect statuses(Files { ..files, harvests: "2027-01-02,P1,8,done," }, 0) == "A10 A10 A10 A10"
+  expect statuses(Files { ..files, harvests: "2027-01-02,P1,all,done," }, 0)
+    == "A10 A10 clear clear"
+}

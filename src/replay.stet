@@ -2,9 +2,10 @@
 // use this, and it shares no code with the projection, apart from `Temperatures.on`.
 import time { Date }
 import ./calendar { age, day_before }
-import ./farm { Course, Deaths, Events, Farm, Stocking, Transfer }
+import ./farm { Course, Deaths, Events, Farm, Harvest, Kind, Stocking, Transfer }
 import ./plain_pen { Debt, PlainPen }
 import ./roster { PenId }
+import ./sheet { Place }
 import ./temperatures { Temperatures }
 
 // `temperatures` is the farm's, or just those that were measured.
@@ -123,6 +124,41 @@ pub spec fn recorded_dead(rows: [Deaths], id: PenId) -> Int {
   rows.sum(row => if row.pen == id { row.count } else { 0 })
 }
 
+// The pen's harvests on `date`, in the order that they happen.
+pub spec fn Replay.harvests(self, id: PenId, date: Date) -> [Harvest] {
+  @farm.events_on(date).harvests.filter(harvest => harvest.pen == id and harvest.kind is :done)
+}
+
+pub spec fn Replay.harvested(self, pen: PlainPen, id: PenId, date: Date) -> PlainPen {
+  after_harvests(pen, @harvests(id, date), recorded_dead(@farm.events_on(date).deaths, id))
+}
+
+pub spec fn Replay.takings(self, pen: PlainPen, id: PenId, date: Date) -> [Taking] {
+  takings_of(pen, @harvests(id, date), recorded_dead(@farm.events_on(date).deaths, id))
+}
+
+// The pen after these harvests, on a day that has `dead` on record.
+pub spec fn after_harvests(pen: PlainPen, harvests: [Harvest], dead: Int) -> PlainPen {
+  harvest = harvests.last() else return pen
+  earlier = after_harvests(pen, harvests[..harvests.size - 1], dead)
+  earlier.less(number_harvested(harvest, earlier.fish - dead))
+}
+
+// How many fish the record at `place` takes.
+pub spec data Taking { place: Place, kind: Kind, fish: Int }
+
+pub spec fn takings_of(pen: PlainPen, harvests: [Harvest], dead: Int) -> [Taking] {
+  harvest = harvests.last() else return []
+  earlier = harvests[..harvests.size - 1]
+  fish = number_harvested(harvest, after_harvests(pen, earlier, dead).fish - dead)
+  takings_of(pen, earlier, dead) + [Taking { place: harvest.place, kind: harvest.kind, fish }]
+}
+
+// The size of a harvest from a pen that has `live` fish besides the day's dead.
+pub spec fn number_harvested(harvest: Harvest, live: Int) -> Int {
+  if harvest.amount is :exactly(count) { count } else { max(live, 0) }
+}
+
 pub spec fn Replay.surviving(self, pen: PlainPen, id: PenId, date: Date) -> PlainPen {
   if @farm.records_deaths(id, date) {
     return pen.less(recorded_dead(@farm.events_on(date).deaths, id))
@@ -133,5 +169,5 @@ pub spec fn Replay.surviving(self, pen: PlainPen, id: PenId, date: Date) -> Plai
 }
 
 pub spec fn Replay.ended(self, pen: PlainPen, id: PenId, date: Date) -> PlainPen {
-  @surviving(pen, id, date).warmed(@warmth(id, date))
+  @surviving(@harvested(pen, id, date), id, date).warmed(@warmth(id, date))
 }
