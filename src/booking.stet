@@ -57,30 +57,35 @@ fn when_it_clears(outlook: Outlook) -> Text {
 // A booking is judged by what the records say of that pen on that date, or on the last date of the
 // projection if it's later. None is allowed before the records begin.
 pub proof fn follows_the_records(farm: Farm, id: PenId, date: Date) {
-  claim if project(farm) returns outlooks
-      and id < outlooks.size
+  claim if project(farm) returns projected
+      and id < projected.outlooks.size
       and farm.period() returns (first, last) {
-    spec replay = Replay { farm, temperatures: farm.temperatures }
-    allows(outlooks[id], date) == (date >= first and replay.is_clear(id, min(date, last)))
+    spec replay = projected.replay(farm)
+    allows(projected.outlooks[id], date) == (date >= first and replay.is_clear(id, min(date, last)))
   }
 
-  if project(farm) returns outlooks and id < outlooks.size and farm.period() returns (first, last) {
-    finds_the_day(outlooks[id], first, last, date)
+  if project(farm) returns projected
+      and id < projected.outlooks.size
+      and farm.period() returns (first, last) {
+    finds_the_day(projected.outlooks[id], first, last, date)
   }
 }
 
 // It's allowed as measured just if the records also clear the pen with no forecast day counted.
 pub proof fn needs_no_forecast(farm: Farm, id: PenId, date: Date) {
-  claim if project(farm) returns outlooks
-      and id < outlooks.size
+  claim if project(farm) returns projected
+      and id < projected.outlooks.size
       and farm.period() returns (_, last) {
-    spec replay = Replay { farm, temperatures: farm.temperatures.without_forecasts() }
-    allows_as_measured(outlooks[id], date)
-      == (allows(outlooks[id], date) and replay.is_clear(id, min(date, last)))
+    spec measured = farm.temperatures.without_forecasts()
+    spec replay = Replay { ..projected.replay(farm), temperatures: measured }
+    allows_as_measured(projected.outlooks[id], date)
+      == (allows(projected.outlooks[id], date) and replay.is_clear(id, min(date, last)))
   }
 
-  if project(farm) returns outlooks and id < outlooks.size and farm.period() returns (first, last) {
-    finds_the_day(outlooks[id], first, last, date)
+  if project(farm) returns projected
+      and id < projected.outlooks.size
+      and farm.period() returns (first, last) {
+    finds_the_day(projected.outlooks[id], first, last, date)
   }
 }
 

@@ -2,7 +2,7 @@
 import csv
 import unicode
 import ./harvest
-import ./projection { Day, Outlook }
+import ./projection { Outlook }
 import ./wording { degrees, kilograms }
 
 pub fn text(outlook: Outlook) -> Text {
@@ -17,7 +17,7 @@ pub fn text(outlook: Outlook) -> Text {
       if day.temperature?.source == :forecast { "forecast" } else { "" },
       day.fish.with_commas(),
       day.deaths.with_commas(),
-      mean_grams(day).to_fixed(0).with_commas(),
+      day.mean_grams().to_fixed(0).with_commas(),
       kilograms(day.kilograms),
       day.feed_kilograms.map(feed => kilograms(feed)) else "-",
       wording.status(day),
@@ -49,7 +49,7 @@ pub fn spreadsheet(outlooks: [Outlook]) -> Text {
         day.temperature.map(reading => "{reading.source.name}") else "",
         "{day.fish}",
         "{day.deaths}",
-        mean_grams(day).to_fixed(1),
+        day.mean_grams().to_fixed(1),
         day.kilograms.to_fixed(1),
         day.feed_kilograms.map(feed => feed.to_fixed(1)) else "",
         yes_or_no(day.is_beyond_table),
@@ -67,5 +67,3 @@ pub fn spreadsheet(outlooks: [Outlook]) -> Text {
 fn yes_or_no(is_so: Bool) -> Text {
   if is_so { "yes" } else { "no" }
 }
-
-fn mean_grams(day: Day) -> F64 { day.kilograms / F64(day.fish) * 1000.0 }

@@ -2,7 +2,9 @@ import ./helpers { Files, day, steady }
 import ./projection { project }
 
 fn days_with(treatments: Str, transfers: Str = "") -> List<Day> {
-  project(Files { treatments, transfers, temperatures: steady("*", 1, 9, 10) }.farm())[0].days
+  project(
+    Files { treatments, transfers, temperatures: steady("*", 1, 9, 10) }.farm()
+  ).outlooks[0].days
 }
 
 fn earliest_date(days: [Day]) -> Date? { earliest(days).map(at => days[at].date) }

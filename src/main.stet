@@ -6,7 +6,7 @@ import time { Date }
 import ./booking
 import ./daily
 import ./farm { Farm }
-import ./projection { Outlook }
+import ./projection { Outlook, Projection }
 import ./sheet { Problem, Sheet }
 import ./summary
 
@@ -35,9 +35,9 @@ const clear_on_forecast: u8 = 3
 
 // Every file but harvests.csv has to be there, so that a lost treatments.csv can't pass for a farm
 // with no doses.
-fn load(folder: cli.File) -> List<Outlook> {
+fn load(folder: cli.File) -> Projection {
   claim if succeeds {
-    last projection.project returned outlooks and identical(outlooks, result)
+    last projection.project returned projected and identical(projected, result)
   }
 
   farm = Farm.read(
@@ -65,7 +65,7 @@ fn run(command: Command) -> u8 {
   // `check` gives the projection's answer for the pen and the date that were asked about.
   claim if succeeds and command is :check(_, name, day) {
     any load(_) returned projected {
-      any each in projected {
+      any each in projected.outlooks {
         spec code = if booking.allows_as_measured(each, day) {
           0
         } else if booking.allows(each, day) {
@@ -82,18 +82,18 @@ fn run(command: Command) -> u8 {
   // It gives 0 only if measured days alone clear the pen. See booking.needs_no_forecast.
   claim if succeeds and command is :check(_, name, day) and result == 0 {
     any load(_) returned projected {
-      any each in projected { each.pen == name and booking.allows_as_measured(each, day) }
+      any each in projected.outlooks { each.pen == name and booking.allows_as_measured(each, day) }
     }
   }
 
   match command {
     :project(folder, output) => {
-      outlooks = load(folder)
+      outlooks = load(folder).outlooks
       if output.csv { print(daily.spreadsheet(outlooks)) } else { print_report(outlooks) }
       0
     }
     :check(folder, pen, date) => {
-      outlooks = load(folder)
+      outlooks = load(folder).outlooks
       outlook = outlooks.first_where(each => each.pen == pen)
         else fail Sheet.pens.problem("there's no pen {pen}")
       answer = booking.check(outlook, date)

@@ -126,7 +126,7 @@ test "a missing file isn't taken for an empty one, unless it's harvests.csv" wit
 }
 
 fn report_on(files: Files) -> Text {
-  outlooks = projection.project(files.farm())
+  outlooks = projection.project(files.farm()).outlooks
   outlooks.map(outlook => daily.text(outlook)).join("") + summary.text(outlooks)
 }
 
@@ -365,6 +365,6 @@ test "a damaged file is refused or reported on, and never crashes the program" (
     return
   }
 
-  outlooks = projection.project(farm) catch _ { return }
-  expect summary.text(outlooks).starts_with("Pen")
+  projected = projection.project(farm) catch _ { return }
+  expect summary.text(projected.outlooks).starts_with("Pen")
 }

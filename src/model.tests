@@ -364,7 +364,7 @@ test "counts, weights, blocks and the groups that are named match the model" (
 
   // The program rounds a group's part to a millionth of a fish, which shows if weights differ.
   tolerance = if setup.weights is none { 1e-9 } else { 1e-3 }
-  for pen, outlook in project(model.files.farm()) {
+  for pen, outlook in project(model.files.farm()).outlooks {
     expect outlook.days.size == model.expected.size
     for at, actual in outlook.days {
       expected = model.expected[at][pen]

@@ -24,9 +24,8 @@ pub spec data Fish {
 // Wherever the fish has got to, that pen is blocked, in its group's name, for all that it has to
 // go.
 pub proof fn blocks_its_pen(farm: Farm, fish: Fish) {
-  require identical(fish.replay, Replay { farm, temperatures: farm.temperatures })
-  claim if project(farm) returns outlooks {
-    every id, outlook in outlooks {
+  claim if project(farm) returns projected and identical(fish.replay, projected.replay(farm)) {
+    every id, outlook in projected.outlooks {
       every day in outlook.days {
         if fish.is_in_withdrawal(day.date) and fish.last_pen(day.date) == id { fish.blocks(day) }
       }

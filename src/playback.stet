@@ -5,7 +5,7 @@ import ./farm { Events, Farm, Harvest, Transfer }
 import ./pen { Pen, transfer }
 import ./plain_pen { PlainPen }
 import ./projection { Day, Taken }
-import ./replay { Replay, dosed, number_harvested, number_moved, stocked }
+import ./replay { Plan, Replay, dosed, number_harvested, number_moved, stocked }
 import ./roster { PenId }
 import ./sheet { Problem }
 import ./status { Status }
@@ -21,6 +21,7 @@ pub type Run {
   departed: List<Ledger> = [],  // The holds of the fish that have left today.
   starting_count: List<Date?>,
   last_death_record: List<Date?>,
+  pub readonly plan: ProofOnly<Plan> = proof_only(Plan()),  // As far as the run has come.
 }
   claim every id, start in @starting_count {
     every date: Date { (start == date) == @farm.is_starting_count(id, date) }
@@ -32,7 +33,7 @@ pub type Run {
   }
 
 pub fn Run.new(farm: Farm, temperatures: Temperatures) -> Run {
-  claim identical(result.replay(), Replay { farm, temperatures })
+  claim identical(result.replay(), Replay { farm, temperatures, plan: Plan() })
   claim result.pens.size == farm.roster.entries.size and result.fish() == 0
   claim every date: Date {
     if farm.starts_by(date) { result.is_ready_for(date) }
@@ -49,7 +50,9 @@ pub fn Run.new(farm: Farm, temperatures: Temperatures) -> Run {
 
 pub spec fn Run.fish(self) -> Int { @pens.sum(pen => pen.stock.fish) }
 
-pub spec fn Run.replay(self) -> Replay { Replay { farm: @farm, temperatures: @temperatures } }
+pub spec fn Run.replay(self) -> Replay {
+  Replay { farm: @farm, temperatures: @temperatures, plan: @plan }
+}
 
 spec fn Run.has(self, id: PenId, plain: PlainPen) -> Bool {
   id < @pens.size and @pens[id].matches(plain)
@@ -68,20 +71,27 @@ pub spec fn Run.is_ready_for(self, date: Date) -> Bool {
   every id in 0..@pens.size { @has(id, @replay().at_dawn(id, date)) }
 }
 
-// Returns the day's row for each pen.
-pub fn Run.play(edit self, date: Date, events: Events) -> List<Day> {
-  proved require identical(events, @farm.events_on(date)), @is_ready_for(date)
+// The day's transfers have been made.
+pub spec fn Run.is_at_noon(self, date: Date) -> Bool {
+  opaque
+
+  every id in 0..@pens.size { @is_at(id, date, @replay().move_count(date)) }
+}
+
+// The pen's status, between `start_day` and `finish_day`.
+pub fn Run.status(self, id: PenId) -> Status { Status.of(@pens[id], @departed[id]) }
+
+// Returns the day's row for each pen. `planned` has the planned harvest that goes ahead in each.
+pub fn Run.finish_day(edit self, date: Date, events: Events, planned: [Harvest?]) -> List<Day> {
+  proved require identical(events, @farm.events_on(date)), @is_at_noon(date)
+  claim identical(@plan, (old @plan).with_entry(date, planned))
   claim if succeeds { result.size == @pens.size }
   claim if succeeds {
     every id, day in result { day.date == date and day.agrees_with(@replay(), id) }
   }
 
   claim if succeeds {
-    every id in 0..@pens.size { @replay().doses_reach_fish(id, date) }
-  }
-
-  claim if succeeds {
-    result.sum(day => day.fish) == (old self).fish() + events.stockings.sum(row => row.count)
+    result.sum(day => day.fish) == (old self).fish()
       and result.sum(day => day.survivors()) == @fish()
   }
 
@@ -91,7 +101,7 @@ pub fn Run.play(edit self, date: Date, events: Events) -> List<Day> {
     }
   }
 
-  @start_day(date, events)
+  @plan = proof_only(@plan.with_entry(date, planned))
   spec noon = @pens
   var days = List<Day>()
   days.reserve(@pens.size)
@@ -103,19 +113,16 @@ pub fn Run.play(edit self, date: Date, events: Events) -> List<Day> {
     invariant days.sum(day => day.fish) == noon[..id].sum(pen => pen.stock.fish)
     invariant days.sum(day => day.survivors()) == @pens[..id].sum(pen => pen.stock.fish)
 
-    days.push(@finish_day(id, date, events))
+    days.push(@finish_pen(id, date, events, planned[id]))
   }
 
   days
 }
 
-fn Run.start_day(edit self, date: Date, events: Events) {
-  proved require identical(events, @farm.events_on(date))
-  proved require every id in 0..@pens.size { @has(id, @replay().at_dawn(id, date)) }
-  claim if succeeds {
-    every id in 0..@pens.size { @is_at(id, date, events.transfers.size) }
-  }
-
+// Plays the day up to its harvests.
+pub fn Run.start_day(edit self, date: Date, events: Events) {
+  proved require identical(events, @farm.events_on(date)), @is_ready_for(date)
+  claim if succeeds { @is_at_noon(date) }
   claim if succeeds {
     @fish() == (old self).fish() + events.stockings.sum(stocking => stocking.count)
   }
@@ -294,8 +301,9 @@ fn Run.count_to_move(self, move: Transfer, later: [Transfer], events: Events) ->
   }
 }
 
-fn Run.finish_day(edit self, id: PenId, date: Date, events: Events) -> Day {
+fn Run.finish_pen(edit self, id: PenId, date: Date, events: Events, planned: Harvest?) -> Day {
   proved require identical(events, @farm.events_on(date))
+  proved require identical(planned, @replay().planned(id, date))
   proved require @is_at(id, date, events.transfers.size)
   claim if succeeds { result.date == date and result.agrees_with(@replay(), id) }
   claim if succeeds { @has(id, @replay().at_dusk(id, date)) }
@@ -320,9 +328,9 @@ fn Run.finish_day(edit self, id: PenId, date: Date, events: Events) -> Day {
   is_beyond_table =
     celsius is some(degrees) and stock.lots.any(lot => not growth.covers(lot.grams, degrees))
   fish = stock.fish
-  status = Status.of(@pens[id], @departed[id])
+  status = @status(id)
 
-  harvests = @make_harvests(id, date, events)
+  harvests = @harvest(id, date, events, planned)
   feed_kilograms = celsius.map(degrees => {
     lots = @pens[id].stock.lots
     lots.sum(lot => lot.kilograms() * (growth.rates_for(lot.grams, degrees).feed / 100.0))
@@ -347,8 +355,9 @@ fn Run.finish_day(edit self, id: PenId, date: Date, events: Events) -> Day {
   }
 }
 
-fn Run.make_harvests(edit self, id: PenId, date: Date, events: Events) -> List<Taken> {
+fn Run.harvest(edit self, id: PenId, date: Date, events: Events, planned: Harvest?) -> List<Taken> {
   proved require id < @pens.size, identical(events, @farm.events_on(date))
+  proved require identical(planned, @replay().planned(id, date))
   claim differ_only_at(@pens, old @pens, id)
   claim if succeeds {
     @pens[id].stock.fish == (old @pens)[id].stock.fish - result.sum(taken => taken.fish)
@@ -361,10 +370,13 @@ fn Run.make_harvests(edit self, id: PenId, date: Date, events: Events) -> List<T
     }
   }
 
-  harvests = events.harvests.filter(harvest => harvest.pen == id and harvest.kind is :done)
+  var harvests = events.harvests.filter(each => each.pen == id and each.kind is :done)
+  if planned is some(harvest) { harvests.push(harvest) }
+
   var made = List<Taken>()
   for harvest in harvests {
     live = @pens[id].stock.fish - events.dead_in(id)
+    if harvest.kind is :planned and live <= 0 { continue }
     fish = @count_to_harvest(harvest, live)
     made.push(Taken { harvest, fish, kilograms: @pens[id].harvest(fish).kilograms() })
   }
@@ -383,6 +395,7 @@ fn Run.count_to_harvest(self, harvest: Harvest, live: i128) -> Count {
 
   :exactly(count) = harvest.amount else return Int(live)
   if count <= live { return count }
+  if harvest.kind is :planned { return Int(live) }
   fail harvest.place.problem("can't harvest {count} fish, as pen {name} has {live} alive by then")
 }
 

@@ -3,7 +3,8 @@ import time { Date }
 import ./calendar
 import ./farm { Events, Farm, Harvest }
 import ./playback { Run }
-import ./replay { Replay, Taking }
+import ./queue { Queue }
+import ./replay { Plan, Replay, Taking }
 import ./roster { PenId }
 import ./status { Status }
 import ./stock { Count }
@@ -31,6 +32,12 @@ pub data Day {
   rests_on_forecast: Bool = false,  // The pen is clear, but not by measured temperatures alone.
 }
 
+pub fn Day.mean_grams(self) -> F64 { stock.mean_grams(@kilograms, @fish) }
+
+pub fn Day.has_planned_harvest(self) -> Bool {
+  @harvests.any(taken => taken.harvest.kind is :planned)
+}
+
 pub fn Day.harvested(self) -> Int { @harvests.sum(taken => taken.fish) }
 
 // The fish that are in the pen as the day ends.
@@ -47,12 +54,11 @@ pub spec fn Day.agrees_with(self, replay: Replay, id: PenId) -> Bool {
 }
 
 // The day agrees with the records, and no dose of it is lost on an empty pen. If it's clear, it's
-// marked just when the `measured` temperatures alone wouldn't clear it.
-pub spec fn Day.is_right(self, farm: Farm, measured: Temperatures, id: PenId) -> Bool {
+// marked just when the `measured` temperatures alone wouldn't clear it, with the same harvests.
+pub spec fn Day.is_right(self, replay: Replay, measured: Temperatures, id: PenId) -> Bool {
   opaque
 
-  replay = Replay { farm, temperatures: farm.temperatures }
-  is_clear_as_measured = Replay { farm, temperatures: measured }.is_clear(id, @date)
+  is_clear_as_measured = Replay { ..replay, temperatures: measured }.is_clear(id, @date)
   @agrees_with(replay, id)
     and replay.doses_reach_fish(id, @date)
     and @rests_on_forecast == (@status is :clear and not is_clear_as_measured)
@@ -70,33 +76,47 @@ pub fn Outlook.is_between_dose_and_count(self, date: Date) -> Bool {
   @first_course_end is some(dosed) and @starting_count is some(counted) and dosed < date < counted
 }
 
-pub fn project(farm: Farm) -> List<Outlook> {
+// The lists are by pen. `queues` has the planned harvests that were never made.
+pub data Projection { outlooks: List<Outlook>, queues: List<Queue>, plan: ProofOnly<Plan> }
+
+// The farm's records, with the planned harvests on the days that this projection has them.
+pub spec fn Projection.replay(self, farm: Farm) -> Replay {
+  Replay { farm, temperatures: farm.temperatures, plan: @plan }
+}
+
+pub fn project(farm: Farm) -> Projection {
   // Each pen is reported under its own name, on every date of the period.
-  claim if succeeds { result.size == farm.roster.entries.size }
+  claim if succeeds { result.outlooks.size == farm.roster.entries.size }
   claim if succeeds {
     spec (first, last) = farm.period()
-    every id, outlook in result {
+    every id, outlook in result.outlooks {
       outlook.pen == farm.roster.entries[id].pen and has_dates(outlook.days, first.through(last))
     }
   }
 
   claim if succeeds {
     spec (first, last) = farm.period()
-    every at, date in first.through(last) { adds_up(farm, result, at, date) }
+    every at, date in first.through(last) { adds_up(farm, result.outlooks, at, date) }
   }
 
   // A pen is clear just when it has fish and none is in withdrawal. See also one_fish.stet.
   claim if succeeds {
-    spec replay = Replay { farm, temperatures: farm.temperatures }
-    every id, outlook in result {
-      every day in outlook.days { day.agrees_with(replay, id) }
+    every id, outlook in result.outlooks {
+      every day in outlook.days { day.agrees_with(result.replay(farm), id) }
+    }
+  }
+
+  // A planned harvest never takes fish from a blocked pen.
+  claim if succeeds {
+    every outlook in result.outlooks {
+      every day in outlook.days { day.status is :clear or not day.has_planned_harvest() }
     }
   }
 
   claim if succeeds {
     spec measurements = farm.temperatures.without_forecasts()
-    every id, outlook in result {
-      every day in outlook.days { day.is_right(farm, measurements, id) }
+    every id, outlook in result.outlooks {
+      every day in outlook.days { day.is_right(result.replay(farm), measurements, id) }
     }
   }
 
@@ -106,6 +126,8 @@ pub fn project(farm: Farm) -> List<Outlook> {
     starting_count: starting_counts[id],
     first_course_end: farm.courses[id].map(course => course.last_dose).min(),
   })
+
+  var queues = List.filled(outlooks.size, Queue.new())
 
   // A second run, without the forecasts, shows which clear days depend on them.
   measured = farm.temperatures.without_forecasts()
@@ -120,7 +142,7 @@ pub fn project(farm: Farm) -> List<Outlook> {
     }
 
     invariant every id, outlook in outlooks {
-      every day in outlook.days { day.is_right(farm, measured, id) }
+      every day in outlook.days { day.is_right(run.replay(), measured, id) }
     }
 
     invariant run.fish() == survivors(outlooks, at - 1)
@@ -130,16 +152,35 @@ pub fn project(farm: Farm) -> List<Outlook> {
     }
 
     events = farm.events.get(date) else Events {}
-    var days = run.play(date, events)
+    run.start_day(date, events)
+    planned = choose_planned(edit queues, events, run)
+    var days = run.finish_day(date, events, planned)
+    for id, day in days { queues[id].end_day(day) }
+
     spec unmarked = days
-    mark_forecasts(edit days, measured_run.play(date, events))
-    prove every id, day in days { day.is_right(farm, measured, id) }
+    measured_run.start_day(date, events)
+    mark_forecasts(edit days, measured_run.finish_day(date, events, planned))
+    prove every id, day in days { day.is_right(run.replay(), measured, id) }
     prove days.sum(day => day.fish) == unmarked.sum(day => day.fish)
     prove days.sum(day => day.survivors()) == unmarked.sum(day => day.survivors())
     add_days(edit outlooks, days, proof_only(at))
   }
 
-  outlooks
+  Projection { outlooks, queues, plan: run.plan }
+}
+
+// Puts the day's planned harvests in line, and returns the one that goes ahead in each pen.
+fn choose_planned(edit queues: List<Queue>, events: Events, run: Run) -> List<Harvest?> {
+  for harvest in events.harvests {
+    if harvest.kind is :planned { queues[harvest.pen].join(harvest) }
+  }
+
+  // Working out a blocked pen's status is slow, and few pens have a harvest waiting.
+  List.filled_by(queues.size, id => if queues[id].waiting.is_empty() {
+    none
+  } else {
+    queues[id].ready(run.status(id), run.pens[id].stock)
+  })
 }
 
 fn mark_forecasts(edit days: List<Day>, measured_days: [Day]) {

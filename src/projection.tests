@@ -1,6 +1,6 @@
 import ./helpers { Files, day, steady }
 
-fn days_of(files: Files, pen: PenId) -> List<Day> { project(files.farm())[pen].days }
+fn days_of(files: Files, pen: PenId) -> List<Day> { project(files.farm()).outlooks[pen].days }
 fn counts(files: Files, pen: PenId) -> List<Int> { days_of(files, pen).map(each => each.fish) }
 
 fn problem_with(files: Files) -> Text {

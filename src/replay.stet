@@ -8,8 +8,12 @@ import ./roster { PenId }
 import ./sheet { Place }
 import ./temperatures { Temperatures }
 
-// `temperatures` is the farm's, or just those that were measured.
-pub spec data Replay { farm: Farm, temperatures: Temperatures }
+// For each date, the planned harvest that goes ahead in each pen, if there are fish to take.
+pub type Plan = SpecMap<Date, List<Harvest?>>
+
+// `temperatures` is the farm's, or just those that were measured. The replay knows no weights, so
+// it's told which day each planned harvest falls on.
+pub spec data Replay { farm: Farm, temperatures: Temperatures, plan: Plan }
 
 // The pen as `date` begins.
 pub spec fn Replay.at_dawn(self, id: PenId, date: Date) -> PlainPen {
@@ -126,7 +130,12 @@ pub spec fn recorded_dead(rows: [Deaths], id: PenId) -> Int {
 
 // The pen's harvests on `date`, in the order that they happen.
 pub spec fn Replay.harvests(self, id: PenId, date: Date) -> [Harvest] {
-  @farm.events_on(date).harvests.filter(harvest => harvest.pen == id and harvest.kind is :done)
+  done = @farm.events_on(date).harvests.filter(each => each.pen == id and each.kind is :done)
+  if @planned(id, date) is some(harvest) { done + [harvest] } else { done }
+}
+
+pub spec fn Replay.planned(self, id: PenId, date: Date) -> Harvest? {
+  if @plan.get(date) is some(by_pen) and id < by_pen.size { by_pen[id] } else { none }
 }
 
 pub spec fn Replay.harvested(self, pen: PlainPen, id: PenId, date: Date) -> PlainPen {
@@ -144,19 +153,21 @@ pub spec fn after_harvests(pen: PlainPen, harvests: [Harvest], dead: Int) -> Pla
   earlier.less(number_harvested(harvest, earlier.fish - dead))
 }
 
-// How many fish the record at `place` takes.
+// How many fish the record at `place` takes. A planned harvest that finds none doesn't happen.
 pub spec data Taking { place: Place, kind: Kind, fish: Int }
 
 pub spec fn takings_of(pen: PlainPen, harvests: [Harvest], dead: Int) -> [Taking] {
   harvest = harvests.last() else return []
   earlier = harvests[..harvests.size - 1]
   fish = number_harvested(harvest, after_harvests(pen, earlier, dead).fish - dead)
+  if harvest.kind is :planned and fish == 0 { return takings_of(pen, earlier, dead) }
   takings_of(pen, earlier, dead) + [Taking { place: harvest.place, kind: harvest.kind, fish }]
 }
 
 // The size of a harvest from a pen that has `live` fish besides the day's dead.
 pub spec fn number_harvested(harvest: Harvest, live: Int) -> Int {
-  if harvest.amount is :exactly(count) { count } else { max(live, 0) }
+  :exactly(count) = harvest.amount else return max(live, 0)
+  if harvest.kind is :done { count } else { min(count, max(live, 0)) }
 }
 
 pub spec fn Replay.surviving(self, pen: PlainPen, id: PenId, date: Date) -> PlainPen {

@@ -35,6 +35,8 @@ pub spec fn has_group(lots: [Lot], group: Str) -> Bool {
 
 pub fn Stock.kilograms(self) -> F64 { @lots.sum(lot => lot.kilograms()) }
 
+pub fn mean_grams(kilograms: F64, fish: Count) -> F64 { kilograms / F64(fish) * 1000.0 }
+
 // Takes out `count` fish, from every group in proportion, and returns them.
 pub fn Stock.split_off(edit self, count: Count) -> Stock {
   require 1 <= count <= @fish

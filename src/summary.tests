@@ -1,7 +1,7 @@
 import ./helpers { Files, day, steady }
 import ./projection { project }
 
-fn first_pen(files: Files) -> Outlook { project(files.farm())[0] }
+fn first_pen(files: Files) -> Outlook { project(files.farm()).outlooks[0] }
 
 test "an untreated pen is held up by nobody" {
   expect row(first_pen(Files {})) == ["P1", "2027-01-01", "1,000", "1,000.0", ""]
@@ -82,7 +82,7 @@ test "a day's missing temperature is noted whenever it changes what any pen owes
 
   missing_row = steady("P{gap_pen + 1}", gap, gap, 10)
   with_gap = Files { ..complete, temperatures: complete.temperatures.replace(missing_row, "") }
-  (whole, broken) = (project(complete.farm()), project(with_gap.farm()))
+  (whole, broken) = (project(complete.farm()).outlooks, project(with_gap.farm()).outlooks)
   if statuses(broken) != statuses(whole) {
     expect text(broken).contains("P{gap_pen + 1} has no temperature on {day(gap)},")
   }
