@@ -16,6 +16,8 @@ type Fraction = Int where 0 <= it < fractions_per_fish
 pub type Pen {
   pub readonly stock: Stock,
   pub readonly ledger: Ledger,
+  // What the fish of planned harvests still owed. If a forecast was too warm, they're still here.
+  pub readonly left_owing: Ledger = Ledger.new(),
   // Expected deaths that don't add up to a whole fish yet.
   dying: Fraction = 0,
 }
@@ -30,14 +32,20 @@ pub spec fn Pen.matches(self, plain: PlainPen) -> Bool {
     and @dying == plain.dying
     and every lot in @stock.lots { plain.groups.has(lot.group) }
     and every group in plain.groups { has_group(@stock.lots, group) }
-    and every debt in plain.debts { plain.groups.has(debt.group) }
     and stand_for(@ledger.holds, plain.debts)
+    and stand_for(@left_owing.holds, plain.left_owing)
 }
 
 pub fn Pen.empty() -> Pen {
   claim result.matches(PlainPen {})
 
   Pen { stock: Stock.empty(), ledger: Ledger.new() }
+}
+
+// Adds all that stands against this pen's fish to `other`.
+pub fn Pen.add_holds_to(self, edit other: Ledger) {
+  other.add_all(@ledger)
+  other.add_all(@left_owing)
 }
 
 pub fn Pen.add_fish(edit self, group: Str, count: Count, grams: F64) {
@@ -99,7 +107,9 @@ pub fn transfer(edit from: Pen, edit to: Pen, count: Count) {
   }
 
   claim every hold in to.ledger.holds {
-    (old from.ledger.holds).has(hold) or (old to.ledger.holds).has(hold)
+    (old from.ledger.holds).has(hold)
+      or (old from.left_owing.holds).has(hold)
+      or (old to.ledger.holds).has(hold)
   }
 
   claim every plain: PlainPen {
@@ -114,19 +124,33 @@ pub fn transfer(edit from: Pen, edit to: Pen, count: Count) {
     }
   }
 
-  to.ledger.add_all(from.ledger)
+  from.add_holds_to(edit to.ledger)
   to.stock.mix_in(from.take_out(count))
 }
 
-// Like deaths, a harvest lifts no withdrawal while a fish is left. Returns the fish that it took.
-pub fn Pen.harvest(edit self, count: Count) -> Stock {
+// Returns the fish that were taken. If only the day's `dead` are left, the pen has been emptied.
+pub fn Pen.harvest_done(edit self, count: Count, dead: i128) -> Stock {
   require 1 <= count <= @stock.fish
   claim result.fish == count and @stock.fish == old @stock.fish - count
   claim if @stock.fish > 0 { @ledger.holds == old @ledger.holds }
   claim every plain: PlainPen {
-    if (old self).matches(plain) { @matches(plain.less(count)) }
+    if (old self).matches(plain) { @matches(plain.less_done(count, dead)) }
   }
 
+  if @stock.fish - count == dead { @left_owing = Ledger.new() }
+  @take_out(count)
+}
+
+// Returns the fish that were taken. What they owe stays, even if the pen is then emptied.
+pub fn Pen.harvest_planned(edit self, count: Count) -> Stock {
+  require 1 <= count <= @stock.fish
+  claim result.fish == count and @stock.fish == old @stock.fish - count
+  claim every hold in old @ledger.holds { @left_owing.enforces(hold) }
+  claim every plain: PlainPen {
+    if (old self).matches(plain) { @matches(plain.less_planned(count)) }
+  }
+
+  @left_owing.add_all(@ledger)
   @take_out(count)
 }
 
@@ -162,7 +186,7 @@ pub fn Pen.remove_expected_dead(edit self, mortality: Mortality) -> Count {
 
 fn Pen.take_out(edit self, count: Count) -> Stock {
   taken = @stock.split_off(count)
-  if @stock.fish == 0 { self = Pen.empty() }
+  if @stock.fish == 0 { self = Pen { ..Pen.empty(), left_owing: @left_owing } }
   taken
 }
 
@@ -183,4 +207,5 @@ pub fn Pen.count_degrees(edit self, temperature: Celsius?) {
   }
 
   @ledger.end_day(temperature)
+  @left_owing.end_day(temperature)
 }

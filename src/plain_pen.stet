@@ -10,23 +10,30 @@ pub spec data PlainPen {
   dying: Int = 0,  // Expected deaths that are carried over, in millionths of a percent of a fish.
   groups: List<Text> = [],
   debts: List<Debt> = [],
+  left_owing: List<Debt> = [],  // The debts of the fish that planned harvests took.
 }
+
+pub spec fn PlainPen.all_debts(self) -> [Debt] { @debts + @left_owing }
 
 pub spec fn PlainPen.stocked(self, group: Text, count: Int) -> PlainPen {
   PlainPen { ..self, fish: @fish + count, groups: @groups + [group] }
 }
 
-// A dose reaches every group. It restarts the count for its medicine, unless more is owed than
-// that.
+// A dose reaches every group in the pen. It restarts their count for its medicine, unless more is
+// owed than that.
 pub spec fn PlainPen.dosed(self, date: Date, medicine: Text, owed: Int) -> PlainPen {
   claim every debt: Debt {
     result.debts.has(debt)
-      == ((@debts.has(debt) and (debt.medicine != medicine or debt.owed > owed))
+      == ((@debts.has(debt)
+          and (debt.medicine != medicine or debt.owed > owed or not @groups.has(debt.group)))
         or (@groups.has(debt.group)
           and debt == Debt { group: debt.group, medicine, dosed_on: date, owed, is_new: true }))
   }
 
-  kept = @debts.filter(debt => debt.medicine != medicine or debt.owed > owed)
+  kept = @debts.filter(debt => {
+    debt.medicine != medicine or debt.owed > owed or not @groups.has(debt.group)
+  })
+
   added = @groups.map(group => Debt { group, medicine, dosed_on: date, owed, is_new: true })
   PlainPen { ..self, debts: kept + added }
 }
@@ -37,13 +44,25 @@ pub spec fn PlainPen.joined_by(self, count: Int, from: PlainPen) -> PlainPen {
     ..self,
     fish: @fish + count,
     groups: @groups + from.groups,
-    debts: @debts + from.debts,
+    debts: @debts + from.all_debts(),
   }
 }
 
-// Every group and every debt stays until the last fish has gone.
+// Every group and every debt stays until the last fish has gone, and what's left owing stays then
+// too.
 pub spec fn PlainPen.less(self, count: Int) -> PlainPen {
-  if count > 0 and count == @fish { PlainPen {} } else { PlainPen { ..self, fish: @fish - count } }
+  if count > 0 and count == @fish { return PlainPen { left_owing: @left_owing } }
+  PlainPen { ..self, fish: @fish - count }
+}
+
+// A planned harvest leaves all that its fish owe in the pen.
+pub spec fn PlainPen.less_planned(self, count: Int) -> PlainPen {
+  if count == 0 { self } else { PlainPen { ..self, left_owing: @all_debts() }.less(count) }
+}
+
+// A done harvest ends what's left owing, if it leaves no fish but the day's `dead`.
+pub spec fn PlainPen.less_done(self, count: Int, dead: Int) -> PlainPen {
+  if count == @fish - dead { PlainPen { ..self, left_owing: [] }.less(count) } else { @less(count) }
 }
 
 // `rate` is in millionths of a percent. The last fish is spared.
@@ -60,7 +79,11 @@ pub spec fn PlainPen.warmed(self, warmth: Int) -> PlainPen {
     debt.warmed(warmth).owed <= 0 or result.debts.has(debt.warmed(warmth))
   }
 
-  PlainPen { ..self, debts: @debts.map(debt => debt.warmed(warmth)).filter(debt => debt.owed > 0) }
+  PlainPen { ..self, debts: unpaid(@debts, warmth), left_owing: unpaid(@left_owing, warmth) }
+}
+
+pub spec fn unpaid(debts: [Debt], warmth: Int) -> [Debt] {
+  debts.map(debt => debt.warmed(warmth)).filter(debt => debt.owed > 0)
 }
 
 // The day of the dose doesn't count.

@@ -211,7 +211,7 @@ fn Run.make_transfer(edit self, date: Date, events: Events, at: Size) {
   move = events.transfers[at]
   count = @count_to_move(move, later: events.transfers[at + 1..], events)
   prove @is_at(move.from, date, at)
-  @departed[move.from].add_all(@pens[move.from].ledger)
+  @pens[move.from].add_holds_to(edit @departed[move.from])
   prove stand_for(@departed[move.from].holds, @replay().departed(move.from, date, at + 1).debts)
   @pens.edit_two(move.from, move.to, (from, to) => transfer(edit from, edit to, count))
   @give_doses(move.to, date)
@@ -375,10 +375,16 @@ fn Run.harvest(edit self, id: PenId, date: Date, events: Events, planned: Harves
 
   var made = List<Taken>()
   for harvest in harvests {
-    live = @pens[id].stock.fish - events.dead_in(id)
+    dead = events.dead_in(id)
+    live = @pens[id].stock.fish - dead
     if harvest.kind is :planned and live <= 0 { continue }
     fish = @count_to_harvest(harvest, live)
-    made.push(Taken { harvest, fish, kilograms: @pens[id].harvest(fish).kilograms() })
+    taken = match harvest.kind {
+      :done => @pens[id].harvest_done(fish, dead)
+      :planned => @pens[id].harvest_planned(fish)
+    }
+
+    made.push(Taken { harvest, fish, kilograms: taken.kilograms() })
   }
 
   made

@@ -1,4 +1,5 @@
 import ./helpers { Files, day, steady }
+import ./wording
 
 fn days_of(files: Files, pen: PenId) -> List<Day> { project(files.farm()).outlooks[pen].days }
 fn counts(files: Files, pen: PenId) -> List<Int> { days_of(files, pen).map(each => each.fish) }
@@ -318,4 +319,62 @@ test "a done harvest happens in a blocked pen, and ends its withdrawals only by 
   expect statuses(Files { ..files, harvests: "2027-01-02,P1,8,done," }, 0) == "A10 A10 A10 A10"
   expect statuses(Files { ..files, harvests: "2027-01-02,P1,all,done," }, 0)
     == "A10 A10 clear clear"
+}
+
+// A is clear from day 4, but only on a forecast. By measurements it owes 10 degree-days until it
+// has had day 8. B follows it into the pen on day 6.
+fn cleared_on_forecast() -> Files {
+  Files {
+    stock: "2027-01-01,P1,A,1000,1000\n2027-01-06,P1,B,500,1000",
+    treatments: "P1,X,2027-01-01,2027-01-01,20",
+    temperatures: steady("*", 2, 2, 10) + steady("*", 3, 7, 10, "forecast") + steady("*", 8, 8, 10),
+    harvests: "2027-01-04,P1,all,planned,",
+  }
+}
+
+// Each day's status from day 6 on.
+fn later_statuses(files: Files, pen: PenId) -> List<Text> {
+  days_of(files, pen)[5..].map(each => wording.status(each))
+}
+
+const on_forecast: Text = "clear on forecast"
+
+test "what a planned harvest's fish still owed stays in the pen, and counts its measured days" {
+  files = cleared_on_forecast()
+  part = Files { ..files, harvests: "2027-01-04,P1,400,planned," }
+  emptied = each(
+    files,
+    Files { ..files, deaths: "2027-01-04,P1,10" },
+    Files { ..files, harvests: "2027-01-04,P1,all,planned,\n2027-01-04,P1,400,done," },
+    Files { ..part, deaths: "2027-01-05,P1,600" },
+    Files { ..part, transfers: "2027-01-05,P1,P2,600" },
+  )
+  expect counts(emptied, 0)[5] == 500
+  expect later_statuses(emptied, 0) == [on_forecast, on_forecast, on_forecast, "clear"]
+}
+
+test "an empty pen's measured days count toward what its planned fish owed" {
+  temperatures = steady("*", 2, 2, 10) + steady("*", 3, 4, 10, "forecast") + steady("*", 5, 5, 10)
+  expect later_statuses(Files { ..cleared_on_forecast(), temperatures }, 0) == ["clear", "clear"]
+}
+
+test "a done harvest that empties a pen ends what its planned fish owed too" {
+  files = Files {
+    ..cleared_on_forecast(),
+    harvests: each("", "2027-01-04,P1,400,planned,\n") + "2027-01-05,P1,all,done,",
+    deaths: "2027-01-05,P1,{each(0, 10)}",
+  }
+
+  expect later_statuses(files, 0) == ["clear", "clear", "clear", "clear"]
+}
+
+test "fish that follow planned ones carry what those owed, until they're moved on" {
+  files = Files {
+    ..cleared_on_forecast(),
+    stock: cleared_on_forecast().stock + "\n2027-01-08,P2,C,10,1000",
+    transfers: "2027-01-06,P1,P2,5\n2027-01-07,P2,P3,all",
+  }
+
+  expect later_statuses(files, 1) == [on_forecast, "empty", "clear", "clear"]
+  expect later_statuses(files, 2) == ["empty", on_forecast, on_forecast, "clear"]
 }

@@ -61,7 +61,7 @@ pub spec fn Replay.departed(self, id: PenId, date: Date, moves: Int) -> PlainPen
 
 // Everything that stands in the way of harvesting the pen on `date`.
 pub spec fn Replay.debts(self, id: PenId, date: Date) -> [Debt] {
-  @at_noon(id, date).debts + @departed(id, date, @move_count(date)).debts
+  @at_noon(id, date).all_debts() + @departed(id, date, @move_count(date)).debts
 }
 
 pub spec fn Replay.is_clear(self, id: PenId, date: Date) -> Bool {
@@ -150,7 +150,8 @@ pub spec fn Replay.takings(self, pen: PlainPen, id: PenId, date: Date) -> [Takin
 pub spec fn after_harvests(pen: PlainPen, harvests: [Harvest], dead: Int) -> PlainPen {
   harvest = harvests.last() else return pen
   earlier = after_harvests(pen, harvests[..harvests.size - 1], dead)
-  earlier.less(number_harvested(harvest, earlier.fish - dead))
+  count = number_harvested(harvest, earlier.fish - dead)
+  if harvest.kind is :done { earlier.less_done(count, dead) } else { earlier.less_planned(count) }
 }
 
 // How many fish the record at `place` takes. A planned harvest that finds none doesn't happen.

@@ -25,11 +25,16 @@ pub spec fn Status.fits(self, fish: Int, debts: [Debt]) -> Bool {
 pub fn Status.of(pen: Pen, departed: Ledger) -> Status {
   claim (result is :empty) == (pen.stock.fish == 0)
   claim (result is :clear)
-    == (pen.stock.fish > 0 and pen.ledger.holds.is_empty() and departed.holds.is_empty())
+    == (pen.stock.fish > 0
+      and pen.ledger.holds.is_empty()
+      and pen.left_owing.holds.is_empty()
+      and departed.holds.is_empty())
 
   // The holds that are named are real, none is left out, and the first owes the most.
   claim if result is :blocked(holds) {
-    every hold in holds { pen.ledger.holds.has(hold) or departed.holds.has(hold) }
+    every hold in holds {
+      pen.ledger.holds.has(hold) or pen.left_owing.holds.has(hold) or departed.holds.has(hold)
+    }
   }
 
   claim if result is :blocked(holds) {
@@ -41,7 +46,7 @@ pub fn Status.of(pen: Pen, departed: Ledger) -> Status {
   claim every plain: PlainPen {
     every gone: PlainPen {
       if pen.matches(plain) and stand_for(departed.holds, gone.debts) {
-        result.fits(plain.fish, plain.debts + gone.debts)
+        result.fits(plain.fish, plain.all_debts() + gone.debts)
       }
     }
   }
@@ -49,6 +54,7 @@ pub fn Status.of(pen: Pen, departed: Ledger) -> Status {
   if pen.stock.fish == 0 { return :empty }
 
   var ledger = pen.ledger
+  ledger.add_all(pen.left_owing)
   ledger.add_all(departed)
   if ledger.holds.is_empty() { return :clear }
   :blocked(ledger.holds.sorted_by(hold => -hold.owed.units))
