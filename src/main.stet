@@ -6,13 +6,15 @@ import time { Date }
 import ./booking
 import ./daily
 import ./farm { Farm }
+import ./harvest_list
+import ./outcome { Outcome }
 import ./projection { Outlook, Projection }
 import ./sheet { Problem, Sheet }
 import ./summary
 
 // Projects each salmon pen's biomass and feed, and blocks its harvest until every group in it has
 // cleared its medication. FOLDER holds pens.csv, stock.csv, deaths.csv, transfers.csv,
-// treatments.csv, temperatures.csv and growth.csv.
+// treatments.csv, temperatures.csv and growth.csv, and harvests.csv if there are any harvests.
 type Command =
   | project(folder: cli.File, Output)  // print each pen's days and its earliest harvest date
   // say whether PEN may be harvested on DATE, and exit with:
@@ -21,6 +23,12 @@ type Command =
   // 2 for a mistake in the files or the command
   // 3 if it's clear only on a forecast
   | check(folder: cli.File, pen: Text, date: Date)
+  // print each done or planned harvest's date and yield as CSV, and exit with:
+  // 0 if all are on time, and measured days alone clear them
+  // 1 if any is late, lapsed, waiting or in withdrawal
+  // 2 for a mistake in the files or the command
+  // 3 if all are on time, but one is clear only on a forecast
+  | harvests(folder: cli.File)
 
 data Output {
   csv: Bool,  // print the days as CSV, for a spreadsheet
@@ -30,6 +38,7 @@ Command is cli.Cli
 Output is cli.Cli
 
 const no_harvest: u8 = 1
+const harvest_amiss: u8 = 1
 const trouble: u8 = 2
 const clear_on_forecast: u8 = 3
 
@@ -57,8 +66,13 @@ fn print_report(outlooks: [Outlook]) {
   print(summary.text(outlooks))
 }
 
+fn exit_code(outcomes: [Outcome]) -> u8 {
+  if outcomes.any(each => each.is_amiss()) { return harvest_amiss }
+  if outcomes.any(each => each.is_on_forecast()) { clear_on_forecast } else { 0 }
+}
+
 fn run(command: Command) -> u8 {
-  // Neither command answers for a farm whose dates have a gap, or spends any memory on its days.
+  // No command answers for a farm whose dates have a gap, or spends any memory on its days.
   claim if succeeds { projection.project returned _ }
   claim before projection.project(farm) { not farm.has_gap() }
 
@@ -86,6 +100,23 @@ fn run(command: Command) -> u8 {
     }
   }
 
+  // `harvests` gives 1 if any fish are taken from a blocked pen, and never 0 on a forecast.
+  claim if succeeds and command is :harvests(_) {
+    any load(_) returned projected {
+      every each in projected.outlooks {
+        every day in each.days {
+          if day.harvests.size > 0 {
+            if day.status is :blocked(_) {
+              result == 1
+            } else {
+              result != 0 or not day.rests_on_forecast
+            }
+          }
+        }
+      }
+    }
+  }
+
   match command {
     :project(folder, output) => {
       outlooks = load(folder).outlooks
@@ -103,6 +134,11 @@ fn run(command: Command) -> u8 {
         :clear_on_forecast => clear_on_forecast
         :no_harvest => no_harvest
       }
+    }
+    :harvests(folder) => {
+      outcomes = outcome.list(load(folder))
+      print(harvest_list.spreadsheet(outcomes))
+      exit_code(outcomes)
     }
   }
 }

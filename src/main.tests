@@ -74,8 +74,9 @@ test "a mistyped year stops the run, and can't hide a dose or clear it early" wi
     ),
   )
   with_farm(Files { treatments: dose, temperatures: steady("*", 1, 4, 10) }, () => {
-    expect run_command(each("check farm P1 2027-01-04", "project farm", "project farm --csv"))
-      == refusal_of_gap(gap)
+    expect run_command(
+      each("check farm P1 2027-01-04", "project farm", "project farm --csv", "harvests farm")
+    ) == refusal_of_gap(gap)
   })
 }
 
@@ -336,6 +337,142 @@ test "the CSV says whether each pen's earliest harvest rests on a forecast" with
         2027-01-03,P3,10,measured,1000,0,4000.0,4000.0,40.0,no,"BLOCKED by C (X, 18 degree-days to go)",,,0
         2027-01-04,P3,,,1000,0,4000.0,4000.0,,no,"BLOCKED by C (X, 8 degree-days to go)",,,0
         """.lines()
+  })
+}
+
+fn listed(exit_code: u8, rows: Str) -> CommandResult {
+  header = "pen,booked,date,fish,biomass_kg,mean_g,status,held_up_by"
+  CommandResult { exit_code, stdout: "{header}\n{rows}\n" }
+}
+
+const grown_fish: Text = "2027-01-01,P1,A,1000,4000"
+
+test "the CSV shows each day's harvest, and the feed of the fish that remain" with scenarios {
+  files = Files {
+    pens: "P1,10",
+    stock: "2027-01-01,P1,A,600,5000\n2027-01-01,P1,B,400,2500",
+    temperatures: steady("*", 1, 3, 10),
+    growth: "1000,10,0,1\n6000,10,0,1",
+    harvests: "2027-01-01,P1,500,done,\n2027-01-03,P1,all,planned,4000",
+  }
+
+  with_farm(files, () => {
+    expect run_command("project farm --csv").stdout.lines()[1..] == [
+      "2027-01-01,P1,10,measured,1000,50,4000.0,4000.0,20.0,no,clear,,,500",
+      "2027-01-02,P1,10,measured,450,45,4000.0,1800.0,18.0,no,clear,,,0",
+      "2027-01-03,P1,10,measured,405,0,4000.0,1620.0,0.0,no,clear,,,405",
+    ]
+  })
+}
+
+test "harvests lists each record in the file's order, with what held it up" with scenarios {
+  files = Files {
+    stock: "{grown_fish}\n2027-01-07,P1,Smolt,5000,100",
+    treatments: "P1,X,2027-01-01,2027-01-01,20",
+    temperatures: steady("*", 1, 7, 10),
+    harvests: """
+      2027-01-03,P1,400,planned,
+      2027-01-02,P1,300,planned,
+      2027-01-03,P1,400,planned,
+      2027-01-04,P1,all,planned,
+      """,
+  }
+
+  rows = """
+    P1,2027-01-03,2027-01-05,400,1600.0,4000.0,clear,earlier harvest
+    P1,2027-01-02,2027-01-04,300,1200.0,4000.0,clear,"A (X, 10 degree-days to go)"
+    P1,2027-01-03,2027-01-06,300,1200.0,4000.0,clear,earlier harvest
+    P1,2027-01-04,,,,,lapsed,
+    """
+  with_farm(files, () => { expect run_command("harvests farm") == listed(1, rows) })
+}
+
+test "a harvest waits for weight, but a block is named first" with scenarios {
+  files = Files {
+    stock: "{grown_fish}\n2027-01-01,P2,B,1000,4000\n2027-01-01,P3,C,1000,4000",
+    treatments: "P3,X,2027-01-01,2027-01-01,35",
+    temperatures: steady("*", 1, 3, 10),
+    growth: "4000,10,10,1",
+    harvests: """
+      2027-01-01,P1,all,planned,4840
+      2027-01-01,P2,all,planned,6000
+      2027-01-02,P3,100,planned,6000
+      """,
+  }
+
+  rows = """
+    P1,2027-01-01,2027-01-03,1000,4840.0,4840.0,clear,weight
+    P2,2027-01-01,,,,,waiting,weight
+    P3,2027-01-02,,,,,waiting,"C (X, 15 degree-days to go)"
+    """
+  with_farm(files, () => { expect run_command("harvests farm") == listed(1, rows) })
+}
+
+test "a done harvest from a blocked pen is flagged, with every group" with scenarios {
+  files = Files {
+    stock: "2027-01-01,P1,A,1000,5000\n2027-01-01,P2,B,800,4000",
+    deaths: "2027-01-03,P2,20",
+    transfers: "2027-01-03,P1,P2,200",
+    treatments: "P1,X,2027-01-01,2027-01-01,50\nP2,Y,2027-01-01,2027-01-01,15",
+    temperatures: steady("*", 1, 3, 10),
+    harvests: "2027-01-03,P2,all,done,",
+  }
+
+  row = "P2,2027-01-03,2027-01-03,980,4116.0,4200.0,IN WITHDRAWAL,"
+    + `"A (X, 40 degree-days to go), B (Y, 5 degree-days to go)"`
+  with_farm(files, () => { expect run_command("harvests farm") == listed(1, row) })
+}
+
+test "a harvest on a forecast exits with 3, and so do the fish that follow it" with scenarios {
+  files = Files {
+    stock: "{grown_fish}\n2027-01-05,P1,B,500,3000",
+    treatments: "P1,X,2027-01-01,2027-01-01,20",
+    temperatures: steady("*", 1, 2, 10) + steady("*", 3, 5, 10, "forecast"),
+    harvests: "2027-01-04,P1,all,planned,",
+  }
+
+  with_farm(files, () => {
+    expect run_command("harvests farm")
+      == listed(3, "P1,2027-01-04,2027-01-04,1000,4000.0,4000.0,clear on forecast,")
+    expect run_command("check farm P1 2027-01-05") == CommandResult {
+      exit_code: 3,
+      stdout: "Pen P1 on 2027-01-05: clear on forecast, with 500 fish, 1,500.0 kg.\n",
+    }
+
+    write_file("farm/harvests.csv", files.text(:harvests) + "\n2027-01-04,P1,1,planned,")
+    expect run_command("harvests farm").exit_code == 1
+  })
+}
+
+test "harvests exits with 0 if all are on time and clear, or if there are none" with scenarios {
+  files = Files {
+    stock: grown_fish,
+    deaths: "2027-01-09,P1,10",
+    treatments: "P1,X,2027-01-01,2027-01-01,20",
+    temperatures: steady("*", 1, 3, 10),
+    harvests: "2027-01-09,P1,all,planned,\n2027-01-09,P1,250,done,",
+  }
+
+  rows = """
+    P1,2027-01-09,2027-01-09,740,2960.0,4000.0,clear,
+    P1,2027-01-09,2027-01-09,250,1000.0,4000.0,clear,
+    """
+  with_farm(files, () => {
+    expect run_command("harvests farm") == listed(0, rows)
+    expect run_command("check farm P1 2027-01-09").stdout.contains("with 1,000 fish")
+
+    write_file("farm/harvests.csv", Files {}.text(:harvests))
+    expect run_command("harvests farm")
+      == CommandResult { stdout: "pen,booked,date,fish,biomass_kg,mean_g,status,held_up_by\n" }
+  })
+}
+
+test "a harvest that can't have happened stops every command" with scenarios {
+  with_farm(Files { deaths: "2027-01-02,P1,10", harvests: "2027-01-02,P1,991,done," }, () => {
+    stderr =
+      "salmon: harvests.csv, line 2: can't harvest 991 fish, as pen P1 has 990 alive by then\n"
+    expect run_command(each("harvests farm", "project farm", "check farm P2 2027-01-01"))
+      == CommandResult { exit_code: 2, stderr }
   })
 }
 

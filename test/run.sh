@@ -48,3 +48,5 @@ expect_text out '0 if measured days alone clear it'
 expect_text out "1 if it's blocked or empty"
 expect_text out '2 for a mistake'
 expect_text out "3 if it's clear only on a forecast"
+expect_text out harvests.csv
+expect_text out '1 if any is late, lapsed, waiting or in withdrawal'

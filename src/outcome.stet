@@ -1,0 +1,117 @@
+// What became of each record in harvests.csv.
+import time { Date }
+import ./farm { Harvest }
+import ./projection { Day, Outlook, Projection, Taken }
+import ./queue { Queue }
+import ./status { Holds }
+import ./stock { Count }
+
+pub type Clearance = clear | clear_on_forecast | in_withdrawal
+
+pub data Made { date: Date, fish: Count, kilograms: F64, mean_grams: F64, clearance: Clearance }
+
+pub type Fate = made(Made) | lapsed | waiting
+pub type Obstacle = groups(Holds) | earlier_harvest | weight
+
+pub data Outcome { pen: Text, harvest: Harvest, fate: Fate, held_up_by: Obstacle? }
+
+// It's late, lapsed, waiting or in withdrawal.
+pub fn Outcome.is_amiss(self) -> Bool {
+  :made(made) = @fate else return true
+  made.date > @harvest.date or made.clearance is :in_withdrawal
+}
+
+pub fn Outcome.is_on_forecast(self) -> Bool {
+  @fate is :made(made) and made.clearance is :clear_on_forecast
+}
+
+// This is the outcome of fish that were taken on `day`. If the pen was blocked, it says so, and
+// gives all the holds.
+pub spec fn Outcome.reports(self, taken: Taken, day: Day) -> Bool {
+  :made(made) = @fate else return false
+  identical(@harvest, taken.harvest)
+    and made.fish == taken.fish
+    and made.date == day.date
+    and if day.status is :blocked(holds) {
+      made.clearance is :in_withdrawal and @held_up_by == :groups(holds)
+    } else {
+      made.clearance == if day.rests_on_forecast { :clear_on_forecast } else { :clear }
+    }
+}
+
+// Every harvest that takes fish from the pen has its outcome.
+pub spec fn cover(outcomes: [Outcome], outlook: Outlook) -> Bool {
+  every day in outlook.days {
+    every taken in day.harvests {
+      any each in outcomes { each.pen == outlook.pen and each.reports(taken, day) }
+    }
+  }
+}
+
+// Returns an outcome for each record, in the file's order.
+pub fn list(projected: Projection) -> List<Outcome> {
+  claim every outlook in projected.outlooks { cover(result, outlook) }
+
+  var outcomes = List<Outcome>()
+  for id, outlook in projected.outlooks {
+    outcomes.append(made_in(outlook))
+    outcomes.append(unmade_in(outlook, projected.queues[id]))
+  }
+
+  outcomes.sorted_by(each => each.harvest.place.line)
+}
+
+fn made_in(outlook: Outlook) -> List<Outcome> {
+  claim cover(result, outlook)
+
+  var outcomes = List<Outcome>()
+  for at, day in outlook.days {
+    for taken in day.harvests { outcomes.push(made_on(outlook, at, taken)) }
+  }
+
+  outcomes
+}
+
+fn made_on(outlook: Outlook, at: Size, taken: Taken) -> Outcome {
+  claim result.pen == outlook.pen and result.reports(taken, outlook.days[at])
+
+  day = outlook.days[at]
+  var clearance: Clearance = if day.rests_on_forecast { :clear_on_forecast } else { :clear }
+  var held_up_by: Obstacle? = none
+  if day.status is :blocked(holds) {
+    clearance = :in_withdrawal
+    held_up_by = :groups(holds)
+  } else if day.date > taken.harvest.date {
+    held_up_by = obstacle(outlook.days[at - 1], is_first: true)
+  }
+
+  made = Made {
+    date: day.date,
+    fish: taken.fish,
+    kilograms: taken.kilograms,
+    mean_grams: day.mean_grams(),
+    clearance,
+  }
+
+  Outcome { pen: outlook.pen, harvest: taken.harvest, fate: :made(made), held_up_by }
+}
+
+fn unmade_in(outlook: Outlook, queue: Queue) -> List<Outcome> {
+  pen = outlook.pen
+  last_day = outlook.days[outlook.days.size - 1]
+  var outcomes =
+    queue.lapsed.map(harvest => Outcome { pen, harvest, fate: :lapsed, held_up_by: none })
+  for at, harvest in queue.waiting {
+    held_up_by = obstacle(last_day, is_first: at == 0)
+    outcomes.push(Outcome { pen, harvest, fate: :waiting, held_up_by })
+  }
+
+  outcomes
+}
+
+// Why a harvest waited on `day`. `is_first` says that it was next in line once the day had ended.
+// It wasn't for want of fish, since it would then have lapsed.
+fn obstacle(day: Day, is_first: Bool) -> Obstacle {
+  if day.status is :blocked(holds) { return :groups(holds) }
+  if is_first and not day.has_planned_harvest() { :weight } else { :earlier_harvest }
+}
