@@ -5,9 +5,15 @@ import ./harvest
 import ./projection { Outlook }
 import ./wording { degrees, kilograms }
 
-pub fn text(outlook: Outlook) -> Text {
+const harvested_column = 4
+
+// A farm without harvests has no column for them.
+pub fn text(outlook: Outlook, has_harvests: Bool) -> Text {
   var rows: List<List<Text>> = [
-    ["Date", "Water C", "", "Fish", "Deaths", "Mean g", "Biomass kg", "Feed kg", "Harvest"],
+    [
+      "Date", "Water C", "", "Fish", "Harvested", "Deaths", "Mean g", "Biomass kg", "Feed kg",
+      "Harvest",
+    ],
   ]
   for day in outlook.days {
     if day.status is :empty { continue }
@@ -16,6 +22,7 @@ pub fn text(outlook: Outlook) -> Text {
       day.temperature.map(reading => degrees(reading.celsius)) else "-",
       if day.temperature?.source == :forecast { "forecast" } else { "" },
       day.fish.with_commas(),
+      day.harvested().with_commas(),
       day.deaths.with_commas(),
       day.mean_grams().to_fixed(0).with_commas(),
       kilograms(day.kilograms),
@@ -25,8 +32,23 @@ pub fn text(outlook: Outlook) -> Text {
   }
 
   if rows.size == 1 { return "" }
-  table = unicode.format_table(rows, [:left, :right, :left, :right, :right, :right, :right, :right])
-  "Pen {outlook.pen}\n{table}\n"
+  var alignments: List<unicode.Align> = [
+    :left,
+    :right,
+    :left,
+    :right,
+    :right,
+    :right,
+    :right,
+    :right,
+    :right,
+  ]
+  if not has_harvests {
+    for edit row in rows { _ = row.remove(harvested_column) }
+    _ = alignments.remove(harvested_column)
+  }
+
+  "Pen {outlook.pen}\n{unicode.format_table(rows, alignments)}\n"
 }
 
 // The same days for a spreadsheet. An unknown value is an empty cell.

@@ -1,16 +1,35 @@
 // The list of harvests, with a row for each record.
 import csv
+import unicode
 import ./outcome { Outcome }
-import ./wording { blockers }
+import ./wording { blockers, kilograms }
+
+pub fn text(outcomes: [Outcome]) -> Text {
+  var rows: List<List<Text>> = [
+    ["Pen", "Booked", "Date", "Fish", "Biomass kg", "Mean g", "Status", "Held up by"],
+  ]
+  for each in outcomes { rows.push(cells(each, figure => figure.with_commas())) }
+
+  made = outcomes.filter_map(each => if each.fate is :made(harvest) { harvest } else { none })
+  fish = made.sum(harvest => harvest.fish)
+  rows.push([
+    "Total",
+    "",
+    "",
+    fish.with_commas(),
+    kilograms(made.sum(harvest => harvest.kilograms)),
+  ])
+  "\nHarvests\n" + unicode.format_table(rows, [:left, :left, :left, :right, :right, :right])
+}
 
 pub fn spreadsheet(outcomes: [Outcome]) -> Text {
   var sheet = csv.Writer.for_people(',', line_ending: :lf)
   sheet.write_row(["pen", "booked", "date", "fish", "biomass_kg", "mean_g", "status", "held_up_by"])
-  for each in outcomes { sheet.write_row(cells(each)) }
+  for each in outcomes { sheet.write_row(cells(each, figure => figure)) }
   sheet.take_text()
 }
 
-fn cells(entry: Outcome) -> List<Text> {
+fn cells(entry: Outcome, styled: fn(Str) -> Text) -> List<Text> {
   booked = "{entry.harvest.date}"
   :made(made) =
     entry.fate else return [entry.pen, booked, "", "", "", "", status(entry), held_up_by(entry)]
@@ -18,9 +37,9 @@ fn cells(entry: Outcome) -> List<Text> {
     entry.pen,
     booked,
     "{made.date}",
-    "{made.fish}",
-    made.kilograms.to_fixed(1),
-    made.mean_grams.to_fixed(1),
+    styled("{made.fish}"),
+    styled(made.kilograms.to_fixed(1)),
+    styled(made.mean_grams.to_fixed(1)),
     status(entry),
     held_up_by(entry),
   ]

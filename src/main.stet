@@ -8,7 +8,7 @@ import ./daily
 import ./farm { Farm }
 import ./harvest_list
 import ./outcome { Outcome }
-import ./projection { Outlook, Projection }
+import ./projection { Projection }
 import ./sheet { Problem, Sheet }
 import ./summary
 
@@ -16,7 +16,8 @@ import ./summary
 // cleared its medication. FOLDER holds pens.csv, stock.csv, deaths.csv, transfers.csv,
 // treatments.csv, temperatures.csv and growth.csv, and harvests.csv if there are any harvests.
 type Command =
-  | project(folder: cli.File, Output)  // print each pen's days and its earliest harvest date
+  // print each pen's days and earliest harvest, and any harvests
+  | project(folder: cli.File, Output)
   // say whether PEN may be harvested on DATE, and exit with:
   // 0 if measured days alone clear it
   // 1 if it's blocked or empty
@@ -59,11 +60,14 @@ fn load(folder: cli.File) -> Projection {
 // This ends the program quietly if the reader has gone, as `| head` does.
 fn print(text: Str) { io.with_stdout(add => add(text)) }
 
-fn print_report(outlooks: [Outlook]) {
-  for outlook in outlooks { print(daily.text(outlook)) }
+fn print_report(projected: Projection) {
+  outcomes = outcome.list(projected)
+  has_harvests = not outcomes.is_empty()
+  for outlook in projected.outlooks { print(daily.text(outlook, has_harvests)) }
 
-  // This comes last, so that it stays on the screen.
-  print(summary.text(outlooks))
+  // These come last, so that they stay on the screen.
+  print(summary.text(projected.outlooks))
+  if has_harvests { print(harvest_list.text(outcomes)) }
 }
 
 fn exit_code(outcomes: [Outcome]) -> u8 {
@@ -119,8 +123,13 @@ fn run(command: Command) -> u8 {
 
   match command {
     :project(folder, output) => {
-      outlooks = load(folder).outlooks
-      if output.csv { print(daily.spreadsheet(outlooks)) } else { print_report(outlooks) }
+      projected = load(folder)
+      if output.csv {
+        print(daily.spreadsheet(projected.outlooks))
+      } else {
+        print_report(projected)
+      }
+
       0
     }
     :check(folder, pen, date) => {

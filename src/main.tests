@@ -33,6 +33,32 @@ test "prints each pen's days, and then its earliest harvest" with scenarios {
   })
 }
 
+fn harvested_farm() -> Files {
+  harvests = """
+    2027-01-01,P2,500,done,
+    2027-01-02,P1,400,planned,1000
+    2027-01-03,P2,1000,done,
+    2027-01-04,P2,all,planned,
+    2027-01-04,P3,all,planned,
+    """
+  Files { ..mixed_farm(), harvests }
+}
+
+const harvested_farm_report: [u8] = embed "../test/harvested_farm.txt"
+
+test "the report shows harvests in the daily rows, and ends with their list" with scenarios {
+  with_farm(harvested_farm(), () => {
+    expect run_command("project farm").stdout.bytes == harvested_farm_report
+  })
+}
+
+test "a report whose harvests are never made has a total of nothing" with scenarios {
+  with_farm(Files { harvests: "2027-01-01,P2,5,planned," }, () => {
+    expect run_command("project farm").stdout.lines().last()?.words().list()
+      == ["Total", "0", "0.0"]
+  })
+}
+
 test "a bad record stops the run before anything is printed" with scenarios {
   with_farm(Files { transfers: "2027-01-02,P1,P2,1001" }, () => {
     stderr = "salmon: transfers.csv, line 2: can't move 1001 fish, as pen P1 has 1000 by then\n"
@@ -128,7 +154,8 @@ test "a missing file isn't taken for an empty one, unless it's harvests.csv" wit
 
 fn report_on(files: Files) -> Text {
   outlooks = projection.project(files.farm()).outlooks
-  outlooks.map(outlook => daily.text(outlook)).join("") + summary.text(outlooks)
+  outlooks.map(outlook => daily.text(outlook, has_harvests: false)).join("")
+    + summary.text(outlooks)
 }
 
 test "a harvests.csv with no header isn't taken for a missing one" with scenarios {
@@ -490,13 +517,14 @@ test "a damaged file is refused or reported on, and never crashes the program" (
   position: u16,
   new_byte: Ascii?,
 ) {
-  var bytes = copy mixed_farm().text(damaged).bytes
+  files = each(mixed_farm(), harvested_farm())
+  var bytes = copy files.text(damaged).bytes
   at = Int(position) % bytes.size
   if new_byte is some(byte) { bytes[at] = byte } else { bytes.truncate(at) }
   text = bytes.into_text() else panic("the files are ASCII")
 
   farm = Farm.read(
-    sheet => if sheet == damaged { text } else { mixed_farm().text(sheet) },
+    sheet => if sheet == damaged { text } else { files.text(sheet) },
     _ => true,
   ) catch _ {
     return
@@ -504,4 +532,5 @@ test "a damaged file is refused or reported on, and never crashes the program" (
 
   projected = projection.project(farm) catch _ { return }
   expect summary.text(projected.outlooks).starts_with("Pen")
+  expect harvest_list.text(outcome.list(projected)).contains("Total")
 }

@@ -29,6 +29,10 @@ expect_exit 3 "$PROGRAM" check "$example" P2 2027-02-01
 expect_text out 'clear on forecast'
 expect_exit 0 "$PROGRAM" check "$example" P4 2027-02-01
 
+expect_exit 1 "$PROGRAM" harvests "$example"
+expect_text out 'P4,2027-01-04,2027-01-04,20000,'
+expect_text out 'P1,2027-01-20,2027-01-27,20000,'
+
 cp -r "$example" far
 echo '9999-01-01,*,8,forecast' >> far/temperatures.csv
 expect_exit 2 "$PROGRAM" check far P3 9998-12-31
