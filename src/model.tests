@@ -3,7 +3,9 @@
 // The model never merges or drops anything. Each batch of fish keeps a diary of every dose and
 // temperature that it has met, and a transfer copies every diary in the pen.
 import ./helpers { Files, day }
+import ./outcome { Outcome }
 import ./projection { project }
+import ./withdrawal { Hold }
 
 const pen_count = 3
 const batch_size = 8
@@ -43,10 +45,18 @@ fn Setup.rates(self, kilograms: F64, celsius: Int) -> (F64, F64) {
 data Move { from: PenNumber, to: PenNumber, fraction: Fraction, prefers_all: Bool }
 data Dose { pen: PenNumber, medicine: Medicine, withdrawal: Withdrawal, days: CourseDays }
 
+type Wanted = Int where 1 <= it <= 10
+
+// A planned harvest wants all of the fish if it has no count. Its weight is in kilograms.
+type Order = done(Fraction, prefers_all: Bool) | planned(count: Wanted?, weight: Kilograms?)
+
+data Booking { pen: PenNumber, order: Order }
+
 data Plan {
   stocked: (PenNumber, Group)?,
   moves: [Move?; 2],
   dose: Dose?,
+  bookings: [Booking?; 2],
   died: (PenNumber, Fraction)?,
   water: [Rows; pen_count],
   farm_water: Rows,
@@ -75,7 +85,8 @@ type Entry =
   | dosed(date: Int, medicine: Medicine, withdrawal: Int)
   | swam(date: Int, measured: Int?, forecast: Int?)
 
-data Batch { group: Group, diary: List<Entry> }
+// A batch that a planned harvest took is gone, but its diary goes on.
+data Batch { group: Group, diary: List<Entry>, is_gone: Bool = false }
 
 // One group's part of a pen.
 data Share { fish: F64 = 0.0, kilograms: F64 = 0.0 }
@@ -83,6 +94,7 @@ data Share { fish: F64 = 0.0, kilograms: F64 = 0.0 }
 data ModelPen {
   fish: Int = 0,
   batches: List<Batch> = [],
+  harvested: List<Batch> = [],  // These were taken from this pen by planned harvests.
   shares: List<Share> = Group.all.map(_ => Share {}),
   thousandths_dying: Int = 0,
   // Until the pen has had fish, this is the diary that a starting count would come with.
@@ -94,6 +106,18 @@ data Course { dose: Dose, start: Int, dates: List<Int> = [] }
 
 // A move that was made, and the number of fish that it left behind.
 data Made { move: Move, count: Int, left: Int }
+
+// A row of harvests.csv, and what the list should say of it.
+data Record {
+  booking: Booking,
+  booked: Int,
+  count: Text,
+  status: Text = "waiting",
+  held_up_by: Text = "",
+  made: Yield? = none,
+}
+
+data Yield { date: Int, fish: Int, kilograms: F64 }
 
 // The most that the batch owes for any dose that it hasn't yet waited out.
 fn Batch.owed(self, trusts_forecasts: Bool = true) -> Int? {
@@ -119,14 +143,16 @@ fn Batch.owed(self, trusts_forecasts: Bool = true) -> Int? {
   debts.max()
 }
 
-fn ModelPen.part(self, fraction: Fraction) -> Int {
-  match fraction {
-    :one => min(1, @fish)
-    :half => @fish / 2
-    :all_but_one => max(@fish - 1, 0)
-    :all => @fish
+fn Fraction.of(self, fish: Int) -> Int {
+  match self {
+    :one => min(1, fish)
+    :half => fish / 2
+    :all_but_one => max(fish - 1, 0)
+    :all => fish
   }
 }
+
+fn ModelPen.all_batches(self) -> List<Batch> { @batches + @harvested }
 
 // Returns each group's part of the fish that went.
 fn ModelPen.lose(edit self, count: Int) -> List<Share> {
@@ -134,7 +160,7 @@ fn ModelPen.lose(edit self, count: Int) -> List<Share> {
   lost = @shares_of(count)
   @shares = @shares_of(@fish - count)
   @fish -= count
-  if @fish == 0 { self = ModelPen { past: none } }
+  if @fish == 0 { self = ModelPen { past: none, harvested: @harvested } }
   lost
 }
 
@@ -173,7 +199,15 @@ fn ModelPen.grow(edit self, setup: Setup, celsius: Int) {
 }
 
 fn ModelPen.note(edit self, entry: Entry) {
-  for edit batch in @batches { batch.diary.push(entry) }
+  groups = @batches.filter(batch => not batch.is_gone).map(batch => batch.group)
+  for edit batch in @batches {
+    if entry is :swam(..) or groups.has(batch.group) { batch.diary.push(entry) }
+  }
+
+  for edit batch in @harvested {
+    if entry is :swam(..) { batch.diary.push(entry) }
+  }
+
   if edit @past is some(diary) { diary.push(entry) }
 }
 
@@ -183,15 +217,19 @@ data Expected {
   owed: List<Int?>,
   owes_by_measurements: Bool,
   kilograms: F64,
+  harvested: Int = 0,
   deaths: Int = 0,
   feed: F64? = none,
 }
+
+fn Expected.is_blocked(self) -> Bool { @owed.any(owed => owed is not none) }
 
 // Plays the plans, writing as files the records that are possible.
 data Model {
   setup: Setup,
   pens: List<ModelPen> = List.filled(pen_count, ModelPen {}),
   courses: List<Course> = [],
+  records: List<Record> = [],
   files: Files = Files { stock: "" },
   expected: List<List<Expected>> = [],
 }
@@ -214,16 +252,21 @@ fn Model.play(edit self, date: Int, plan: Plan, later: [Plan]) {
   var departed = List.filled(pen_count, List<Batch>()), made = List<Made>()
   @give_doses(date)
   for move in plan.moves.filter_map(each => each) {
-    count = @pens[move.from].part(move.fraction)
+    count = move.fraction.of(@pens[move.from].fish)
     if count == 0 or move.from == move.to { continue }
-    departed[move.from].extend(@pens[move.from].batches)
+    departed[move.from].extend(@pens[move.from].all_batches())
     @move(move, count)
     made.push(Made { move, count, left: @pens[move.from].fish })
     @give_doses(date)
   }
 
   @expected.push(List.filled_by(pen_count, pen => {
-    batches = if @pens[pen].fish > 0 { @pens[pen].batches + departed[pen] } else { List<Batch>() }
+    batches = if @pens[pen].fish > 0 {
+      @pens[pen].all_batches() + departed[pen]
+    } else {
+      List<Batch>()
+    }
+
     owed = Group.all.map(group => {
       batches.filter(batch => batch.group == group).filter_map(batch => batch.owed()).max()
     })
@@ -235,9 +278,15 @@ fn Model.play(edit self, date: Int, plan: Plan, later: [Plan]) {
 
   var recorded_dead = List.filled(pen_count, 0)
   if plan.died is some((pen, fraction)) {
-    recorded_dead[pen] = @pens[pen].part(fraction)
+    recorded_dead[pen] = fraction.of(@pens[pen].fish)
     @files.deaths.add("{day(date)},P{pen + 1},{recorded_dead[pen]}\n")
   }
+
+  for booking in plan.bookings.filter_map(each => each) {
+    @book(date, booking, recorded_dead[booking.pen])
+  }
+
+  for pen in 0..pen_count { @try_planned(date, pen, recorded_dead[pen]) }
 
   @write_transfers(date, made, recorded_dead)
   @write_temperatures(date, "*", plan.farm_water)
@@ -258,6 +307,69 @@ fn Model.end_day(edit self, date: Int, number: PenNumber, celsius: Int?, recorde
   expected.deaths = recorded_dead else pen.expect_deaths(@setup.mortality[number])
   _ = pen.lose(expected.deaths)
   if celsius is some(degrees) { pen.grow(@setup, degrees) }
+  for edit record in @records {
+    if pen.fish == 0 and record.booking.pen == number and record.status == "waiting" {
+      record.status = "lapsed"
+      record.held_up_by = ""
+    }
+  }
+}
+
+// A done harvest is made at once, or left out if it isn't possible.
+fn Model.book(edit self, date: Int, booking: Booking, dead: Int) {
+  match booking.order {
+    :planned(wanted, _) => {
+      count = wanted.map(fish => "{fish}") else "all"
+      @records.push(Record { booking, booked: date, count })
+    }
+    :done(fraction, prefers_all) => {
+      live = @pens[booking.pen].fish - dead
+      fish = fraction.of(live)
+      if fish == 0 { return }
+      if fish == live { @pens[booking.pen].harvested.clear() }
+      count = if fish == live and prefers_all { "all" } else { "{fish}" }
+      @records.push(Record { booking, booked: date, count })
+      @harvest(date, @records.size - 1, fish)
+    }
+  }
+}
+
+// Gives each of the pen's waiting harvests its reason for today, or makes it.
+fn Model.try_planned(edit self, date: Int, pen: PenNumber, dead: Int) {
+  row = copy @expected[date - 1][pen]
+  var is_next = true
+  for at in 0..@records.size {
+    if @records[at].booking.pen != pen or @records[at].status != "waiting" { continue }
+    :planned(wanted, weight) = @records[at].booking.order else continue
+    live = @pens[pen].fish - dead
+    tenths_of_grams = (row.kilograms / F64(row.fish) * 10_000.0).round()
+    if row.is_blocked() {
+      @records[at].held_up_by = "{row.owed}"
+    } else if not is_next {
+      @records[at].held_up_by = "earlier harvest"
+    } else if weight is some(least) and tenths_of_grams < F64(least) * 10_000.0 {
+      @records[at].held_up_by = "weight"
+    } else if live > 0 {
+      gone = @pens[pen].batches.map(batch => Batch { ..batch, is_gone: true })
+      @pens[pen].harvested.append(gone)
+      @harvest(date, at, min(wanted else live, live))
+    }
+
+    is_next = false
+  }
+}
+
+fn Model.harvest(edit self, date: Int, at: Size, fish: Int) {
+  edit record = @records[at]
+  edit row = @expected[date - 1][record.booking.pen]
+  kilograms = @pens[record.booking.pen].lose(fish).sum(share => share.kilograms)
+  row.harvested += fish
+  record.made = Yield { date, fish, kilograms }
+  record.status = if row.owes_by_measurements { "clear_on_forecast" } else { "clear" }
+  if row.is_blocked() {
+    record.status = "in_withdrawal"
+    record.held_up_by = "{row.owed}"
+  }
 }
 
 fn Model.stock(edit self, date: Int, pen: PenNumber, group: Group) {
@@ -275,7 +387,7 @@ fn Model.stock(edit self, date: Int, pen: PenNumber, group: Group) {
 
 fn Model.move(edit self, move: Move, count: Int) {
   @forget_past(move.to)
-  batches = copy @pens[move.from].batches
+  batches = @pens[move.from].all_batches()
   @pens[move.to].batches.extend(batches)
   @pens[move.to].fish += count
   moved = @pens[move.from].lose(count)
@@ -335,11 +447,25 @@ fn Model.write_treatments(edit self) {
   @courses.clear()
 }
 
+// The file has the latest dates first, so that its order isn't the order in line.
+fn Model.write_harvests(edit self) {
+  @records.sort_by(record => -record.booked)
+  for record in @records {
+    kind = match record.booking.order {
+      :done(..) => "done,"
+      :planned(_, weight) => "planned,{weight.map(least => "{least}000") else ""}"
+    }
+
+    @files.harvests.add("{day(record.booked)},P{record.booking.pen + 1},{record.count},{kind}\n")
+  }
+}
+
 fn quiet_day() -> Plan {
   Plan {
     stocked: none,
     moves: [none, none],
     dose: none,
+    bookings: [none, none],
     died: none,
     water: [:missing; pen_count],
     farm_water: :missing,
@@ -353,6 +479,31 @@ test "counts, weights, blocks and the groups that are named match the model" (
   setup: Setup,
   plans: Plans,
 ) {
+  compare(setup, plans.map(plan => Plan { ..plan, bookings: [none, none] }))
+}
+
+test "so do those of a farm with harvests, and what becomes of each" (setup: Setup, plans: Plans) {
+  compare(setup, plans)
+}
+
+// Few generated farms have a planned harvest that rests on a forecast, so these start with one.
+test "so does a farm whose fish were harvested on a forecast" (
+  setup: Setup,
+  count: Wanted?,
+  plans: Plans,
+) {
+  pen = setup.first_pen
+  dosed = Plan {
+    ..quiet_day(),
+    dose: Dose { pen, medicine: :slice, withdrawal: 24, days: 1 },
+    bookings: [Booking { pen, order: :planned(count, none) }, none],
+  }
+
+  warm = Plan { ..quiet_day(), farm_water: :forecast(12) }
+  compare(setup, [dosed, warm, warm, quiet_day()] + plans)
+}
+
+fn compare(setup: Setup, plans: [Plan]) {
   // The first day has fish, and the last has a record, so that the projection covers every plan.
   first = Plan { ..quiet_day(), stocked: (setup.first_pen, :a) }
   last = Plan { ..quiet_day(), stocked: (1, :b) }
@@ -361,14 +512,17 @@ test "counts, weights, blocks and the groups that are named match the model" (
   for at, plan in all_plans { model.play(at + 1, plan, later: all_plans[at + 1..]) }
   model.write_treatments()
   model.play(all_plans.size + 1, quiet_day(), later: [])
+  model.write_harvests()
+  projected = project(model.files.farm())
 
   // The program rounds a group's part to a millionth of a fish, which shows if weights differ.
   tolerance = if setup.weights is none { 1e-9 } else { 1e-3 }
-  for pen, outlook in project(model.files.farm()).outlooks {
+  for pen, outlook in projected.outlooks {
     expect outlook.days.size == model.expected.size
     for at, actual in outlook.days {
       expected = model.expected[at][pen]
       expect actual.fish == expected.fish
+      expect actual.harvested() == expected.harvested
       expect actual.deaths == expected.deaths
       expect (actual.kilograms - expected.kilograms).abs() < tolerance
       expect (actual.feed_kilograms is none) == (expected.feed is none)
@@ -377,11 +531,40 @@ test "counts, weights, blocks and the groups that are named match the model" (
         == (expected.fish > 0 and expected.owed.all(owed => owed is none))
       expect actual.rests_on_forecast == (actual.status is :clear and expected.owes_by_measurements)
       :blocked(holds) = actual.status else continue
-      owed = Group.all.map(group => {
-        holds.first_where(hold => hold.group == group.name).map(hold => hold.owed.to_int(:floor))
-      })
-
-      expect owed == expected.owed
+      expect owed_by_group(holds) == expected.owed
     }
   }
+
+  outcomes = outcome.list(projected)
+  expect outcomes.size == model.records.size
+  for at, actual in outcomes { compare_outcome(actual, model.records[at], tolerance) }
+}
+
+fn compare_outcome(actual: Outcome, expected: Record, tolerance: F64) {
+  expect actual.pen == "P{expected.booking.pen + 1}"
+  expect actual.harvest.date == day(expected.booked)
+  expect expected.held_up_by == match actual.held_up_by {
+    none => ""
+    some(:groups(holds)) => "{owed_by_group(holds)}"
+    some(:earlier_harvest) => "earlier harvest"
+    some(:weight) => "weight"
+  }
+
+  match actual.fate {
+    :lapsed => expect expected.status == "lapsed"
+    :waiting => expect expected.status == "waiting"
+    :made(made) => {
+      expect made.clearance.name == expected.status
+      taken = expected.made else panic("it has the status of one that was made")
+      expect (made.date, made.fish) == (day(taken.date), taken.fish)
+      expect (made.kilograms - taken.kilograms).abs() < tolerance
+      expect (made.mean_grams / 1000.0 - taken.kilograms / F64(taken.fish)).abs() < tolerance
+    }
+  }
+}
+
+fn owed_by_group(holds: [Hold]) -> List<Int?> {
+  Group.all.map(group => {
+    holds.first_where(hold => hold.group == group.name).map(hold => hold.owed.to_int(:floor))
+  })
 }
