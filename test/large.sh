@@ -1,6 +1,7 @@
 #!/bin/sh
 # Runs a farm of $PENS pens for three years, with a transfer and a dose every day, so that the groups
-# spread through the pens. Nobody dies, so every day must have all of the fish.
+# spread through the pens. Nobody dies, so every day must have all of the fish. Then it runs the farm
+# again with a done and a planned harvest every day, and only those may be missing.
 set -eu
 
 pens=${PENS:-16}
@@ -49,3 +50,35 @@ awk -F, -v pens="$pens" 'NR > 1 { fish[$1] += $5 } END {
 
   if (days != 1096) { print "there are " days " days"; exit 1 }
 }' days.csv
+
+awk -F, 'NR == 1 { print "date,pen,count,kind,min_weight_g"; next } {
+  print $1 "," $2 ",3,done,"
+  print $1 "," $3 ",5,planned," 100 + NR % 7 * 500
+}' farm/transfers.csv > farm/harvests.csv
+
+"$PROGRAM" project farm > report
+tail -n 1 report | grep -q '^Total'
+
+code=0
+"$PROGRAM" harvests farm > harvests.csv || code=$?
+[ "$code" = 1 ]
+[ "$(wc -l < harvests.csv)" = "$(wc -l < farm/harvests.csv)" ]
+
+"$PROGRAM" project farm --csv > days.csv
+awk -F, -v left=$((pens * 100000)) 'FNR == 1 { next }
+NR == FNR { listed[$3] += $4; next }
+{
+  if (!($1 in fish)) dates[++days] = $1
+  fish[$1] += $5
+  harvested[$1] += $NF
+}
+END {
+  for (day = 1; day <= days; day++) {
+    date = dates[day]
+    if (fish[date] != left) { print date " has " fish[date] " fish"; exit 1 }
+    if (harvested[date] != listed[date]) { print "the list is wrong for " date; exit 1 }
+    left -= harvested[date]
+  }
+
+  if (days != 1096) { print "there are " days " days"; exit 1 }
+}' harvests.csv days.csv
