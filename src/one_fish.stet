@@ -22,12 +22,14 @@ pub spec data Fish {
 }
 
 // Wherever the fish has got to, that pen is blocked, in its group's name, for all that it has to
-// go.
+// go. No planned harvest takes fish from it.
 pub proof fn blocks_its_pen(farm: Farm, fish: Fish) {
   claim if project(farm) returns projected and identical(fish.replay, projected.replay(farm)) {
     every id, outlook in projected.outlooks {
       every day in outlook.days {
-        if fish.is_in_withdrawal(day.date) and fish.last_pen(day.date) == id { fish.blocks(day) }
+        if fish.is_in_withdrawal(day.date) and fish.last_pen(day.date) == id {
+          fish.blocks(day) and not day.has_planned_harvest()
+        }
       }
     }
   }
@@ -227,8 +229,10 @@ proof fn starts_empty(replay: Replay, id: PenId, date: Date) {
   claim replay.at_dawn(id, date).fish <= 0
 
   if not replay.farm.starts_by(date) {
-    starts_empty(replay, id, day_before(date))
-    stays_empty(replay, id, day_before(date), replay.move_count(day_before(date)))
+    yesterday = day_before(date)
+    starts_empty(replay, id, yesterday)
+    stays_empty(replay, id, yesterday, replay.move_count(yesterday))
+    prove replay.harvested(replay.at_noon(id, yesterday), id, yesterday).fish <= 0
   }
 }
 

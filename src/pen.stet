@@ -73,6 +73,13 @@ pub fn Pen.dose(edit self, day: Date, medicine: Str, withdrawal: DegreeDays) {
   }
 
   for at, lot in @stock.lots {
+    invariant every hold in old @ledger.holds {
+      @ledger.enforces(hold)
+        or (has_group(@stock.lots, hold.group)
+          and hold.medicine == medicine
+          and hold.owed <= withdrawal)
+    }
+
     invariant every hold in @ledger.holds {
       spec is_dosed = has_group(@stock.lots[..at], hold.group)
       (is_dosed and hold == Hold { group: hold.group, medicine, last_dose: day, owed: withdrawal })

@@ -83,6 +83,14 @@ pub spec fn PlainPen.warmed(self, warmth: Int) -> PlainPen {
 }
 
 pub spec fn unpaid(debts: [Debt], warmth: Int) -> [Debt] {
+  claim every debt in debts {
+    debt.warmed(warmth).owed <= 0 or result.has(debt.warmed(warmth))
+  }
+
+  claim every left in result {
+    left.owed > 0 and any debt in debts { left == debt.warmed(warmth) }
+  }
+
   debts.map(debt => debt.warmed(warmth)).filter(debt => debt.owed > 0)
 }
 

@@ -5,7 +5,9 @@ import ./farm { Events, Farm, Harvest, Transfer }
 import ./pen { Pen, transfer }
 import ./plain_pen { PlainPen }
 import ./projection { Day, Taken }
-import ./replay { Plan, Replay, dosed, number_harvested, number_moved, stocked }
+import ./replay {
+  Plan, Replay, after_harvests, dosed, number_harvested, number_moved, stocked, takings_of,
+}
 import ./roster { PenId }
 import ./sheet { Problem }
 import ./status { Status }
@@ -84,8 +86,15 @@ pub fn Run.status(self, id: PenId) -> Status { Status.of(@pens[id], @departed[id
 // Returns the day's row for each pen. `planned` has the planned harvest that goes ahead in each.
 pub fn Run.finish_day(edit self, date: Date, events: Events, planned: [Harvest?]) -> List<Day> {
   proved require identical(events, @farm.events_on(date)), @is_at_noon(date)
-  claim identical(@plan, (old @plan).with_entry(date, planned))
+  claim identical(@replay(), (old self).replay().with_planned(date, planned))
   claim if succeeds { result.size == @pens.size }
+  claim if succeeds {
+    every id, day in result {
+      day.status == (old self).status(id)
+        and (planned[id] is not none or not day.has_planned_harvest())
+    }
+  }
+
   claim if succeeds {
     every id, day in result { day.date == date and day.agrees_with(@replay(), id) }
   }
@@ -101,13 +110,18 @@ pub fn Run.finish_day(edit self, date: Date, events: Events, planned: [Harvest?]
     }
   }
 
-  @plan = proof_only(@plan.with_entry(date, planned))
+  @extend_plan(date, planned)
   spec noon = @pens
   var days = List<Day>()
   days.reserve(@pens.size)
   for id in 0..@pens.size {
     invariant days.size == id
     invariant every done, day in days { day.date == date and day.agrees_with(@replay(), done) }
+    invariant every done, day in days {
+      day.status == (old self).status(done)
+        and (planned[done] is not none or not day.has_planned_harvest())
+    }
+
     invariant every done in 0..id { @has(done, @replay().at_dusk(done, date)) }
     invariant every other in id..@pens.size { identical(@pens[other], noon[other]) }
     invariant days.sum(day => day.fish) == noon[..id].sum(pen => pen.stock.fish)
@@ -117,6 +131,21 @@ pub fn Run.finish_day(edit self, date: Date, events: Events, planned: [Harvest?]
   }
 
   days
+}
+
+fn Run.extend_plan(edit self, date: Date, planned: [Harvest?]) {
+  proved require @is_at_noon(date)
+  claim identical(@replay(), (old self).replay().with_planned(date, planned))
+  claim every id in 0..@pens.size { @is_at(id, date, @replay().move_count(date)) }
+
+  spec earlier = @replay()
+  spec moves = earlier.move_count(date)
+  prove every id in 0..@pens.size { @is_at(id, date, moves) }
+  @plan = proof_only(@plan.with_entry(date, planned))
+  prove every id in 0..@pens.size { @is_at(id, date, moves) } by {
+    earlier.keeps_past(date, planned, id, date, moves)
+    earlier.keeps_departed(date, planned, id, date, moves)
+  }
 }
 
 // Plays the day up to its harvests.
@@ -307,6 +336,10 @@ fn Run.finish_pen(edit self, id: PenId, date: Date, events: Events, planned: Har
   proved require @is_at(id, date, events.transfers.size)
   claim if succeeds { result.date == date and result.agrees_with(@replay(), id) }
   claim if succeeds { @has(id, @replay().at_dusk(id, date)) }
+  claim if succeeds {
+    result.status == (old self).status(id)
+      and (planned is not none or not result.has_planned_harvest())
+  }
 
   claim if succeeds {
     result.fish == (old @pens)[id].stock.fish and result.survivors() == @pens[id].stock.fish
@@ -363,6 +396,10 @@ fn Run.harvest(edit self, id: PenId, date: Date, events: Events, planned: Harves
     @pens[id].stock.fish == (old @pens)[id].stock.fish - result.sum(taken => taken.fish)
   }
 
+  claim if succeeds and planned is none {
+    every taken in result { taken.harvest.kind is :done }
+  }
+
   claim every plain: PlainPen {
     if succeeds and (old self).has(id, plain) {
       @has(id, @replay().harvested(plain, id, date))
@@ -374,8 +411,18 @@ fn Run.harvest(edit self, id: PenId, date: Date, events: Events, planned: Harves
   if planned is some(harvest) { harvests.push(harvest) }
 
   var made = List<Taken>()
-  for harvest in harvests {
+  spec recorded = replay.recorded_dead(events.deaths, id)
+  prove identical(harvests, @replay().harvests(id, date))
+  for at, harvest in harvests {
+    invariant every plain: PlainPen {
+      if (old self).has(id, plain) {
+        @has(id, after_harvests(plain, harvests[..at], recorded))
+          and made.map(each => each.taking()) == takings_of(plain, harvests[..at], recorded)
+      }
+    }
+
     dead = events.dead_in(id)
+    prove dead == recorded
     live = @pens[id].stock.fish - dead
     if harvest.kind is :planned and live <= 0 { continue }
     fish = @count_to_harvest(harvest, live)

@@ -53,6 +53,14 @@ pub spec fn Day.agrees_with(self, replay: Replay, id: PenId) -> Bool {
     and @status.fits(pen.fish, replay.debts(id, @date))
 }
 
+pub spec fn Day.has_done_harvests(self, farm: Farm, id: PenId) -> Bool {
+  every record in farm.events_on(@date).harvests {
+    if record.pen == id and record.kind is :done {
+      any taken in @harvests { taken.harvest.place == record.place }
+    }
+  }
+}
+
 // The day agrees with the records, and no dose of it is lost on an empty pen. If it's clear, it's
 // marked just when the `measured` temperatures alone wouldn't clear it, with the same harvests.
 pub spec fn Day.is_right(self, replay: Replay, measured: Temperatures, id: PenId) -> Bool {
@@ -61,6 +69,8 @@ pub spec fn Day.is_right(self, replay: Replay, measured: Temperatures, id: PenId
   is_clear_as_measured = Replay { ..replay, temperatures: measured }.is_clear(id, @date)
   @agrees_with(replay, id)
     and replay.doses_reach_fish(id, @date)
+    and @has_done_harvests(replay.farm, id)
+    and (@status is :clear or not @has_planned_harvest())
     and @rests_on_forecast == (@status is :clear and not is_clear_as_measured)
 }
 
@@ -113,6 +123,13 @@ pub fn project(farm: Farm) -> Projection {
     }
   }
 
+  // No done harvest is left out of its day's row. See also outcome.list.
+  claim if succeeds {
+    every id, outlook in result.outlooks {
+      every day in outlook.days { day.has_done_harvests(farm, id) }
+    }
+  }
+
   claim if succeeds {
     spec measurements = farm.temperatures.without_forecasts()
     every id, outlook in result.outlooks {
@@ -145,32 +162,157 @@ pub fn project(farm: Farm) -> Projection {
       every day in outlook.days { day.is_right(run.replay(), measured, id) }
     }
 
+    invariant identical(run.replay(), Replay {
+      farm,
+      temperatures: farm.temperatures,
+      plan: run.plan,
+    })
+
+    invariant identical(measured_run.replay(), Replay { ..run.replay(), temperatures: measured })
     invariant run.fish() == survivors(outlooks, at - 1)
     invariant every past in 0..at { adds_up(farm, outlooks, past, dates[past]) }
     invariant if at < dates.size {
       run.is_ready_for(dates[at]) and measured_run.is_ready_for(dates[at])
     }
 
-    events = farm.events.get(date) else Events {}
-    run.start_day(date, events)
-    planned = choose_planned(edit queues, events, run)
-    var days = run.finish_day(date, events, planned)
-    for id, day in days { queues[id].end_day(day) }
+    proof calendar.lists_in_order(first, last, date)
+    prove every outlook in outlooks {
+      every day in outlook.days { day.date < date }
+    }
 
-    spec unmarked = days
-    measured_run.start_day(date, events)
-    mark_forecasts(edit days, measured_run.finish_day(date, events, planned))
-    prove every id, day in days { day.is_right(run.replay(), measured, id) }
-    prove days.sum(day => day.fish) == unmarked.sum(day => day.fish)
-    prove days.sum(day => day.survivors()) == unmarked.sum(day => day.survivors())
+    events = farm.events.get(date) else Events {}
+    days = play(edit run, edit measured_run, edit queues, date, events)
     add_days(edit outlooks, days, proof_only(at))
   }
 
   Projection { outlooks, queues, plan: run.plan }
 }
 
+// Returns the day's row for each pen. Both runs make the harvests that `run` is ready for.
+fn play(
+  edit run: Run,
+  edit measured_run: Run,
+  edit queues: List<Queue>,
+  date: Date,
+  events: Events,
+) -> List<Day> {
+  spec earlier = (old run).replay()
+  spec measured = (old measured_run).replay().temperatures
+
+  proved require identical(events, earlier.farm.events_on(date)),
+    run.pens.size == measured_run.pens.size
+  proved require identical(measured_run.replay(), Replay { ..earlier, temperatures: measured })
+  proved require run.is_ready_for(date), measured_run.is_ready_for(date)
+
+  claim if succeeds {
+    identical(run.replay(), Replay { ..earlier, plan: run.plan })
+      and identical(measured_run.replay(), Replay { ..run.replay(), temperatures: measured })
+  }
+
+  claim if succeeds { result.size == run.pens.size }
+  claim if succeeds {
+    every id, day in result {
+      day.date == date and day.is_right(run.replay(), measured, id)
+    }
+  }
+
+  // The earlier rows are still right, now that the plan has this day too.
+  claim if succeeds {
+    every id: PenId {
+      every day: Day {
+        if day.date < date and day.is_right(earlier, measured, id) {
+          day.is_right(run.replay(), measured, id)
+        }
+      }
+    }
+  }
+
+  claim if succeeds {
+    result.sum(day => day.fish) == (old run).fish() + events.stockings.sum(row => row.count)
+      and result.sum(day => day.survivors()) == run.fish()
+  }
+
+  claim every next: Date {
+    if succeeds and calendar.day_before(next) == date and not earlier.farm.starts_by(next) {
+      run.is_ready_for(next) and measured_run.is_ready_for(next)
+    }
+  }
+
+  run.start_day(date, events)
+  planned = choose_planned(edit queues, events, run)
+  var days = run.finish_day(date, events, planned)
+  for id, day in days { queues[id].end_day(day) }
+
+  spec unmarked = days
+  prove every day in days { day.status is :clear or not day.has_planned_harvest() }
+  prove every id, day in days { day.has_done_harvests(earlier.farm, id) } by {
+    done_are_listed(day, run.replay(), id)
+  }
+
+  prove every id in 0..days.size { run.replay().doses_reach_fish(id, date) } by {
+    earlier.keeps_past(date, planned, id, date, 0)
+  }
+
+  measured_run.start_day(date, events)
+  measured_days = measured_run.finish_day(date, events, planned)
+  prove identical(measured_run.replay(), Replay { ..run.replay(), temperatures: measured })
+  prove every id, day in measured_days {
+    (day.status is :clear) == measured_run.replay().is_clear(id, date)
+  }
+
+  mark_forecasts(edit days, measured_days)
+  prove every id, day in days { day.is_right(run.replay(), measured, id) }
+  prove every id: PenId {
+    every day: Day {
+      if day.date < date and day.is_right(earlier, measured, id) {
+        day.is_right(earlier.with_planned(date, planned), measured, id)
+      }
+    }
+  } by {
+    stays_right(day, earlier, measured, id, date, planned)
+  }
+
+  prove days.sum(day => day.fish) == unmarked.sum(day => day.fish)
+  prove days.sum(day => day.survivors()) == unmarked.sum(day => day.survivors())
+  days
+}
+
+proof fn done_are_listed(day: Day, replay: Replay, id: PenId) {
+  require day.agrees_with(replay, id)
+  claim day.has_done_harvests(replay.farm, id)
+}
+
+proof fn stays_right(
+  day: Day,
+  replay: Replay,
+  measured: Temperatures,
+  id: PenId,
+  today: Date,
+  planned: [Harvest?],
+) {
+  claim if day.date < today and day.is_right(replay, measured, id) {
+    day.is_right(replay.with_planned(today, planned), measured, id)
+  }
+
+  if day.date < today {
+    moves = replay.move_count(day.date)
+    as_measured = Replay { ..replay, temperatures: measured }
+    replay.keeps_past(today, planned, id, day.date, 0)
+    replay.keeps_past(today, planned, id, day.date, moves)
+    replay.keeps_departed(today, planned, id, day.date, moves)
+    as_measured.keeps_past(today, planned, id, day.date, moves)
+    as_measured.keeps_departed(today, planned, id, day.date, moves)
+    prove identical(
+      replay.with_planned(today, planned).harvests(id, day.date),
+      replay.harvests(id, day.date),
+    )
+  }
+}
+
 // Puts the day's planned harvests in line, and returns the one that goes ahead in each pen.
 fn choose_planned(edit queues: List<Queue>, events: Events, run: Run) -> List<Harvest?> {
+  claim every id, harvest in result { harvest is none or run.status(id) is :clear }
+
   for harvest in events.harvests {
     if harvest.kind is :planned { queues[harvest.pen].join(harvest) }
   }

@@ -148,6 +148,9 @@ pub spec fn Replay.takings(self, pen: PlainPen, id: PenId, date: Date) -> [Takin
 
 // The pen after these harvests, on a day that has `dead` on record.
 pub spec fn after_harvests(pen: PlainPen, harvests: [Harvest], dead: Int) -> PlainPen {
+  claim result.fish <= pen.fish
+  claim if result.fish > 0 { result.groups == pen.groups and result.debts == pen.debts }
+
   harvest = harvests.last() else return pen
   earlier = after_harvests(pen, harvests[..harvests.size - 1], dead)
   count = number_harvested(harvest, earlier.fish - dead)
@@ -158,6 +161,14 @@ pub spec fn after_harvests(pen: PlainPen, harvests: [Harvest], dead: Int) -> Pla
 pub spec data Taking { place: Place, kind: Kind, fish: Int }
 
 pub spec fn takings_of(pen: PlainPen, harvests: [Harvest], dead: Int) -> [Taking] {
+  claim every record in harvests {
+    record.kind is :planned or any taking in result { taking.place == record.place }
+  }
+
+  claim every taking in result {
+    any record in harvests { taking.kind == record.kind }
+  }
+
   harvest = harvests.last() else return []
   earlier = harvests[..harvests.size - 1]
   fish = number_harvested(harvest, after_harvests(pen, earlier, dead).fish - dead)
@@ -182,4 +193,76 @@ pub spec fn Replay.surviving(self, pen: PlainPen, id: PenId, date: Date) -> Plai
 
 pub spec fn Replay.ended(self, pen: PlainPen, id: PenId, date: Date) -> PlainPen {
   @surviving(@harvested(pen, id, date), id, date).warmed(@warmth(id, date))
+}
+
+pub spec fn Replay.with_planned(self, date: Date, planned: [Harvest?]) -> Replay {
+  Replay { ..self, plan: @plan.with_entry(date, planned) }
+}
+
+// Choosing a day's planned harvests changes nothing that comes before them, so a plan can be made a
+// day at a time.
+pub proof fn Replay.keeps_past(
+  self,
+  today: Date,
+  planned: [Harvest?],
+  id: PenId,
+  date: Date,
+  moves: Int,
+) {
+  spec later = @with_planned(today, planned)
+
+  require date <= today
+  decreases (age(date), max(moves, 0))
+
+  claim later.after_moves(id, date, moves) == @after_moves(id, date, moves)
+
+  events = @farm.events_on(date)
+  if events.transfers.get(moves - 1) is some(move) {
+    @keeps_past(today, planned, id, date, moves - 1)
+    @keeps_past(today, planned, move.from, date, moves - 1)
+  } else {
+    if not @farm.starts_by(date) {
+      yesterday = day_before(date)
+      @keeps_past(today, planned, id, yesterday, @move_count(yesterday))
+      prove identical(later.harvests(id, yesterday), @harvests(id, yesterday))
+    }
+
+    prove later.at_dawn(id, date) == @at_dawn(id, date)
+    @keeps_catching_up(today, planned, stocked(@at_dawn(id, date), id, events.stockings), id, date)
+  }
+}
+
+proof fn Replay.keeps_catching_up(
+  self,
+  today: Date,
+  planned: [Harvest?],
+  pen: PlainPen,
+  id: PenId,
+  date: Date,
+) {
+  decreases age(date)
+  claim @with_planned(today, planned).kept_until(pen, id, date) == @kept_until(pen, id, date)
+
+  if any course in @courses(id) { course.first_dose < date } {
+    @keeps_catching_up(today, planned, pen, id, day_before(date))
+  }
+}
+
+pub proof fn Replay.keeps_departed(
+  self,
+  today: Date,
+  planned: [Harvest?],
+  id: PenId,
+  date: Date,
+  moves: Int,
+) {
+  require date <= today
+  decreases max(moves, 0)
+  claim @with_planned(today, planned).departed(id, date, moves) == @departed(id, date, moves)
+
+  if moves > 0 {
+    @keeps_departed(today, planned, id, date, moves - 1)
+    @keeps_past(today, planned, id, date, moves - 1)
+    @keeps_past(today, planned, id, date, moves)
+  }
 }

@@ -1,6 +1,6 @@
 // What the fish in one pen still have to wait out after their medication.
 import time { Date }
-import ./plain_pen { Debt }
+import ./plain_pen { Debt, PlainPen, unpaid }
 
 // Degrees are exact decimals, so that rounding can never clear a group a day early.
 pub type DegreeDays = Decimal(3)
@@ -150,6 +150,16 @@ pub fn Ledger.end_day(edit self, temperature: Celsius?) {
   claim every hold in old @holds {
     hold.debt().warmed(warmth).owed <= 0
       or any left in @holds { left.debt() == hold.debt().warmed(warmth) }
+  }
+
+  claim every plain: PlainPen {
+    if stand_for(old @holds, plain.debts) { stand_for(@holds, unpaid(plain.debts, warmth)) }
+  }
+
+  claim every plain: PlainPen {
+    if stand_for(old @holds, plain.left_owing) {
+      stand_for(@holds, unpaid(plain.left_owing, warmth))
+    }
   }
 
   @holds = @holds.filter_map(hold => hold.after_day(temperature))
