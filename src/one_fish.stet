@@ -232,7 +232,6 @@ proof fn starts_empty(replay: Replay, id: PenId, date: Date) {
     yesterday = day_before(date)
     starts_empty(replay, id, yesterday)
     stays_empty(replay, id, yesterday, replay.move_count(yesterday))
-    prove replay.harvested(replay.at_noon(id, yesterday), id, yesterday).fish <= 0
   }
 }
 

@@ -140,7 +140,6 @@ fn Run.extend_plan(edit self, date: Date, planned: [Harvest?]) {
 
   spec earlier = @replay()
   spec moves = earlier.move_count(date)
-  prove every id in 0..@pens.size { @is_at(id, date, moves) }
   @plan = proof_only(@plan.with_entry(date, planned))
   prove every id in 0..@pens.size { @is_at(id, date, moves) } by {
     earlier.keeps_past(date, planned, id, date, moves)
@@ -265,7 +264,6 @@ fn Run.catch_up(edit self, id: PenId, today: Date) {
   first_dose = @farm.courses[id].map(course => course.first_dose).min() else return
   dates = first_dose.through(today)
   proof calendar.lists_each_day(first_dose, today)
-  prove every course in @replay().courses(id) { first_dose <= course.first_dose }
   prove any course in @replay().courses(id) { first_dose == course.first_dose }
   for at, date in dates {
     invariant every plain: PlainPen {

@@ -175,9 +175,11 @@ pub fn project(farm: Farm) -> Projection {
       run.is_ready_for(dates[at]) and measured_run.is_ready_for(dates[at])
     }
 
-    proof calendar.lists_in_order(first, last, date)
+    // The rows so far are from earlier dates, so today's planned harvests leave them right.
     prove every outlook in outlooks {
       every day in outlook.days { day.date < date }
+    } by {
+      calendar.lists_in_order(first, last, date)
     }
 
     events = farm.events.get(date) else Events {}

@@ -228,23 +228,6 @@ pub proof fn Replay.keeps_past(
     }
 
     prove later.at_dawn(id, date) == @at_dawn(id, date)
-    @keeps_catching_up(today, planned, stocked(@at_dawn(id, date), id, events.stockings), id, date)
-  }
-}
-
-proof fn Replay.keeps_catching_up(
-  self,
-  today: Date,
-  planned: [Harvest?],
-  pen: PlainPen,
-  id: PenId,
-  date: Date,
-) {
-  decreases age(date)
-  claim @with_planned(today, planned).kept_until(pen, id, date) == @kept_until(pen, id, date)
-
-  if any course in @courses(id) { course.first_dose < date } {
-    @keeps_catching_up(today, planned, pen, id, day_before(date))
   }
 }
 
@@ -263,6 +246,5 @@ pub proof fn Replay.keeps_departed(
   if moves > 0 {
     @keeps_departed(today, planned, id, date, moves - 1)
     @keeps_past(today, planned, id, date, moves - 1)
-    @keeps_past(today, planned, id, date, moves)
   }
 }
