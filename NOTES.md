@@ -20,7 +20,8 @@
 7. A farm with more than 180 days between neighboring dates never gets an answer.
 8. Unless a pen was itself measured that day, it's never counted warmer than its own forecast.
 9. `check` exits with 0 only if measured days alone clear the pen.
-10. A planned harvest never takes fish from a blocked pen, and a done one that did is always flagged.
+10. A planned harvest never takes fish from a blocked pen, and a done one that did is always
+    flagged.
 11. Each day's fish are the previous day's, less deaths and harvests, plus new stock.
 
 ## Other rules
@@ -78,8 +79,8 @@
 - A quoted cell may have several lines. But it's refused if its commas make its first and last
   lines look like two rows, since stray quotes, such as ditto marks, would hide a record that way.
 - A file needn't end with a line break, so one that's cut short in its last number is believed.
-- A file that's a link to somewhere outside the farm's folder is refused. So is a harvests.csv that's
-  a broken link, or that has no header.
+- A file that's a link to somewhere outside the farm's folder is refused. So is a harvests.csv
+  that's a broken link, or that has no header.
 - Names are compared exactly, apart from spaces around them.
 - A temperature is from -5 to 35 °C, which keeps out most Fahrenheit values and sensor error codes.
   Temperatures and degree-days have at most three decimals, and mortality six.

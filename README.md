@@ -1,12 +1,14 @@
 # Salmon pen harvest projector
 
 `salmon` projects each pen's biomass and feed by day. It blocks a pen's harvest until every group
-that's been mixed into it has cleared its medication, and names the group that's holding it up.
+that's been mixed into it has cleared its medication, and names the group that's holding it up. It
+also says when each planned harvest can really go ahead, and what it yields.
 
     stet build && cp tmp/main tmp/salmon
-    tmp/salmon project example                # each pen's days, and then its earliest harvest
+    tmp/salmon project example                # each pen's days and earliest harvest, and the harvests
     tmp/salmon project example --csv          # the days, for a spreadsheet
     tmp/salmon check example P2 2027-01-31    # may this pen be harvested on this date?
+    tmp/salmon harvests example               # each harvest's date and yield, as CSV
 
 In example/, some treated fish are moved from P1 into the colder P2, so the report's summary is:
 
@@ -17,18 +19,18 @@ In example/, some treated fish are moved from P1 into the colder P2, so the repo
     P4   2027-01-01             52,000   249,600.0
 
 "(forecast)" means that measured temperatures alone don't clear the pen, so run it again before you
-harvest. The CSV's last column, `earliest_on_forecast`, is `yes` for such a date, `no` for any
-other, and empty if there's no date. The projection ends the day after the last record. To see
-further, add forecasts.
+harvest. The CSV's `earliest_on_forecast` is `yes` for such a date, `no` for any other, and empty if
+there's no date. Its last column, `harvested`, is in fish. The projection ends the day after the
+last record. To see further, add forecasts.
 
 `check` exits with 0 if measured days alone clear the pen, with 3 if it's "clear on forecast", and
-with 1 if it's blocked or empty. Both commands exit with 2 for a mistake in the files, and say where
-it is.
+with 1 if it's blocked or empty. Every command exits with 2 for a mistake in the files, and says
+where it is.
 
 ## The files
-A farm is a folder of seven comma-separated UTF-8 files. Copy example/ to start, but its rates and
-withdrawal periods are made up. Each file needs its header, even if it has no rows. Other columns
-are ignored, and dates are written as 2027-01-31.
+A farm is a folder of seven comma-separated UTF-8 files, and harvests.csv if it has any harvests.
+Copy example/ to start, but its rates and withdrawal periods are made up. Each file needs its
+header, even if it has no rows. Other columns are ignored, and dates are written as 2027-01-31.
 
 | File | Columns | |
 |-|-|-|
@@ -39,9 +41,12 @@ are ignored, and dates are written as 2027-01-31.
 | treatments.csv | `pen`, `medicine`, `first_dose`, `last_dose`, `withdrawal_degree_days` | Every group in the pen is dosed on each day from the first to the last. |
 | temperatures.csv | `date`, `pen`, `temp_c`, `source` | `source` is `measured` or `forecast`. A `pen` of `*` is every pen. |
 | growth.csv | `weight_g`, `temp_c`, `growth_pct`, `feed_pct` | A day's growth and feed, as percentages of body weight. It needs a row for every pair of its weights and temperatures, and is interpolated between them. |
+| harvests.csv | `date`, `pen`, `count`, `kind`, `min_weight_g` | `count` may be `all`. `kind` is `done` or `planned`. `min_weight_g` is empty or, for `planned` only, above 0. |
 
-A day's stocking comes first, then its transfers in the file's order, and then its deaths and
-growth. A row of the report shows the pen just after the transfers. NOTES.md has the finer rules.
+A day's stocking comes first, then its transfers and then its done harvests, each in the file's
+order, then a planned harvest, and then its deaths and growth. A row of the report, and `check`,
+show the pen just after the transfers, but the row's feed and expected deaths are for the fish that
+aren't harvested. NOTES.md has the finer rules.
 
 A pen's temperature for a day, for degree-days, growth and feed alike, is the first of these:
 1. its own measurement
@@ -58,6 +63,44 @@ treatment, and without the temperature rows whose `temp_c` is empty. If two neig
 temperatures between them. **A wrong date that's nearer than that is believed.** The date that you
 give to `check` isn't a record, and may be any date.
 
+## Harvests
+A harvest takes from every group in proportion, and always leaves that day's recorded dead.
+
+A **done** harvest happens on its date, even from a blocked pen. It's a mistake if there are too few
+fish to take, or none.
+
+A **planned** harvest takes `count`, or all it can if that's fewer. It waits for the first day, on
+or after its date, when:
+- the pen is clear, or clear on forecast
+- it's next in line: a pen's planned harvests go by date, then the file's order, and one a day at
+  most
+- the day's `mean_g`, as the CSV shows it, is at least `min_weight_g`, if given
+- there are fish to take
+
+When a pen ends a day empty, its unmade planned harvests dated that day or earlier lapse.
+
+A done harvest that empties a pen ends its withdrawals. A planned one never does, so the fish that
+follow one that rested on a forecast may be "clear on forecast" too.
+
+`harvests` prints a row for each record, in the file's order. The report ends with the same list,
+and its total. For example/, it's:
+
+    pen,booked,date,fish,biomass_kg,mean_g,status,held_up_by
+    P4,2027-01-04,2027-01-04,20000,96994.6,4849.7,clear,
+    P1,2027-01-20,2027-01-27,20000,91622.9,4581.1,clear on forecast,"Spring-25 (Emamectin, 6.2 degree-days to go)"
+    P4,2027-01-25,2027-02-03,15000,79544.6,5303.0,clear,weight
+    P2,2027-02-02,2027-02-02,30000,123796.9,4126.6,clear on forecast,
+
+| `status` | | `held_up_by` |
+|-|-|-|
+| `clear`, `clear on forecast` | It happens on `date`. | If it's late, why it waited the day before: the blocking groups, or else `earlier harvest`, or else `weight` |
+| `IN WITHDRAWAL` | It was done from a blocked pen. | All the blocking groups |
+| `waiting` | The projection ends first. | Why it waited on the last day |
+| `lapsed` | Its pen ended a day empty. | |
+
+`harvests` exits with 1 if any harvest is late, lapsed, waiting or in withdrawal. Otherwise it exits
+with 3 if any is clear on forecast, and else with 0.
+
 ## What's proved, and what's tested
 ### Proved
 These hold of the whole projection, for every farm that's accepted. They start from the records as
@@ -67,19 +110,26 @@ they were read, and stop at the rows before they're printed.
   since its last dose, its pen is blocked, in its group's name, for at least what it has to go. A
   day with no temperature adds nothing. (src/one_fish.stet. A dose from before a starting count is
   covered only by the replay below.)
-- **The fish add up.** Each day the farm has the previous day's fish, less that day's deaths, plus
-  the new stock. A transfer also keeps each group's total.
+- **A planned harvest never takes fish from a blocked pen.**
+- **A done harvest from a blocked pen is always flagged.** Every done record is in its day's row. If
+  that row is blocked, the list has it as in withdrawal, with all that blocks the pen, and
+  `harvests` answers 1. It never answers 0 if a harvest's day is clear only on a forecast.
+- **The fish add up.** Each day the farm has the previous day's fish, less that day's deaths and
+  harvests, plus the new stock. A transfer also keeps each group's total.
 - **Every pen has a row for every date, and the row follows from the records.** Its temperature,
-  fish, deaths and status are those of a plain replay, which covers `all`, expected mortality and
-  doses from before a starting count. So a pen is blocked only for a real withdrawal, no group that
-  owes is left out, and the longest comes first. (src/replay.stet and src/plain_pen.stet, which are
-  NOTES.md's reading of the spec: a proof can't show that the reading is right.)
+  fish, harvests, deaths and status are those of a plain replay, which covers `all`, expected
+  mortality and doses from before a starting count. So a pen is blocked only for a real withdrawal,
+  no group that owes is left out, and the longest comes first. The replay is told which planned
+  harvest falls on which day, and choosing that is only tested. (src/replay.stet and
+  src/plain_pen.stet, which are NOTES.md's reading of the spec: a proof can't show that the reading
+  is right.)
 - **A temperature is that day's,** and that pen's or `*`'s, in the order above. Unless a pen was
   itself measured that day, it's never counted warmer than its own forecast.
-- **A clear day is marked as a forecast** just when the measured days alone wouldn't clear the pen.
+- **A clear day is marked as a forecast** just when the measured days alone wouldn't clear the pen,
+  with the same harvests on the same days, and what planned fish still owed left in their pen.
 - **A dose in an empty pen stops the run,** unless that pen's starting count is still to come. Then
   it goes to that count's fish, however much later they're counted.
-- **A farm with more than 180 days between neighboring dates is never projected,** by either
+- **A farm with more than 180 days between neighboring dates is never projected,** by any
   command. That no other farm is refused for its dates, and what the message says, are only tested.
 - **`check` answers 0** just when the pen that was asked for is clear on that date, and would be by
   its measured days alone. It answers 3 if the pen is clear only with forecasts, and otherwise 1. A
@@ -94,12 +144,18 @@ out, are only tested.
 ### Only tested
 - That a valid farm is accepted. The proofs say nothing of a run that's refused or crashes.
 - The rest of reading the command line and the files, and refusing their other mistakes.
-- Biomass, growth and feed, and that a whole move or loss is shared among the groups in proportion.
+- Biomass, growth and feed, and that a whole move, harvest or loss is shared among the groups in
+  proportion.
+- Which day a planned harvest falls on, apart from its pen being clear: its date, its turn, its
+  weight and whether it lapses. Also what it's said to have waited for, and that the list has just
+  one row for each record, in the file's order.
 - The printed words and figures, including the lists of groups and a date's forecast mark in the
-  summary and the CSV, and passing `check`'s answer on as the exit code.
+  summary and the CSV, the rest of `harvests`' answers, and passing an answer on as the exit code.
 
-The first and third are also compared with a separate model on generated farms (src/model.tests), as
-are the counts, the blocks and the forecast mark. Those farms have three pens, and last up to 15 days.
+The first, third and fourth are also compared with a separate model on generated farms
+(src/model.tests), as are the counts, the blocks and the forecast mark. Those farms have three pens,
+and last up to 19 days.
 
 ### Checked on every run
-No move or death takes more fish than a pen has, and no count or sum of degree-days overflows.
+No move, harvest or death takes more fish than a pen has, and no count or sum of degree-days
+overflows.
