@@ -133,6 +133,7 @@ pub fn Run.finish_day(edit self, date: Date, events: Events, planned: [Harvest?]
   days
 }
 
+// Only the proofs read the plan.
 fn Run.extend_plan(edit self, date: Date, planned: [Harvest?]) {
   proved require @is_at_noon(date)
   claim identical(@replay(), (old self).replay().with_planned(date, planned))

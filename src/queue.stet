@@ -25,7 +25,8 @@ pub fn Queue.ready(self, status: Status, stock: Stock) -> Harvest? {
   if next.min_grams is some(least) and is_too_light(stock, least) { none } else { next }
 }
 
-// The mean weight is rounded as the daily CSV shows it.
+// The mean weight is rounded as the daily CSV shows it. One that has overflowed is no number, and
+// isn't too light.
 fn is_too_light(stock: Stock, least: Grams) -> Bool {
   mean = mean_grams(stock.kilograms(), stock.fish)
   mean.to_fixed(1).to_float() is some(shown) and shown < least
