@@ -2,9 +2,13 @@
 //
 // The model never merges or drops anything. Each batch of fish keeps a diary of every dose and
 // temperature that it has met, and a transfer copies every diary in the pen.
+import arrays
+import ./booking
+import ./daily
 import ./helpers { Files, day }
 import ./outcome { Outcome }
-import ./projection { project }
+import ./projection { Outlook, project }
+import ./summary
 import ./withdrawal { Hold }
 
 const pen_count = 3
@@ -220,9 +224,12 @@ data Expected {
   harvested: Int = 0,
   deaths: Int = 0,
   feed: F64? = none,
+  ends_cycle: Bool = false,
 }
 
 fn Expected.is_blocked(self) -> Bool { @owed.any(owed => owed is not none) }
+
+fn Expected.is_clear(self) -> Bool { @fish > 0 and not @is_blocked() }
 
 // Plays the plans, writing as files the records that are possible.
 data Model {
@@ -306,6 +313,7 @@ fn Model.end_day(edit self, date: Int, number: PenNumber, celsius: Int?, recorde
   expected.feed = celsius.map(degrees => pen.feed(@setup, degrees))
   expected.deaths = recorded_dead else pen.expect_deaths(@setup.mortality[number])
   _ = pen.lose(expected.deaths)
+  expected.ends_cycle = expected.harvested > 0 and pen.fish == 0
   if celsius is some(degrees) { pen.grow(@setup, degrees) }
   for edit record in @records {
     if pen.fish == 0 and record.booking.pen == number and record.status == "waiting" {
@@ -503,6 +511,18 @@ test "so does a farm whose fish were harvested on a forecast" (
   compare(setup, [dosed, warm, warm, quiet_day()] + plans)
 }
 
+// Few have a pen that's harvested out again and again, so these keep all their records to one pen.
+test "so does a pen that goes through several cycles" (setup: Setup, plans: Plans) {
+  pen = setup.first_pen
+  compare(setup, plans.map(plan => Plan {
+    ..plan,
+    stocked: plan.stocked.map(((_, group)) => (pen, group)),
+    dose: plan.dose.map(dose => Dose { ..dose, pen }),
+    bookings: arrays.map(plan.bookings, slot => slot.map(each => Booking { ..each, pen })),
+    died: plan.died.map(((_, fraction)) => (pen, fraction)),
+  }))
+}
+
 fn compare(setup: Setup, plans: [Plan]) {
   // The first day has fish, and the last has a record, so that the projection covers every plan.
   first = Plan { ..quiet_day(), stocked: (setup.first_pen, :a) }
@@ -533,6 +553,8 @@ fn compare(setup: Setup, plans: [Plan]) {
       :blocked(holds) = actual.status else continue
       expect owed_by_group(holds) == expected.owed
     }
+
+    compare_earliest_harvests(outlook, model.expected.map(pens => pens[pen]))
   }
 
   outcomes = outcome.list(projected)
@@ -567,4 +589,111 @@ fn owed_by_group(holds: [Hold]) -> List<Int?> {
   Group.all.map(group => {
     holds.first_where(hold => hold.group == group.name).map(hold => hold.owed.to_int(:floor))
   })
+}
+
+fn positions(days: [Expected]) -> List<Int> { List.filled_by(days.size, at => Int(at)) }
+
+// Returns the positions of all the days that are in the same cycle as `days[at]`.
+fn cycle_around(days: [Expected], at: Int) -> List<Int> {
+  positions(days).filter(other => {
+    not days[min(at, other)..max(at, other)].any(each => each.ends_cycle)
+  })
+}
+
+data Earliest { at: Int, is_forecast: Bool }
+
+fn earliest_around(days: [Expected], at: Int) -> Earliest? {
+  cycle = cycle_around(days, at)
+  for skipped, first in cycle {
+    rest = cycle[skipped..].map(later => days[later])
+    if rest.all(each => each.is_clear()) {
+      return Earliest { at: first, is_forecast: rest.any(each => each.owes_by_measurements) }
+    }
+  }
+
+  none
+}
+
+fn Earliest.words(self) -> Text {
+  "{day(@at + 1)}{if @is_forecast { " (forecast)" } else { "" }}"
+}
+
+// Reads back every place where a pen's earliest harvests are printed.
+fn compare_earliest_harvests(outlook: Outlook, days: [Expected]) {
+  compare_spreadsheet(daily.spreadsheet([outlook]), days)
+  report = summary.text([outlook])
+  compare_summary(report, outlook.pen, days)
+  compare_passing_days(report, outlook.pen, days)
+
+  // The last of these dates is after the projection.
+  for number in 1..=days.size + 1 {
+    at = min(number, days.size) - 1
+    if not days[at].is_blocked() { continue }
+    advice = earliest_around(days, at).map(first => "Its earliest harvest is {first.words()}.")
+      else "The records give it no harvest date yet."
+    expect booking.check(outlook, day(number)).text.lines()[1] == advice
+  }
+}
+
+fn compare_spreadsheet(sheet: Str, days: [Expected]) {
+  rows = sheet.replace(`"`, "")
+  printed = rows.lines()[1..].map(row => row.split(',').list().last_items(3)[..2].join(","))
+  expect printed == positions(days).filter(at => days[at].fish > 0).map(at => {
+    first = earliest_around(days, at) else return ","
+    "{day(first.at + 1)},{if first.is_forecast { "yes" } else { "no" }}"
+  })
+}
+
+fn compare_summary(report: Str, pen: Str, days: [Expected]) {
+  var cycles = positions(days).map(at => cycle_around(days, at))
+  cycles.dedup()
+  if days.any(each => each.fish > 0) { cycles.retain(cycle => cycle.any(at => days[at].fish > 0)) }
+
+  rows = report.lines().filter(line => line.starts_with(pen))
+  expect rows.size == cycles.size
+  for number, cycle in cycles {
+    last = days[cycle[cycle.size - 1]]
+    (opening, owed): (Text, List<Int?>) = if earliest_around(days, cycle[0]) is some(first) {
+      owed_before = if cycle.has(first.at - 1) { days[first.at - 1].owed } else { List<Int?>() }
+      ("{first.words()} {days[first.at].fish} ", owed_before)
+    } else if last.is_blocked() {
+      (if last.ends_cycle { "IN WITHDRAWAL " } else { "BLOCKED: no date yet " }, last.owed)
+    } else {
+      ("none: empty", [])
+    }
+
+    row = rows[number].words().list().join(" ")
+    expect row.starts_with("{pen} {opening}")
+    for at, group in Group.all {
+      expect row.contains(" {group.name} (") == (owed.get(at) is some(some(_)))
+    }
+  }
+}
+
+// The note has the clear days that come before their cycle's earliest harvest, or that have none.
+fn compare_passing_days(report: Str, pen: Str, days: [Expected]) {
+  var spans = List<(Int, Int)>()
+  for at, each in days {
+    if not each.is_clear() or (earliest_around(days, at) is some(first) and first.at <= at) {
+      continue
+    }
+
+    if edit spans.last() is some(span) and span.1 == at - 1 {
+      span.1 = at
+    } else {
+      spans.push((at, at))
+    }
+  }
+
+  dates = spans.map(((from, to)) => {
+    if from == to { "on {day(from + 1)}" } else { "from {day(from + 1)} to {day(to + 1)}" }
+  })
+
+  note = report.lines().first_where(line => line.contains("doesn't stay")) else ""
+  expect note
+    == if dates.is_empty() {
+      ""
+    } else {
+      "- {pen} is clear {dates.join(", ")}, but doesn't stay so."
+    }
 }
