@@ -38,7 +38,7 @@ pub fn check(outlook: Outlook, date: Date) -> Answer {
     :empty => no_fish
     :blocked(holds) => Answer {
       verdict: :no_harvest,
-      text: "{subject}: BLOCKED by {blockers(holds)}.\n{when_it_clears(outlook)}\n",
+      text: "{subject}: BLOCKED by {blockers(holds)}.\n{when_it_clears(outlook, day.date)}\n",
     }
     :clear => {
       size = "{day.fish.with_commas()} fish, {kilograms(day.kilograms)} kg"
@@ -49,9 +49,11 @@ pub fn check(outlook: Outlook, date: Date) -> Answer {
   }
 }
 
-fn when_it_clears(outlook: Outlook) -> Text {
-  first = harvest.earliest(outlook.days) else return "The records give it no harvest date yet."
-  "Its earliest harvest is {wording.harvest_date(outlook.days[first..])}."
+fn when_it_clears(outlook: Outlook, date: Date) -> Text {
+  cycle = harvest.cycles(outlook.days).first_where(each => date <= each.last_day().date)
+    else panic("every projected day is in a cycle")
+  first = cycle.earliest() else return "The records give it no harvest date yet."
+  "Its earliest harvest is {wording.harvest_date(cycle.days[first..])}."
 }
 
 // A booking is judged by what the records say of that pen on that date, or on the last date of the

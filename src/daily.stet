@@ -1,7 +1,7 @@
 // The daily projection, which leaves out the days when a pen is empty.
 import csv
 import unicode
-import ./harvest
+import ./harvest { Cycle }
 import ./projection { Outlook }
 import ./wording { degrees, kilograms }
 
@@ -59,31 +59,35 @@ pub fn spreadsheet(outlooks: [Outlook]) -> Text {
     "outside_table", "harvest", "earliest_harvest", "earliest_on_forecast", "harvested",
   ])
   for outlook in outlooks {
-    first = harvest.earliest(outlook.days)
-    earliest = first.map(at => "{outlook.days[at].date}") else ""
-    on_forecast = first.map(at => yes_or_no(harvest.is_on_forecast(outlook.days[at..]))) else ""
-    for day in outlook.days {
-      if day.status is :empty { continue }
-      sheet.write_row([
-        "{day.date}",
-        outlook.pen,
-        day.temperature.map(reading => degrees(reading.celsius)) else "",
-        day.temperature.map(reading => "{reading.source.name}") else "",
-        "{day.fish}",
-        "{day.deaths}",
-        day.mean_grams().to_fixed(1),
-        day.kilograms.to_fixed(1),
-        day.feed_kilograms.map(feed => feed.to_fixed(1)) else "",
-        yes_or_no(day.is_beyond_table),
-        wording.status(day),
-        earliest,
-        on_forecast,
-        "{day.harvested()}",
-      ])
-    }
+    for cycle in harvest.cycles(outlook.days) { write_cycle(edit sheet, outlook.pen, cycle) }
   }
 
   sheet.take_text()
+}
+
+fn write_cycle(edit sheet: csv.Writer, pen: Str, cycle: Cycle) {
+  first = cycle.earliest()
+  earliest = first.map(at => "{cycle.days[at].date}") else ""
+  on_forecast = first.map(at => yes_or_no(harvest.is_on_forecast(cycle.days[at..]))) else ""
+  for day in cycle.days {
+    if day.status is :empty { continue }
+    sheet.write_row([
+      "{day.date}",
+      pen,
+      day.temperature.map(reading => degrees(reading.celsius)) else "",
+      day.temperature.map(reading => "{reading.source.name}") else "",
+      "{day.fish}",
+      "{day.deaths}",
+      day.mean_grams().to_fixed(1),
+      day.kilograms.to_fixed(1),
+      day.feed_kilograms.map(feed => feed.to_fixed(1)) else "",
+      yes_or_no(day.is_beyond_table),
+      wording.status(day),
+      earliest,
+      on_forecast,
+      "{day.harvested()}",
+    ])
+  }
 }
 
 fn yes_or_no(is_so: Bool) -> Text {

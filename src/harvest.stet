@@ -2,18 +2,37 @@
 import time { Date }
 import ./projection { Day }
 
-// Returns the position of the earliest harvest. Clear days before a later block are passed over, so
-// that a harvest which slips can't run into a withdrawal.
-pub fn earliest(days: [Day]) -> Size? {
-  claim (result is not none) == (days.size > 0 and days[days.size - 1].status is :clear)
-  claim if result is some(first) {
-    first < days.size and every at in first..days.size { days[at].status is :clear }
+// A pen's days up to the one on which it's harvested out, or else to the projection's end. Only a
+// cycle has an earliest harvest, so that no fish are given the date of those that follow them.
+pub type Cycle { pub readonly days: [Day] }
+
+// Splits a pen's days into its cycles, in date order.
+pub fn cycles(days: [Day]) -> List<Cycle> {
+  var found = List<Cycle>(), start = 0
+  for at, day in days {
+    if day.is_harvested_out() or at == days.size - 1 {
+      found.push(Cycle { days: days[start..at + 1] })
+      start = at + 1
+    }
   }
 
-  claim if result is some(first) { first == 0 or days[first - 1].status is not :clear }
+  found
+}
 
-  first = days.find_last_where(day => day.status is not :clear).map(at => at + 1) else 0
-  if first < days.size { first } else { none }
+pub fn Cycle.last_day(self) -> read Day { @days[@days.size - 1] }
+
+// Returns the position of the earliest harvest. Clear days before a later block are passed over, so
+// that a harvest which slips can't run into a withdrawal.
+pub fn Cycle.earliest(self) -> Size? {
+  claim (result is not none) == (@days.size > 0 and @days[@days.size - 1].status is :clear)
+  claim if result is some(first) {
+    first < @days.size and every at in first..@days.size { @days[at].status is :clear }
+  }
+
+  claim if result is some(first) { first == 0 or @days[first - 1].status is not :clear }
+
+  first = @days.find_last_where(day => day.status is not :clear).map(at => at + 1) else 0
+  if first < @days.size { first } else { none }
 }
 
 // Whether the earliest harvest needs a forecast. `clear_days` starts at that harvest.

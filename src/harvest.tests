@@ -7,7 +7,10 @@ fn days_with(treatments: Str, transfers: Str = "") -> List<Day> {
   ).outlooks[0].days
 }
 
-fn earliest_date(days: [Day]) -> Date? { earliest(days).map(at => days[at].date) }
+fn earliest_date(days: [Day]) -> Date? {
+  [cycle] = cycles(days) else panic("these pens are never harvested out")
+  cycle.earliest().map(at => cycle.days[at].date)
+}
 
 test "an untreated pen can be harvested from its starting count" {
   expect earliest_date(days_with("")) == day(1)

@@ -40,6 +40,11 @@ pub fn Day.has_planned_harvest(self) -> Bool {
 
 pub fn Day.harvested(self) -> Int { @harvests.sum(taken => taken.fish) }
 
+pub fn Day.ends_empty(self) -> Bool { @fish == @harvested() + @deaths }
+
+// This ends the pen's cycle, even if the day's deaths take the last of its fish.
+pub fn Day.is_harvested_out(self) -> Bool { not @harvests.is_empty() and @ends_empty() }
+
 // The fish that are in the pen as the day ends.
 pub spec fn Day.survivors(self) -> Int { @fish - @harvests.sum(taken => taken.fish) - @deaths }
 

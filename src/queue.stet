@@ -34,6 +34,6 @@ fn is_too_light(stock: Stock, least: Grams) -> Bool {
 
 pub fn Queue.end_day(edit self, day: Day) {
   if day.has_planned_harvest() { _ = @waiting.pop_front() }
-  if day.fish > day.harvested() + day.deaths { return }
+  if not day.ends_empty() { return }
   while @waiting.pop_front() is some(harvest) { @lapsed.push(harvest) }
 }

@@ -1,12 +1,12 @@
-// The end of the report: each pen's earliest harvest, and what the reader should know about it.
+// The end of the report: each cycle's earliest harvest, and what the reader should know about it.
 import unicode
-import ./harvest
+import ./harvest { Cycle }
 import ./projection { Day, Outlook }
 import ./wording { blockers, kilograms, longest_by_group }
 
 pub fn text(outlooks: [Outlook]) -> Text {
   var rows: List<List<Text>> = [["Pen", "Earliest harvest", "Fish", "Biomass kg", "Held up by"]]
-  for outlook in outlooks { rows.push(row(outlook)) }
+  for outlook in outlooks { rows.append(rows_for(outlook)) }
   var report = unicode.format_table(rows, [:left, :left, :right, :right])
 
   notes = outlooks.flat_map(outlook => notes_on(outlook))
@@ -15,12 +15,20 @@ pub fn text(outlooks: [Outlook]) -> Text {
   report
 }
 
-fn row(outlook: Outlook) -> List<Text> {
-  days = outlook.days
-  first = harvest.earliest(days) else {
-    last = days[days.size - 1]
-    :blocked(holds) = last.status else return [outlook.pen, "none: empty"]
-    return [outlook.pen, "BLOCKED: no date yet", "", "", blockers(holds)]
+// A pen that never has fish has just one cycle, and keeps its row.
+fn rows_for(outlook: Outlook) -> List<List<Text>> {
+  var cycles = harvest.cycles(outlook.days)
+  if cycles.size > 1 { cycles.retain(cycle => cycle.days.any(day => day.fish > 0)) }
+  cycles.map(cycle => row(outlook.pen, cycle))
+}
+
+fn row(pen: Str, cycle: Cycle) -> List<Text> {
+  days = cycle.days
+  first = cycle.earliest() else {
+    last = cycle.last_day()
+    :blocked(holds) = last.status else return [pen, "none: empty"]
+    verdict = if last.is_harvested_out() { "IN WITHDRAWAL" } else { "BLOCKED: no date yet" }
+    return [pen, verdict, "", "", blockers(holds)]
   }
 
   day = days[first]
@@ -33,7 +41,7 @@ fn row(outlook: Outlook) -> List<Text> {
     ""
   }
 
-  [outlook.pen, date, day.fish.with_commas(), kilograms(day.kilograms), held_up_by]
+  [pen, date, day.fish.with_commas(), kilograms(day.kilograms), held_up_by]
 }
 
 fn notes_on(outlook: Outlook) -> List<Text> {
@@ -45,9 +53,13 @@ fn notes_on(outlook: Outlook) -> List<Text> {
     notes.push("{pen} is still blocked on {last.date}. To get a date, add its later temperatures.")
   }
 
-  before_harvest = days[..harvest.earliest(days) else days.size]
-  if dates_where(before_harvest, day => day.status is :clear) is some(dates) {
-    notes.push("{pen} is clear {dates}, but doesn't stay so.")
+  clear_spells = harvest.cycles(days).filter_map(cycle => {
+    before_harvest = cycle.days[..cycle.earliest() else cycle.days.size]
+    dates_where(before_harvest, day => day.status is :clear)
+  })
+
+  if not clear_spells.is_empty() {
+    notes.push("{pen} is clear {clear_spells.join(", ")}, but doesn't stay so.")
   }
 
   early_gaps = dates_where(

@@ -3,8 +3,13 @@ import ./projection { project }
 
 fn first_pen(files: Files) -> Outlook { project(files.farm()).outlooks[0] }
 
+fn only_row(outlook: Outlook) -> List<Text> {
+  [only] = rows_for(outlook) else panic("this pen has one cycle")
+  only
+}
+
 test "an untreated pen is held up by nobody" {
-  expect row(first_pen(Files {})) == ["P1", "2027-01-01", "1,000", "1,000.0", ""]
+  expect only_row(first_pen(Files {})) == ["P1", "2027-01-01", "1,000", "1,000.0", ""]
   expect notes_on(first_pen(Files { temperatures: steady("*", 1, 3, 10) })).is_empty()
 }
 
@@ -16,7 +21,7 @@ test "the group that clears last is the one that's named" {
     temperatures: steady("*", 1, 9, 10),
   }
 
-  expect row(first_pen(files))
+  expect only_row(first_pen(files))
     == ["P1", "2027-01-05", "15", "15.0", "B (Salmosan, last dose 2027-01-01)"]
 }
 
@@ -27,7 +32,7 @@ test "groups that clear on the same day are all named" {
     temperatures: steady("*", 1, 3, 10),
   }
 
-  expect row(first_pen(files))[4]
+  expect only_row(first_pen(files))[4]
     == "A (Slice, last dose 2027-01-02), B (Slice, last dose 2027-01-02)"
 }
 
@@ -36,7 +41,24 @@ test "a group with two medicines is named once, for the longer" {
     treatments: "P1,Slice,2027-01-01,2027-01-01,10\nP1,Salmosan,2027-01-01,2027-01-01,30",
   }
 
-  expect row(first_pen(files))[4] == "A (Salmosan, 30 degree-days to go)"
+  expect only_row(first_pen(files))[4] == "A (Salmosan, 30 degree-days to go)"
+}
+
+test "each cycle that has fish has a row, and one note has the days that don't stay clear" {
+  outlook = first_pen(Files {
+    stock: "2027-01-01,P1,A,10,1000\n2027-01-06,P1,B,20,1000\n2027-01-08,P1,C,30,1000",
+    treatments: "P1,X,2027-01-02,2027-01-02,10\nP1,Y,2027-01-07,2027-01-07,10",
+    temperatures: steady("*", 1, 9, 10),
+    harvests: "2027-01-05,P1,all,done,\n2027-01-07,P1,all,done,\n2027-01-09,P1,all,planned,",
+  })
+
+  expect rows_for(outlook) == [
+    ["P1", "2027-01-04", "10", "10.0", "A (X, last dose 2027-01-02)"],
+    ["P1", "IN WITHDRAWAL", "", "", "B (Y, 10 degree-days to go)"],
+    ["P1", "2027-01-08", "30", "30.0", ""],
+  ]
+
+  expect notes_on(outlook) == ["P1 is clear on 2027-01-01, on 2027-01-06, but doesn't stay so."]
 }
 
 test "the notes give each stretch of days" {
