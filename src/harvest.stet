@@ -5,11 +5,25 @@ import ./projection { Day }
 // A pen's days up to the one on which it's harvested out, or else to the projection's end. Only a
 // cycle has an earliest harvest, so that no fish are given the date of those that follow them.
 pub type Cycle { pub readonly days: [Day] }
+  claim @days.size > 0 and every at in 0..@days.size - 1 { not ends_cycle(@days[at]) }
+
+spec fn ends_cycle(day: Day) -> Bool { day.harvests.size > 0 and day.survivors() == 0 }
 
 // Splits a pen's days into its cycles, in date order.
 pub fn cycles(days: [Day]) -> List<Cycle> {
+  // Each day is in just one cycle, and nothing but being harvested out ends one early.
+  claim identical(result.flat_map(cycle => cycle.days), days)
+  claim every at in 0..result.size - 1 { ends_cycle(result[at].last_day()) }
+
   var found = List<Cycle>(), start = 0
   for at, day in days {
+    invariant 0 <= start <= at and (at < days.size or start == days.size)
+    invariant identical(found.flat_map(cycle => cycle.days), days[..start])
+    invariant every open in start..at { not ends_cycle(days[open]) }
+    invariant every done, cycle in found {
+      ends_cycle(cycle.last_day()) or (at == days.size and done == found.size - 1)
+    }
+
     if day.is_harvested_out() or at == days.size - 1 {
       found.push(Cycle { days: days[start..at + 1] })
       start = at + 1
@@ -24,7 +38,7 @@ pub fn Cycle.last_day(self) -> read Day { @days[@days.size - 1] }
 // Returns the position of the earliest harvest. Clear days before a later block are passed over, so
 // that a harvest which slips can't run into a withdrawal.
 pub fn Cycle.earliest(self) -> Size? {
-  claim (result is not none) == (@days.size > 0 and @days[@days.size - 1].status is :clear)
+  claim (result is not none) == (@last_day().status is :clear)
   claim if result is some(first) {
     first < @days.size and every at in first..@days.size { @days[at].status is :clear }
   }
