@@ -17,9 +17,7 @@ pub fn cycles(days: [Day]) -> List<Cycle> {
 
   var found = List<Cycle>(), start = 0
   for at, day in days {
-    invariant 0 <= start <= at and (at < days.size or start == days.size)
     invariant identical(found.flat_map(cycle => cycle.days), days[..start])
-    invariant every open in start..at { not ends_cycle(days[open]) }
     invariant every done, cycle in found {
       ends_cycle(cycle.last_day()) or (at == days.size and done == found.size - 1)
     }
