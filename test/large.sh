@@ -1,7 +1,8 @@
 #!/bin/sh
 # Runs a farm of $PENS pens for three years, with a transfer and a dose every day, so that the groups
 # spread through the pens. Nobody dies, so every day must have all of the fish. Then it runs the farm
-# again with a done and a planned harvest every day, and only those may be missing.
+# again with a done and a planned harvest every day, and only those may be missing. Last, it
+# stocks and harvests out every pen on every day.
 set -eu
 
 pens=${PENS:-16}
@@ -82,3 +83,19 @@ END {
 
   if (days != 1096) { print "there are " days " days"; exit 1 }
 }' harvests.csv days.csv
+
+# Each day's fish are a cycle of their own, so each row's earliest harvest is its own date.
+echo 'date,from,to,count' > farm/transfers.csv
+echo 'pen,medicine,first_dose,last_dose,withdrawal_degree_days' > farm/treatments.csv
+awk -F, 'NR == 1 { print "date,pen,group,count,weight_g"; next } {
+  print $1 "," $2 ",G,10,4000"
+}' farm/temperatures.csv > farm/stock.csv
+awk -F, 'NR == 1 { print "date,pen,count,kind,min_weight_g"; next } {
+  print $1 "," $2 ",all,planned,"
+}' farm/temperatures.csv > farm/harvests.csv
+
+"$PROGRAM" project farm > report
+[ "$(sed -n '/Earliest harvest/,/^$/p' report | grep -c '^P[0-9]')" = $((pens * 1095)) ]
+
+"$PROGRAM" project farm --csv > days.csv
+[ "$(awk -F, '$1 == $12' days.csv | wc -l)" = $((pens * 1095)) ]
