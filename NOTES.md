@@ -1,13 +1,7 @@
 # Notes
 
 ## Open questions about the spec
-- **Should a later transfer or death that empties a pen end what its planned fish still owed?** It
-  doesn't, since the ticket says that this stays in the pen, and the fish may really still be there.
-  Only measured days, or a done harvest that empties the pen, end it. So the next fish may be "clear
-  on forecast" where the other reading would make them "clear".
-- **Should a planned harvest lapse if its pen is emptied and refilled on the same day?** It doesn't,
-  since the pen never ends a day empty. So it can take the new fish, even smolts, unless its
-  `min_weight_g` stops it.
+None.
 
 ## Rules that must always hold
 1. I'm never told that I can harvest a pen while any group in it is still in withdrawal.
@@ -23,6 +17,8 @@
 10. A planned harvest never takes fish from a blocked pen, and a done one that did is always
     flagged.
 11. Each day's fish are the previous day's, less deaths and harvests, plus new stock.
+12. From an earliest harvest to the end of its cycle, the pen is clear every day.
+13. A cycle whose last day is clear always has an earliest harvest, and it's within that cycle.
 
 ## Other rules
 - Neither the day of the last dose nor the day of the harvest counts. Fish that reach their
@@ -31,8 +27,13 @@
   later frost.
 - A frost on the day of a repeated dose doesn't count, since the count runs from the last dose. So
   in water below 0 °C, fish that are dosed again can clear sooner than they would have otherwise.
-- If a pen clears and is then blocked again, its earliest harvest is the day after its last block.
-  The daily rows still show the clear days before that.
+- If a pen clears and is then blocked again in the same cycle, its earliest harvest is the day after
+  its last block. The daily rows still show the clear days before that, and one note lists them for
+  all of the pen's cycles.
+- Any harvest ends a cycle if its pen ends that day empty, even if that day's deaths take most of
+  the fish.
+- A summary row that says `IN WITHDRAWAL` has no fish or biomass, as it has no earliest harvest. It
+  gives what each group had to go on the cycle's last day.
 - A forecast can clear a pen, and the report says so.
 - A measured `*` below 0 °C doesn't count against a pen whose own forecast is colder still. Like any
   forecast day, that day counts for nothing in deciding whether measurements alone clear the pen.
@@ -54,10 +55,13 @@
   Expected mortality never takes the last fish.
 - In deciding whether measurements alone clear a pen, the same harvests happen on the same days.
   What a planned harvest's fish still owed stays in the pen, even while it's empty, and counts the
-  pen's measured days. Fish that are moved out of that pen carry it too.
+  pen's measured days. Fish that are moved out of that pen carry it too. A later transfer or death
+  that empties the pen doesn't end it.
 - A done harvest that leaves only the day's recorded dead has emptied its pen. That also ends what
   the pen's planned fish still owed.
 - A planned harvest that's dated before its pen has any fish lapses.
+- A planned harvest doesn't lapse if its pen is emptied and refilled on the same day. So it can take
+  the new fish, even smolts, unless its `min_weight_g` stops it.
 - Later records see a pen as its planned harvests leave it. So a dose, a transfer, a death or a done
   harvest that needs the fish that they took is refused.
 - A harvest's `mean_g` is its day's, and `outside_table` is for the pen before harvest.
@@ -71,7 +75,7 @@
 - On a day with no temperature the fish don't grow and their feed is unknown. The report says so.
 - Beyond the growth table, its nearest edge is used. The report says so.
 - Fish that rejoin their own group share its mean weight from then on. Other groups keep their own.
-- The report leaves out a pen's empty days, and a pen whose last day is empty has no earliest
+- The report leaves out a pen's empty days, and a cycle whose last day is empty has no earliest
   harvest.
 - The report's total is of the harvests that happen, both done and planned.
 - A daily row names the three groups that owe the most. `check` names them all.

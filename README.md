@@ -101,6 +101,18 @@ and its total. For example/, it's:
 `harvests` exits with 1 if any harvest is late, lapsed, waiting or in withdrawal. Otherwise it exits
 with 3 if any is clear on forecast, and else with 0.
 
+## Cycles
+A pen's **cycle** ends on a day when it has a harvest, done or planned, and ends that day empty. The
+next begins the day after, and the last runs to the projection's end. A pen that's emptied in
+another way doesn't end its cycle.
+
+Each cycle has its own **earliest harvest**: the first of its days from which all the rest are
+clear, if there is one. It's marked as a forecast if any of those days is clear only on a forecast.
+A row of the CSV gives its own cycle's, and so does `check` on a blocked date.
+
+The summary has a row for each cycle that has fish, in date order, or one for a pen that never has
+any. A cycle that was harvested out while blocked says `IN WITHDRAWAL`, and names the groups.
+
 ## What's proved, and what's tested
 ### Proved
 These hold of the whole projection, for every farm that's accepted. They start from the records as
@@ -134,7 +146,11 @@ they were read, and stop at the rows before they're printed.
 - **`check` answers 0** just when the pen that was asked for is clear on that date, and would be by
   its measured days alone. It answers 3 if the pen is clear only with forecasts, and otherwise 1. A
   later date than the projection's last is judged by the last, after which no withdrawal can begin.
-- **The earliest harvest** is the first day from which every projected day is clear.
+- **Each of a pen's days is in just one cycle,** which ends when the pen is harvested out or the
+  projection ends, and at no other time.
+- **A cycle's earliest harvest** is the first of its days from which all the rest of them are clear.
+  It has one just when its last day is clear. That `check`, the CSV and the summary print the right
+  cycle's is only tested.
 
 Three things are proved of the rows that the CSV reader returns. Every treatment is kept, unchanged
 and under its own pen. Every temperature comes from a row for its date, pen and source. And a pen's
@@ -153,8 +169,8 @@ out, are only tested.
   summary and the CSV, the rest of `harvests`' answers, and passing an answer on as the exit code.
 
 The first, third and fourth are also compared with a separate model on generated farms
-(src/model.tests), as are the counts, the blocks and the forecast mark. Those farms have three pens,
-and last up to 19 days.
+(src/model.tests), as are the counts, the blocks, the forecast mark, and each earliest harvest that
+`check`, the CSV and the summary print. Those farms have three pens, and last up to 19 days.
 
 ### Checked on every run
 No move, harvest or death takes more fish than a pen has, and no count or sum of degree-days
