@@ -2,7 +2,6 @@
 //
 // The model never merges or drops anything. Each batch of fish keeps a diary of every dose and
 // temperature that it has met, and a transfer copies every diary in the pen.
-import arrays
 import ./booking
 import ./daily
 import ./helpers { Files, day }
@@ -513,14 +512,19 @@ test "so does a farm whose fish were harvested on a forecast" (
 
 // Few have a pen that's harvested out again and again, so these keep all their records to one pen.
 test "so does a pen that goes through several cycles" (setup: Setup, plans: Plans) {
-  pen = setup.first_pen
-  compare(setup, plans.map(plan => Plan {
-    ..plan,
-    stocked: plan.stocked.map(((_, group)) => (pen, group)),
-    dose: plan.dose.map(dose => Dose { ..dose, pen }),
-    bookings: arrays.map(plan.bookings, slot => slot.map(each => Booking { ..each, pen })),
-    died: plan.died.map(((_, fraction)) => (pen, fraction)),
-  }))
+  compare(setup, plans.map(plan => plan.kept_to(setup.first_pen)))
+}
+
+fn Plan.kept_to(self, pen: PenNumber) -> Plan {
+  var bookings = @bookings
+  for edit slot in bookings { slot = slot.map(each => Booking { ..each, pen }) }
+  Plan {
+    ..self,
+    stocked: @stocked.map(((_, group)) => (pen, group)),
+    dose: @dose.map(dose => Dose { ..dose, pen }),
+    bookings,
+    died: @died.map(((_, fraction)) => (pen, fraction)),
+  }
 }
 
 fn compare(setup: Setup, plans: [Plan]) {
