@@ -1,7 +1,11 @@
 # Notes
 
 ## Open questions about the spec
-None.
+- **Should an estimate count toward clearance?** The ticket on short gaps says that an estimated day
+  is "projected like any other". But SPEC.md and rule 5 say that a day with no temperature never
+  counts toward clearance, and the ticket doesn't lift that. So an estimate gives growth and feed,
+  and adds no degree-days: unread weekends still delay a treated pen's harvest. If they shouldn't,
+  SPEC.md has to change, and to say whether such a pen is clear or only clear on forecast.
 
 ## Rules that must always hold
 1. I'm never told that I can harvest a pen while any group in it is still in withdrawal.
@@ -9,7 +13,7 @@ None.
 3. A transfer never creates or loses fish.
 4. Moving fish never erases their history: a move from a mixed pen carries some of every group, and
    their degree-days go on at the new pen's temperature.
-5. A day with no temperature never counts toward clearance.
+5. A day with no temperature never counts toward clearance, even if it's given an estimate.
 6. A record that can't be right stops the run. It's never skipped, least of all a medication record.
 7. A farm with more than 180 days between neighboring dates never gets an answer.
 8. Unless a pen was itself measured that day, it's never counted warmer than its own forecast.
@@ -19,6 +23,9 @@ None.
 11. Each day's fish are the previous day's, less deaths and harvests, plus new stock.
 12. From an earliest harvest to the end of its cycle, the pen is clear every day.
 13. A cycle whose last day is clear always has an earliest harvest, and it's within that cycle.
+14. An estimate never replaces a measurement or a forecast.
+15. An estimate is never outside the two temperatures that it comes from.
+16. Estimates change no answer for a farm that has no short gap.
 
 ## Other rules
 - Neither the day of the last dose nor the day of the harvest counts. Fish that reach their
@@ -72,7 +79,16 @@ None.
 - `all` leaves that day's recorded dead behind, unless a later transfer that day refills the pen.
 - Two temperatures of the same kind for one pen and day are refused. A row with an empty `temp_c` is
   the same as no row.
-- On a day with no temperature the fish don't grow and their feed is unknown. The report says so.
+- A short gap is one to seven days on which a pen has no temperature, between two on which it has
+  one. Each of its days gets an estimate, on the straight line between those two, to three decimals
+  with a half going to the colder. The fish grow and eat by it, and the report says so.
+- An estimate above 0 °C adds no degree-days (rule 5). One below 0 °C subtracts like any frost,
+  since that can only delay a harvest. Neither counts in deciding whether measurements alone clear
+  a pen.
+- The note on days between a dose and a starting count includes those with an estimate, unless it's
+  a frost, since no degree-days are counted on them either.
+- On a day with neither a temperature nor an estimate, the fish don't grow and their feed is
+  unknown. The report says so.
 - Beyond the growth table, its nearest edge is used. The report says so.
 - Fish that rejoin their own group share its mean weight from then on. Other groups keep their own.
 - The report leaves out a pen's empty days, and a cycle whose last day is empty has no earliest
