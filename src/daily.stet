@@ -20,7 +20,11 @@ pub fn text(outlook: Outlook, has_harvests: Bool) -> Text {
     rows.push([
       "{day.date}",
       day.temperature.map(reading => degrees(reading.celsius)) else "-",
-      if day.temperature?.source == :forecast { "forecast" } else { "" },
+      if day.temperature?.source is some(source) and source is not :measured {
+        source.name
+      } else {
+        ""
+      },
       day.fish.with_commas(),
       day.harvested().with_commas(),
       day.deaths.with_commas(),

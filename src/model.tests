@@ -39,9 +39,9 @@ data Setup {
 }
 
 // Returns the percentages of growth and of feed. growth.csv has just the corners of this surface.
-fn Setup.rates(self, kilograms: F64, celsius: Int) -> (F64, F64) {
+fn Setup.rates(self, kilograms: F64, celsius: F64) -> (F64, F64) {
   if @weights is none { return (0.0, 1.0) }
-  (weight, warmth) = (kilograms.clamp(1.5, 3.5), F64(celsius.clamp(0, 10)))
+  (weight, warmth) = (kilograms.clamp(1.5, 3.5), celsius.clamp(0.0, 10.0))
   (1.0 + warmth * (4.0 - weight) / 2.0, 5.0 - weight + warmth * weight / 4.0)
 }
 
@@ -84,9 +84,28 @@ fn water_of(own: Rows, farm: Rows) -> (Int?, Int?) {
   if farm.measurement() is some(degrees) { (degrees, none) } else { (none, farm.prediction()) }
 }
 
+// The estimate for `plans[at]`, in thousandths, if that's in a run of at most seven days on which
+// the pen has no temperature, between two on which it has one.
+fn estimate_of(plans: [Plan], at: Int, pen: PenNumber) -> Int? {
+  known = plans.map(plan => {
+    (measured, forecast) = water_of(plan.water[pen], plan.farm_water)
+    measured else forecast
+  })
+
+  if known[at] is not none { return none }
+  first = try known[..at].find_last_where(each => each is not none)
+  last = at + try known[at..].find_where(each => each is not none)
+  if known[first + 1..last].size > 7 { return none }
+
+  (from, to) = (1000 * try known[first], 1000 * try known[last])
+  on_line = F64(from) + F64((to - from) * (at - first)) / F64(last - first)
+  colder = on_line.floor()
+  (if on_line - colder <= 0.5 { colder } else { colder + 1.0 }).to_int()
+}
+
 type Entry =
   | dosed(date: Int, medicine: Medicine, withdrawal: Int)
-  | swam(date: Int, measured: Int?, forecast: Int?)
+  | swam(date: Int, measured: Int?, forecast: Int?, estimate: Int?)
 
 // A batch that a planned harvest took is gone, but its diary goes on.
 data Batch { group: Group, diary: List<Entry>, is_gone: Bool = false }
@@ -122,21 +141,30 @@ data Record {
 
 data Yield { date: Int, fish: Int, kilograms: F64 }
 
-// The most that the batch owes for any dose that it hasn't yet waited out.
+// The most that the batch owes for any dose that it hasn't yet waited out, in thousandths.
 fn Batch.owed(self, trusts_forecasts: Bool = true) -> Int? {
   var debts = List<Int>()
   for at, entry in @diary {
-    :dosed(dose_date, medicine, withdrawal) = entry else continue
+    :dosed(dose_date, medicine, degree_days) = entry else continue
+    withdrawal = 1000 * degree_days
     var sum = 0, is_over = false
     for later in @diary[at + 1..] {
       // The count runs from a medicine's last dose, unless that would shorten the wait.
-      if later is :dosed(_, again, period) and again == medicine and period >= withdrawal - sum {
+      if later is :dosed(_, again, period)
+          and again == medicine
+          and 1000 * period >= withdrawal - sum {
         is_over = true
       }
 
-      :swam(date, measured, forecast) = later else continue
+      :swam(date, measured, forecast, estimate) = later else continue
       celsius = if trusts_forecasts { measured else forecast } else { measured }
-      if date > dose_date and celsius is some(degrees) { sum += degrees }
+      if date > dose_date and celsius is some(degrees) { sum += 1000 * degrees }
+
+      // An estimate never counts toward clearance, but a frost counts against it.
+      if date > dose_date and trusts_forecasts and estimate is some(frost) and frost < 0 {
+        sum += frost
+      }
+
       if sum >= withdrawal { is_over = true }
     }
 
@@ -188,13 +216,13 @@ fn ModelPen.expect_deaths(edit self, rate: DeathRate) -> Int {
   dead
 }
 
-fn ModelPen.feed(self, setup: Setup, celsius: Int) -> F64 {
+fn ModelPen.feed(self, setup: Setup, celsius: F64) -> F64 {
   @shares
     .filter(share => share.fish > 0.0)
     .sum(share => share.kilograms * setup.rates(share.kilograms / share.fish, celsius).1 / 100.0)
 }
 
-fn ModelPen.grow(edit self, setup: Setup, celsius: Int) {
+fn ModelPen.grow(edit self, setup: Setup, celsius: F64) {
   for edit share in @shares {
     if share.fish == 0.0 { continue }
     share.kilograms *= 1.0 + setup.rates(share.kilograms / share.fish, celsius).0 / 100.0
@@ -222,6 +250,7 @@ data Expected {
   kilograms: F64,
   harvested: Int = 0,
   deaths: Int = 0,
+  celsius: F64? = none,
   feed: F64? = none,
   ends_cycle: Bool = false,
 }
@@ -244,14 +273,15 @@ fn Model.new(setup: Setup) -> Model {
   var files = Files { pens: "", stock: "", growth: "" }
   for pen, rate in setup.mortality { files.pens.add("P{pen + 1},{rate.percent}\n") }
   for (grams, celsius) in [(1500, 0), (1500, 10), (3500, 0), (3500, 10)] {
-    (growth, feed) = setup.rates(F64(grams) / 1000.0, celsius)
+    (growth, feed) = setup.rates(F64(grams) / 1000.0, F64(celsius))
     files.growth.add("{grams},{celsius},{growth},{feed}\n")
   }
 
   Model { setup, files }
 }
 
-fn Model.play(edit self, date: Int, plan: Plan, later: [Plan]) {
+fn Model.play(edit self, date: Int, plans: [Plan]) {
+  plan = plans[date - 1]
   if plan.stocked is some((pen, group)) { @stock(date, pen, group) }
   if plan.dose is some(dose) { @courses.push(Course { dose, start: date }) }
 
@@ -299,16 +329,20 @@ fn Model.play(edit self, date: Int, plan: Plan, later: [Plan]) {
   for pen, rows in plan.water {
     @write_temperatures(date, "P{pen + 1}", rows)
     (measured, forecast) = water_of(rows, plan.farm_water)
-    @pens[pen].note(:swam(date, measured, forecast))
+    estimate = estimate_of(plans, date - 1, pen)
+    @pens[pen].note(:swam(date, measured, forecast, estimate))
 
-    is_recorded = ([plan] + later).any(each => each.died is some((named, _)) and named == pen)
-    @end_day(date, pen, measured else forecast, if is_recorded { recorded_dead[pen] } else { none })
+    is_recorded = plans[date - 1..].any(each => each.died is some((named, _)) and named == pen)
+    celsius = (measured else forecast).map(degrees => F64(degrees))
+      else estimate.map(thousandths => F64(thousandths) / 1000.0)
+    @end_day(date, pen, celsius, if is_recorded { recorded_dead[pen] } else { none })
   }
 }
 
-fn Model.end_day(edit self, date: Int, number: PenNumber, celsius: Int?, recorded_dead: Int?) {
+fn Model.end_day(edit self, date: Int, number: PenNumber, celsius: F64?, recorded_dead: Int?) {
   edit pen = @pens[number]
   edit expected = @expected[date - 1][number]
+  expected.celsius = celsius
   expected.feed = celsius.map(degrees => pen.feed(@setup, degrees))
   expected.deaths = recorded_dead else pen.expect_deaths(@setup.mortality[number])
   _ = pen.lose(expected.deaths)
@@ -510,6 +544,18 @@ test "so does a farm whose fish were harvested on a forecast" (
   compare(setup, [dosed, warm, warm, quiet_day()] + plans)
 }
 
+// Few have gaps of about a week, so these have no temperatures between their first and last plans.
+test "so does a farm with one long gap in its temperatures" (
+  setup: Setup,
+  before: Water,
+  after: Water,
+  plans: Plans,
+) {
+  unread = plans.map(plan => Plan { ..plan, water: [:missing; pen_count], farm_water: :blank })
+  first = Plan { ..quiet_day(), farm_water: :measured(before) }
+  compare(setup, [first] + unread + [Plan { ..quiet_day(), farm_water: :forecast(after) }])
+}
+
 // Few have a pen that's harvested out again and again, so these keep all their records to one pen.
 test "so does a pen that goes through several cycles" (setup: Setup, plans: Plans) {
   compare(setup, plans.map(plan => plan.kept_to(setup.first_pen)))
@@ -533,9 +579,9 @@ fn compare(setup: Setup, plans: [Plan]) {
   last = Plan { ..quiet_day(), stocked: (1, :b) }
   all_plans = [first] + plans + [last]
   var model = Model.new(setup)
-  for at, plan in all_plans { model.play(at + 1, plan, later: all_plans[at + 1..]) }
+  for date in 1..=all_plans.size { model.play(date, all_plans) }
   model.write_treatments()
-  model.play(all_plans.size + 1, quiet_day(), later: [])
+  model.play(all_plans.size + 1, all_plans + [quiet_day()])
   model.write_harvests()
   projected = project(model.files.farm())
 
@@ -549,6 +595,7 @@ fn compare(setup: Setup, plans: [Plan]) {
       expect actual.harvested() == expected.harvested
       expect actual.deaths == expected.deaths
       expect (actual.kilograms - expected.kilograms).abs() < tolerance
+      expect actual.temperature.map(reading => F64(reading.celsius)) == expected.celsius
       expect (actual.feed_kilograms is none) == (expected.feed is none)
       expect ((actual.feed_kilograms else 0.0) - (expected.feed else 0.0)).abs() < tolerance
       expect (actual.status is :clear)
@@ -591,7 +638,7 @@ fn compare_outcome(actual: Outcome, expected: Record, tolerance: F64) {
 
 fn owed_by_group(holds: [Hold]) -> List<Int?> {
   Group.all.map(group => {
-    holds.first_where(hold => hold.group == group.name).map(hold => hold.owed.to_int(:floor))
+    holds.first_where(hold => hold.group == group.name).map(hold => hold.owed.units)
   })
 }
 

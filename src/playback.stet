@@ -275,7 +275,7 @@ fn Run.catch_up(edit self, id: PenId, today: Date) {
 
     if date == today { break }
     @give_doses(id, date)
-    @pens[id].count_degrees(@temperatures.on(date, id)?.celsius)
+    @pens[id].count_degrees(@temperatures.on(date, id)?.degree_days())
   }
 }
 
@@ -373,7 +373,7 @@ fn Run.finish_pen(edit self, id: PenId, date: Date, events: Events, planned: Har
     @pens[id].grow(grams => grams * (1.0 + growth.rates_for(grams, degrees).growth / 100.0))
   }
 
-  @pens[id].count_degrees(celsius)
+  @pens[id].count_degrees(temperature?.degree_days())
   Day {
     date,
     fish,

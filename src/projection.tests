@@ -9,17 +9,17 @@ fn problem_with(files: Files) -> Text {
   "no problem"
 }
 
-test "fish grow and eat only on days with a temperature" {
+test "fish grow and eat only on days with a temperature or an estimate" {
   days = days_of(
     Files {
       growth: "1000,10,50,25",
-      temperatures: steady("P1", 1, 1, 10) + steady("P1", 3, 3, 10),
+      temperatures: steady("P1", 2, 2, 10) + steady("P1", 4, 4, 10),
     },
     0,
   )
-  expect days.map(each => each.kilograms) == [1000.0, 1500.0, 1500.0, 2250.0]
-  expect days.map(each => each.feed_kilograms) == [250.0, none, 375.0, none]
-  expect days.map(each => each.is_beyond_table) == [false, false, true, false]
+  expect days.map(each => each.kilograms) == [1000.0, 1000.0, 1500.0, 2250.0, 3375.0]
+  expect days.map(each => each.feed_kilograms) == [none, 250.0, 375.0, 562.5, none]
+  expect days.map(each => each.is_beyond_table) == [false, false, true, true, false]
 }
 
 test "each group in a mixed pen grows and eats by its own weight" {
@@ -112,6 +112,28 @@ test "a gap in the temperatures delays clearance by its length" {
   }
 
   expect statuses(files, 0) == "A20 A20 A10 A10 A10 clear"
+}
+
+test "an estimate never counts toward clearance, even before the starting count" {
+  files = Files {
+    stock: "{day(each(1, 5))},P1,A,10,1000",
+    treatments: "P1,Slice,2027-01-01,2027-01-01,25",
+    temperatures: steady("*", 2, 2, 10) + steady("*", 5, 5, 10),
+  }
+
+  expect days_of(files, 0)[2].temperature == Reading { celsius: 10, source: :estimate }
+  expect statuses(files, 0).ends_with(" A15 A5")
+}
+
+test "an estimated frost subtracts, but not from the measured days" {
+  files = Files {
+    treatments: "P1,Slice,2027-01-01,2027-01-01,10",
+    temperatures: steady("*", 1, 1, -4) + steady("*", 5, 5, 4) + steady("*", 6, 6, 6),
+  }
+
+  expect statuses(files, 0) == "A10 A10 A12 A12 A12 A8 A2"
+  warmed = Files { ..files, temperatures: files.temperatures + steady("*", 7, 7, 2, "forecast") }
+  expect wording.status(days_of(warmed, 0)[7]) == "clear"
 }
 
 test "one fish from a mixed pen blocks its new pen, at that pen's temperature" {

@@ -74,9 +74,10 @@ pub spec fn Replay.courses(self, id: PenId) -> [Course] {
   if id < @farm.courses.size { @farm.courses[id] } else { [] }
 }
 
-// A day with no temperature counts for nothing.
+// A day with no temperature adds nothing, though an estimated frost subtracts.
 pub spec fn Replay.warmth(self, id: PenId, date: Date) -> Int {
-  if @temperatures.on(date, id) is some(reading) { reading.celsius.units } else { 0 }
+  reading = @temperatures.on(date, id) else return 0
+  if reading.source is :estimate { min(reading.celsius.units, 0) } else { reading.celsius.units }
 }
 
 pub spec fn stocked(pen: PlainPen, id: PenId, rows: [Stocking]) -> PlainPen {

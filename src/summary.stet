@@ -64,12 +64,17 @@ fn notes_on(outlook: Outlook) -> List<Text> {
 
   early_gaps = dates_where(
     days,
-    day => outlook.is_between_dose_and_count(day.date) and day.temperature is none,
+    day => outlook.is_between_dose_and_count(day.date) and day.temperature?.degree_days() is none,
   )
   if early_gaps is some(dates) {
     notes.push(
       "{pen} has no temperature {dates}, between a dose and its starting count, so no degree-days are counted then."
     )
+  }
+
+  estimated = dates_where(days, day => day.fish > 0 and day.temperature?.source == :estimate)
+  if estimated is some(dates) {
+    notes.push("{pen} has no temperature {dates}, so an estimate is used.")
   }
 
   // The last day comes after all the records, so it's no gap in them.

@@ -64,13 +64,14 @@ test "each cycle that has fish has a row, and one note has the days that don't s
 test "the notes give each stretch of days" {
   files = Files {
     treatments: "P1,Slice,2027-01-03,2027-01-03,10",
-    temperatures: steady("*", 2, 4, 10) + steady("*", 7, 7, 11),
+    temperatures: steady("*", 2, 4, 10) + steady("*", 7, 7, 11) + steady("*", 16, 16, 10),
   }
 
   expect notes_on(first_pen(files)) == [
     "P1 is clear from 2027-01-01 to 2027-01-02, but doesn't stay so.",
-    "P1 has no temperature on 2027-01-01, from 2027-01-05 to 2027-01-06, so no degree-days, growth or feed are counted then.",
-    "P1 is outside growth.csv on 2027-01-07, so the table's nearest edge is used.",
+    "P1 has no temperature from 2027-01-05 to 2027-01-06, so an estimate is used.",
+    "P1 has no temperature on 2027-01-01, from 2027-01-08 to 2027-01-15, so no degree-days, growth or feed are counted then.",
+    "P1 is outside growth.csv from 2027-01-05 to 2027-01-07, so the table's nearest edge is used.",
   ]
 }
 
@@ -82,6 +83,18 @@ test "the notes give the days with no temperature between a dose and the startin
 
   expect notes_on(first_pen(files)) == [
     "P1 has no temperature from 2026-12-04 to 2026-12-31, between a dose and its starting count, so no degree-days are counted then.",
+  ]
+}
+
+test "an estimate before the starting count is noted as adding nothing, unless it's a frost" {
+  files = Files {
+    treatments: "P1,Slice,2026-12-28,2026-12-28,20",
+    temperatures: steady("*", -3, -3, -2) + steady("*", 1, 1, 2),
+    growth: "1000,2,0,1",
+  }
+
+  expect notes_on(first_pen(files))[1..] == [
+    "P1 has no temperature from 2026-12-30 to 2026-12-31, between a dose and its starting count, so no degree-days are counted then.",
   ]
 }
 

@@ -1,21 +1,36 @@
-// Each pen's daily water temperature. A missing day is never filled in from its neighbors.
+// Each pen's daily water temperature. A day in a short gap gets an estimate from its neighbors.
 import csv
 import time { Date }
+import ./gap { Edge }
 import ./roster { Name, PenId, Roster, every_pen }
 import ./sheet { Place, Sheet }
 import ./timeline { Dated, has_date }
 import ./withdrawal { Celsius }
 
-pub type Source = measured | forecast
+pub type Source = measured | forecast | estimate
 
 pub data Reading { celsius: Celsius, source: Source }
 
-data Row { date: Date, pen: Name, temp_c: Celsius?, source: Source }
+// What the day adds to a withdrawal's degree-days. A day with no temperature never counts toward
+// clearance, so its estimate counts only if it's a frost, which delays that.
+pub fn Reading.degree_days(self) -> Celsius? {
+  if @source is :estimate and @celsius >= 0 { none } else { @celsius }
+}
+
+// A row can't give an estimate.
+type RowSource = measured | forecast
+
+table RowSource.source(self) -> Source {
+  :measured => :measured
+  :forecast => :forecast
+}
+
+data Row { date: Date, pen: Name, temp_c: Celsius?, source: RowSource }
 
 Row is csv.Csv
 
 // `pen` is none for a temperature that's given for every pen.
-data Slot { date: Date, pen: PenId?, source: Source }
+data Slot { date: Date, pen: PenId?, source: RowSource }
 data Entry { celsius: Celsius, place: Place }
 
 spec fn Row.gives(self, slot: Slot, celsius: Celsius, roster: Roster) -> Bool {
@@ -23,10 +38,10 @@ spec fn Row.gives(self, slot: Slot, celsius: Celsius, roster: Roster) -> Bool {
   is_for_pen and @date == slot.date and @source == slot.source and @temp_c == celsius
 }
 
-pub type Temperatures { by_slot: Map<Slot, Entry>, counts_forecasts: Bool = true }
+pub type Temperatures { by_slot: Map<Slot, Entry>, is_measured_only: Bool = false }
 
 pub fn Temperatures.read(text: Str, roster: Roster) -> Temperatures {
-  claim if succeeds { result.counts_forecasts }
+  claim if succeeds { not result.is_measured_only }
 
   // Each temperature comes from a row for its own date, pen and source.
   claim if succeeds {
@@ -63,29 +78,36 @@ pub fn Temperatures.on(self, date: Date, pen: PenId) -> Reading? {
     reading.celsius <= forecast.celsius
   }
 
+  // An estimate never replaces a measurement or a forecast.
   claim result
-    == if @counts_forecasts or @chosen(date, pen)?.source == :measured {
-      @chosen(date, pen)
+    == if @chosen(date, pen) is some(reading) {
+      if @is_measured_only and reading.source is not :measured { none } else { reading }
     } else {
-      none
+      if @is_measured_only { none } else { @estimate(date, pen) }
     }
 
-  reading = try @chosen(date, pen)
-  if @counts_forecasts or reading.source is :measured { reading } else { none }
+  reading = @chosen(date, pen)
+  if @is_measured_only {
+    return if reading?.source == :measured { reading } else { none }
+  }
+
+  reading else @estimate(date, pen)
 }
 
 // A pen's own measurement comes first. Then comes its own forecast, unless the whole farm was
 // measured as cold or colder, and then the farm's measurement, and the farm's forecast.
 fn Temperatures.chosen(self, date: Date, pen: PenId) -> Reading? {
-  claim (result is none) == every source: Source {
+  claim (result is none) == every source: RowSource {
     not @by_slot.has(Slot { date, pen, source })
       and not @by_slot.has(Slot { date, pen: none, source })
   }
 
   claim if result is some(reading) {
-    spec own = Slot { date, pen, source: reading.source }
-    spec farm_wide = Slot { date, pen: none, source: reading.source }
-    @by_slot.get(if @by_slot.has(own) { own } else { farm_wide })?.celsius == reading.celsius
+    spec source: RowSource = if reading.source is :measured { :measured } else { :forecast }
+    spec own = Slot { date, pen, source }
+    spec farm_wide = Slot { date, pen: none, source }
+    reading.source is not :estimate
+      and @by_slot.get(if @by_slot.has(own) { own } else { farm_wide })?.celsius == reading.celsius
   }
 
   spec own_forecast = @by_slot.get(Slot { date, pen, source: :forecast })
@@ -104,9 +126,27 @@ fn Temperatures.chosen(self, date: Date, pen: PenId) -> Reading? {
   farm_measured else @from(:forecast, date, none)
 }
 
-fn Temperatures.from(self, source: Source, date: Date, pen: PenId?) -> Reading? {
+fn Temperatures.from(self, source: RowSource, date: Date, pen: PenId?) -> Reading? {
   entry = try @by_slot.get(Slot { date, pen, source })
-  Reading { celsius: entry.celsius, source }
+  Reading { celsius: entry.celsius, source: source.source() }
+}
+
+// The estimate for a day that has no temperature, if it's in a short gap.
+fn Temperatures.estimate(self, date: Date, pen: PenId) -> Reading? {
+  before = try @edge(date, pen, -1)
+  after = try @edge(date, pen, 1)
+  Reading { celsius: try gap.estimate(before, after), source: :estimate }
+}
+
+type Direction = Int where it == -1 or it == 1
+
+fn Temperatures.edge(self, date: Date, pen: PenId, direction: Direction) -> Edge? {
+  for days_away in 1..=gap.max_days {
+    reading = @chosen(try date.plus_days(direction * days_away), pen) else continue
+    return Edge { days_away, celsius: reading.celsius }
+  }
+
+  none
 }
 
 pub spec fn Temperatures.has_row_on(self, date: Date) -> Bool {
@@ -129,8 +169,8 @@ pub fn Temperatures.last_date(self) -> Date? {
   @by_slot.map((slot, _) => slot.date).max()
 }
 
-// A day that uses a forecast then has no temperature. The forecast's row has to stay, or a pen
-// would fall back on the farm's warmer measurement.
+// A day that uses a forecast or an estimate then has no temperature. A forecast's row has to stay,
+// or a pen would fall back on the farm's warmer measurement.
 pub fn Temperatures.without_forecasts(self) -> Temperatures {
   // Every measured day is kept, and no other is.
   claim every date: Date {
@@ -140,5 +180,5 @@ pub fn Temperatures.without_forecasts(self) -> Temperatures {
     }
   }
 
-  Temperatures { ..self, counts_forecasts: false }
+  Temperatures { ..self, is_measured_only: true }
 }

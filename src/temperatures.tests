@@ -46,6 +46,38 @@ test "an empty cell, a missing day and another pen's day have no temperature" {
   expect all.on(day(each(1, 2, 3)), 0) is none
 }
 
+test "a gap's ends are the pen's own temperatures, chosen in the usual order" {
+  all = temperatures_of("""
+    2027-01-01,*,8,measured
+    2027-01-01,P1,6,forecast
+    2027-01-02,P2,1,measured
+    2027-01-04,*,9,forecast
+    """)
+  expect all.on(day(2), 0) == Reading { celsius: 7, source: :estimate }
+  expect all.on(day(2), 1) == Reading { celsius: 1, source: :measured }
+  expect all.on(day(3), 1) == Reading { celsius: 5, source: :estimate }
+  expect all.on(day(each(0, 5)), each(0, 1)) is none
+  expect all.without_forecasts().on(day(3), each(0, 1)) is none
+}
+
+test "a gap is filled just when it's at most seven days long" {
+  length = each(1..=16)
+  all = temperatures_of("{day(0)},*,8,measured\n{day(length + 1)},*,8,measured")
+  filled = day(-9).through(day(30)).filter(date => all.on(date, 0)?.source == :estimate)
+  expect filled == if length <= 7 { day(1).through(day(length)) } else { [] }
+}
+
+test "there's no gap beyond the ends of the calendar" {
+  all = temperatures_of("0000-01-02,*,8,measured\n9999-12-30,*,8,measured")
+  expect all.on(Date { year: 0, month: 1, day: 1 }, 0) is none
+  expect all.on(Date { year: 9999, month: 12, day: 31 }, 0) is none
+}
+
+test "a row can't give an estimate" {
+  expect problem_with("2027-01-01,P1,{each("8", "")},estimate")
+    == "temperatures.csv, line 2: source must be one of the allowed values (measured, forecast)"
+}
+
 test "a temperature that can't be right is refused" {
   expect problem_with("2027-01-01,P1,{each(48, -99)},measured")
     == "temperatures.csv, line 2: temp_c must be -5 to 35"

@@ -10,9 +10,9 @@ Pen P2
 Date        Water C             Fish  Harvested  Deaths  Mean g  Biomass kg  Feed kg  Harvest
 2027-01-01        4            2,000        500      10   4,000     8,000.0     60.0  clear
 2027-01-02        4            1,590          0       0   3,850     6,121.6     61.2  BLOCKED by A (Slice, 20 degree-days to go)
-2027-01-03        -            1,590      1,000       0   3,889     6,182.8        -  BLOCKED by A (Slice, 16 degree-days to go)
-2027-01-04     4.25  forecast    590          0       0   3,889     2,294.3     23.9  BLOCKED by A (Slice, 16 degree-days to go)
-2027-01-05        -              590          0       0   3,929     2,318.2        -  BLOCKED by A (Slice, 11.75 degree-days to go)
+2027-01-03    4.125  estimate  1,590      1,000       0   3,889     6,182.8     23.4  BLOCKED by A (Slice, 16 degree-days to go)
+2027-01-04     4.25  forecast    590          0       0   3,928     2,317.7     24.1  BLOCKED by A (Slice, 16 degree-days to go)
+2027-01-05        -              590          0       0   3,969     2,341.8        -  BLOCKED by A (Slice, 11.75 degree-days to go)
 
 Pen  Earliest harvest       Fish  Biomass kg  Held up by
 P1   2027-01-04 (forecast)   900       955.1  A (Slice, last dose 2027-01-01)
@@ -22,7 +22,7 @@ P3   none: empty
 Notes
 - P2 is still blocked on 2027-01-05. To get a date, add its later temperatures.
 - P2 is clear on 2027-01-01, but doesn't stay so.
-- P2 has no temperature on 2027-01-03, so no degree-days, growth or feed are counted then.
+- P2 has no temperature on 2027-01-03, so an estimate is used.
 
 Harvests
 Pen    Booked      Date         Fish  Biomass kg   Mean g  Status             Held up by
