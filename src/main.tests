@@ -1,6 +1,6 @@
 // These tests run the real main on a simulated machine.
 import server/scenarios { CommandResult, run_command, start_command, write_file }
-import ./helpers { Files, steady }
+import ./helpers { Files, day, steady }
 import ./sheet { Sheet }
 
 fn with_farm(files: Files, scene: fn()) {
@@ -616,6 +616,108 @@ test "a pen that a transfer empties has no earliest harvest, even after a harves
         2027-01-05,P2,10,measured,600,0,4000.0,2400.0,24.0,no,clear,2027-01-05,no,0
         2027-01-06,P2,,,600,0,4000.0,2400.0,,no,clear,2027-01-05,no,0
         """.lines()
+  })
+}
+
+// The fish grow by a tenth of a percent a day for each degree.
+fn gappy_farm(temperatures: Text) -> Files {
+  growth = "1000,2,0.2,0.4\n1000,12,1.2,1.4\n6000,2,0.2,0.4\n6000,12,1.2,1.4"
+  Files { pens: "P1,0", stock: grown_fish, temperatures, growth }
+}
+
+test "the CSV shows a weekend's estimates, and the fish grow and eat by them" with scenarios {
+  files = gappy_farm(steady("*", 1, 1, 10) + steady("*", 4, 4, 7))
+  with_farm(files, () => {
+    expect run_command("project farm --csv").stdout.lines()[1..]
+      == """
+        2027-01-01,P1,10,measured,1000,0,4000.0,4000.0,48.0,no,clear,2027-01-01,no,0
+        2027-01-02,P1,9,estimate,1000,0,4040.0,4040.0,44.4,no,clear,2027-01-01,no,0
+        2027-01-03,P1,8,estimate,1000,0,4076.4,4076.4,40.8,no,clear,2027-01-01,no,0
+        2027-01-04,P1,7,measured,1000,0,4109.0,4109.0,37.0,no,clear,2027-01-01,no,0
+        2027-01-05,P1,,,1000,0,4137.7,4137.7,,no,clear,2027-01-01,no,0
+        """.lines()
+  })
+}
+
+const gappy_farm_report: [u8] = embed "../test/gappy_farm.txt"
+
+test "the report marks estimates, and notes them apart from a longer gap" with scenarios {
+  with_farm(
+    gappy_farm(steady("*", 1, 1, 10) + steady("*", 3, 3, 8) + steady("*", 12, 12, 8)),
+    () => {
+      expect run_command("project farm").stdout.bytes == gappy_farm_report
+    },
+  )
+}
+
+test "the fish grow through a gap of seven days, but not one of eight" with scenarios {
+  (last, kilograms) = each((9, "4,374.7"), (10, "4,080.4"))
+  date = day(last + 1)
+  with_farm(gappy_farm(steady("*", 1, 1, 10) + steady("*", last, last, 10)), () => {
+    expect run_command("check farm P1 {date}")
+      == CommandResult { stdout: "Pen P1 on {date}: clear, with 1,000 fish, {kilograms} kg.\n" }
+  })
+}
+
+test "each pen has its own gaps, which a forecast can end" with scenarios {
+  files = Files {
+    ..gappy_farm("2027-01-01,*,8,measured\n2027-01-02,P1,9.001,measured\n2027-01-04,*,9,forecast"),
+    pens: "P1,0\nP2,0",
+    stock: "{grown_fish}\n2027-01-01,P2,B,500,2000",
+  }
+
+  with_farm(files, () => {
+    expect run_command("project farm --csv").stdout.lines()[1..]
+      == """
+        2027-01-01,P1,8,measured,1000,0,4000.0,4000.0,40.0,no,clear,2027-01-01,no,0
+        2027-01-02,P1,9.001,measured,1000,0,4032.0,4032.0,44.4,no,clear,2027-01-01,no,0
+        2027-01-03,P1,9,estimate,1000,0,4068.3,4068.3,44.8,no,clear,2027-01-01,no,0
+        2027-01-04,P1,9,forecast,1000,0,4104.9,4104.9,45.2,no,clear,2027-01-01,no,0
+        2027-01-05,P1,,,1000,0,4141.9,4141.9,,no,clear,2027-01-01,no,0
+        2027-01-01,P2,8,measured,500,0,2000.0,1000.0,10.0,no,clear,2027-01-01,no,0
+        2027-01-02,P2,8.333,estimate,500,0,2016.0,1008.0,10.4,no,clear,2027-01-01,no,0
+        2027-01-03,P2,8.667,estimate,500,0,2032.8,1016.4,10.8,no,clear,2027-01-01,no,0
+        2027-01-04,P2,9,forecast,500,0,2050.4,1025.2,11.3,no,clear,2027-01-01,no,0
+        2027-01-05,P2,,,500,0,2068.9,1034.4,,no,clear,2027-01-01,no,0
+        """.lines()
+  })
+}
+
+test "a gap may begin before the pen has fish, and with an empty cell" with scenarios {
+  files = Files {
+    ..gappy_farm("2027-01-01,*,0.5,measured\n2027-01-02,*,,measured\n2027-01-03,*,2.5,measured"),
+    stock: "2027-01-02,P1,A,1000,4000",
+  }
+
+  with_farm(files, () => {
+    expect run_command("project farm --csv").stdout.lines()[1..]
+      == """
+        2027-01-02,P1,1.5,estimate,1000,0,4000.0,4000.0,16.0,yes,clear,2027-01-02,no,0
+        2027-01-03,P1,2.5,measured,1000,0,4008.0,4008.0,18.0,no,clear,2027-01-02,no,0
+        2027-01-04,P1,,,1000,0,4018.0,4018.0,,no,clear,2027-01-02,no,0
+        """.lines()
+  })
+}
+
+test "a harvest's weight can be reached on estimates, but not its clearance" with scenarios {
+  files = Files {
+    ..gappy_farm(steady("*", 1, 1, 10) + steady("*", 6, 6, 10)),
+    harvests: "2027-01-02,P1,400,planned,4100",
+  }
+
+  with_farm(files, () => {
+    expect run_command("harvests farm")
+      == listed(1, "P1,2027-01-02,2027-01-04,400,1648.5,4121.2,clear,weight")
+
+    treated = Files { treatments: "P1,X,2027-01-01,2027-01-01,20" }
+    write_file("farm/treatments.csv", treated.text(:treatments))
+    expect run_command("harvests farm")
+      == listed(1, `P1,2027-01-02,,,,,waiting,"A (X, 10 degree-days to go)"`)
+    expect run_command("check farm P1 2027-01-06") == CommandResult {
+      exit_code: 1,
+      stdout: "Pen P1 on 2027-01-06: BLOCKED by A (X, 20 degree-days to go).\n"
+        + "The records give it no harvest date yet.\n",
+    }
   })
 }
 
