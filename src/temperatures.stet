@@ -38,7 +38,16 @@ spec fn Row.gives(self, slot: Slot, celsius: Celsius, roster: Roster) -> Bool {
   is_for_pen and @date == slot.date and @source == slot.source and @temp_c == celsius
 }
 
-pub type Temperatures { by_slot: Map<Slot, Entry>, is_measured_only: Bool = false }
+pub type Temperatures {
+  by_slot: Map<Slot, Entry>,
+  weeks: Set<Int>,  // Each row's week and the next. No other has a temperature or a short gap.
+  is_measured_only: Bool = false,
+}
+  claim every slot, _ in @by_slot {
+    @weeks.has(week_of(slot.date)) and @weeks.has(week_of(slot.date) + 1)
+  }
+
+fn week_of(date: Date) -> Int { date.day_number().floor_div(gap.max_days) }
 
 pub fn Temperatures.read(text: Str, roster: Roster) -> Temperatures {
   claim if succeeds { not result.is_measured_only }
@@ -67,7 +76,8 @@ pub fn Temperatures.read(text: Str, roster: Roster) -> Temperatures {
     by_slot[slot] = Entry { celsius, place }
   }
 
-  Temperatures { by_slot }
+  weeks = by_slot.map((slot, _) => week_of(slot.date))
+  Temperatures { by_slot, weeks: Set.of(weeks + weeks.map(week => week + 1)) }
 }
 
 pub fn Temperatures.on(self, date: Date, pen: PenId) -> Reading? {
@@ -86,6 +96,8 @@ pub fn Temperatures.on(self, date: Date, pen: PenId) -> Reading? {
       if @is_measured_only { none } else { @estimate(date, pen) }
     }
 
+  // This saves searching from every day of a long gap.
+  if not @weeks.has(week_of(date)) { return none }
   reading = @chosen(date, pen)
   if @is_measured_only {
     return if reading?.source == :measured { reading } else { none }
