@@ -1,8 +1,8 @@
 #!/bin/sh
 # Runs a farm of $PENS pens for three years, with a transfer and a dose every day, so that the groups
-# spread through the pens. Nobody dies, so every day must have all of the fish. Then it runs the farm
-# again with a done and a planned harvest every day, and only those may be missing. Last, it
-# stocks and harvests out every pen on every day.
+# spread through the pens. Nobody dies, so every day must have all of the fish. It runs the farm
+# again with no weekend temperatures, and then with a done and a planned harvest every day, when
+# only those fish may be missing. Last, it stocks and harvests out every pen on every day.
 set -eu
 
 pens=${PENS:-16}
@@ -51,6 +51,24 @@ awk -F, -v pens="$pens" 'NR > 1 { fish[$1] += $5 } END {
 
   if (days != 1096) { print "there are " days " days"; exit 1 }
 }' days.csv
+
+# Sets the temperature of every Saturday and Sunday. The first day is a Wednesday.
+set_weekends() {
+  awk -F, -v OFS=, -v pens="$pens" -v celsius="$1" '{
+    weekday = int((NR - 2) / pens) % 7
+    if (weekday == 3 || weekday == 4) $3 = celsius
+    print
+  }' farm/temperatures.csv > weekends/temperatures.csv
+}
+
+# Unread weekends all get estimates, but hold up each harvest just as weekends at 0 °C do.
+cp -r farm weekends
+set_weekends ''
+"$PROGRAM" project weekends --csv > unread.csv
+[ "$(grep -c ',estimate,' unread.csv)" = $((pens * 312)) ]
+set_weekends 0
+"$PROGRAM" project weekends --csv > at_zero.csv
+[ "$(cut -d, -f11- unread.csv | cksum)" = "$(cut -d, -f11- at_zero.csv | cksum)" ]
 
 awk -F, 'NR == 1 { print "date,pen,count,kind,min_weight_g"; next } {
   print $1 "," $2 ",3,done,"
