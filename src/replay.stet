@@ -80,6 +80,11 @@ pub spec fn Replay.warmth(self, id: PenId, date: Date) -> Int {
   if reading.source is :estimate { min(reading.celsius.units, 0) } else { reading.celsius.units }
 }
 
+// Whatever is estimated for a day with no temperature, it brings no fish any closer to clearing.
+pub proof fn Replay.missing_day_never_clears(self, id: PenId, date: Date) {
+  claim if not @temperatures.is_given(date, id) { @warmth(id, date) <= 0 }
+}
+
 pub spec fn stocked(pen: PlainPen, id: PenId, rows: [Stocking]) -> PlainPen {
   row = rows.last() else return pen
   earlier = stocked(pen, id, rows[..rows.size - 1])

@@ -1,6 +1,6 @@
 // Each pen's daily water temperature. A day in a short gap gets an estimate from its neighbors.
 import csv
-import time { Date }
+import time { Date, epoch_day }
 import ./gap { Edge }
 import ./roster { Name, PenId, Roster, every_pen }
 import ./sheet { Place, Sheet }
@@ -88,7 +88,9 @@ pub fn Temperatures.on(self, date: Date, pen: PenId) -> Reading? {
     reading.celsius <= forecast.celsius
   }
 
-  // An estimate never replaces a measurement or a forecast.
+  // An estimate never replaces a measurement or a forecast, and is all that a day without one gets.
+  claim if result is some(reading) { (reading.source is :estimate) == not @is_given(date, pen) }
+
   claim result
     == if @chosen(date, pen) is some(reading) {
       if @is_measured_only and reading.source is not :measured { none } else { reading }
@@ -106,13 +108,18 @@ pub fn Temperatures.on(self, date: Date, pen: PenId) -> Reading? {
   reading else @estimate(date, pen)
 }
 
+// Some row gives the pen a temperature on this date, either its own or `*`'s.
+pub spec fn Temperatures.is_given(self, date: Date, pen: PenId) -> Bool {
+  @by_slot.has(Slot { date, pen, source: :measured })
+    or @by_slot.has(Slot { date, pen, source: :forecast })
+    or @by_slot.has(Slot { date, pen: none, source: :measured })
+    or @by_slot.has(Slot { date, pen: none, source: :forecast })
+}
+
 // A pen's own measurement comes first. Then comes its own forecast, unless the whole farm was
 // measured as cold or colder, and then the farm's measurement, and the farm's forecast.
 fn Temperatures.chosen(self, date: Date, pen: PenId) -> Reading? {
-  claim (result is none) == every source: RowSource {
-    not @by_slot.has(Slot { date, pen, source })
-      and not @by_slot.has(Slot { date, pen: none, source })
-  }
+  claim (result is none) == not @is_given(date, pen)
 
   claim if result is some(reading) {
     spec source: RowSource = if reading.source is :measured { :measured } else { :forecast }
@@ -143,8 +150,40 @@ fn Temperatures.from(self, source: RowSource, date: Date, pen: PenId?) -> Readin
   Reading { celsius: entry.celsius, source: source.source() }
 }
 
+// The pen has a temperature on these two dates, and on none of the one to seven days between them.
+spec fn Temperatures.is_short_gap(self, early: Date, late: Date, pen: PenId) -> Bool {
+  1 <= epoch_day(late) - epoch_day(early) - 1 <= 7
+    and @is_given(early, pen)
+    and @is_given(late, pen)
+    and every date: Date { not (early < date < late and @is_given(date, pen)) }
+}
+
 // The estimate for a day that has no temperature, if it's in a short gap.
 fn Temperatures.estimate(self, date: Date, pen: PenId) -> Reading? {
+  // No day outside a short gap gets one.
+  claim if result is some(reading) and not @is_given(date, pen) {
+    reading.source is :estimate and any early: Date {
+      any late: Date { early < date < late and @is_short_gap(early, late, pen) }
+    }
+  }
+
+  // Every day in one does. It's on the line between the gap's ends, and never outside them.
+  claim every early: Date {
+    every late: Date {
+      if early < date < late and @is_short_gap(early, late, pen) {
+        result is some(reading)
+          and @chosen(early, pen) is some(from)
+          and @chosen(late, pen) is some(to)
+          and min(from.celsius, to.celsius) <= reading.celsius <= max(from.celsius, to.celsius)
+          and gap.is_on_line(
+            reading.celsius,
+            Edge { days_away: epoch_day(date) - epoch_day(early), celsius: from.celsius },
+            Edge { days_away: epoch_day(late) - epoch_day(date), celsius: to.celsius },
+          )
+      }
+    }
+  }
+
   before = try @edge(date, pen, -1)
   after = try @edge(date, pen, 1)
   Reading { celsius: try gap.estimate(before, after), source: :estimate }
@@ -152,8 +191,35 @@ fn Temperatures.estimate(self, date: Date, pen: PenId) -> Reading? {
 
 type Direction = Int where it == -1 or it == 1
 
+// How many days `other` is from `date`, counting in that direction.
+spec fn days_to(other: Date, date: Date, direction: Direction) -> Int {
+  if direction > 0 {
+    epoch_day(other) - epoch_day(date)
+  } else {
+    epoch_day(date) - epoch_day(other)
+  }
+}
+
+// The pen's nearest temperature on one side of `date`, if that's near enough to end a short gap.
 fn Temperatures.edge(self, date: Date, pen: PenId, direction: Direction) -> Edge? {
+  claim if result is some(edge) {
+    any other: Date {
+      days_to(other, date, direction) == edge.days_away
+        and @chosen(other, pen)?.celsius == edge.celsius
+    }
+  }
+
+  claim every other: Date {
+    if 1 <= days_to(other, date, direction) <= 7 and @is_given(other, pen) {
+      result is some(edge) and edge.days_away <= days_to(other, date, direction)
+    }
+  }
+
   for days_away in 1..=gap.max_days {
+    invariant every other: Date {
+      not (1 <= days_to(other, date, direction) < days_away and @is_given(other, pen))
+    }
+
     reading = @chosen(try date.plus_days(direction * days_away), pen) else continue
     return Edge { days_away, celsius: reading.celsius }
   }
