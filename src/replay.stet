@@ -230,7 +230,6 @@ pub proof fn Replay.keeps_past(
     if not @farm.starts_by(date) {
       yesterday = day_before(date)
       @keeps_past(today, planned, id, yesterday, @move_count(yesterday))
-      prove identical(later.harvests(id, yesterday), @harvests(id, yesterday))
     }
 
     prove later.at_dawn(id, date) == @at_dawn(id, date)
