@@ -85,8 +85,8 @@
 - An estimate above 0 °C adds no degree-days (rule 5). One below 0 °C subtracts like any frost,
   since that can only delay a harvest. Neither counts in deciding whether measurements alone clear
   a pen.
-- The note on days between a dose and a starting count includes those with an estimate, unless it's
-  a frost, since no degree-days are counted on them either.
+- The note on days between a dose and a starting count includes those with an estimate, since no
+  degree-days are counted on them either. It leaves out an estimated frost, which is counted.
 - On a day with neither a temperature nor an estimate, the fish don't grow and their feed is
   unknown. The report says so.
 - Beyond the growth table, its nearest edge is used. The report says so.

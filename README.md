@@ -13,8 +13,8 @@ also says when each planned harvest can really go ahead, and what it yields.
 In example/, some treated fish are moved from P1 into the colder P2, so the report's summary is:
 
     Pen  Earliest harvest         Fish  Biomass kg  Held up by
-    P1   2027-01-27 (forecast)  44,757   205,038.3  Spring-25 (Emamectin, last dose 2027-01-03)
-    P2   2027-02-01 (forecast)  59,655   245,509.0  Spring-25 (Emamectin, last dose 2027-01-03)
+    P1   2027-01-27 (forecast)  44,757   205,759.5  Spring-25 (Emamectin, last dose 2027-01-03)
+    P2   2027-02-01 (forecast)  59,655   246,425.8  Spring-25 (Emamectin, last dose 2027-01-03)
     P3   BLOCKED: no date yet                       Spring-26 (Florfenicol, 172.2 degree-days to go)
     P4   2027-01-01             52,000   249,600.0
 
@@ -57,6 +57,15 @@ A pen's temperature for a day, for degree-days, growth and feed alike, is the fi
 A day that uses the pen's own forecast is a forecast day, even if `*` was measured. It counts for
 nothing in deciding whether measurements alone clear the pen.
 
+A **short gap** is a run of one to seven days on which a pen has none of those, though it has one on
+the day before and the day after. Each of its days gets an estimate on the straight line between the
+two, to three decimals, with a half going to the colder. So 10 °C on Friday and 7 °C on Monday give
+9 and 8. The fish grow and eat by it, and the report and the CSV mark it `estimate`. On any other
+day with no temperature, they don't grow, and their feed is unknown.
+
+**An estimate never counts toward clearance.** It adds no degree-days, though one below 0 °C
+subtracts. So a treated pen clears sooner if its temperature is read every day.
+
 To catch a mistyped year, all the dates in the files are put in order, with both dates of each
 treatment, and without the temperature rows whose `temp_c` is empty. If two neighbors are more than
 180 days apart, the run stops, and points to the earliest such pair. If both dates are right, add
@@ -87,9 +96,9 @@ and its total. For example/, it's:
 
     pen,booked,date,fish,biomass_kg,mean_g,status,held_up_by
     P4,2027-01-04,2027-01-04,20000,96994.6,4849.7,clear,
-    P1,2027-01-20,2027-01-27,20000,91622.9,4581.1,clear on forecast,"Spring-25 (Emamectin, 6.2 degree-days to go)"
-    P4,2027-01-25,2027-02-03,15000,79544.6,5303.0,clear,weight
-    P2,2027-02-02,2027-02-02,30000,123796.9,4126.6,clear on forecast,
+    P1,2027-01-20,2027-01-27,20000,91945.2,4597.3,clear on forecast,"Spring-25 (Emamectin, 6.2 degree-days to go)"
+    P4,2027-01-25,2027-02-02,15000,79575.7,5305.0,clear,weight
+    P2,2027-02-02,2027-02-02,30000,124258.4,4141.9,clear on forecast,
 
 | `status` | | `held_up_by` |
 |-|-|-|
@@ -120,8 +129,9 @@ they were read, and stop at the rows before they're printed.
 - **No fish in withdrawal is in a clear pen.** Take any dosed fish, along any route that the
   transfers allow. Until the temperatures of the pens that it was in have added up to its withdrawal
   since its last dose, its pen is blocked, in its group's name, for at least what it has to go. A
-  day with no temperature adds nothing. (src/one_fish.stet. A dose from before a starting count is
-  covered only by the replay below.)
+  day with no temperature adds nothing, even if it has an estimate, and an estimated frost
+  subtracts. (src/one_fish.stet. A dose from before a starting count is covered only by the replay
+  below.)
 - **A planned harvest never takes fish from a blocked pen.**
 - **A done harvest from a blocked pen is always flagged.** Every done record is in its day's row. If
   that row is blocked, the list has it as in withdrawal, with all that blocks the pen, and
@@ -135,8 +145,11 @@ they were read, and stop at the rows before they're printed.
   harvest falls on which day, and choosing that is only tested. (src/replay.stet and
   src/plain_pen.stet, which are NOTES.md's reading of the spec: a proof can't show that the reading
   is right.)
-- **A temperature is that day's,** and that pen's or `*`'s, in the order above. Unless a pen was
-  itself measured that day, it's never counted warmer than its own forecast.
+- **A measurement or a forecast is that day's,** and that pen's or `*`'s, in the order above. Unless
+  a pen was itself measured that day, it's never counted warmer than its own forecast.
+- **Every day of a short gap gets an estimate, and no other day does.** So none replaces a
+  measurement or a forecast, and a farm with no short gap has none. It's on the line between the
+  gap's ends, rounded as above, and never outside them.
 - **A clear day is marked as a forecast** just when the measured days alone wouldn't clear the pen,
   with the same harvests on the same days, and what planned fish still owed left in their pen.
 - **A dose in an empty pen stops the run,** unless that pen's starting count is still to come. Then
@@ -160,8 +173,8 @@ out, are only tested.
 ### Only tested
 - That a valid farm is accepted. The proofs say nothing of a run that's refused or crashes.
 - The rest of reading the command line and the files, and refusing their other mistakes.
-- Biomass, growth and feed, and that a whole move, harvest or loss is shared among the groups in
-  proportion.
+- Biomass, growth and feed, on estimated days too, and that a whole move, harvest or loss is shared
+  among the groups in proportion.
 - Which day a planned harvest falls on, apart from its pen being clear: its date, its turn, its
   weight and whether it lapses. Also what it's said to have waited for, and that the list has just
   one row for each record, in the file's order.
@@ -169,8 +182,9 @@ out, are only tested.
   summary and the CSV, the rest of `harvests`' answers, and passing an answer on as the exit code.
 
 The first, third and fourth are also compared with a separate model on generated farms
-(src/model.tests), as are the counts, the blocks, the forecast mark, and each earliest harvest that
-`check`, the CSV and the summary print. Those farms have three pens, and last up to 19 days.
+(src/model.tests), as are the temperatures, the counts, the blocks, the forecast mark, and each
+earliest harvest that `check`, the CSV and the summary print. Those farms have three pens, and last
+up to 19 days.
 
 ### Checked on every run
 No move, harvest or death takes more fish than a pen has, and no count or sum of degree-days
