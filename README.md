@@ -124,34 +124,35 @@ any. A cycle that was harvested out while blocked says `IN WITHDRAWAL`, and name
 
 ## What's proved, and what's tested
 ### Proved
-These hold of the whole projection, for every farm that's accepted. They start from the records as
-they were read, and stop at the rows before they're printed.
+These hold for every farm that's accepted. They cover the calculation, and not printing its results
+or, for the most part, reading the files. **A record that's lost in reading is outside all of them,**
+and stray quotes, such as ditto marks in several columns, can lose one with no warning (REVIEWS.md).
 - **No fish in withdrawal is in a clear pen.** Take any dosed fish, along any route that the
   transfers allow. Until the temperatures of the pens that it was in have added up to its withdrawal
   since its last dose, its pen is blocked, in its group's name, for at least what it has to go. A
   day with no temperature adds nothing, even if it has an estimate, and an estimated frost
-  subtracts. (src/one_fish.stet. A dose from before a starting count is covered only by the replay
-  below.)
+  subtracts. (src/one_fish.stet. A dose from before a starting count is covered only by "Every pen
+  has a row", below.)
 - **A planned harvest never takes fish from a blocked pen.**
-- **A done harvest from a blocked pen is always flagged.** Every done record is in its day's row. If
-  that row is blocked, the list has it as in withdrawal, with all that blocks the pen, and
-  `harvests` answers 1. It never answers 0 if a harvest's day is clear only on a forecast.
+- **A done harvest from a blocked pen is always flagged.** It's listed as in withdrawal, with all
+  that blocks the pen, and `harvests` answers 1. That command never answers 0 if a harvest's day is
+  clear only on a forecast.
 - **The fish add up.** Each day the farm has the previous day's fish, less that day's deaths and
   harvests, plus the new stock. A transfer also keeps each group's total.
 - **Every pen has a row for every date, and the row follows from the records.** Its temperature,
-  fish, harvests, deaths and status are those of a plain replay, which covers `all`, expected
-  mortality and doses from before a starting count. So a pen is blocked only for a real withdrawal,
-  no group that owes is left out, and the longest comes first. The replay is told which planned
-  harvest falls on which day, and choosing that is only tested. (src/replay.stet and
-  src/plain_pen.stet, which are NOTES.md's reading of the spec: a proof can't show that the reading
-  is right.)
-- **A measurement or a forecast is that day's,** and that pen's or `*`'s, in the order above. Unless
-  a pen was itself measured that day, it's never counted warmer than its own forecast.
+  fish, harvests, deaths and status match a second, simpler calculation, which covers `all`,
+  expected mortality and doses from before a starting count. So a pen is blocked only for a real
+  withdrawal, no group that owes is left out, and the longest comes first. Which day a planned
+  harvest falls on is only tested. (src/replay.stet and src/plain_pen.stet. They follow the rules in
+  NOTES.md, and a proof can't show that those are what the spec means.)
+- **A pen gets the right measurement or forecast for the day,** its own or `*`'s, in the order
+  above. Unless it was itself measured that day, it's never counted warmer than its own forecast.
 - **Every day of a short gap gets an estimate, and no other day does.** So none replaces a
   measurement or a forecast, and a farm with no short gap has none. It's on the line between the
   gap's ends, rounded as above, and never outside them.
-- **A clear day is marked as a forecast** just when the measured days alone wouldn't clear the pen,
-  with the same harvests on the same days, and what planned fish still owed left in their pen.
+- **A clear day is marked as a forecast** just when the measured days alone wouldn't clear the pen.
+  In deciding that, the harvests stay on their days, and any withdrawal that a planned harvest's
+  fish hadn't finished stays with their pen.
 - **A dose in an empty pen stops the run,** unless that pen's starting count is still to come. Then
   it goes to that count's fish, however much later they're counted.
 - **A farm with more than 180 days between neighboring dates is never projected,** by any
@@ -165,14 +166,15 @@ they were read, and stop at the rows before they're printed.
   It has one just when its last day is clear. That `check`, the CSV and the summary print the right
   cycle's is only tested.
 
-Three things are proved of the rows that the CSV reader returns. Every treatment is kept, unchanged
-and under its own pen. Every temperature comes from a row for its date, pen and source. And a pen's
-name finds that pen alone. That every line of a file becomes a row, and that no temperature is left
-out, are only tested.
+Once a file has been split into rows, three things are proved of reading it. Every treatment is
+kept, unchanged and under its own pen. Every temperature comes from a row for its date, pen and
+source. And a pen's name finds that pen alone.
 
 ### Only tested
 - That a valid farm is accepted. The proofs say nothing of a run that's refused or crashes.
-- The rest of reading the command line and the files, and refusing their other mistakes.
+- The rest of reading the command line and the files, and refusing their other mistakes. That
+  includes splitting a file into rows, and keeping every stocking, transfer, death, harvest and
+  temperature.
 - Biomass, growth and feed, on estimated days too, and that a whole move, harvest or loss is shared
   among the groups in proportion.
 - Which day a planned harvest falls on, apart from its pen being clear: its date, its turn, its
@@ -181,10 +183,10 @@ out, are only tested.
 - The printed words and figures, including the lists of groups and a date's forecast mark in the
   summary and the CSV, the rest of `harvests`' answers, and passing an answer on as the exit code.
 
-The first, third and fourth are also compared with a separate model on generated farms
-(src/model.tests), as are the temperatures, the counts, the blocks, the forecast mark, and each
-earliest harvest that `check`, the CSV and the summary print. Those farms have three pens, and last
-up to 19 days.
+The tests also compare generated farms with a separate model (src/model.tests). Each farm has to be
+accepted, and to match in its temperatures, counts, biomass, feed, blocks, forecast marks and
+harvests, and in each earliest harvest that `check`, the CSV and the summary print. Those farms have
+three pens, and last up to 19 days.
 
 ### Checked on every run
 No move, harvest or death takes more fish than a pen has, and no count or sum of degree-days
