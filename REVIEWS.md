@@ -74,3 +74,80 @@ These give a misleading figure or plan:
   once many groups have spread to every pen: 25 s for 96 groups in 24 pens with five moves a day,
   and over 7 minutes for 300 groups in 100 pens with ten. I don't count that as a bug, as I doubt
   that a real farm mixes so much without ever emptying a pen.
+
+## 2027-01-06, second review, of 322f8b6
+The code hasn't changed since the review above, so its two bugs are still open. These follow on.
+
+### Bugs
+**3. A record that's joined to the header is skipped, so a treated pen is called clear.** It takes a
+file that has only its header, with an extra column last and no final line break. Both are allowed.
+Copy example/, and in the copy, add the first dose to such a file:
+
+    printf 'pen,medicine,first_dose,last_dose,withdrawal_degree_days,notes' > treatments.csv
+    echo 'P4,Emamectin,2026-12-28,2027-01-03,175,lice' >> treatments.csv
+
+Then run `check FOLDER P4 2027-01-04`.
+- Right answer: exit 2, pointing to the first line. Rule 6 says that a medication record is never
+  skipped. The same slip is refused without the notes column, or if it joins two records.
+- What it did: `Pen P4 on 2027-01-04: clear, with 52,000 fish, 252,186.0 kg.`, and exit 0, the day
+  after the last dose. `harvests` lists that day's done harvest as `clear`.
+- A farm's first transfer is lost the same way, and the treated fish's new pen is called clear.
+- It's narrow: once a second record is added, the file is refused.
+
+**4. A frost counts on the days of a repeated dose, if there was one before them.** This one is
+small, and only delays a harvest. Stock P1 on 2027-01-01, with `*` measured at -1 °C from 1 to 9
+January, and at 1 °C for the rest of the month. Give it these treatments:
+
+    P1,X,2027-01-01,2027-01-01,10
+    P1,X,2027-01-03,2027-01-09,10
+
+Then run `check FOLDER P1 2027-01-10`.
+- Right answer: 11 degree-days to go, and an earliest harvest of 2027-01-21. The fish owed 11 on the
+  morning of the 3rd, and NOTES.md says "A frost on the day of a repeated dose doesn't count".
+- What it did: 18 to go, and 2027-01-28. All seven frosts of the second course were counted.
+
+### For the owner to decide
+I saw each of these. None breaks a written rule, but they could hurt a user.
+
+These can end in "clear", with exit 0 and no warning:
+- **A cold pen gets the farm's warmer water on days when it isn't read.** P1 measured 5 °C on Friday
+  and Monday, and `*` 10 °C all through. Friday's dose of 25 degree-days was clear on Tuesday. At its
+  own temperature, the pen would have had 15.
+- **Fish that are moved during a course are taken to have stopped it.** With a course from 1 to 10
+  January, and half the pen moved on the 2nd, that half is clear on the 6th (30 degree-days, 10 °C).
+  Nothing asks whether the medicated feed followed them.
+- **A dose from before the starting counts reaches one pen only.** If the same group starts in two
+  pens, the other is clear, though it may have been split off after the dose.
+- **A `min_weight_g` of `5,300` is read as 5,** if the header ends with a notes column and the row
+  has no cell for it. The harvest went ahead at 5,185 g.
+
+These give a misleading figure or plan:
+- **`harvests` and `check` don't say that the fish have stopped growing.** In example/, make the only
+  harvest `2027-07-01,P4,all,planned,`. Both give 269,131.6 kg and exit with 0, though the
+  temperatures end on 5 February. With 7 °C from then on, it's 381,923.9 kg. Only the text report has
+  a note, and the booking even removes `check`'s "as of 2027-02-06, where the projection ends".
+  Anyone who books beyond their forecast will meet this.
+- **A harvest's real count rarely matches the estimate.** If a pen of 1,000 is harvested out and 950
+  are recorded, 50 grown fish stay, the cycle doesn't end, and the next 100 kg of smolts show as
+  317 kg. If 995 are recorded against an estimate of 991, every command stops, for every pen.
+- **A booking that's left beside its `done` row is harvested twice.** Two rows of 400 took 800. A
+  transfer or a death that's pasted twice also counts twice.
+- **A booking that falls far short isn't flagged.** One for 1,000 fish got 1, and `harvests` exited
+  with 0. Its row doesn't show how many were booked.
+- **The summary's "last dose" may not be the last.** It's the dose that owes the most. After 175
+  degree-days on 1 January and 50 of the same medicine on the 10th, it says "last dose 2027-01-01".
+  It can also give the earlier date in a tie, when two parts of a group are rejoined.
+- **A pen that's later emptied by a transfer has no earliest harvest.** With P1 clear from 4 to 24
+  January and then moved, `check` for the 2nd says "The records give it no harvest date yet."
+
+### What else I tried, and found right
+- 12,000 random farms of up to three pens against a separate model, with what the first review left
+  out: recorded deaths, doses before a starting count, forecast marks, cycles, the summary, every
+  note, `outside_table` and the exit codes. All agreed, apart from the "last dose" above. Both refused
+  the same 5,052, for the same file. I wrote the model after reading the code, and it shares bug 4.
+- Rule 16: the 2,356 of those that had no estimate print the same as they do with 91d7a71.
+- Headings that are repeated in another case or span two lines, line numbers in messages, unclosed
+  quotes, the program's output as its input, a farm inside a farm, odd paths to the folder, and
+  output to a full disk.
+- A row of deaths and two of temperatures for each pen on nearly every day, with yearly cycles. Every
+  command takes under 2 s, for 24 pens over ten years and for 100 over five.
