@@ -66,6 +66,8 @@ test "a bad record stops the run before anything is printed" with scenarios {
   })
 }
 
+const two_pens: Text = "2027-01-01,P1,A,1000,4000\n2027-01-01,P2,B,1000,4000"
+
 test "a dose can't vanish between two ditto marks" with scenarios {
   with_farm(Files {}, () => {
     write_file(
@@ -79,6 +81,42 @@ test "a dose can't vanish between two ditto marks" with scenarios {
     )
     stderr = "salmon: treatments.csv, line 3: a quote on this line takes in the row below it\n"
     expect run_command("check farm P1 2027-01-01") == CommandResult { exit_code: 2, stderr }
+  })
+}
+
+fn refusal_of_quote(place: Str) -> CommandResult {
+  stderr =
+    "salmon: {place}: a quote isn't closed on this line, and a cell can't hold a line break\n"
+  CommandResult { exit_code: 2, stderr }
+}
+
+test "nor between ditto marks in three columns" with scenarios {
+  files = Files { pens: "P1,0\nP2,0\nP4,0", stock: "{two_pens}\n2027-01-01,P4,C,1000,4000" }
+  with_farm(files, () => {
+    write_file(
+      "farm/treatments.csv",
+      """
+        pen,medicine,first_dose,last_dose,withdrawal_degree_days,vet,batch,reason
+        P1,X,2027-01-01,2027-01-03,175,V1,B17,lice
+        P2,X,2027-01-01,2027-01-03,175,",","
+        P4,X,2027-01-01,2027-01-03,175,",","
+        """,
+    )
+    expect run_command("check farm P4 2027-01-04") == refusal_of_quote("treatments.csv, line 3")
+  })
+}
+
+test "a transfer can't vanish between a ditto mark and an inch mark" with scenarios {
+  with_farm(Files { stock: two_pens, treatments: "P1,X,2027-01-01,2027-01-01,175" }, () => {
+    write_file(
+      "farm/transfers.csv",
+      """
+        date,from,to,count,notes
+        2027-01-02,P2,P1,100,"
+        2027-01-03,P1,P2,500,hose, 6"
+        """,
+    )
+    expect run_command("check farm P2 2027-01-04") == refusal_of_quote("transfers.csv, line 2")
   })
 }
 
