@@ -27,13 +27,16 @@ test "a mistake is reported with its line" {
     == "deaths.csv, line 2: a row has a different number of cells than the header"
 }
 
-// What someone might put in a column of their own. A slip has a quote that isn't CSV's.
+// What someone might put in a column of their own. A slip has a quote that isn't CSV's, or a line
+// break.
 table Note   | cell: Str                       | is_slip: Bool {
   empty      | ""                              | false
   plain      | "seals"                         | false
   quoted     | `"lice, heavy"`                 | false
-  two_lines  | "\"gills, fins\nnet checked\""  | false
-  paragraphs | "\"gills\r\n\r\n6\"\" tear\n\"" | false
+  escaped    | `"hose, 6"" wide"`              | false
+  two_lines  | "\"gills, fins\nnet checked\""  | true
+  paragraphs | "\"gills\r\n\r\n6\"\" tear\n\"" | true
+  lone_cr    | "\"gills\rfins\""               | true
   ditto      | `"`                             | true
   unclosed   | `"lice, heavy`                  | true
   inches     | `6"`                            | true
@@ -42,29 +45,57 @@ table Note   | cell: Str                       | is_slip: Bool {
 type Column = Int where 0 <= it <= 2
 type Notes = List<Note> where it.size <= 4
 
-test "every row that's written is read, unless a slip stops the run" (
+test "every row that's written is read, unless the first slip stops the run at its line" (
   column: Column,
   heading: Note,
   notes: Notes,
   uses_crlf: Bool,
 ) {
   ending = if uses_crlf { "\r\n" } else { "\n" }
-  var text = with_note(["date", "count"], column, heading) + ending
+  var text = with_cell(["date", "count"], column, heading.cell) + ending
   for count, note in notes {
-    text.add(with_note(["2027-01-02", "{count}"], column, note) + ending)
+    text.add(with_cell(["2027-01-02", "{count}"], column, note.cell) + ending)
   }
 
-  rows = Sheet.deaths.read<Sample>(text) catch _ {
-    expect heading.is_slip or notes.any(note => note.is_slip)
+  if ([heading] + notes).find_where(note => note.is_slip) is some(at) {
+    expect problem_with(text).starts_with("deaths.csv, line {at + 1}: ")
     return
   }
 
+  rows = Sheet.deaths.read<Sample>(text)
   expect rows.map(((_, row)) => row.count) == List.filled_by(notes.size, count => count)
 }
 
-fn with_note(take cells: List<Text>, column: Column, note: Note) -> Text {
-  cells.insert(column, note.cell)
+fn with_cell(take cells: List<Text>, column: Column, cell: Str) -> Text {
+  cells.insert(column, cell)
   cells.join(",")
+}
+
+// The file has a record for each of `counts`.
+fn is_read_or_refused(text: Str, counts: [Int]) -> Bool {
+  rows = Sheet.deaths.read<Sample>(text) catch _ { return true }
+  rows.map(((_, row)) => row.count) == counts
+}
+
+// Every text of up to `length` quotes and commas.
+fn marks(length: Size) -> List<Text> {
+  if length == 0 { return [""] }
+  var all: List<Text> = [""]
+  for rest in marks(length - 1) { all.append(["\"{rest}", ",{rest}"]) }
+  all
+}
+
+test "no quotes and commas in two rows can hide either of them" {
+  (column, ending) = (each(0..=2), each("\n", "\r\n", "\r"))
+  header = with_cell(["date", "count"], column, each("a", "a,b", "a,b,c"))
+  all = marks(5)
+  for upper in all {
+    first = with_cell(["2027-01-02", "1"], column, upper)
+    for lower in all {
+      text = "{header}\n{first}{ending}{with_cell(["2027-01-02", "2"], column, lower)}"
+      expect is_read_or_refused(text, [1, 2])
+    }
+  }
 }
 
 test "other columns may share a name" {
