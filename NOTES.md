@@ -14,7 +14,8 @@
 4. Moving fish never erases their history: a move from a mixed pen carries some of every group, and
    their degree-days go on at the new pen's temperature.
 5. A day with no temperature never counts toward clearance, even if it's given an estimate.
-6. A record that can't be right stops the run. It's never skipped, least of all a medication record.
+6. Every record that I enter is either read or stops the run, and one that can't be right stops it.
+   None is ever skipped, least of all a medication record.
 7. A farm with more than 180 days between neighboring dates never gets an answer.
 8. Unless a pen was itself measured that day, it's never counted warmer than its own forecast.
 9. `check` exits with 0 only if measured days alone clear the pen.
@@ -96,8 +97,7 @@
 - The report's total is of the harvests that happen, both done and planned.
 - A daily row names the three groups that owe the most. `check` names them all.
 - After the projection ends, `check` gives the status of its last day, before any harvest that day.
-- A quoted cell may have several lines. But it's refused if its commas make its first and last
-  lines look like two rows, since stray quotes, such as ditto marks, would hide a record that way.
+- A lone CR counts as a line break, so a quoted cell can't hold one.
 - A file needn't end with a line break, so one that's cut short in its last number is believed.
 - A file that's a link to somewhere outside the farm's folder is refused. So is a harvests.csv
   that's a broken link, or that has no header.

@@ -32,6 +32,10 @@ A farm is a folder of seven comma-separated UTF-8 files, and harvests.csv if it 
 Copy example/ to start, but its rates and withdrawal periods are made up. Each file needs its
 header, even if it has no rows. Other columns are ignored, and dates are written as 2027-01-31.
 
+**A cell can't hold a line break,** so a note has to fit on one line. In any file, header included,
+a quoted cell that doesn't close on the line where it opens stops the run. Otherwise stray quotes,
+such as ditto marks, could hide a record.
+
 | File | Columns | |
 |-|-|-|
 | pens.csv | `pen`, `daily_mortality_pct` | Every pen. Expected mortality starts after the pen's last row in deaths.csv. |
@@ -125,8 +129,8 @@ any. A cycle that was harvested out while blocked says `IN WITHDRAWAL`, and name
 ## What's proved, and what's tested
 ### Proved
 These hold for every farm that's accepted. They cover the calculation, and not printing its results
-or, for the most part, reading the files. **A record that's lost in reading is outside all of them,**
-and stray quotes, such as ditto marks in several columns, can lose one with no warning (REVIEWS.md).
+or, for the most part, reading the files. **A record that's lost in reading is outside all of them.**
+That every record is read or stops the run is only tested.
 - **No fish in withdrawal is in a clear pen.** Take any dosed fish, along any route that the
   transfers allow. Until the temperatures of the pens that it was in have added up to its withdrawal
   since its last dose, its pen is blocked, in its group's name, for at least what it has to go. A

@@ -79,8 +79,7 @@ test "a dose can't vanish between two ditto marks" with scenarios {
         P1,Slice,2026-12-30,2026-12-30,175,"
         """,
     )
-    stderr = "salmon: treatments.csv, line 3: a quote on this line takes in the row below it\n"
-    expect run_command("check farm P1 2027-01-01") == CommandResult { exit_code: 2, stderr }
+    expect run_command("check farm P1 2027-01-01") == refusal_of_quote("treatments.csv, line 3")
   })
 }
 

@@ -14,7 +14,8 @@ test "a pen is found only by its exact name" {
 test "a bad list of pens is refused" {
   expect problem_with("P1,0\nP1,0") == "pens.csv, line 3: pen P1 is listed twice"
   expect problem_with("*,0") == "pens.csv, line 2: a pen can't be called *"
-  expect problem_with(each(",0", "\"P\n1\",0"))
-    == "pens.csv, line 2: pen must be a name, on one line"
+  expect problem_with(",0") == "pens.csv, line 2: pen must be a name, on one line"
+  expect problem_with("\"P\n1\",0")
+    == "pens.csv, line 2: a quote isn't closed on this line, and a cell can't hold a line break"
   expect problem_with("P1,-1") == "pens.csv, line 2: daily_mortality_pct must be 0 to 100"
 }

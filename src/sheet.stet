@@ -32,10 +32,11 @@ pub fn Sheet.read<T: csv.Csv + Owned>(self, text: Str) -> List<(Place, T)> {
 }
 
 fn Sheet.decode<T: csv.Csv + Owned>(self, text: Str) -> List<(Place, T)> {
+  for at, line in text.lines() { Place { sheet: self, line: at + 1 }.check_quotes(line) }
+
   columns = csv.column_names<T>()
   distinct = number_other_columns(text, columns)
   var reader = csv.named_reader(distinct, ','), rows = List<(Place, T)>()
-  Place { sheet: self, line: reader.line }.check_quotes(reader.names)
   reader.rename_columns(heading => column_name(heading))
 
   // Without this, a file whose only record sits where the header should be would look empty.
@@ -48,7 +49,6 @@ fn Sheet.decode<T: csv.Csv + Owned>(self, text: Str) -> List<(Place, T)> {
   while reader.next() {
     if reader.row.all(cell => cell.is_blank()) { continue }
     place = Place { sheet: self, line: reader.line }
-    place.check_quotes(reader.row)
     rows.push((place, reader.decode<T>(csv.RecordOptions { trim_cells: true })))
   }
 
@@ -71,15 +71,13 @@ fn number_other_columns(text: Str, used: [Text]) -> Text {
   }
 }
 
-// Two stray quotes in one column, such as ditto marks, make a single cell of all that's between
-// them. Unlike a note of several lines, it starts with the rest of one row and ends with the start
-// of another.
-fn Place.check_quotes(self, cells: [Text]) {
-  for column, cell in cells {
-    (first_line, some(_)) = cell.cut('\n') else continue
-    (_, some(last_line)) = cell.cut_last('\n') else continue
-    if first_line.count(",") >= cells.size - 1 - column and last_line.count(",") == column {
-      fail @problem("a quote on this line takes in the row below it")
-    }
+// A line has to be CSV by itself. If a cell could hold a line break, even a lone CR, two stray
+// quotes such as ditto marks would hide the records between them.
+fn Place.check_quotes(self, line: Str) {
+  if not line.has('"') { return }
+  (unbroken, _) = line.cut('\r')
+  _ = csv.rows(unbroken, ',') catch e {
+    if e.kind is not :unclosed_quote { fail @problem("{e.kind.message()}") }
+    fail @problem("a quote isn't closed on this line, and a cell can't hold a line break")
   }
 }
