@@ -119,6 +119,23 @@ test "a transfer can't vanish between a ditto mark and an inch mark" with scenar
   })
 }
 
+fn refusal_of_heading(sheet: Sheet) -> CommandResult {
+  stderr = "salmon: {sheet.file_name()}, line 1: a heading can't have a date in it. "
+    + "If that's a record, put it on a line of its own, below the header.\n"
+  CommandResult { exit_code: 2, stderr }
+}
+
+test "a first dose or transfer can't vanish into the header" with scenarios {
+  (sheet, record) = each(
+    (Sheet.treatments, "P2,X,2027-01-01,2027-01-03,175,lice"),
+    (Sheet.transfers, "2027-01-03,P1,P2,500,graded"),
+  )
+  with_farm(Files { stock: two_pens, treatments: "P1,X,2027-01-01,2027-01-01,175" }, () => {
+    write_file("farm/{sheet.file_name()}", "{Files {}.text(sheet).trim()},notes{record}\n")
+    expect run_command("check farm P2 2027-01-04") == refusal_of_heading(sheet)
+  })
+}
+
 fn refusal_of_gap(dates: Str) -> CommandResult {
   stderr = "salmon: {dates} are more than 180 days apart, with no record between them. "
     + "If both dates are right, add temperatures between them.\n"
