@@ -36,6 +36,9 @@ header, even if it has no rows. Other columns are ignored, and dates are written
 a quoted cell that doesn't close on the line where it opens stops the run. Otherwise stray quotes,
 such as ditto marks, could hide a record.
 
+**A heading can't have a date anywhere in it** (four digits, a hyphen, two digits, a hyphen, two
+digits). That stops the run too, since it may be a record that's been joined to the header.
+
 | File | Columns | |
 |-|-|-|
 | pens.csv | `pen`, `daily_mortality_pct` | Every pen. Expected mortality starts after the pen's last row in deaths.csv. |

@@ -215,8 +215,7 @@ fn report_on(files: Files) -> Text {
 test "a harvests.csv with no header isn't taken for a missing one" with scenarios {
   with_farm(Files {}, () => {
     write_file("farm/harvests.csv", "2027-01-01,P1,all,done,\n")
-    stderr = "salmon: harvests.csv: the first line has no column called date\n"
-    expect run_command("project farm") == CommandResult { exit_code: 2, stderr }
+    expect run_command("project farm") == refusal_of_heading(:harvests)
   })
 }
 

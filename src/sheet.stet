@@ -37,6 +37,7 @@ fn Sheet.decode<T: csv.Csv + Owned>(self, text: Str) -> List<(Place, T)> {
   columns = csv.column_names<T>()
   distinct = number_other_columns(text, columns)
   var reader = csv.named_reader(distinct, ','), rows = List<(Place, T)>()
+  Place { sheet: self, line: reader.line }.check_headings(reader.names)
   reader.rename_columns(heading => column_name(heading))
 
   // Without this, a file whose only record sits where the header should be would look empty.
@@ -69,6 +70,19 @@ fn number_other_columns(text: Str, used: [Text]) -> Text {
   csv.with_changes(text, csv.Writer.for_programs(','), changes) catch csv.MissingRow(_) {
     panic("the header was just read")
   }
+}
+
+// A record that's joined to the header would pass for more headings, and be ignored with them.
+fn Place.check_headings(self, headings: [Text]) {
+  if not headings.any(heading => contains_date(heading)) { return }
+  fail @problem(
+    "a heading can't have a date in it. "
+      + "If that's a record, put it on a line of its own, below the header."
+  )
+}
+
+fn contains_date(text: Str) -> Bool {
+  text.bytes.map(byte => if byte.is_digit() { '0' } else { byte }).contains("0000-00-00")
 }
 
 // A line has to be CSV by itself. If a cell could hold a line break, even a lone CR, two stray

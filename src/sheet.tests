@@ -15,9 +15,26 @@ test "reads what a spreadsheet saves" {
   expect rows == [(Place { sheet: :deaths, line: 3 }, Sample { date: day(2), count: 7 })]
 }
 
+const dated_heading: Text = "a heading can't have a date in it. "
+  + "If that's a record, put it on a line of its own, below the header."
+
 test "a file with no header isn't taken for an empty one" {
-  expect problem_with(each("", "2027-01-02,7\n"))
-    == "deaths.csv: the first line has no column called date"
+  expect problem_with(each("", "P1,7\n")) == "deaths.csv: the first line has no column called date"
+  expect problem_with("2027-01-02,7\n") == "deaths.csv, line 1: {dated_heading}"
+}
+
+test "a heading with a date anywhere in it is refused, at the header's line" {
+  heading = each("", "notes", "1", "a, ") + each("2027-01-02", "9999-99-99") + each("", "3", " x")
+  header = with_cell(["date", "count"], each(0..=2), "\"{heading}\"")
+  blanks = each(0, 2)
+  expect problem_with("\n".repeat(blanks) + header)
+    == "deaths.csv, line {blanks + 1}: {dated_heading}"
+}
+
+test "a heading may have other numbers" {
+  heading =
+    each("2027", "2027-01", "027-01-02", "2027-1-02", "2027-01-2", "2027/01/02", "2027-,01-02")
+  expect problem_with(with_cell(["date", "count"], each(0..=2), heading)) == "no problem"
 }
 
 test "a mistake is reported with its line" {
