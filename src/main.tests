@@ -774,6 +774,48 @@ test "a harvest's weight can be reached on estimates, but not its clearance" wit
   })
 }
 
+test "check says how many days' growth is missing, even if it's from another pen" with scenarios {
+  files = Files {
+    ..gappy_farm(steady("P1", 1, 1, 10) + steady("P2", 1, 4, 10)),
+    pens: "P1,0\nP2,0",
+    stock: two_pens,
+    transfers: "2027-01-04,P1,P2,500",
+    harvests: "2027-01-07,P2,all,planned,",
+  }
+
+  with_farm(files, () => {
+    expect run_command("check farm P2 2027-01-07") == CommandResult {
+      stdout: "Pen P2 on 2027-01-07: clear, with 1,500 fish, 6,202.6 kg.\n"
+        + "Days without growth, for lack of a temperature: 4.\n",
+    }
+  })
+}
+
+test "so does harvests, and an emptied pen starts again" with scenarios {
+  files = Files {
+    ..gappy_farm(steady("*", 1, 2, 10)),
+    stock: "{grown_fish}\n2027-01-07,P1,B,500,3000",
+    harvests: """
+      2027-01-03,P1,100,done,
+      2027-01-06,P1,all,planned,
+      2027-01-08,P1,100,planned,
+      2027-01-09,P1,all,planned,5000
+      """,
+  }
+
+  stdout = """
+    pen,booked,date,fish,biomass_kg,mean_g,status,held_up_by,days_without_growth
+    P1,2027-01-03,2027-01-03,100,408.0,4080.4,clear,,0
+    P1,2027-01-06,2027-01-06,900,3672.4,4080.4,clear,,3
+    P1,2027-01-08,2027-01-08,100,300.0,3000.0,clear,,1
+    P1,2027-01-09,,,,,waiting,weight,
+
+    """
+  with_farm(files, () => {
+    expect run_command("harvests farm") == CommandResult { exit_code: 1, stdout }
+  })
+}
+
 test "a reader that goes away ends the tool with 141" with scenarios {
   with_farm(mixed_farm(), () => {
     process = start_command("project farm")
