@@ -4,7 +4,8 @@
 // temperature that it has met, and a transfer copies every diary in the pen.
 import ./booking
 import ./daily
-import ./helpers { Files, day }
+import ./harvest_list
+import ./helpers { Files, day, steady }
 import ./outcome { Outcome }
 import ./projection { Outlook, project }
 import ./summary
@@ -108,7 +109,7 @@ type Entry =
   | swam(date: Int, measured: Int?, forecast: Int?, estimate: Int?)
 
 // A batch that a planned harvest took is gone, but its diary goes on.
-data Batch { group: Group, diary: List<Entry>, is_gone: Bool = false }
+data Batch { group: Group, stocked: Int, diary: List<Entry>, is_gone: Bool = false }
 
 // One group's part of a pen.
 data Share { fish: F64 = 0.0, kilograms: F64 = 0.0 }
@@ -139,7 +140,7 @@ data Record {
   made: Yield? = none,
 }
 
-data Yield { date: Int, fish: Int, kilograms: F64 }
+data Yield { date: Int, fish: Int, kilograms: F64, days_without_growth: Int }
 
 // The most that the batch owes for any dose that it hasn't yet waited out, in thousandths.
 fn Batch.owed(self, trusts_forecasts: Bool = true) -> Int? {
@@ -174,6 +175,10 @@ fn Batch.owed(self, trusts_forecasts: Bool = true) -> Int? {
   debts.max()
 }
 
+fn Batch.days_without_growth(self) -> Int {
+  @diary.count(entry => entry is :swam(date, none, none, none) and date >= @stocked)
+}
+
 fn Fraction.of(self, fish: Int) -> Int {
   match self {
     :one => min(1, fish)
@@ -184,6 +189,10 @@ fn Fraction.of(self, fish: Int) -> Int {
 }
 
 fn ModelPen.all_batches(self) -> List<Batch> { @batches + @harvested }
+
+fn ModelPen.days_without_growth(self) -> Int {
+  @batches.filter(batch => not batch.is_gone).map(batch => batch.days_without_growth()).max() else 0
+}
 
 // Returns each group's part of the fish that went.
 fn ModelPen.lose(edit self, count: Int) -> List<Share> {
@@ -248,6 +257,7 @@ data Expected {
   owed: List<Int?>,
   owes_by_measurements: Bool,
   kilograms: F64,
+  days_without_growth: Int,
   harvested: Int = 0,
   deaths: Int = 0,
   celsius: F64? = none,
@@ -309,7 +319,8 @@ fn Model.play(edit self, date: Int, plans: [Plan]) {
 
     owes_by_measurements = batches.any(batch => batch.owed(trusts_forecasts: false) is not none)
     kilograms = @pens[pen].shares.sum(share => share.kilograms)
-    Expected { fish: @pens[pen].fish, owed, owes_by_measurements, kilograms }
+    days_without_growth = @pens[pen].days_without_growth()
+    Expected { fish: @pens[pen].fish, owed, owes_by_measurements, kilograms, days_without_growth }
   }))
 
   var recorded_dead = List.filled(pen_count, 0)
@@ -405,7 +416,7 @@ fn Model.harvest(edit self, date: Int, at: Size, fish: Int) {
   edit row = @expected[date - 1][record.booking.pen]
   kilograms = @pens[record.booking.pen].lose(fish).sum(share => share.kilograms)
   row.harvested += fish
-  record.made = Yield { date, fish, kilograms }
+  record.made = Yield { date, fish, kilograms, days_without_growth: row.days_without_growth }
   record.status = if row.owes_by_measurements { "clear_on_forecast" } else { "clear" }
   if row.is_blocked() {
     record.status = "in_withdrawal"
@@ -422,7 +433,7 @@ fn Model.stock(edit self, date: Int, pen: PenNumber, group: Group) {
     kilograms: F64(batch_size * weight),
   })
 
-  @pens[pen].batches.push(Batch { group, diary })
+  @pens[pen].batches.push(Batch { group, stocked: date, diary })
   @files.stock.add("{day(date)},P{pen + 1},{group.name},{batch_size},{weight * 1000}\n")
 }
 
@@ -573,7 +584,26 @@ fn Plan.kept_to(self, pen: PenNumber) -> Plan {
   }
 }
 
-fn compare(setup: Setup, plans: [Plan]) {
+// The fish grow by a tenth a day in any water. There are no harvests, since more temperatures
+// could move a planned one.
+test "no weight that check gives lacks more days of growth than it says" (
+  setup: Setup,
+  plans: Plans,
+) {
+  model = played(setup, plans.map(plan => Plan { ..plan, bookings: [none, none] }))
+  files = Files { ..model.files, treatments: "", growth: "1000,10,10,1" }
+  complete = Files { ..files, temperatures: steady("*", 1, model.expected.size, 10) }
+  grown = project(complete.farm()).outlooks
+  for pen, outlook in project(files.farm()).outlooks {
+    for at, row in outlook.days {
+      warning = booking.check(outlook, row.date).text.lines().get(1)
+      days = warning?.words().last()?.trim_suffix(".").to_int() else 0
+      expect row.kilograms * F64(1.1).powi(days) >= grown[pen].days[at].kilograms - 1e-9
+    }
+  }
+}
+
+fn played(setup: Setup, plans: [Plan]) -> Model {
   // The first day has fish, and the last has a record, so that the projection covers every plan.
   first = Plan { ..quiet_day(), stocked: (setup.first_pen, :a) }
   last = Plan { ..quiet_day(), stocked: (1, :b) }
@@ -583,6 +613,11 @@ fn compare(setup: Setup, plans: [Plan]) {
   model.write_treatments()
   model.play(all_plans.size + 1, all_plans + [quiet_day()])
   model.write_harvests()
+  model
+}
+
+fn compare(setup: Setup, plans: [Plan]) {
+  model = played(setup, plans)
   projected = project(model.files.farm())
 
   // The program rounds a group's part to a millionth of a fish, which shows if weights differ.
@@ -605,12 +640,32 @@ fn compare(setup: Setup, plans: [Plan]) {
       expect owed_by_group(holds) == expected.owed
     }
 
-    compare_earliest_harvests(outlook, model.expected.map(pens => pens[pen]))
+    days = model.expected.map(pens => pens[pen])
+    compare_earliest_harvests(outlook, days)
+    compare_warnings(outlook, days)
   }
 
   outcomes = outcome.list(projected)
   expect outcomes.size == model.records.size
   for at, actual in outcomes { compare_outcome(actual, model.records[at], tolerance) }
+
+  listed = harvest_list.spreadsheet(outcomes)
+  expect listed.lines()[1..].map(row => "{row.split(',').last() else never}")
+    == model.records.map(record => record.made.map(made => "{made.days_without_growth}") else "")
+}
+
+// Reads back what `check` says of days without growth. The last date is after the projection.
+fn compare_warnings(outlook: Outlook, days: [Expected]) {
+  for number in 1..=days.size + 1 {
+    expected = days[min(number, days.size) - 1]
+    answer = booking.check(outlook, day(number)).text
+    if expected.is_clear() and expected.days_without_growth > 0 {
+      warning = "Days without growth, for lack of a temperature: {expected.days_without_growth}."
+      expect answer.lines()[1..].join("\n") == warning
+    } else {
+      expect not answer.contains("growth")
+    }
+  }
 }
 
 fn compare_outcome(actual: Outcome, expected: Record, tolerance: F64) {
