@@ -27,6 +27,7 @@
 14. An estimate never replaces a measurement or a forecast.
 15. An estimate is never outside the two temperatures that it comes from.
 16. Estimates change no answer for a farm that has no short gap.
+17. `check` and `harvests` never give me a weight that lacks days of growth without saying so.
 
 ## Other rules
 - Neither the day of the last dose nor the day of the harvest counts. Fish that reach their
@@ -97,6 +98,8 @@
 - The report's total is of the harvests that happen, both done and planned.
 - A daily row names the three groups that owe the most. `check` names them all.
 - After the projection ends, `check` gives the status of its last day, before any harvest that day.
+  The days since aren't among its days without growth, but it says which day its weight is from.
+- Days before a starting count aren't days without growth, even if the fish were dosed then.
 - A lone CR counts as a line break, so a quoted cell can't hold one.
 - A file needn't end with a line break, so one that's cut short in its last number is believed.
 - A file that's a link to somewhere outside the farm's folder is refused. So is a harvests.csv

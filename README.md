@@ -101,11 +101,11 @@ follow one that rested on a forecast may be "clear on forecast" too.
 `harvests` prints a row for each record, in the file's order. The report ends with the same list,
 and its total. For example/, it's:
 
-    pen,booked,date,fish,biomass_kg,mean_g,status,held_up_by
-    P4,2027-01-04,2027-01-04,20000,96994.6,4849.7,clear,
-    P1,2027-01-20,2027-01-27,20000,91945.2,4597.3,clear on forecast,"Spring-25 (Emamectin, 6.2 degree-days to go)"
-    P4,2027-01-25,2027-02-02,15000,79575.7,5305.0,clear,weight
-    P2,2027-02-02,2027-02-02,30000,124258.4,4141.9,clear on forecast,
+    pen,booked,date,fish,biomass_kg,mean_g,status,held_up_by,days_without_growth
+    P4,2027-01-04,2027-01-04,20000,96994.6,4849.7,clear,,0
+    P1,2027-01-20,2027-01-27,20000,91945.2,4597.3,clear on forecast,"Spring-25 (Emamectin, 6.2 degree-days to go)",0
+    P4,2027-01-25,2027-02-02,15000,79575.7,5305.0,clear,weight,0
+    P2,2027-02-02,2027-02-02,30000,124258.4,4141.9,clear on forecast,,0
 
 | `status` | | `held_up_by` |
 |-|-|-|
@@ -116,6 +116,20 @@ and its total. For example/, it's:
 
 `harvests` exits with 1 if any harvest is late, lapsed, waiting or in withdrawal. Otherwise it exits
 with 3 if any is clear on forecast, and else with 0.
+
+## Days without growth
+Fish don't grow on a day with neither a temperature nor an estimate, so a booking beyond your
+forecast has too low a weight. A pen's **days without growth**, on a date, are the most earlier such
+days that any fish now in it has spent, in any pen, since it was stocked. So every move carries the
+number along, a mixed pen has the largest, and an emptied pen starts again.
+
+When `check` says clear, or clear on forecast, and the number is above 0, it adds a second line:
+
+    Days without growth, for lack of a temperature: 145.
+
+After the projection ends, `check` gives its last day's weight and number, and says which day that
+is. In `harvests`, `days_without_growth` is the pen's number on the harvest's day, even if that's 0.
+It's empty for a harvest that's waiting or lapsed. The report's list doesn't have that column.
 
 ## Cycles
 A pen's **cycle** ends on a day when it has a harvest, done or planned, and ends that day empty. The

@@ -4,7 +4,7 @@ import ./calendar
 import ./farm { Course, Farm }
 import ./harvest
 import ./plain_pen { PlainPen }
-import ./projection { Outlook, has_dates, project }
+import ./projection { Day, Outlook, has_dates, project }
 import ./replay { Replay, dosed }
 import ./roster { PenId }
 import ./wording { blockers, kilograms }
@@ -44,9 +44,15 @@ pub fn check(outlook: Outlook, date: Date) -> Answer {
       size = "{day.fish.with_commas()} fish, {kilograms(day.kilograms)} kg"
       as_of = if day.date == date { "" } else { " as of {day.date}, where the projection ends" }
       verdict: Verdict = if day.rests_on_forecast { :clear_on_forecast } else { :clear }
-      Answer { verdict, text: "{subject}: {wording.status(day)}, with {size}{as_of}.\n" }
+      text = "{subject}: {wording.status(day)}, with {size}{as_of}.\n{growth_warning(day)}"
+      Answer { verdict, text }
     }
   }
+}
+
+fn growth_warning(day: Day) -> Text {
+  if day.days_without_growth == 0 { return "" }
+  "Days without growth, for lack of a temperature: {day.days_without_growth}.\n"
 }
 
 fn when_it_clears(outlook: Outlook, date: Date) -> Text {

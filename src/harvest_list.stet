@@ -24,8 +24,16 @@ pub fn text(outcomes: [Outcome]) -> Text {
 
 pub fn spreadsheet(outcomes: [Outcome]) -> Text {
   var sheet = csv.Writer.for_people(',', line_ending: :lf)
-  sheet.write_row(["pen", "booked", "date", "fish", "biomass_kg", "mean_g", "status", "held_up_by"])
-  for each in outcomes { sheet.write_row(cells(each, figure => figure)) }
+  sheet.write_row([
+    "pen", "booked", "date", "fish", "biomass_kg", "mean_g", "status", "held_up_by",
+    "days_without_growth",
+  ])
+  for each in outcomes {
+    var row = cells(each, figure => figure)
+    row.push(if each.fate is :made(made) { "{made.days_without_growth}" } else { "" })
+    sheet.write_row(row)
+  }
+
   sheet.take_text()
 }
 

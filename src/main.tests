@@ -167,7 +167,7 @@ test "a gap of 180 days is accepted, and so is a far date with no temperature" w
     () => {
       expect run_command("check farm P1 2029-01-01") == CommandResult {
         stdout: "Pen P1 on 2029-01-01: clear, with 1,000 fish, 1,000.0 kg as of 2027-07-04, "
-          + "where the projection ends.\n",
+          + "where the projection ends.\nDays without growth, for lack of a temperature: 179.\n",
       }
     },
   )
@@ -421,7 +421,7 @@ test "the CSV says whether each pen's earliest harvest rests on a forecast" with
 }
 
 fn listed(exit_code: u8, rows: Str) -> CommandResult {
-  header = "pen,booked,date,fish,biomass_kg,mean_g,status,held_up_by"
+  header = "pen,booked,date,fish,biomass_kg,mean_g,status,held_up_by,days_without_growth"
   CommandResult { exit_code, stdout: "{header}\n{rows}\n" }
 }
 
@@ -459,10 +459,10 @@ test "harvests lists each record in the file's order, with what held it up" with
   }
 
   rows = """
-    P1,2027-01-03,2027-01-05,400,1600.0,4000.0,clear,earlier harvest
-    P1,2027-01-02,2027-01-04,300,1200.0,4000.0,clear,"A (X, 10 degree-days to go)"
-    P1,2027-01-03,2027-01-06,300,1200.0,4000.0,clear,earlier harvest
-    P1,2027-01-04,,,,,lapsed,
+    P1,2027-01-03,2027-01-05,400,1600.0,4000.0,clear,earlier harvest,0
+    P1,2027-01-02,2027-01-04,300,1200.0,4000.0,clear,"A (X, 10 degree-days to go)",0
+    P1,2027-01-03,2027-01-06,300,1200.0,4000.0,clear,earlier harvest,0
+    P1,2027-01-04,,,,,lapsed,,
     """
   with_farm(files, () => { expect run_command("harvests farm") == listed(1, rows) })
 }
@@ -481,9 +481,9 @@ test "a harvest waits for weight, but a block is named first" with scenarios {
   }
 
   rows = """
-    P1,2027-01-01,2027-01-03,1000,4840.0,4840.0,clear,weight
-    P2,2027-01-01,,,,,waiting,weight
-    P3,2027-01-02,,,,,waiting,"C (X, 15 degree-days to go)"
+    P1,2027-01-01,2027-01-03,1000,4840.0,4840.0,clear,weight,0
+    P2,2027-01-01,,,,,waiting,weight,
+    P3,2027-01-02,,,,,waiting,"C (X, 15 degree-days to go)",
     """
   with_farm(files, () => { expect run_command("harvests farm") == listed(1, rows) })
 }
@@ -499,7 +499,7 @@ test "a done harvest from a blocked pen is flagged, with every group" with scena
   }
 
   row = "P2,2027-01-03,2027-01-03,980,4116.0,4200.0,IN WITHDRAWAL,"
-    + `"A (X, 40 degree-days to go), B (Y, 5 degree-days to go)"`
+    + `"A (X, 40 degree-days to go), B (Y, 5 degree-days to go)",0`
   with_farm(files, () => { expect run_command("harvests farm") == listed(1, row) })
 }
 
@@ -513,7 +513,7 @@ test "a harvest on a forecast exits with 3, and so do the fish that follow it" w
 
   with_farm(files, () => {
     expect run_command("harvests farm")
-      == listed(3, "P1,2027-01-04,2027-01-04,1000,4000.0,4000.0,clear on forecast,")
+      == listed(3, "P1,2027-01-04,2027-01-04,1000,4000.0,4000.0,clear on forecast,,0")
     expect run_command("check farm P1 2027-01-05") == CommandResult {
       exit_code: 3,
       stdout: "Pen P1 on 2027-01-05: clear on forecast, with 500 fish, 1,500.0 kg.\n",
@@ -534,16 +534,17 @@ test "harvests exits with 0 if all are on time and clear, or if there are none" 
   }
 
   rows = """
-    P1,2027-01-09,2027-01-09,740,2960.0,4000.0,clear,
-    P1,2027-01-09,2027-01-09,250,1000.0,4000.0,clear,
+    P1,2027-01-09,2027-01-09,740,2960.0,4000.0,clear,,5
+    P1,2027-01-09,2027-01-09,250,1000.0,4000.0,clear,,5
     """
   with_farm(files, () => {
     expect run_command("harvests farm") == listed(0, rows)
     expect run_command("check farm P1 2027-01-09").stdout.contains("with 1,000 fish")
 
     write_file("farm/harvests.csv", Files {}.text(:harvests))
-    expect run_command("harvests farm")
-      == CommandResult { stdout: "pen,booked,date,fish,biomass_kg,mean_g,status,held_up_by\n" }
+    expect run_command("harvests farm") == CommandResult {
+      stdout: "pen,booked,date,fish,biomass_kg,mean_g,status,held_up_by,days_without_growth\n",
+    }
   })
 }
 
@@ -704,11 +705,14 @@ test "the report marks estimates, and notes them apart from a longer gap" with s
 }
 
 test "the fish grow through a gap of seven days, but not one of eight" with scenarios {
-  (last, kilograms) = each((9, "4,374.7"), (10, "4,080.4"))
+  (last, weight) = each(
+    (9, "4,374.7 kg."),
+    (10, "4,080.4 kg.\nDays without growth, for lack of a temperature: 8."),
+  )
   date = day(last + 1)
   with_farm(gappy_farm(steady("*", 1, 1, 10) + steady("*", last, last, 10)), () => {
     expect run_command("check farm P1 {date}")
-      == CommandResult { stdout: "Pen P1 on {date}: clear, with 1,000 fish, {kilograms} kg.\n" }
+      == CommandResult { stdout: "Pen P1 on {date}: clear, with 1,000 fish, {weight}\n" }
   })
 }
 
@@ -760,12 +764,12 @@ test "a harvest's weight can be reached on estimates, but not its clearance" wit
 
   with_farm(files, () => {
     expect run_command("harvests farm")
-      == listed(1, "P1,2027-01-02,2027-01-04,400,1648.5,4121.2,clear,weight")
+      == listed(1, "P1,2027-01-02,2027-01-04,400,1648.5,4121.2,clear,weight,0")
 
     treated = Files { treatments: "P1,X,2027-01-01,2027-01-01,20" }
     write_file("farm/treatments.csv", treated.text(:treatments))
     expect run_command("harvests farm")
-      == listed(1, `P1,2027-01-02,,,,,waiting,"A (X, 10 degree-days to go)"`)
+      == listed(1, `P1,2027-01-02,,,,,waiting,"A (X, 10 degree-days to go)",`)
     expect run_command("check farm P1 2027-01-06") == CommandResult {
       exit_code: 1,
       stdout: "Pen P1 on 2027-01-06: BLOCKED by A (X, 20 degree-days to go).\n"
@@ -803,17 +807,13 @@ test "so does harvests, and an emptied pen starts again" with scenarios {
       """,
   }
 
-  stdout = """
-    pen,booked,date,fish,biomass_kg,mean_g,status,held_up_by,days_without_growth
+  rows = """
     P1,2027-01-03,2027-01-03,100,408.0,4080.4,clear,,0
     P1,2027-01-06,2027-01-06,900,3672.4,4080.4,clear,,3
     P1,2027-01-08,2027-01-08,100,300.0,3000.0,clear,,1
     P1,2027-01-09,,,,,waiting,weight,
-
     """
-  with_farm(files, () => {
-    expect run_command("harvests farm") == CommandResult { exit_code: 1, stdout }
-  })
+  with_farm(files, () => { expect run_command("harvests farm") == listed(1, rows) })
 }
 
 test "a reader that goes away ends the tool with 141" with scenarios {

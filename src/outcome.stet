@@ -8,7 +8,14 @@ import ./stock { Count }
 
 pub type Clearance = clear | clear_on_forecast | in_withdrawal
 
-pub data Made { date: Date, fish: Count, kilograms: F64, mean_grams: F64, clearance: Clearance }
+pub data Made {
+  date: Date,
+  fish: Count,
+  kilograms: F64,
+  mean_grams: F64,
+  days_without_growth: Size,
+  clearance: Clearance,
+}
 
 pub type Fate = made(Made) | lapsed | waiting
 pub type Obstacle = groups(Holds) | earlier_harvest | weight
@@ -90,6 +97,7 @@ fn made_on(outlook: Outlook, at: Size, taken: Taken) -> Outcome {
     fish: taken.fish,
     kilograms: taken.kilograms,
     mean_grams: day.mean_grams(),
+    days_without_growth: day.days_without_growth,
     clearance,
   }
 

@@ -18,6 +18,8 @@ pub type Pen {
   pub readonly ledger: Ledger,
   // What the fish of planned harvests still owed. If a forecast was too warm, they're still here.
   pub readonly left_owing: Ledger = Ledger.new(),
+  // The most days that any of its fish has spent with neither a temperature nor an estimate.
+  pub readonly days_without_growth: Size = 0,
   // Expected deaths that don't add up to a whole fish yet.
   dying: Fraction = 0,
 }
@@ -132,6 +134,7 @@ pub fn transfer(edit from: Pen, edit to: Pen, count: Count) {
   }
 
   from.add_holds_to(edit to.ledger)
+  to.days_without_growth = max(to.days_without_growth, from.days_without_growth)
   to.stock.mix_in(from.take_out(count))
 }
 
@@ -204,6 +207,10 @@ pub fn Pen.grow(edit self, grown: fn(F64) -> F64) {
   }
 
   @stock.grow(grown)
+}
+
+pub fn Pen.miss_growth(edit self) {
+  if @stock.fish > 0 { @days_without_growth += 1 }
 }
 
 pub fn Pen.count_degrees(edit self, temperature: Celsius?) {

@@ -360,6 +360,7 @@ fn Run.finish_pen(edit self, id: PenId, date: Date, events: Events, planned: Har
   is_beyond_table =
     celsius is some(degrees) and stock.lots.any(lot => not growth.covers(lot.grams, degrees))
   fish = stock.fish
+  days_without_growth = @pens[id].days_without_growth
   status = @status(id)
 
   harvests = @harvest(id, date, events, planned)
@@ -371,6 +372,8 @@ fn Run.finish_pen(edit self, id: PenId, date: Date, events: Events, planned: Har
   deaths = @remove_dead(id, date, events)
   if celsius is some(degrees) {
     @pens[id].grow(grams => grams * (1.0 + growth.rates_for(grams, degrees).growth / 100.0))
+  } else {
+    @pens[id].miss_growth()
   }
 
   @pens[id].count_degrees(temperature?.degree_days())
@@ -378,6 +381,7 @@ fn Run.finish_pen(edit self, id: PenId, date: Date, events: Events, planned: Har
     date,
     fish,
     kilograms,
+    days_without_growth,
     temperature,
     harvests,
     deaths,

@@ -23,6 +23,7 @@ pub data Day {
   date: Date,
   fish: Count,
   kilograms: F64,
+  days_without_growth: Size,  // The most earlier days' growth that any fish's weight lacks.
   temperature: Reading?,
   harvests: List<Taken>,
   deaths: Count,

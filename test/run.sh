@@ -33,6 +33,13 @@ expect_exit 1 "$PROGRAM" harvests "$example"
 expect_text out 'P4,2027-01-04,2027-01-04,20000,'
 expect_text out 'P1,2027-01-20,2027-01-27,20000,'
 
+cp -r "$example" summer
+printf 'date,pen,count,kind,min_weight_g\n2027-07-01,P4,all,planned,\n' > summer/harvests.csv
+expect_exit 0 "$PROGRAM" check summer P4 2027-07-01
+expect_text out 'Days without growth, for lack of a temperature: 145.'
+expect_exit 0 "$PROGRAM" harvests summer
+expect_text out ',clear,,145'
+
 cp -r "$example" far
 echo '9999-01-01,*,8,forecast' >> far/temperatures.csv
 expect_exit 2 "$PROGRAM" check far P3 9998-12-31
