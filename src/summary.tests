@@ -69,9 +69,20 @@ test "the notes give each stretch of days" {
 
   expect notes_on(first_pen(files)) == [
     "P1 is clear from 2027-01-01 to 2027-01-02, but doesn't stay so.",
-    "P1 has no temperature from 2027-01-05 to 2027-01-06, so an estimate is used.",
+    "P1 has no temperature from 2027-01-05 to 2027-01-06, so an estimate is used for growth and feed, but adds no degree-days.",
     "P1 has no temperature on 2027-01-01, from 2027-01-08 to 2027-01-15, so no degree-days, growth or feed are counted then.",
     "P1 is outside growth.csv from 2027-01-05 to 2027-01-07, so the table's nearest edge is used.",
+  ]
+}
+
+test "the notes say why degree-days stall on estimated days" {
+  files = Files {
+    treatments: "P1,X,2027-01-01,2027-01-01,50",
+    temperatures: steady("*", 1, 3, 10) + steady("*", 6, 9, 10),
+  }
+
+  expect notes_on(first_pen(files)) == [
+    "P1 has no temperature from 2027-01-04 to 2027-01-05, so an estimate is used for growth and feed, but adds no degree-days.",
   ]
 }
 

@@ -18,5 +18,5 @@ Pen  Earliest harvest   Fish  Biomass kg  Held up by
 P1   2027-01-01        1,000     4,000.0
 
 Notes
-- P1 has no temperature on 2027-01-02, so an estimate is used.
+- P1 has no temperature on 2027-01-02, so an estimate is used for growth and feed, but adds no degree-days.
 - P1 has no temperature from 2027-01-04 to 2027-01-11, so no degree-days, growth or feed are counted then.
