@@ -112,7 +112,7 @@ test "an estimate before the starting count is noted as adding nothing, unless i
 type DayNumber = Int where 1 <= it <= 8
 type PenNumber = Int where 0 <= it <= 1
 
-test "a day's missing temperature is noted whenever it changes what any pen owes" (
+test "a day's missing temperature is noted as adding nothing whenever it changes what's owed" (
   counted: DayNumber,
   last_doses: [DayNumber; 2],
   moved: DayNumber,
@@ -130,7 +130,9 @@ test "a day's missing temperature is noted whenever it changes what any pen owes
   with_gap = Files { ..complete, temperatures: complete.temperatures.replace(missing_row, "") }
   (whole, broken) = (project(complete.farm()).outlooks, project(with_gap.farm()).outlooks)
   if statuses(broken) != statuses(whole) {
-    expect text(broken).contains("P{gap_pen + 1} has no temperature on {day(gap)},")
+    opening = "- P{gap_pen + 1} has no temperature on {day(gap)},"
+    report = text(broken)
+    expect report.lines().any(line => line.starts_with(opening) and line.contains("no degree-days"))
   }
 
   expect not text(whole).contains("no temperature")
