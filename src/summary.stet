@@ -74,7 +74,9 @@ fn notes_on(outlook: Outlook) -> List<Text> {
 
   estimated = dates_where(days, day => day.fish > 0 and day.temperature?.source == :estimate)
   if estimated is some(dates) {
-    notes.push("{pen} has no temperature {dates}, so an estimate is used.")
+    notes.push(
+      "{pen} has no temperature {dates}, so an estimate is used for growth and feed, but adds no degree-days."
+    )
   }
 
   // The last day comes after all the records, so it's no gap in them.

@@ -22,7 +22,7 @@ P3   none: empty
 Notes
 - P2 is still blocked on 2027-01-05. To get a date, add its later temperatures.
 - P2 is clear on 2027-01-01, but doesn't stay so.
-- P2 has no temperature on 2027-01-03, so an estimate is used.
+- P2 has no temperature on 2027-01-03, so an estimate is used for growth and feed, but adds no degree-days.
 
 Harvests
 Pen    Booked      Date         Fish  Biomass kg   Mean g  Status             Held up by
