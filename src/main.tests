@@ -756,6 +756,31 @@ test "a gap may begin before the pen has fish, and with an empty cell" with scen
   })
 }
 
+const unread_farm_report: [u8] = embed "../test/unread_farm.txt"
+
+test "an unread day needs no source, but a temperature does" with scenarios {
+  files =
+    gappy_farm(steady("*", 1, 3, 10) + "2027-01-04,*,,\n2027-01-05,*,,\n" + steady("*", 6, 9, 10))
+  with_farm(files, () => {
+    write_file(
+      "farm/treatments.csv",
+      """
+        pen,medicine,first_dose,last_dose,withdrawal_degree_days,notes
+        P1,X,2027-01-01,2027-01-01,50,"hose, 6"", from 2026-12-30"
+        """,
+    )
+    report = run_command("project farm")
+    expect report.stderr == "" and report.exit_code == 0
+    expect report.stdout.bytes == unread_farm_report
+
+    unsourced = gappy_farm(steady("*", 1, 2, 10) + "2027-01-03,*,10,")
+    write_file("farm/temperatures.csv", unsourced.text(:temperatures))
+    stderr = "salmon: temperatures.csv, line 4: "
+      + "source is empty, but must be one of the allowed values (measured, forecast)\n"
+    expect run_command("check farm P1 2027-01-04") == CommandResult { exit_code: 2, stderr }
+  })
+}
+
 test "a harvest's weight can be reached on estimates, but not its clearance" with scenarios {
   files = Files {
     ..gappy_farm(steady("*", 1, 1, 10) + steady("*", 6, 6, 10)),
