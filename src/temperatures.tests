@@ -78,6 +78,23 @@ test "a row can't give an estimate" {
     == "temperatures.csv, line 2: source must be one of the allowed values (measured, forecast)"
 }
 
+test "a row with no temperature is the same as no row, unless a cell is wrong" {
+  (date, is_date) =
+    each(("2027-01-02", true), ("2072-01-02", true), ("2027-02-30", false), ("", false))
+  (pen, is_pen) = each(("*", true), ("P1", true), ("P3", false), ("", false))
+  source = each("measured", "forecast", "", " ", "estimate", "none", "null", "-")
+  celsius = each("", " ", "8")
+  others = "2027-01-01,*,10,measured\n2027-01-03,*,6,measured\n"
+  rows = "{others}{date},{pen},{celsius},{source}"
+
+  has_source = source == "measured" or source == "forecast"
+  if not (is_date and is_pen and (has_source or (source.is_blank() and celsius.is_blank()))) {
+    expect problem_with(rows).starts_with("temperatures.csv, line 4: ")
+  } else {
+    expect (temperatures_of(rows) == temperatures_of(others)) == celsius.is_blank()
+  }
+}
+
 test "a temperature that can't be right is refused" {
   expect problem_with("2027-01-01,P1,{each(48, -99)},measured")
     == "temperatures.csv, line 2: temp_c must be -5 to 35"
