@@ -79,8 +79,8 @@
 - Deaths come from every group in proportion. Expected deaths are whole fish, and the fractions
   carry over to the next day.
 - `all` leaves that day's recorded dead behind, unless a later transfer that day refills the pen.
-- Two temperatures of the same kind for one pen and day are refused. A row with an empty `temp_c` is
-  the same as no row.
+- Two temperatures of the same kind for one pen and day are refused. So is a wrong date, pen or
+  source, even in a row whose `temp_c` is empty.
 - A short gap is one to seven days on which a pen has no temperature, between two on which it has
   one. Each of its days gets an estimate, on the straight line between those two, to three decimals
   with a half going to the colder. The fish grow and eat by it, and the report says so.

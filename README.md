@@ -46,7 +46,7 @@ digits). That stops the run too, since it may be a record that's been joined to 
 | deaths.csv | `date`, `pen`, `count` | Recorded deaths. A count of 0 says that none have died since the last row. |
 | transfers.csv | `date`, `from`, `to`, `count` | Past or planned moves. `count` may be `all`. |
 | treatments.csv | `pen`, `medicine`, `first_dose`, `last_dose`, `withdrawal_degree_days` | Every group in the pen is dosed on each day from the first to the last. |
-| temperatures.csv | `date`, `pen`, `temp_c`, `source` | `source` is `measured` or `forecast`. A `pen` of `*` is every pen. |
+| temperatures.csv | `date`, `pen`, `temp_c`, `source` | `source` is `measured` or `forecast`. A `pen` of `*` is every pen. A row with an empty `temp_c` is the same as no row, and its `source` may be empty too. |
 | growth.csv | `weight_g`, `temp_c`, `growth_pct`, `feed_pct` | A day's growth and feed, as percentages of body weight. It needs a row for every pair of its weights and temperatures, and is interpolated between them. |
 | harvests.csv | `date`, `pen`, `count`, `kind`, `min_weight_g` | `count` may be `all`. `kind` is `done` or `planned`. `min_weight_g` is empty or, for `planned` only, above 0. |
 

@@ -759,8 +759,12 @@ test "a gap may begin before the pen has fish, and with an empty cell" with scen
 const unread_farm_report: [u8] = embed "../test/unread_farm.txt"
 
 test "an unread day needs no source, but a temperature does" with scenarios {
-  files =
-    gappy_farm(steady("*", 1, 3, 10) + "2027-01-04,*,,\n2027-01-05,*,,\n" + steady("*", 6, 9, 10))
+  temperatures = steady("*", 1, 3, 10) + "2027-01-04,*,,\n2027-01-05,*,,\n" + steady("*", 6, 9, 10)
+  files = Files {
+    ..gappy_farm(temperatures),
+    growth: "1000,2,1,1\n1000,12,1,1\n6000,2,1,1\n6000,12,1,1",
+  }
+
   with_farm(files, () => {
     write_file(
       "farm/treatments.csv",

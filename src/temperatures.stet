@@ -25,7 +25,7 @@ table RowSource.source(self) -> Source {
   :forecast => :forecast
 }
 
-data Row { date: Date, pen: Name, temp_c: Celsius?, source: RowSource }
+data Row { date: Date, pen: Name, temp_c: Celsius?, source: RowSource? }
 
 Row is csv.Csv
 
@@ -68,9 +68,12 @@ pub fn Temperatures.read(text: Str, roster: Roster) -> Temperatures {
 
     pen: PenId? = if row.pen == every_pen { none } else { roster.id(row.pen, place) }
     celsius = row.temp_c else continue
-    slot = Slot { date: row.date, pen, source: row.source }
+    source = row.source else fail place.problem(
+      "source is empty, but must be one of the allowed values (measured, forecast)"
+    )
+    slot = Slot { date: row.date, pen, source }
     if by_slot.has(slot) {
-      fail place.problem("pen {row.pen} already has a {row.source.name} temperature on {row.date}")
+      fail place.problem("pen {row.pen} already has a {source.name} temperature on {row.date}")
     }
 
     by_slot[slot] = Entry { celsius, place }

@@ -85,13 +85,15 @@ test "a row with no temperature is the same as no row, unless a cell is wrong" {
   source = each("measured", "forecast", "", " ", "estimate", "none", "null", "-")
   celsius = each("", " ", "8")
   others = "2027-01-01,*,10,measured\n2027-01-03,*,6,measured\n"
-  rows = "{others}{date},{pen},{celsius},{source}"
+  row = "{date},{pen},{celsius},{source}"
+  rows = "{others}{row}"
 
   has_source = source == "measured" or source == "forecast"
-  if not (is_date and is_pen and (has_source or (source.is_blank() and celsius.is_blank()))) {
-    expect problem_with(rows).starts_with("temperatures.csv, line 4: ")
-  } else {
+  is_right = is_date and is_pen and (has_source or (source.is_blank() and celsius.is_blank()))
+  if is_right or row.split(',').all(cell => cell.is_blank()) {
     expect (temperatures_of(rows) == temperatures_of(others)) == celsius.is_blank()
+  } else {
+    expect problem_with(rows).starts_with("temperatures.csv, line 4: ")
   }
 }
 
