@@ -1,11 +1,10 @@
 # Notes
 
 ## Open questions about the spec
-- **Should an estimate count toward clearance?** The ticket on short gaps says that an estimated day
-  is "projected like any other". But SPEC.md and rule 5 say that a day with no temperature never
-  counts toward clearance, and the ticket doesn't lift that. So an estimate gives growth and feed,
-  and adds no degree-days: unread weekends still delay a treated pen's harvest. If they shouldn't,
-  SPEC.md has to change, and to say whether such a pen is clear or only clear on forecast.
+- **Should a note that looks like a record stop the run?** If a row ends in a ditto mark and has no
+  line break, and the next ends in one too, they make one valid line:
+  `P2,X,…,175,"P4,X,…,175,"`. P4's dose is then read as P2's note, with no warning. It can't be told
+  from a real note, which may have commas and dates, so for now it's accepted, despite rule 6.
 
 ## Rules that must always hold
 1. I'm never told that I can harvest a pen while any group in it is still in withdrawal.
@@ -34,8 +33,11 @@
   degree-days on the 10th can be harvested from the 11th.
 - Days below 0 °C subtract. But a group that has reached its degree-days stays cleared through a
   later frost.
-- A frost on the day of a repeated dose doesn't count, since the count runs from the last dose. So
-  in water below 0 °C, fish that are dosed again can clear sooner than they would have otherwise.
+- A repeated dose restarts the count if its withdrawal is at least what's owed that morning, and a
+  frost that day then doesn't count. So in water below 0 °C, fish that are dosed again can clear
+  sooner than they would have otherwise.
+- If more than that is owed, as after an earlier frost, the earlier count goes on beside the new
+  one. Frosts during the repeated course then do count, which only delays a harvest.
 - If a pen clears and is then blocked again in the same cycle, its earliest harvest is the day after
   its last block. The daily rows still show the clear days before that, and one note lists them for
   all of the pen's cycles.
@@ -54,8 +56,7 @@
   fish were elsewhere then, start them in that pen and record the transfer.
 - Any other dose in an empty pen is refused. If a course follows its fish to a new pen, it needs a
   row for each pen.
-- A new dose of a medicine restarts its count, but never shortens what's owed that morning.
-  Different medicines are counted side by side.
+- A new dose never shortens what's owed that morning. Different medicines are counted side by side.
 - A pen's count is whole fish, but each group's part of it is an estimate with fractions. So a move
   of one fish carries some of every group, and with it each group's whole withdrawal.
 - On the day of a transfer, the moved fish count the new pen's temperature.

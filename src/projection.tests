@@ -105,6 +105,16 @@ test "a repeated dose restarts the count, so a frost on its day doesn't count ei
     == "A10 A10 A10 clear"
 }
 
+test "frosts count during a repeated course while more is owed for the earlier one" {
+  files = Files {
+    treatments: "P1,X,2027-01-01,2027-01-01,10\nP1,X,2027-01-03,2027-01-09,10",
+    temperatures: steady("*", 1, 9, -1),
+  }
+
+  expect statuses(files, 0)
+    == "A10 A10 A11+A10 A12+A10 A13+A10 A14+A10 A15+A10 A16+A10 A17+A10 A18+A10"
+}
+
 test "a gap in the temperatures delays clearance by its length" {
   files = Files {
     treatments: "P1,Slice,2027-01-01,2027-01-01,20",
