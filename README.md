@@ -161,11 +161,11 @@ That every record is read or stops the run is only tested.
 - **The fish add up.** Each day the farm has the previous day's fish, less that day's deaths and
   harvests, plus the new stock. A transfer also keeps each group's total.
 - **Every pen has a row for every date, and the row follows from the records.** Its temperature,
-  fish, harvests, deaths and status match a second, simpler calculation, which covers `all`,
-  expected mortality and doses from before a starting count. So a pen is blocked only for a real
-  withdrawal, no group that owes is left out, and the longest comes first. Which day a planned
-  harvest falls on is only tested. (src/replay.stet and src/plain_pen.stet. They follow the rules in
-  NOTES.md, and a proof can't show that those are what the spec means.)
+  fish, days without growth, harvests, deaths and status match a second, simpler calculation, which
+  covers `all`, expected mortality and doses from before a starting count. So a pen is blocked only
+  for a real withdrawal, no group that owes is left out, and the longest comes first. Which day a
+  planned harvest falls on is only tested. (src/replay.stet and src/plain_pen.stet. They follow the
+  rules in NOTES.md, and a proof can't show that those are what the spec means.)
 - **A pen gets the right measurement or forecast for the day,** its own or `*`'s, in the order
   above. Unless it was itself measured that day, it's never counted warmer than its own forecast.
 - **Every day of a short gap gets an estimate, and no other day does.** So none replaces a

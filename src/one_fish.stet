@@ -152,7 +152,7 @@ proof fn night_keeps(fish: Fish, date: Date) {
   claim fish.is_owed_for(fish.replay.at_dawn(id, date), date)
 
   spared = fish.replay.harvested(fish.replay.at_noon(id, yesterday), id, yesterday)
-  alive = fish.replay.surviving(spared, id, yesterday)
+  alive = fish.replay.grown(fish.replay.surviving(spared, id, yesterday), id, yesterday)
   prove fish.replay.at_dawn(id, date) == alive.warmed(fish.replay.warmth(id, yesterday))
   prove fish.is_owed_for(alive, yesterday)
 }

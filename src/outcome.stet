@@ -39,6 +39,7 @@ pub spec fn Outcome.reports(self, taken: Taken, day: Day) -> Bool {
   identical(@harvest, taken.harvest)
     and made.fish == taken.fish
     and made.date == day.date
+    and made.days_without_growth == day.days_without_growth
     and if day.status is :blocked(holds) {
       made.clearance is :in_withdrawal and @held_up_by == :groups(holds)
     } else {

@@ -32,6 +32,7 @@ pub spec fn Pen.matches(self, plain: PlainPen) -> Bool {
 
   @stock.fish == plain.fish
     and @dying == plain.dying
+    and @days_without_growth == plain.days_without_growth
     and every lot in @stock.lots { plain.groups.has(lot.group) }
     and every group in plain.groups { has_group(@stock.lots, group) }
     and stand_for(@ledger.holds, plain.debts)
@@ -210,6 +211,10 @@ pub fn Pen.grow(edit self, grown: fn(F64) -> F64) {
 }
 
 pub fn Pen.miss_growth(edit self) {
+  claim every plain: PlainPen {
+    if (old self).matches(plain) { @matches(plain.without_growth()) }
+  }
+
   if @stock.fish > 0 { @days_without_growth += 1 }
 }
 

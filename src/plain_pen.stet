@@ -8,6 +8,7 @@ pub spec data Debt { group: Text, medicine: Text, dosed_on: Date, owed: Int, is_
 pub spec data PlainPen {
   fish: Int = 0,
   dying: Int = 0,  // Expected deaths that are carried over, in millionths of a percent of a fish.
+  days_without_growth: Int = 0,
   groups: List<Text> = [],
   debts: List<Debt> = [],
   left_owing: List<Debt> = [],  // The debts of the fish that planned harvests took.
@@ -43,6 +44,7 @@ pub spec fn PlainPen.joined_by(self, count: Int, from: PlainPen) -> PlainPen {
   PlainPen {
     ..self,
     fish: @fish + count,
+    days_without_growth: max(@days_without_growth, from.days_without_growth),
     groups: @groups + from.groups,
     debts: @debts + from.all_debts(),
   }
@@ -71,6 +73,11 @@ pub spec fn PlainPen.thinned(self, rate: Int) -> PlainPen {
   due = @fish * rate + @dying
   dead = min(due / 100_000_000, @fish - 1)
   PlainPen { ..self, fish: @fish - dead, dying: due % 100_000_000 }
+}
+
+pub spec fn PlainPen.without_growth(self) -> PlainPen {
+  if @fish <= 0 { return self }
+  PlainPen { ..self, days_without_growth: @days_without_growth + 1 }
 }
 
 // Ends a day that counts for `warmth` thousandths of a degree-day. A debt ends once it's paid.

@@ -54,6 +54,7 @@ pub spec fn Day.agrees_with(self, replay: Replay, id: PenId) -> Bool {
   pen = replay.at_noon(id, @date)
   @temperature == replay.temperatures.on(@date, id)
     and @fish == pen.fish
+    and @days_without_growth == pen.days_without_growth
     and @harvests.map(taken => taken.taking()) == replay.takings(pen, id, @date)
     and @survivors() == replay.surviving(replay.harvested(pen, id, @date), id, @date).fish
     and @status.fits(pen.fish, replay.debts(id, @date))

@@ -197,8 +197,12 @@ pub spec fn Replay.surviving(self, pen: PlainPen, id: PenId, date: Date) -> Plai
   pen.thinned(entry.daily_mortality_pct.units)
 }
 
+pub spec fn Replay.grown(self, pen: PlainPen, id: PenId, date: Date) -> PlainPen {
+  if @temperatures.on(date, id) is none { pen.without_growth() } else { pen }
+}
+
 pub spec fn Replay.ended(self, pen: PlainPen, id: PenId, date: Date) -> PlainPen {
-  @surviving(@harvested(pen, id, date), id, date).warmed(@warmth(id, date))
+  @grown(@surviving(@harvested(pen, id, date), id, date), id, date).warmed(@warmth(id, date))
 }
 
 pub spec fn Replay.with_planned(self, date: Date, planned: [Harvest?]) -> Replay {
