@@ -166,6 +166,9 @@ That every record is read or stops the run is only tested.
   for a real withdrawal, no group that owes is left out, and the longest comes first. Which day a
   planned harvest falls on is only tested. (src/replay.stet and src/plain_pen.stet. They follow the
   rules in NOTES.md, and a proof can't show that those are what the spec means.)
+- **No fish has missed more days of growth than its pen's number,** along any route that the
+  transfers allow. A harvest is listed with its day's number. That `check` and `harvests` print it,
+  and that the fish do grow on all other days, are only tested.
 - **A pen gets the right measurement or forecast for the day,** its own or `*`'s, in the order
   above. Unless it was itself measured that day, it's never counted warmer than its own forecast.
 - **Every day of a short gap gets an estimate, and no other day does.** So none replaces a
@@ -206,8 +209,9 @@ source. And a pen's name finds that pen alone.
 
 The tests also compare generated farms with a separate model (src/model.tests). Each farm has to be
 accepted, and to match in its temperatures, counts, biomass, feed, blocks, forecast marks and
-harvests, and in each earliest harvest that `check`, the CSV and the summary print. Those farms have
-three pens, and last up to 19 days.
+harvests, in each earliest harvest that `check`, the CSV and the summary print, and in the days
+without growth that `check` and `harvests` print. Those farms have three pens, and last up to 19
+days.
 
 ### Checked on every run
 No move, harvest or death takes more fish than a pen has, and no count or sum of degree-days

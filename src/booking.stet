@@ -116,7 +116,12 @@ pub proof fn stays_paid(replay: Replay, id: PenId, last: Date, date: Date) {
   claim replay.debts(id, date).is_empty()
 
   if last < date {
-    stays_paid(replay, id, last, calendar.day_before(date))
+    yesterday = calendar.day_before(date)
+    stays_paid(replay, id, last, yesterday)
+
+    // Neither a harvest nor the night makes a debt.
+    prove replay.harvested(replay.at_noon(id, yesterday), id, yesterday).all_debts().is_empty()
+    prove replay.at_dawn(id, date).all_debts().is_empty()
     ended_courses_do_nothing(replay.at_dawn(id, date), replay.courses(id), date)
   }
 }

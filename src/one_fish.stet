@@ -1,5 +1,6 @@
 // The harm that must never happen, told of a single fish: that it's harvested before the water that
-// it has swum in since its last dose adds up to its withdrawal period.
+// it has swum in since its last dose adds up to its withdrawal period. A lesser harm is that its
+// weight lacks more days of growth than its pen admits to.
 //
 // Its degree-days are added up here, apart from any pen's holds or debts. Beyond the records, it
 // asks the replay only which pens have fish, and which groups were there for the dose.
@@ -104,7 +105,49 @@ pub spec fn Fish.is_among(self, courses: [Course], date: Date) -> Bool {
   }
 }
 
-// The rest is the proof, which follows the fish's debt through each step of the replay.
+// Wherever the fish has swum since any `start`, dosed or not, its pen's days without growth are at
+// least its own.
+pub proof fn lost_growth_is_counted(farm: Farm, fish: Fish, start: Date) {
+  claim if project(farm) returns projected and identical(fish.replay, projected.replay(farm)) {
+    every id, outlook in projected.outlooks {
+      every day in outlook.days {
+        if fish.swims_from(start, day.date) and fish.last_pen(day.date) == id {
+          day.days_without_growth >= fish.days_without_growth(start, day.date)
+        }
+      }
+    }
+  }
+
+  prove every date: Date { fish.is_counted_on(start, date) } by { count_follows(fish, start, date) }
+}
+
+pub spec fn Fish.swims_from(self, start: Date, date: Date) -> Bool {
+  decreases age(date)
+
+  if not @can_swim_route(date) { return false }
+  if date <= start {
+    date == start
+  } else {
+    @lives_until(date) and @swims_from(start, day_before(date))
+  }
+}
+
+// The days from `start`, and before `date`, on which its pen had no temperature or estimate.
+pub spec fn Fish.days_without_growth(self, start: Date, date: Date) -> Int {
+  decreases age(date)
+
+  if date <= start { return 0 }
+  yesterday = day_before(date)
+  earlier = @days_without_growth(start, yesterday)
+  if @replay.temperatures.on(yesterday, @last_pen(yesterday)) is none {
+    earlier + 1
+  } else {
+    earlier
+  }
+}
+
+// The rest is the proofs, which follow the fish's debt, and then its days without growth, through
+// each step of the replay.
 
 spec fn Fish.is_owed_for(self, pen: PlainPen, date: Date) -> Bool {
   pen.groups.has(@group) and any debt in pen.debts {
@@ -240,4 +283,32 @@ proof fn stays_empty(replay: Replay, id: PenId, date: Date, moves: Int) {
   claim replay.after_moves(id, date, moves).fish <= 0
 
   if moves > 0 { stays_empty(replay, id, date, moves - 1) }
+}
+
+spec fn Fish.is_counted_on(self, start: Date, date: Date) -> Bool {
+  pen = @replay.at_noon(@last_pen(date), date)
+  not @swims_from(start, date) or pen.days_without_growth >= @days_without_growth(start, date)
+}
+
+proof fn count_follows(fish: Fish, start: Date, date: Date) {
+  decreases age(date)
+  claim fish.is_counted_on(start, date)
+
+  if fish.swims_from(start, date) {
+    if date > start { count_follows(fish, start, day_before(date)) }
+    moves_keep_count(fish, date, fish.replay.move_count(date))
+  }
+}
+
+proof fn moves_keep_count(fish: Fish, date: Date, moves: Int) {
+  spec replay = fish.replay
+  spec id = fish.pen(date, moves)
+
+  require 0 <= moves <= replay.move_count(date), fish.can_swim_route(date)
+  decreases moves
+
+  claim replay.after_moves(id, date, moves).days_without_growth
+    >= replay.at_dawn(fish.pen(date, 0), date).days_without_growth
+
+  if moves > 0 { moves_keep_count(fish, date, moves - 1) }
 }

@@ -12,7 +12,7 @@ pub spec data PlainPen {
   groups: List<Text> = [],
   debts: List<Debt> = [],
   left_owing: List<Debt> = [],  // The debts of the fish that planned harvests took.
-}
+} where days_without_growth >= 0
 
 pub spec fn PlainPen.all_debts(self) -> [Debt] { @debts + @left_owing }
 

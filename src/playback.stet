@@ -274,6 +274,10 @@ fn Run.catch_up(edit self, id: PenId, today: Date) {
     }
 
     if date == today { break }
+
+    // The next date is one day on, so `kept_until` takes just one more step.
+    spec next = dates.get(at + 1) else today
+    prove calendar.day_before(next) == date and first_dose < next
     @give_doses(id, date)
     @pens[id].count_degrees(@temperatures.on(date, id)?.degree_days())
   }

@@ -86,13 +86,15 @@ pub proof fn Replay.missing_day_never_clears(self, id: PenId, date: Date) {
 }
 
 pub spec fn stocked(pen: PlainPen, id: PenId, rows: [Stocking]) -> PlainPen {
+  claim result.days_without_growth == pen.days_without_growth
+
   row = rows.last() else return pen
   earlier = stocked(pen, id, rows[..rows.size - 1])
   if row.pen == id { earlier.stocked(row.group, row.count) } else { earlier }
 }
 
 pub spec fn dosed(pen: PlainPen, courses: [Course], date: Date) -> PlainPen {
-  claim result.fish == pen.fish
+  claim result.fish == pen.fish and result.days_without_growth == pen.days_without_growth
 
   course = courses.last() else return pen
   earlier = dosed(pen, courses[..courses.size - 1], date)
@@ -109,6 +111,7 @@ pub spec fn Replay.treated(self, pen: PlainPen, id: PenId, date: Date) -> PlainP
 // These fish as `date` begins, if they've been in the pen since before its first dose.
 pub spec fn Replay.kept_until(self, pen: PlainPen, id: PenId, date: Date) -> PlainPen {
   decreases age(date)
+  claim result.days_without_growth == pen.days_without_growth
 
   if every course in @courses(id) { date <= course.first_dose } { return pen }
   yesterday = day_before(date)
@@ -156,6 +159,7 @@ pub spec fn Replay.takings(self, pen: PlainPen, id: PenId, date: Date) -> [Takin
 pub spec fn after_harvests(pen: PlainPen, harvests: [Harvest], dead: Int) -> PlainPen {
   claim result.fish <= pen.fish
   claim if result.fish > 0 { result.groups == pen.groups and result.debts == pen.debts }
+  claim if result.fish > 0 { result.days_without_growth == pen.days_without_growth }
 
   harvest = harvests.last() else return pen
   earlier = after_harvests(pen, harvests[..harvests.size - 1], dead)
