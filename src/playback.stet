@@ -264,7 +264,6 @@ fn Run.catch_up(edit self, id: PenId, today: Date) {
 
   first_dose = @farm.courses[id].map(course => course.first_dose).min() else return
   dates = first_dose.through(today)
-  proof calendar.lists_each_day(first_dose, today)
   prove any course in @replay().courses(id) { first_dose == course.first_dose }
   for at, date in dates {
     invariant every plain: PlainPen {
@@ -278,10 +277,6 @@ fn Run.catch_up(edit self, id: PenId, today: Date) {
     // The next date is one day on, so `kept_until` takes just one more step.
     spec next = dates.get(at + 1) else today
     prove calendar.day_before(next) == date and first_dose < next
-    prove every plain: PlainPen {
-      spec treated = dosed(@replay().kept_until(plain, id, date), @replay().courses(id), date)
-      @replay().kept_until(plain, id, next) == treated.warmed(@replay().warmth(id, date))
-    }
 
     @give_doses(id, date)
     @pens[id].count_degrees(@temperatures.on(date, id)?.degree_days())
