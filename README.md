@@ -147,7 +147,8 @@ any. A cycle that was harvested out while blocked says `IN WITHDRAWAL`, and name
 ### Proved
 These hold for every farm that's accepted. They cover the calculation, and not printing its results
 or, for the most part, reading the files. **A record that's lost in reading is outside all of them.**
-That every record is read or stops the run is only tested.
+That every record is read or stops the run is only tested. One that's joined to another's line,
+between two ditto marks, still passes for a note (see the question in NOTES.md).
 - **No fish in withdrawal is in a clear pen.** Take any dosed fish, along any route that the
   transfers allow. Until the temperatures of the pens that it was in have added up to its withdrawal
   since its last dose, its pen is blocked, in its group's name, for at least what it has to go. A

@@ -1,4 +1,6 @@
 # Reviews
+Bugs 1 to 3 below are fixed, and so are the missing warnings about estimates and days without
+growth. The owner has decided that bug 4 and the other points stand as the program has them.
 
 ## 2027-01-06, of 762b058
 
