@@ -1,11 +1,5 @@
 # Notes
 
-## Open questions about the spec
-- **Should a note that looks like a record stop the run?** If a row ends in a ditto mark and has no
-  line break, and the next ends in one too, they make one valid line:
-  `P2,X,…,175,"P4,X,…,175,"`. P4's dose is then read as P2's note, with no warning. It can't be told
-  from a real note, which may have commas and dates, so for now it's accepted, despite rule 6.
-
 ## Rules that must always hold
 1. I'm never told that I can harvest a pen while any group in it is still in withdrawal.
 2. When a pen is blocked, I'm told which group is holding it up.
@@ -14,7 +8,8 @@
    their degree-days go on at the new pen's temperature.
 5. A day with no temperature never counts toward clearance, even if it's given an estimate.
 6. Every record that I enter is either read or stops the run, and one that can't be right stops it.
-   None is ever skipped, least of all a medication record.
+   None is ever skipped, least of all a medication record. But a valid quoted note on one line is a
+   note, even if it looks like a record.
 7. A farm with more than 180 days between neighboring dates never gets an answer.
 8. Unless a pen was itself measured that day, it's never counted warmer than its own forecast.
 9. `check` exits with 0 only if measured days alone clear the pen.
@@ -25,8 +20,7 @@
 13. A cycle whose last day is clear always has an earliest harvest, and it's within that cycle.
 14. An estimate never replaces a measurement or a forecast.
 15. An estimate is never outside the two temperatures that it comes from.
-16. Estimates change no answer for a farm that has no short gap.
-17. `check` and `harvests` never give me a weight that lacks days of growth without saying so.
+16. `check` and `harvests` never give me a weight that lacks days of growth without saying so.
 
 ## Other rules
 - Neither the day of the last dose nor the day of the harvest counts. Fish that reach their

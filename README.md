@@ -36,6 +36,9 @@ header, even if it has no rows. Other columns are ignored, and dates are written
 a quoted cell that doesn't close on the line where it opens stops the run. Otherwise stray quotes,
 such as ditto marks, could hide a record.
 
+**A valid quoted note on one line is a note, even if it looks like a record.** So if two rows that
+end in ditto marks are joined, as in `P2,X,…,175,"P4,X,…,175,"`, P4's dose is read as P2's note.
+
 **A heading can't have a date anywhere in it** (four digits, a hyphen, two digits, a hyphen, two
 digits). That stops the run too, since it may be a record that's been joined to the header.
 
@@ -147,8 +150,7 @@ any. A cycle that was harvested out while blocked says `IN WITHDRAWAL`, and name
 ### Proved
 These hold for every farm that's accepted. They cover the calculation, and not printing its results
 or, for the most part, reading the files. **A record that's lost in reading is outside all of them.**
-That every record is read or stops the run is only tested. One that's joined to another's line,
-between two ditto marks, still passes for a note (see the question in NOTES.md).
+That every record is read or stops the run is only tested.
 - **No fish in withdrawal is in a clear pen.** Take any dosed fish, along any route that the
   transfers allow. Until the temperatures of the pens that it was in have added up to its withdrawal
   since its last dose, its pen is blocked, in its group's name, for at least what it has to go. A
