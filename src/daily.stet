@@ -1,7 +1,7 @@
 // The daily projection, which leaves out the days when a pen is empty.
 import csv
 import unicode
-import ./harvest { Cycle }
+import ./cycle { Cycle, is_on_forecast }
 import ./projection { Outlook }
 import ./wording { degrees, kilograms }
 
@@ -63,7 +63,7 @@ pub fn spreadsheet(outlooks: [Outlook]) -> Text {
     "outside_table", "harvest", "earliest_harvest", "earliest_on_forecast", "harvested",
   ])
   for outlook in outlooks {
-    for cycle in harvest.cycles(outlook.days) { write_cycle(edit sheet, outlook.pen, cycle) }
+    for cycle in Cycle.split(outlook.days) { write_cycle(edit sheet, outlook.pen, cycle) }
   }
 
   sheet.take_text()
@@ -72,7 +72,7 @@ pub fn spreadsheet(outlooks: [Outlook]) -> Text {
 fn write_cycle(edit sheet: csv.Writer, pen: Str, cycle: Cycle) {
   first = cycle.earliest()
   earliest = first.map(at => "{cycle.days[at].date}") else ""
-  on_forecast = first.map(at => yes_or_no(harvest.is_on_forecast(cycle.days[at..]))) else ""
+  on_forecast = first.map(at => yes_or_no(is_on_forecast(cycle.days[at..]))) else ""
   for day in cycle.days {
     if day.status is :empty { continue }
     sheet.write_row([

@@ -92,22 +92,22 @@ pub spec fn Farm.starts_or_ends_course(self, date: Date) -> Bool {
 }
 
 // These are neighbors among the dates of the records, and are more than 180 days apart.
-pub spec fn Farm.is_gap(self, early: Date, late: Date) -> Bool {
+pub spec fn Farm.is_date_jump(self, early: Date, late: Date) -> Bool {
   @has_record_on(early)
     and @has_record_on(late)
     and epoch_day(late) - epoch_day(early) > 180
     and every date: Date { not (early < date < late and @has_record_on(date)) }
 }
 
-pub spec fn Farm.has_gap(self) -> Bool {
+pub spec fn Farm.has_date_jump(self) -> Bool {
   any early: Date {
-    any late: Date { @is_gap(early, late) }
+    any late: Date { @is_date_jump(early, late) }
   }
 }
 
 // `text_of` returns a file's contents. `exists` is asked only of a file that may be left out.
 pub fn Farm.read<E>(text_of: fn(Sheet) -> Text fails E, exists: fn(Sheet) -> Bool fails E) -> Farm {
-  claim if succeeds { not result.has_gap() }
+  claim if succeeds { not result.has_date_jump() }
 
   roster = Roster.read(text_of(:pens))
   var events = Map<Date, Events>()
@@ -118,18 +118,18 @@ pub fn Farm.read<E>(text_of: fn(Sheet) -> Text fails E, exists: fn(Sheet) -> Boo
   courses = read_treatments(text_of(:treatments), roster)
   temperatures = Temperatures.read(text_of(:temperatures), roster)
   farm = Farm { roster, events, courses, temperatures, growth: GrowthTable.read(text_of(:growth)) }
-  farm.check_gaps()
+  farm.check_date_jumps()
   farm
 }
 
-fn Farm.check_gaps(self) {
-  claim if succeeds { not @has_gap() }
+fn Farm.check_date_jumps(self) {
+  claim if succeeds { not @has_date_jump() }
 
   rows = @event_rows() + @course_rows() + @temperatures.dated_rows()
   prove every date: Date { has_date(rows, date) == @has_record_on(date) }
-  timeline.check_gaps(rows)
+  timeline.check_jumps(rows)
   prove every early: Date {
-    every late: Date { not @is_gap(early, late) }
+    every late: Date { not @is_date_jump(early, late) }
   } by {
     timeline.has_neighbor(rows, early, late)
   }

@@ -116,7 +116,7 @@ table Step | days: Int {
 // A row that's `step` after the one before. A course lasts for `length`.
 data Written { kind: RowKind, step: Step, length: Step }
 
-test "a farm is refused just when its dates have a gap, and the earliest is pointed to" (
+test "a farm is refused just when its dates have a jump, and the earliest is pointed to" (
   rows: List<Written>,
   stocked: Step,
   is_backward: Bool,
@@ -133,12 +133,12 @@ test "a farm is refused just when its dates have a gap, and the earliest is poin
   }
 
   problem = problem_with(files)
-  gaps = numbers.filter_map(early => {
+  jumps = numbers.filter_map(early => {
     late = try numbers.filter(other => other > early).min()
     if late - early > 180 { (early, late) } else { none }
   })
 
-  (early, late) = gaps.min() else {
+  (early, late) = jumps.min() else {
     expect problem == "no problem"
     return
   }

@@ -3,7 +3,7 @@ import cli
 import io
 import system
 import time { Date }
-import ./booking
+import ./harvest_check
 import ./daily
 import ./farm { Farm }
 import ./harvest_list
@@ -76,17 +76,17 @@ fn exit_code(outcomes: [Outcome]) -> u8 {
 }
 
 fn run(command: Command) -> u8 {
-  // No command answers for a farm whose dates have a gap, or spends any memory on its days.
+  // No command answers for a farm whose dates have a jump, or spends any memory on its days.
   claim if succeeds { projection.project returned _ }
-  claim before projection.project(farm) { not farm.has_gap() }
+  claim before projection.project(farm) { not farm.has_date_jump() }
 
   // `check` gives the projection's answer for the pen and the date that were asked about.
   claim if succeeds and command is :check(_, name, day) {
     any load(_) returned projected {
       any each in projected.outlooks {
-        spec code = if booking.allows_as_measured(each, day) {
+        spec code = if harvest_check.allows_as_measured(each, day) {
           0
-        } else if booking.allows(each, day) {
+        } else if harvest_check.allows(each, day) {
           3
         } else {
           1
@@ -100,7 +100,9 @@ fn run(command: Command) -> u8 {
   // It gives 0 only if measured days alone clear the pen. See booking.needs_no_forecast.
   claim if succeeds and command is :check(_, name, day) and result == 0 {
     any load(_) returned projected {
-      any each in projected.outlooks { each.pen == name and booking.allows_as_measured(each, day) }
+      any each in projected.outlooks {
+        each.pen == name and harvest_check.allows_as_measured(each, day)
+      }
     }
   }
 
@@ -136,7 +138,7 @@ fn run(command: Command) -> u8 {
       outlooks = load(folder).outlooks
       outlook = outlooks.first_where(each => each.pen == pen)
         else fail Sheet.pens.problem("there's no pen {pen}")
-      answer = booking.check(outlook, date)
+      answer = harvest_check.answer(outlook, date)
       print(answer.text)
       match answer.verdict {
         :clear => 0

@@ -136,14 +136,14 @@ test "a first dose or transfer can't vanish into the header" with scenarios {
   })
 }
 
-fn refusal_of_gap(dates: Str) -> CommandResult {
+fn refusal_of_jump(dates: Str) -> CommandResult {
   stderr = "salmon: {dates} are more than 180 days apart, with no record between them. "
     + "If both dates are right, add temperatures between them.\n"
   CommandResult { exit_code: 2, stderr }
 }
 
 test "a mistyped year stops the run, and can't hide a dose or clear it early" with scenarios {
-  (dose, gap) = each(
+  (dose, jump) = each(
     (
       "P1,X,2072-01-01,2072-01-02,175",
       "2027-01-04 (temperatures.csv, line 5) and 2072-01-01 (treatments.csv, line 2)",
@@ -156,11 +156,11 @@ test "a mistyped year stops the run, and can't hide a dose or clear it early" wi
   with_farm(Files { treatments: dose, temperatures: steady("*", 1, 4, 10) }, () => {
     expect run_command(
       each("check farm P1 2027-01-04", "project farm", "project farm --csv", "harvests farm")
-    ) == refusal_of_gap(gap)
+    ) == refusal_of_jump(jump)
   })
 }
 
-test "a gap of 180 days is accepted, and so is a far date with no temperature" with scenarios {
+test "a jump of 180 days is accepted, and so is a far date with no temperature" with scenarios {
   january = steady("*", 1, 4, 10)
   with_farm(
     Files { temperatures: january + "2027-07-03,*,10,forecast\n2072-01-01,*,,forecast" },
@@ -173,12 +173,12 @@ test "a gap of 180 days is accepted, and so is a far date with no temperature" w
   )
 }
 
-test "a gap of 181 days is refused, even with an empty temperature in it" with scenarios {
+test "a jump of 181 days is refused, even with an empty temperature in it" with scenarios {
   january = steady("*", 1, 4, 10)
   with_farm(
     Files { temperatures: january + "2027-04-10,*,,forecast\n2027-07-04,*,10,forecast" },
     () => {
-      expect run_command("check farm P1 2027-01-04") == refusal_of_gap(
+      expect run_command("check farm P1 2027-01-04") == refusal_of_jump(
         "2027-01-04 (temperatures.csv, line 5) and 2027-07-04 (temperatures.csv, line 7)"
       )
     },

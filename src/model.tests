@@ -2,7 +2,7 @@
 //
 // The model never merges or drops anything. Each batch of fish keeps a diary of every dose and
 // temperature that it has met, and a transfer copies every diary in the pen.
-import ./booking
+import ./harvest_check
 import ./daily
 import ./harvest_list
 import ./helpers { Files, day, steady }
@@ -596,7 +596,7 @@ test "no weight that check gives lacks more days of growth than it says" (
   grown = project(complete.farm()).outlooks
   for pen, outlook in project(files.farm()).outlooks {
     for at, row in outlook.days {
-      warning = booking.check(outlook, row.date).text.lines().get(1)
+      warning = harvest_check.answer(outlook, row.date).text.lines().get(1)
       days = warning?.words().last()?.trim_suffix(".").to_int() else 0
       expect row.kilograms * F64(1.1).powi(days) >= grown[pen].days[at].kilograms - 1e-9
     }
@@ -658,7 +658,7 @@ fn compare(setup: Setup, plans: [Plan]) {
 fn compare_warnings(outlook: Outlook, days: [Expected]) {
   for number in 1..=days.size + 1 {
     expected = days[min(number, days.size) - 1]
-    answer = booking.check(outlook, day(number)).text
+    answer = harvest_check.answer(outlook, day(number)).text
     if expected.is_clear() and expected.days_without_growth > 0 {
       warning = "Days without growth, for lack of a temperature: {expected.days_without_growth}."
       expect answer.lines()[1..].join("\n") == warning
@@ -737,7 +737,7 @@ fn compare_earliest_harvests(outlook: Outlook, days: [Expected]) {
     if not days[at].is_blocked() { continue }
     advice = earliest_around(days, at).map(first => "Its earliest harvest is {first.words()}.")
       else "The records give it no harvest date yet."
-    expect booking.check(outlook, day(number)).text.lines()[1] == advice
+    expect harvest_check.answer(outlook, day(number)).text.lines()[1] == advice
   }
 }
 

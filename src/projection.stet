@@ -138,7 +138,7 @@ pub fn project(farm: Farm) -> Projection {
   }
 
   claim if succeeds {
-    spec measurements = farm.temperatures.without_forecasts()
+    spec measurements = farm.temperatures.measured_only()
     every id, outlook in result.outlooks {
       every day in outlook.days { day.is_right(result.replay(farm), measurements, id) }
     }
@@ -154,7 +154,7 @@ pub fn project(farm: Farm) -> Projection {
   var queues = List.filled(outlooks.size, Queue.new())
 
   // A second run, without the forecasts, shows which clear days depend on them.
-  measured = farm.temperatures.without_forecasts()
+  measured = farm.temperatures.measured_only()
   var run = Run.new(farm, farm.temperatures)
   var measured_run = Run.new(farm, measured)
   (first, last) = farm.period()

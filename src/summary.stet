@@ -1,6 +1,6 @@
 // The end of the report: each cycle's earliest harvest, and what the reader should know about it.
 import unicode
-import ./harvest { Cycle }
+import ./cycle { Cycle }
 import ./projection { Day, Outlook }
 import ./wording { blockers, kilograms, longest_by_group }
 
@@ -17,7 +17,7 @@ pub fn text(outlooks: [Outlook]) -> Text {
 
 // A pen that never has fish has just one cycle, and keeps its row.
 fn rows_for(outlook: Outlook) -> List<List<Text>> {
-  var cycles = harvest.cycles(outlook.days)
+  var cycles = Cycle.split(outlook.days)
   if cycles.size > 1 { cycles.retain(cycle => cycle.days.any(day => day.fish > 0)) }
   cycles.map(cycle => row(outlook.pen, cycle))
 }
@@ -53,7 +53,7 @@ fn notes_on(outlook: Outlook) -> List<Text> {
     notes.push("{pen} is still blocked on {last.date}. To get a date, add its later temperatures.")
   }
 
-  clear_spells = harvest.cycles(days).filter_map(cycle => {
+  clear_spells = Cycle.split(days).filter_map(cycle => {
     before_harvest = cycle.days[..cycle.earliest() else cycle.days.size]
     dates_where(before_harvest, day => day.status is :clear)
   })

@@ -252,7 +252,7 @@ pub fn Temperatures.last_date(self) -> Date? {
 
 // A day that uses a forecast or an estimate then has no temperature. A forecast's row has to stay,
 // or a pen would fall back on the farm's warmer measurement.
-pub fn Temperatures.without_forecasts(self) -> Temperatures {
+pub fn Temperatures.measured_only(self) -> Temperatures {
   // Every measured day is kept, and no other is.
   claim every date: Date {
     every pen: PenId {

@@ -57,7 +57,7 @@ test "a gap's ends are the pen's own temperatures, chosen in the usual order" {
   expect all.on(day(2), 1) == Reading { celsius: 1, source: :measured }
   expect all.on(day(3), 1) == Reading { celsius: 5, source: :estimate }
   expect all.on(day(each(0, 5)), each(0, 1)) is none
-  expect all.without_forecasts().on(day(3), each(0, 1)) is none
+  expect all.measured_only().on(day(3), each(0, 1)) is none
 }
 
 test "a gap is filled just when it's at most seven days long" {

@@ -1,8 +1,8 @@
-// Catches a mistyped year, by how far its date is from the rest.
+// Catches a mistyped year, by the jump that it makes in the dates of the records.
 import time { Date, epoch_day }
 import ./sheet { Place, Problem }
 
-const max_gap_days = 180
+const max_days_apart = 180
 
 // A date, and a row that has it.
 pub data Dated { date: Date, place: Place }
@@ -22,7 +22,7 @@ spec fn is_latest(rows: [Dated], date: Date) -> Bool {
 
 spec fn is_followed(rows: [Dated], date: Date) -> Bool {
   any next in rows {
-    date < next.date and epoch_day(next.date) - epoch_day(date) <= max_gap_days
+    date < next.date and epoch_day(next.date) - epoch_day(date) <= max_days_apart
   }
 }
 
@@ -31,13 +31,13 @@ pub proof fn has_neighbor(rows: [Dated], early: Date, late: Date) {
   require is_unbroken(rows)
   claim if has_date(rows, early)
       and has_date(rows, late)
-      and epoch_day(late) - epoch_day(early) > max_gap_days {
+      and epoch_day(late) - epoch_day(early) > max_days_apart {
     any row in rows { early < row.date < late }
   }
 }
 
 // Fails at the earliest two neighbors that are too far apart.
-pub fn check_gaps(rows: [Dated]) {
+pub fn check_jumps(rows: [Dated]) {
   claim if succeeds { is_unbroken(rows) }
 
   in_order = rows.sorted_by(row => row.date)
@@ -47,10 +47,10 @@ pub fn check_gaps(rows: [Dated]) {
     }
 
     (early, late) = (in_order[at - 1], in_order[at])
-    if late.date.day_number() - early.date.day_number() > max_gap_days {
+    if late.date.day_number() - early.date.day_number() > max_days_apart {
       fail Problem {
         message: "{early.date} ({early.place.name()}) and {late.date} ({late.place.name()}) "
-          + "are more than {max_gap_days} days apart, with no record between them. "
+          + "are more than {max_days_apart} days apart, with no record between them. "
           + "If both dates are right, add temperatures between them.",
       }
     }

@@ -1,5 +1,5 @@
 // The words and figures that the reports share.
-import ./harvest
+import ./cycle
 import ./projection { Day }
 import ./withdrawal { DegreeDays, Hold }
 
@@ -65,6 +65,6 @@ pub fn status(day: Day) -> Text {
 
 // `clear_days` starts at the earliest harvest.
 pub fn harvest_date(clear_days: [Day]) -> Text {
-  basis = if harvest.is_on_forecast(clear_days) { " (forecast)" } else { "" }
+  basis = if cycle.is_on_forecast(clear_days) { " (forecast)" } else { "" }
   "{clear_days[0].date}{basis}"
 }

@@ -1,5 +1,6 @@
 import ./helpers { Files, day, steady }
 import ./projection { project }
+import ./harvest_check
 
 fn days_with(treatments: Str, transfers: Str = "") -> List<Day> {
   project(
@@ -8,7 +9,7 @@ fn days_with(treatments: Str, transfers: Str = "") -> List<Day> {
 }
 
 fn earliest_date(days: [Day]) -> Date? {
-  [cycle] = cycles(days) else panic("these pens are never harvested out")
+  [cycle] = Cycle.split(days) else panic("these pens are never harvested out")
   cycle.earliest().map(at => cycle.days[at].date)
 }
 
@@ -19,7 +20,7 @@ test "an untreated pen can be harvested from its starting count" {
 test "the earliest harvest comes after the last block" {
   days = days_with("P1,Slice,2027-01-01,2027-01-01,10\nP1,Slice,2027-01-06,2027-01-06,10")
   expect earliest_date(days) == day(8)
-  expect day_for(days, day(4))?.status is some(:clear)
+  expect harvest_check.day_for(days, day(4))?.status is some(:clear)
 }
 
 test "the last temperature can clear a pen for the day after it" {
@@ -29,10 +30,10 @@ test "the last temperature can clear a pen for the day after it" {
 test "a pen that outlasts the temperatures stays blocked for good" {
   days = days_with("P1,Slice,2027-01-01,2027-01-01,80.001")
   expect earliest_date(days) is none
-  expect day_for(days, day(100_000))?.status is some(:blocked(_))
+  expect harvest_check.day_for(days, day(100_000))?.status is some(:blocked(_))
 }
 
 test "a pen has no harvest once it's emptied, or before the records" {
   expect earliest_date(days_with("", transfers: "2027-01-05,P1,P2,all")) is none
-  expect day_for(days_with(""), day(0)) is none
+  expect harvest_check.day_for(days_with(""), day(0)) is none
 }

@@ -2,7 +2,7 @@
 import time { Date }
 import ./calendar
 import ./farm { Course, Farm }
-import ./harvest
+import ./cycle { Cycle }
 import ./plain_pen { PlainPen }
 import ./projection { Day, Outlook, has_dates, project }
 import ./replay { Replay, dosed }
@@ -13,27 +13,32 @@ pub type Verdict = clear | clear_on_forecast | no_harvest
 
 pub data Answer { verdict: Verdict, text: Text }
 
+// Whether `days[at]` is the last of the days up to `date`.
+pub spec fn is_latest(days: [projection.Day], at: Int, date: time.Date) -> Bool {
+  0 <= at < days.size
+    and days[at].date <= date
+    and every later in at + 1..days.size { days[later].date > date }
+}
+
 // The last projected day up to `date` is clear.
 pub spec fn allows(outlook: Outlook, date: Date) -> Bool {
-  any at, day in outlook.days {
-    harvest.is_latest(outlook.days, at, date) and day.status is :clear
-  }
+  any at, day in outlook.days { is_latest(outlook.days, at, date) and day.status is :clear }
 }
 
 // That day is clear by measured days alone too.
 pub spec fn allows_as_measured(outlook: Outlook, date: Date) -> Bool {
   any at, day in outlook.days {
-    harvest.is_latest(outlook.days, at, date) and day.status is :clear and not day.rests_on_forecast
+    is_latest(outlook.days, at, date) and day.status is :clear and not day.rests_on_forecast
   }
 }
 
-pub fn check(outlook: Outlook, date: Date) -> Answer {
+pub fn answer(outlook: Outlook, date: Date) -> Answer {
   claim (result.verdict is not :no_harvest) == allows(outlook, date)
   claim (result.verdict is :clear) == allows_as_measured(outlook, date)
 
   subject = "Pen {outlook.pen} on {date}"
   no_fish = Answer { verdict: :no_harvest, text: "{subject}: no fish on record.\n" }
-  day = harvest.day_for(outlook.days, date) else return no_fish
+  day = day_for(outlook.days, date) else return no_fish
   match day.status {
     :empty => no_fish
     :blocked(holds) => Answer {
@@ -50,19 +55,30 @@ pub fn check(outlook: Outlook, date: Date) -> Answer {
   }
 }
 
+// Returns the day whose status holds on `date`, or none before the records begin. After they end
+// there are no temperatures, so the last day's status stands.
+pub fn day_for(days: [projection.Day], date: time.Date) -> read projection.Day? {
+  claim (result is none) == every day in days { day.date > date }
+  claim if result is some(day) {
+    any at in 0..days.size { is_latest(days, at, date) and identical(day, days[at]) }
+  }
+
+  days.last_where(day => day.date <= date)
+}
+
 fn growth_warning(day: Day) -> Text {
   if day.days_without_growth == 0 { return "" }
   "Days without growth, for lack of a temperature: {day.days_without_growth}.\n"
 }
 
 fn when_it_clears(outlook: Outlook, date: Date) -> Text {
-  cycle = harvest.cycles(outlook.days).first_where(each => date <= each.last_day().date)
+  cycle = Cycle.split(outlook.days).first_where(each => date <= each.last_day().date)
     else panic("every projected day is in a cycle")
   first = cycle.earliest() else return "The records give it no harvest date yet."
   "Its earliest harvest is {wording.harvest_date(cycle.days[first..])}."
 }
 
-// A booking is judged by what the records say of that pen on that date, or on the last date of the
+// A harvest is judged by what the records say of that pen on that date, or on the last date of the
 // projection if it's later. None is allowed before the records begin.
 pub proof fn follows_the_records(farm: Farm, id: PenId, date: Date) {
   claim if project(farm) returns projected
@@ -84,7 +100,7 @@ pub proof fn needs_no_forecast(farm: Farm, id: PenId, date: Date) {
   claim if project(farm) returns projected
       and id < projected.outlooks.size
       and farm.period() returns (_, last) {
-    spec measured = farm.temperatures.without_forecasts()
+    spec measured = farm.temperatures.measured_only()
     spec replay = Replay { ..projected.replay(farm), temperatures: measured }
     allows_as_measured(projected.outlooks[id], date)
       == (allows(projected.outlooks[id], date) and replay.is_clear(id, min(date, last)))
@@ -100,7 +116,7 @@ pub proof fn needs_no_forecast(farm: Farm, id: PenId, date: Date) {
 proof fn finds_the_day(outlook: Outlook, first: Date, last: Date, date: Date) {
   require first <= last, has_dates(outlook.days, first.through(last))
   claim every at, day in outlook.days {
-    harvest.is_latest(outlook.days, at, date) == (day.date == min(date, last))
+    is_latest(outlook.days, at, date) == (day.date == min(date, last))
   }
 
   claim (date >= first) == any day in outlook.days { day.date == min(date, last) }
@@ -109,7 +125,7 @@ proof fn finds_the_day(outlook: Outlook, first: Date, last: Date, date: Date) {
   calendar.lists_in_order(first, last, min(date, last))
 }
 
-// It's safe to judge a later booking by the last date: after that, no debt can arise.
+// It's safe to judge a later date by the last one: after that, no debt can arise.
 pub proof fn stays_paid(replay: Replay, id: PenId, last: Date, date: Date) {
   require replay.farm.ends_before(last), last <= date, replay.debts(id, last).is_empty()
   decreases calendar.age(date)

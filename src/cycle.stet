@@ -1,4 +1,4 @@
-// Reads harvest dates off a pen's projected days.
+// A pen's cycles, and the earliest harvest of each.
 import time { Date }
 import ./projection { Day }
 
@@ -10,7 +10,7 @@ pub type Cycle { pub readonly days: [Day] }
 spec fn ends_cycle(day: Day) -> Bool { day.harvests.size > 0 and day.survivors() == 0 }
 
 // Splits a pen's days into its cycles, in date order.
-pub fn cycles(days: [Day]) -> List<Cycle> {
+pub fn Cycle.split(days: [Day]) -> List<Cycle> {
   // Each day is in just one cycle, and nothing but being harvested out ends one early.
   claim identical(result.flat_map(cycle => cycle.days), days)
   claim every at in 0..result.size - 1 { ends_cycle(result[at].last_day()) }
@@ -49,21 +49,3 @@ pub fn Cycle.earliest(self) -> Size? {
 
 // Whether the earliest harvest needs a forecast. `clear_days` starts at that harvest.
 pub fn is_on_forecast(clear_days: [Day]) -> Bool { clear_days.any(day => day.rests_on_forecast) }
-
-// Whether `days[at]` is the last of the days up to `date`.
-pub spec fn is_latest(days: [Day], at: Int, date: Date) -> Bool {
-  0 <= at < days.size
-    and days[at].date <= date
-    and every later in at + 1..days.size { days[later].date > date }
-}
-
-// Returns the day whose status holds on `date`, or none before the records begin. After they end
-// there are no temperatures, so the last day's status stands.
-pub fn day_for(days: [Day], date: Date) -> read Day? {
-  claim (result is none) == every day in days { day.date > date }
-  claim if result is some(day) {
-    any at in 0..days.size { is_latest(days, at, date) and identical(day, days[at]) }
-  }
-
-  days.last_where(day => day.date <= date)
-}
