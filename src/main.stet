@@ -80,7 +80,8 @@ fn run(command: Command) -> u8 {
   claim if succeeds { projection.project returned _ }
   claim before projection.project(farm) { not farm.has_date_jump() }
 
-  // `check` gives the projection's answer for the pen and the date that were asked about.
+  // `check` gives the projection's answer for the pen and the date that were asked about. So it
+  // gives 0 only if measured days alone clear the pen. See harvest_check.needs_no_forecast.
   claim if succeeds and command is :check(_, name, day) {
     any load(_) returned projected {
       any each in projected.outlooks {
@@ -93,15 +94,6 @@ fn run(command: Command) -> u8 {
         }
 
         each.pen == name and result == code
-      }
-    }
-  }
-
-  // It gives 0 only if measured days alone clear the pen. See booking.needs_no_forecast.
-  claim if succeeds and command is :check(_, name, day) and result == 0 {
-    any load(_) returned projected {
-      any each in projected.outlooks {
-        each.pen == name and harvest_check.allows_as_measured(each, day)
       }
     }
   }

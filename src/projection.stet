@@ -68,8 +68,13 @@ pub spec fn Day.has_done_harvests(self, farm: Farm, id: PenId) -> Bool {
   }
 }
 
-// The day agrees with the records, and no dose of it is lost on an empty pen. If it's clear, it's
-// marked just when the `measured` temperatures alone wouldn't clear it, with the same harvests.
+// All that `project` promises of a row, in this order:
+// - It agrees with the records, so it's clear just when it has fish and none is in withdrawal.
+// - No dose of that day is lost on an empty pen.
+// - No done harvest is left out.
+// - A planned harvest never takes fish from a blocked pen.
+// - If it's clear, it's marked just when the `measured` temperatures alone wouldn't clear it, with
+//   the same harvests.
 pub spec fn Day.is_right(self, replay: Replay, measured: Temperatures, id: PenId) -> Bool {
   opaque
 
@@ -116,27 +121,7 @@ pub fn project(farm: Farm) -> Projection {
     every at, date in first.through(last) { adds_up(farm, result.outlooks, at, date) }
   }
 
-  // A pen is clear just when it has fish and none is in withdrawal. See also one_fish.stet.
-  claim if succeeds {
-    every id, outlook in result.outlooks {
-      every day in outlook.days { day.agrees_with(result.replay(farm), id) }
-    }
-  }
-
-  // A planned harvest never takes fish from a blocked pen.
-  claim if succeeds {
-    every outlook in result.outlooks {
-      every day in outlook.days { day.status is :clear or not day.has_planned_harvest() }
-    }
-  }
-
-  // No done harvest is left out of its day's row. See also outcome.list.
-  claim if succeeds {
-    every id, outlook in result.outlooks {
-      every day in outlook.days { day.has_done_harvests(farm, id) }
-    }
-  }
-
+  // Every row follows from the records. See also one_fish.stet and outcome.list.
   claim if succeeds {
     spec measurements = farm.temperatures.measured_only()
     every id, outlook in result.outlooks {
