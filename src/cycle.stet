@@ -33,19 +33,32 @@ pub fn Cycle.split(days: [Day]) -> List<Cycle> {
 
 pub fn Cycle.last_day(self) -> read Day { @days[@days.size - 1] }
 
-// Returns the position of the earliest harvest. Clear days before a later block are passed over, so
-// that a harvest which slips can't run into a withdrawal.
-pub fn Cycle.earliest(self) -> Size? {
-  claim (result is not none) == (@last_day().status is :clear)
-  claim if result is some(first) {
-    first < @days.size and every at in first..@days.size { @days[at].status is :clear }
-  }
-
-  claim if result is some(first) { first == 0 or @days[first - 1].status is not :clear }
-
-  first = @days.find_last_where(day => day.status is not :clear).map(at => at + 1) else 0
-  if first < @days.size { first } else { none }
+pub data EarliestHarvest {
+  day: read Day,
+  days_before: [Day],    // The earlier days of its cycle.
+  is_on_forecast: Bool,  // This day or a later one of its cycle is clear only on a forecast.
 }
 
-// Whether the earliest harvest needs a forecast. `clear_days` starts at that harvest.
-pub fn is_on_forecast(clear_days: [Day]) -> Bool { clear_days.any(day => day.rests_on_forecast) }
+// Clear days before a later block are passed over, so that a harvest which slips can't run into a
+// withdrawal.
+pub fn Cycle.earliest_harvest(self) -> EarliestHarvest? {
+  claim (result is not none) == (@last_day().status is :clear)
+  claim if result is some(earliest) {
+    spec first = earliest.days_before.size
+    first < @days.size
+      and identical(earliest.day, @days[first])
+      and every at in first..@days.size { @days[at].status is :clear }
+  }
+
+  claim if result is some(earliest) {
+    spec first = earliest.days_before.size
+    first == 0 or @days[first - 1].status is not :clear
+  }
+
+  first = @days.find_last_where(day => day.status is not :clear).map(at => at + 1) else 0
+  EarliestHarvest {
+    day: try @days.get(first),
+    days_before: @days[..first],
+    is_on_forecast: @days[first..].any(day => day.rests_on_forecast),
+  }
+}

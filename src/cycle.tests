@@ -10,7 +10,7 @@ fn days_with(treatments: Str, transfers: Str = "") -> List<Day> {
 
 fn earliest_date(days: [Day]) -> Date? {
   [cycle] = Cycle.split(days) else panic("these pens are never harvested out")
-  cycle.earliest().map(at => cycle.days[at].date)
+  cycle.earliest_harvest().map(earliest => earliest.day.date)
 }
 
 test "an untreated pen can be harvested from its starting count" {

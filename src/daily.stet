@@ -1,7 +1,7 @@
 // The daily projection, which leaves out the days when a pen is empty.
 import csv
 import unicode
-import ./cycle { Cycle, is_on_forecast }
+import ./cycle { Cycle }
 import ./projection { Outlook }
 import ./wording { degrees, kilograms }
 
@@ -70,9 +70,9 @@ pub fn spreadsheet(outlooks: [Outlook]) -> Text {
 }
 
 fn write_cycle(edit sheet: csv.Writer, pen: Str, cycle: Cycle) {
-  first = cycle.earliest()
-  earliest = first.map(at => "{cycle.days[at].date}") else ""
-  on_forecast = first.map(at => yes_or_no(is_on_forecast(cycle.days[at..]))) else ""
+  earliest = cycle.earliest_harvest()
+  earliest_date = earliest.map(harvest => "{harvest.day.date}") else ""
+  on_forecast = earliest.map(harvest => yes_or_no(harvest.is_on_forecast)) else ""
   for day in cycle.days {
     if day.status is :empty { continue }
     sheet.write_row([
@@ -87,7 +87,7 @@ fn write_cycle(edit sheet: csv.Writer, pen: Str, cycle: Cycle) {
       day.feed_kilograms.map(feed => feed.to_fixed(1)) else "",
       yes_or_no(day.is_beyond_table),
       wording.status(day),
-      earliest,
+      earliest_date,
       on_forecast,
       "{day.harvested()}",
     ])

@@ -74,8 +74,8 @@ fn growth_warning(day: Day) -> Text {
 fn when_it_clears(outlook: Outlook, date: Date) -> Text {
   cycle = Cycle.split(outlook.days).first_where(each => date <= each.last_day().date)
     else panic("every projected day is in a cycle")
-  first = cycle.earliest() else return "The records give it no harvest date yet."
-  "Its earliest harvest is {wording.harvest_date(cycle.days[first..])}."
+  earliest = cycle.earliest_harvest() else return "The records give it no harvest date yet."
+  "Its earliest harvest is {wording.harvest_date(earliest)}."
 }
 
 // A harvest is judged by what the records say of that pen on that date, or on the last date of the

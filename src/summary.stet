@@ -23,17 +23,16 @@ fn rows_for(outlook: Outlook) -> List<List<Text>> {
 }
 
 fn row(pen: Str, cycle: Cycle) -> List<Text> {
-  days = cycle.days
-  first = cycle.earliest() else {
+  earliest = cycle.earliest_harvest() else {
     last = cycle.last_day()
     :blocked(holds) = last.status else return [pen, "none: empty"]
     verdict = if last.is_harvested_out() { "IN WITHDRAWAL" } else { "BLOCKED: no date yet" }
     return [pen, verdict, "", "", blockers(holds)]
   }
 
-  day = days[first]
-  date = wording.harvest_date(days[first..])
-  held_up_by = if first > 0 and days[first - 1].status is :blocked(holds) {
+  day = earliest.day
+  date = wording.harvest_date(earliest)
+  held_up_by = if earliest.days_before.last() is some(eve) and eve.status is :blocked(holds) {
     longest_by_group(holds)
       .map(hold => "{hold.group} ({hold.medicine}, last dose {hold.last_dose})")
       .join(", ")
@@ -54,7 +53,7 @@ fn notes_on(outlook: Outlook) -> List<Text> {
   }
 
   clear_spells = Cycle.split(days).filter_map(cycle => {
-    before_harvest = cycle.days[..cycle.earliest() else cycle.days.size]
+    before_harvest = cycle.earliest_harvest()?.days_before else cycle.days
     dates_where(before_harvest, day => day.status is :clear)
   })
 

@@ -1,5 +1,5 @@
 // The words and figures that the reports share.
-import ./cycle
+import ./cycle { EarliestHarvest }
 import ./projection { Day }
 import ./withdrawal { DegreeDays, Hold }
 
@@ -63,8 +63,7 @@ pub fn status(day: Day) -> Text {
   }
 }
 
-// `clear_days` starts at the earliest harvest.
-pub fn harvest_date(clear_days: [Day]) -> Text {
-  basis = if cycle.is_on_forecast(clear_days) { " (forecast)" } else { "" }
-  "{clear_days[0].date}{basis}"
+pub fn harvest_date(earliest: EarliestHarvest) -> Text {
+  basis = if earliest.is_on_forecast { " (forecast)" } else { "" }
+  "{earliest.day.date}{basis}"
 }
