@@ -42,23 +42,23 @@ pub data EarliestHarvest {
 // Clear days before a later block are passed over, so that a harvest which slips can't run into a
 // withdrawal.
 pub fn Cycle.earliest_harvest(self) -> EarliestHarvest? {
-  claim (result is not none) == (@last_day().status is :clear)
+  claim (result is not none) == @last_day().status.allows_harvest()
   claim if result is some(earliest) {
     spec first = earliest.days_before.size
     first < @days.size
       and identical(earliest.day, @days[first])
-      and every at in first..@days.size { @days[at].status is :clear }
+      and every at in first..@days.size { @days[at].status.allows_harvest() }
   }
 
   claim if result is some(earliest) {
     spec first = earliest.days_before.size
-    first == 0 or @days[first - 1].status is not :clear
+    first == 0 or not @days[first - 1].status.allows_harvest()
   }
 
-  first = @days.find_last_where(day => day.status is not :clear).map(at => at + 1) else 0
+  first = @days.find_last_where(day => not day.status.allows_harvest()).map(at => at + 1) else 0
   EarliestHarvest {
     day: try @days.get(first),
     days_before: @days[..first],
-    is_on_forecast: @days[first..].any(day => day.rests_on_forecast),
+    is_on_forecast: @days[first..].any(day => day.status is :clear_on_forecast),
   }
 }

@@ -31,7 +31,7 @@ pub fn text(outlook: Outlook, has_harvests: Bool) -> Text {
       day.mean_grams().to_fixed(0).with_commas(),
       kilograms(day.kilograms),
       day.feed_kilograms.map(feed => kilograms(feed)) else "-",
-      wording.status(day),
+      wording.clearance(day.status),
     ])
   }
 
@@ -86,7 +86,7 @@ fn write_cycle(edit sheet: csv.Writer, pen: Str, cycle: Cycle) {
       day.kilograms.to_fixed(1),
       day.feed_kilograms.map(feed => feed.to_fixed(1)) else "",
       yes_or_no(day.is_beyond_table),
-      wording.status(day),
+      wording.clearance(day.status),
       earliest_date,
       on_forecast,
       "{day.harvested()}",

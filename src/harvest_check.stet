@@ -7,11 +7,10 @@ import ./plain_pen { PlainPen }
 import ./projection { Day, Outlook, has_dates, project }
 import ./replay { Replay, dosed }
 import ./roster { PenId }
-import ./wording { blockers, kilograms }
+import ./status { Status }
+import ./wording { blockers, clearance, kilograms }
 
-pub type Verdict = clear | clear_on_forecast | no_harvest
-
-pub data Answer { verdict: Verdict, text: Text }
+pub data Answer { status: Status, text: Text }
 
 // Whether `days[at]` is the last of the days up to `date`.
 pub spec fn is_latest(days: [projection.Day], at: Int, date: time.Date) -> Bool {
@@ -22,35 +21,34 @@ pub spec fn is_latest(days: [projection.Day], at: Int, date: time.Date) -> Bool 
 
 // The last projected day up to `date` is clear.
 pub spec fn allows(outlook: Outlook, date: Date) -> Bool {
-  any at, day in outlook.days { is_latest(outlook.days, at, date) and day.status is :clear }
+  any at, day in outlook.days {
+    is_latest(outlook.days, at, date) and day.status is :clear | :clear_on_forecast
+  }
 }
 
 // That day is clear by measured days alone too.
 pub spec fn allows_as_measured(outlook: Outlook, date: Date) -> Bool {
-  any at, day in outlook.days {
-    is_latest(outlook.days, at, date) and day.status is :clear and not day.rests_on_forecast
-  }
+  any at, day in outlook.days { is_latest(outlook.days, at, date) and day.status is :clear }
 }
 
 pub fn answer(outlook: Outlook, date: Date) -> Answer {
-  claim (result.verdict is not :no_harvest) == allows(outlook, date)
-  claim (result.verdict is :clear) == allows_as_measured(outlook, date)
+  claim result.status.allows_harvest() == allows(outlook, date)
+  claim (result.status is :clear) == allows_as_measured(outlook, date)
 
   subject = "Pen {outlook.pen} on {date}"
-  no_fish = Answer { verdict: :no_harvest, text: "{subject}: no fish on record.\n" }
+  no_fish = Answer { status: :empty, text: "{subject}: no fish on record.\n" }
   day = day_for(outlook.days, date) else return no_fish
   match day.status {
     :empty => no_fish
     :blocked(holds) => Answer {
-      verdict: :no_harvest,
+      status: day.status,
       text: "{subject}: BLOCKED by {blockers(holds)}.\n{when_it_clears(outlook, day.date)}\n",
     }
-    :clear => {
+    :clear | :clear_on_forecast => {
       size = "{day.fish.with_commas()} fish, {kilograms(day.kilograms)} kg"
       as_of = if day.date == date { "" } else { " as of {day.date}, where the projection ends" }
-      verdict: Verdict = if day.rests_on_forecast { :clear_on_forecast } else { :clear }
-      text = "{subject}: {wording.status(day)}, with {size}{as_of}.\n{growth_warning(day)}"
-      Answer { verdict, text }
+      text = "{subject}: {clearance(day.status)}, with {size}{as_of}.\n{growth_warning(day)}"
+      Answer { status: day.status, text }
     }
   }
 }

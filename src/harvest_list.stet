@@ -30,7 +30,7 @@ pub fn spreadsheet(outcomes: [Outcome]) -> Text {
   ])
   for each in outcomes {
     var row = cells(each, figure => figure)
-    row.push(if each.fate is :made(made) { "{made.days_without_growth}" } else { "" })
+    row.push(if each.fate is :made(made) { "{made.day.days_without_growth}" } else { "" })
     sheet.write_row(row)
   }
 
@@ -44,10 +44,10 @@ fn cells(entry: Outcome, styled: fn(Str) -> Text) -> List<Text> {
   [
     entry.pen,
     booked,
-    "{made.date}",
+    "{made.day.date}",
     styled("{made.fish}"),
     styled(made.kilograms.to_fixed(1)),
-    styled(made.mean_grams.to_fixed(1)),
+    styled(made.day.mean_grams().to_fixed(1)),
     status(entry),
     held_up_by(entry),
   ]
@@ -55,11 +55,8 @@ fn cells(entry: Outcome, styled: fn(Str) -> Text) -> List<Text> {
 
 fn status(entry: Outcome) -> Text {
   match entry.fate {
-    :made(made) => match made.clearance {
-      :clear => "clear"
-      :clear_on_forecast => "clear on forecast"
-      :in_withdrawal => "IN WITHDRAWAL"
-    }
+    :made(made) if made.day.status is :blocked(_) => wording.in_withdrawal
+    :made(made) => wording.clearance(made.day.status)
     :lapsed => "lapsed"
     :waiting => "waiting"
   }

@@ -107,7 +107,7 @@ fn run(command: Command) -> u8 {
             if day.status is :blocked(_) {
               result == 1
             } else {
-              result != 0 or not day.rests_on_forecast
+              result != 0 or day.status is not :clear_on_forecast
             }
           }
         }
@@ -132,14 +132,15 @@ fn run(command: Command) -> u8 {
         else fail Sheet.pens.problem("there's no pen {pen}")
       answer = harvest_check.answer(outlook, date)
       print(answer.text)
-      match answer.verdict {
+      match answer.status {
         :clear => 0
         :clear_on_forecast => clear_on_forecast
-        :no_harvest => no_harvest
+        :empty | :blocked(_) => no_harvest
       }
     }
     :harvests(folder) => {
-      outcomes = outcome.list(load(folder))
+      projected = load(folder)
+      outcomes = outcome.list(projected)
       print(harvest_list.spreadsheet(outcomes))
       exit_code(outcomes)
     }

@@ -633,9 +633,10 @@ fn compare(setup: Setup, plans: [Plan]) {
       expect actual.temperature.map(reading => F64(reading.celsius)) == expected.celsius
       expect (actual.feed_kilograms is none) == (expected.feed is none)
       expect ((actual.feed_kilograms else 0.0) - (expected.feed else 0.0)).abs() < tolerance
-      expect (actual.status is :clear)
+      expect actual.status.allows_harvest()
         == (expected.fish > 0 and expected.owed.all(owed => owed is none))
-      expect actual.rests_on_forecast == (actual.status is :clear and expected.owes_by_measurements)
+      expect (actual.status is :clear_on_forecast)
+        == (actual.status.allows_harvest() and expected.owes_by_measurements)
       :blocked(holds) = actual.status else continue
       expect owed_by_group(holds) == expected.owed
     }
@@ -682,11 +683,17 @@ fn compare_outcome(actual: Outcome, expected: Record, tolerance: F64) {
     :lapsed => expect expected.status == "lapsed"
     :waiting => expect expected.status == "waiting"
     :made(made) => {
-      expect made.clearance.name == expected.status
+      expect expected.status == match made.day.status {
+        :empty => "empty"
+        :blocked(_) => "in_withdrawal"
+        :clear_on_forecast => "clear_on_forecast"
+        :clear => "clear"
+      }
+
       taken = expected.made else panic("it has the status of one that was made")
-      expect (made.date, made.fish) == (day(taken.date), taken.fish)
+      expect (made.day.date, made.fish) == (day(taken.date), taken.fish)
       expect (made.kilograms - taken.kilograms).abs() < tolerance
-      expect (made.mean_grams / 1000.0 - taken.kilograms / F64(taken.fish)).abs() < tolerance
+      expect (made.day.mean_grams() / 1000.0 - taken.kilograms / F64(taken.fish)).abs() < tolerance
     }
   }
 }

@@ -1,21 +1,12 @@
 // What became of each record in harvests.csv.
-import time { Date }
 import ./farm { Harvest }
 import ./projection { Day, Outlook, Projection, Taken }
 import ./queue { Queue }
 import ./status { Holds }
 import ./stock { Count }
 
-pub type Clearance = clear | clear_on_forecast | in_withdrawal
-
-pub data Made {
-  date: Date,
-  fish: Count,
-  kilograms: F64,
-  mean_grams: F64,
-  days_without_growth: Size,
-  clearance: Clearance,
-}
+// A harvest that took fish on `day`. It was in withdrawal if that day is blocked.
+pub data Made { day: read Day, fish: Count, kilograms: F64 }
 
 pub type Fate = made(Made) | lapsed | waiting
 pub type Obstacle = groups(Holds) | earlier_harvest | weight
@@ -25,26 +16,21 @@ pub data Outcome { pen: Text, harvest: Harvest, fate: Fate, held_up_by: Obstacle
 // It's late, lapsed, waiting or in withdrawal.
 pub fn Outcome.is_amiss(self) -> Bool {
   :made(made) = @fate else return true
-  made.date > @harvest.date or made.clearance is :in_withdrawal
+  made.day.date > @harvest.date or made.day.status is :blocked(_)
 }
 
 pub fn Outcome.is_on_forecast(self) -> Bool {
-  @fate is :made(made) and made.clearance is :clear_on_forecast
+  @fate is :made(made) and made.day.status is :clear_on_forecast
 }
 
-// This is the outcome of fish that were taken on `day`. If the pen was blocked, it says so, and
-// gives all the holds.
+// This is the outcome of fish that were taken on `day`. If the pen was blocked, it gives all the
+// holds.
 pub spec fn Outcome.reports(self, taken: Taken, day: Day) -> Bool {
   :made(made) = @fate else return false
   identical(@harvest, taken.harvest)
     and made.fish == taken.fish
-    and made.date == day.date
-    and made.days_without_growth == day.days_without_growth
-    and if day.status is :blocked(holds) {
-      made.clearance is :in_withdrawal and @held_up_by == :groups(holds)
-    } else {
-      made.clearance == if day.rests_on_forecast { :clear_on_forecast } else { :clear }
-    }
+    and identical(made.day, day)
+    and if day.status is :blocked(holds) { @held_up_by == :groups(holds) } else { true }
 }
 
 // Every harvest that takes fish from the pen has its outcome.
@@ -84,24 +70,14 @@ fn made_on(outlook: Outlook, at: Size, taken: Taken) -> Outcome {
   claim result.pen == outlook.pen and result.reports(taken, outlook.days[at])
 
   day = outlook.days[at]
-  var clearance: Clearance = if day.rests_on_forecast { :clear_on_forecast } else { :clear }
   var held_up_by: Obstacle? = none
   if day.status is :blocked(holds) {
-    clearance = :in_withdrawal
     held_up_by = :groups(holds)
   } else if day.date > taken.harvest.date {
     held_up_by = obstacle(outlook.days[at - 1], is_first: true)
   }
 
-  made = Made {
-    date: day.date,
-    fish: taken.fish,
-    kilograms: taken.kilograms,
-    mean_grams: day.mean_grams(),
-    days_without_growth: day.days_without_growth,
-    clearance,
-  }
-
+  made = Made { day, fish: taken.fish, kilograms: taken.kilograms }
   Outcome { pen: outlook.pen, harvest: taken.harvest, fate: :made(made), held_up_by }
 }
 

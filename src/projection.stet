@@ -30,7 +30,6 @@ pub data Day {
   feed_kilograms: F64?,  // For the fish that aren't harvested. It's unknown with no temperature.
   is_beyond_table: Bool,
   status: Status,
-  rests_on_forecast: Bool = false,  // The pen is clear, but not by measured temperatures alone.
 }
 
 pub fn Day.mean_grams(self) -> F64 { stock.mean_grams(@kilograms, @fish) }
@@ -82,8 +81,8 @@ pub spec fn Day.is_right(self, replay: Replay, measured: Temperatures, id: PenId
   @agrees_with(replay, id)
     and replay.doses_reach_fish(id, @date)
     and @has_done_harvests(replay.farm, id)
-    and (@status is :clear or not @has_planned_harvest())
-    and @rests_on_forecast == (@status is :clear and not is_clear_as_measured)
+    and (@status.allows_harvest() or not @has_planned_harvest())
+    and (@status is :clear_on_forecast) == (@status.allows_harvest() and not is_clear_as_measured)
 }
 
 pub data Outlook {
@@ -138,7 +137,7 @@ pub fn project(farm: Farm) -> Projection {
 
   var queues = List.filled(outlooks.size, Queue.new())
 
-  // A second run, without the forecasts, shows which clear days depend on them.
+  // A second run, on measured days alone, shows which clear days depend on a forecast.
   measured = farm.temperatures.measured_only()
   var run = Run.new(farm, farm.temperatures)
   var measured_run = Run.new(farm, measured)
@@ -238,7 +237,7 @@ fn play(
   for id, day in days { queues[id].end_day(day) }
 
   spec unmarked = days
-  prove every day in days { day.status is :clear or not day.has_planned_harvest() }
+  prove every day in days { day.status.allows_harvest() or not day.has_planned_harvest() }
   prove every id, day in days { day.has_done_harvests(earlier.farm, id) } by {
     done_are_listed(day, run.replay(), id)
   }
@@ -251,7 +250,7 @@ fn play(
   measured_days = measured_run.finish_day(date, events, planned)
   prove identical(measured_run.replay(), Replay { ..run.replay(), temperatures: measured })
   prove every id, day in measured_days {
-    (day.status is :clear) == measured_run.replay().is_clear(id, date)
+    day.status.allows_harvest() == measured_run.replay().is_clear(id, date)
   }
 
   mark_forecasts(edit days, measured_days)
@@ -305,7 +304,7 @@ proof fn stays_right(
 
 // Puts the day's planned harvests in line, and returns the one that goes ahead in each pen.
 fn choose_planned(edit queues: List<Queue>, events: Events, run: Run) -> List<Harvest?> {
-  claim every id, harvest in result { harvest is none or run.status(id) is :clear }
+  claim every id, harvest in result { harvest is none or run.status(id).allows_harvest() }
 
   for harvest in events.harvests {
     if harvest.kind is :planned { queues[harvest.pen].join(harvest) }
@@ -323,12 +322,15 @@ fn mark_forecasts(edit days: List<Day>, measured_days: [Day]) {
   require days.size == measured_days.size
   claim days.size == old days.size
   claim every id, day in old days {
-    spec rests_on_forecast = day.status is :clear and measured_days[id].status is not :clear
-    identical(days[id], Day { ..day, rests_on_forecast })
+    spec needs_forecast = day.status is :clear and not measured_days[id].status.allows_harvest()
+    spec status: Status = if needs_forecast { :clear_on_forecast } else { day.status }
+    identical(days[id], Day { ..day, status })
   }
 
   for id, edit day in days {
-    day.rests_on_forecast = day.status is :clear and measured_days[id].status is not :clear
+    if day.status is :clear and not measured_days[id].status.allows_harvest() {
+      day.status = :clear_on_forecast
+    }
   }
 }
 

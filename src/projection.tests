@@ -78,7 +78,7 @@ test "a weight that overflows is refused" {
 fn statuses(files: Files, pen: PenId) -> Text {
   words = days_of(files, pen).map(each => match each.status {
     :empty => "-"
-    :clear => "clear"
+    :clear | :clear_on_forecast => "clear"
     :blocked(holds) => holds.map(hold => "{hold.group}{F64(hold.owed)}").join("+")
   })
 
@@ -143,7 +143,7 @@ test "an estimated frost subtracts, but not from the measured days" {
 
   expect statuses(files, 0) == "A10 A10 A12 A12 A12 A8 A2"
   warmed = Files { ..files, temperatures: files.temperatures + steady("*", 7, 7, 2, "forecast") }
-  expect wording.status(days_of(warmed, 0)[7]) == "clear"
+  expect wording.clearance(days_of(warmed, 0)[7].status) == "clear"
 }
 
 test "one fish from a mixed pen blocks its new pen, at that pen's temperature" {
@@ -269,7 +269,7 @@ test "a clear day rests on a forecast until measurements alone would clear it, i
   }
 
   expect statuses(files, 1) == "- - - clear clear"
-  expect days_of(files, each(0, 1)).map(each => each.rests_on_forecast)
+  expect days_of(files, each(0, 1)).map(each => each.status is :clear_on_forecast)
     == [false, false, false, true, false]
 }
 
@@ -280,7 +280,7 @@ test "a pen's own forecast adds nothing to its measured days, even if the farm w
   }
 
   expect statuses(files, 0) == "A25 A25 A19 A9 clear clear"
-  expect days_of(files, 0).map(each => each.rests_on_forecast)
+  expect days_of(files, 0).map(each => each.status is :clear_on_forecast)
     == [false, false, false, false, true, false]
 }
 
@@ -294,7 +294,7 @@ test "a forecast frost takes nothing from a pen's measured days, even if the far
   }
 
   expect statuses(files, 0) == "A10 A10 A12 A7 clear"
-  expect not days_of(files, 0)[4].rests_on_forecast
+  expect days_of(files, 0)[4].status is :clear
 }
 
 fn harvested(files: Files, pen: PenId) -> List<Int> {
@@ -366,7 +366,7 @@ fn cleared_on_forecast() -> Files {
 
 // Each day's status from day 6 on.
 fn later_statuses(files: Files, pen: PenId) -> List<Text> {
-  days_of(files, pen)[5..].map(each => wording.status(each))
+  days_of(files, pen)[5..].map(each => wording.clearance(each.status))
 }
 
 const on_forecast: Text = "clear on forecast"

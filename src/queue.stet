@@ -18,10 +18,10 @@ pub fn Queue.join(edit self, harvest: Harvest) { @waiting.push_back(harvest) }
 
 // Returns the harvest that goes ahead today, provided that there are fish to take.
 pub fn Queue.ready(self, status: Status, stock: Stock) -> Harvest? {
-  claim if result is some(harvest) { status is :clear and identical(harvest, @waiting[0]) }
+  claim if result is some(harvest) { status.allows_harvest() and identical(harvest, @waiting[0]) }
 
   next = try @waiting.first()
-  if status is not :clear { return none }
+  if not status.allows_harvest() { return none }
   if next.min_grams is some(least) and is_too_light(stock, least) { none } else { next }
 }
 

@@ -6,13 +6,23 @@ import ./withdrawal { Hold, Ledger, stand_for }
 pub type Holds = List<Hold> where it.size > 0
 
 // A blocked pen's holds are sorted with the longest first.
-pub type Status = empty | blocked(Holds) | clear
+pub type Status =
+  | empty
+  | blocked(Holds)
+  | clear_on_forecast  // Measured temperatures alone wouldn't clear it.
+  | clear
+
+pub fn Status.allows_harvest(self) -> Bool {
+  claim result == (self is not :empty and self is not :blocked(_))
+
+  self is :clear | :clear_on_forecast
+}
 
 // Whether this is the right status for a pen that has this many fish, and these debts against it.
 pub spec fn Status.fits(self, fish: Int, debts: [Debt]) -> Bool {
   match self {
     :empty => fish == 0
-    :clear => fish > 0 and debts.is_empty()
+    :clear | :clear_on_forecast => fish > 0 and debts.is_empty()
     :blocked(holds) => fish > 0
       and not debts.is_empty()
       and stand_for(holds, debts)
@@ -22,7 +32,10 @@ pub spec fn Status.fits(self, fish: Int, debts: [Debt]) -> Bool {
 
 // `departed` has the holds of fish that left the pen today. They block it until tomorrow, even if
 // none stayed, since a harvest could come before their transfer.
+//
+// One pen can't show whether it needed a forecast, so `projection.mark_forecasts` adds that.
 pub fn Status.of(pen: Pen, departed: Ledger) -> Status {
+  claim result is not :clear_on_forecast
   claim (result is :empty) == (pen.stock.fish == 0)
   claim (result is :clear)
     == (pen.stock.fish > 0

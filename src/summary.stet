@@ -26,7 +26,7 @@ fn row(pen: Str, cycle: Cycle) -> List<Text> {
   earliest = cycle.earliest_harvest() else {
     last = cycle.last_day()
     :blocked(holds) = last.status else return [pen, "none: empty"]
-    verdict = if last.is_harvested_out() { "IN WITHDRAWAL" } else { "BLOCKED: no date yet" }
+    verdict = if last.is_harvested_out() { wording.in_withdrawal } else { "BLOCKED: no date yet" }
     return [pen, verdict, "", "", blockers(holds)]
   }
 
@@ -54,7 +54,7 @@ fn notes_on(outlook: Outlook) -> List<Text> {
 
   clear_spells = Cycle.split(days).filter_map(cycle => {
     before_harvest = cycle.earliest_harvest()?.days_before else cycle.days
-    dates_where(before_harvest, day => day.status is :clear)
+    dates_where(before_harvest, day => day.status.allows_harvest())
   })
 
   if not clear_spells.is_empty() {

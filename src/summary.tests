@@ -139,5 +139,5 @@ test "a day's missing temperature is noted as adding nothing whenever it changes
 }
 
 fn statuses(outlooks: [Outlook]) -> List<Text> {
-  outlooks.flat_map(outlook => outlook.days.map(each => wording.status(each)))
+  outlooks.flat_map(outlook => outlook.days.map(each => wording.clearance(each.status)))
 }

@@ -1,6 +1,6 @@
 // The words and figures that the reports share.
 import ./cycle { EarliestHarvest }
-import ./projection { Day }
+import ./status { Status }
 import ./withdrawal { DegreeDays, Hold }
 
 pub fn degrees(value: DegreeDays) -> Text { value.text().without_trailing_zeros() }
@@ -55,13 +55,17 @@ fn first_blockers(holds: [Hold]) -> Text {
   }
 }
 
-pub fn status(day: Day) -> Text {
-  match day.status {
+pub fn clearance(status: Status) -> Text {
+  match status {
     :empty => "empty"
     :blocked(holds) => "BLOCKED by {first_blockers(holds)}"
-    :clear => if day.rests_on_forecast { "clear on forecast" } else { "clear" }
+    :clear_on_forecast => "clear on forecast"
+    :clear => "clear"
   }
 }
+
+// This is said of fish that were harvested from a blocked pen.
+pub const in_withdrawal = "IN WITHDRAWAL"
 
 pub fn harvest_date(earliest: EarliestHarvest) -> Text {
   basis = if earliest.is_on_forecast { " (forecast)" } else { "" }

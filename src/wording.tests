@@ -6,7 +6,8 @@ test "a daily row names three groups, and counts the rest" {
   day = project(
     Files { stock, treatments: "P1,M,2027-01-01,2027-01-01,5" }.farm()
   ).outlooks[0].days[0]
-  expect status(day).ends_with("B (M, 5 degree-days to go), C (M, 5 degree-days to go) and 2 more")
+  expect clearance(day.status)
+    .ends_with("B (M, 5 degree-days to go), C (M, 5 degree-days to go) and 2 more")
   expect day.status is :blocked(holds) and blockers(holds).ends_with("E (M, 5 degree-days to go)")
 }
 
@@ -16,5 +17,5 @@ test "a daily row starts counting at the fourth group" {
   day = project(
     Files { stock, treatments: "P1,M,2027-01-01,2027-01-01,5" }.farm()
   ).outlooks[0].days[0]
-  expect status(day).ends_with("C (M, 5 degree-days to go){ending}")
+  expect clearance(day.status).ends_with("C (M, 5 degree-days to go){ending}")
 }
