@@ -1,71 +1,12 @@
 // Everything that the manager supplies, checked and arranged by date.
-import csv
 import time { Date, epoch_day }
-import ./growth { Grams, GrowthTable }
-import ./roster { Name, PenId, Roster }
-import ./sheet { Place, Problem, Sheet }
-import ./stock { Count, max_fish }
+import ./course { Course }
+import ./events { Events }
+import ./growth { GrowthTable }
+import ./roster { PenId, Roster }
+import ./sheet { Problem, Sheet }
 import ./temperatures { Temperatures }
 import ./timeline { Dated, has_date }
-import ./withdrawal { DegreeDays }
-
-type SomeFish = Int where 1 <= it <= max_fish
-type Withdrawal = DegreeDays where 0 <= it <= 1_000_000
-
-data StockRow { date: Date, pen: Name, group: Name, count: SomeFish, weight_g: Grams }
-data DeathRow { date: Date, pen: Name, count: Count }
-data TransferRow { date: Date, from: Name, to: Name, count: Text }
-data HarvestRow { date: Date, pen: Name, count: Text, kind: Kind, min_weight_g: Grams? }
-
-data TreatmentRow {
-  pen: Name,
-  medicine: Name,
-  first_dose: Date,
-  last_dose: Date,
-  withdrawal_degree_days: Withdrawal,
-}
-
-StockRow is csv.Csv
-DeathRow is csv.Csv
-TransferRow is csv.Csv
-HarvestRow is csv.Csv
-TreatmentRow is csv.Csv
-
-pub type Amount = all | exactly(Count)
-pub type Kind = done | planned
-
-pub data Stocking { place: Place, pen: PenId, group: Text, count: Count, grams: Grams }
-pub data Transfer { place: Place, from: PenId, to: PenId, amount: Amount } where from != to
-pub data Deaths { place: Place, pen: PenId, count: Count }
-
-// If it's planned, `date` is the first day on which it may happen.
-pub data Harvest {
-  place: Place,
-  date: Date,
-  pen: PenId,
-  amount: Amount,
-  kind: Kind,
-  min_grams: Grams?,
-}
-
-// One date's records, in the order of their files.
-pub data Events {
-  stockings: List<Stocking> = [],
-  transfers: List<Transfer> = [],
-  harvests: List<Harvest> = [],
-  deaths: List<Deaths> = [],
-}
-
-// A dose on every day from the first to the last.
-pub data Course {
-  place: Place,
-  medicine: Text,
-  first_dose: Date,
-  last_dose: Date,
-  withdrawal: DegreeDays,
-} where first_dose <= last_dose
-
-pub fn Course.has_dose_on(self, date: Date) -> Bool { @first_dose <= date <= @last_dose }
 
 pub data Farm {
   roster: Roster,
@@ -110,12 +51,8 @@ pub fn Farm.read<E>(text_of: fn(Sheet) -> Text fails E, exists: fn(Sheet) -> Boo
   claim if succeeds { not result.has_date_jump() }
 
   roster = Roster.read(text_of(:pens))
-  var events = Map<Date, Events>()
-  read_stock(text_of(:stock), roster, edit events)
-  read_transfers(text_of(:transfers), roster, edit events)
-  read_deaths(text_of(:deaths), roster, edit events)
-  if exists(:harvests) { read_harvests(text_of(:harvests), roster, edit events) }
-  courses = read_treatments(text_of(:treatments), roster)
+  events = Events.read_by_date(text_of, exists, roster)
+  courses = Course.read_by_pen(text_of(:treatments), roster)
   temperatures = Temperatures.read(text_of(:temperatures), roster)
   farm = Farm { roster, events, courses, temperatures, growth: GrowthTable.read(text_of(:growth)) }
   farm.check_date_jumps()
@@ -149,109 +86,6 @@ fn Farm.course_rows(self) -> List<Dated> {
   all = @courses.flat_map(courses => courses)
   all.map(course => Dated { date: course.first_dose, place: course.place })
     + all.map(course => Dated { date: course.last_dose, place: course.place })
-}
-
-fn Events.first_place(self) -> Place? {
-  @stockings.first()?.place
-    else @transfers.first()?.place
-    else @deaths.first()?.place
-    else @harvests.first()?.place
-}
-
-fn read_stock(text: Str, roster: Roster, edit events: Map<Date, Events>) {
-  // Only stocking adds fish, so with this total in range no pen can ever hold too many.
-  var total: Count = 0
-  for (place, row) in Sheet.stock.read<StockRow>(text) {
-    total = Count.of(total + row.count)
-      else fail place.problem("that makes more than {max_fish.with_commas()} fish")
-    pen = roster.id(row.pen, place)
-    stocking = Stocking { place, pen, group: row.group, count: row.count, grams: row.weight_g }
-    events.get_or_insert(row.date, Events {}).stockings.push(stocking)
-  }
-
-  if total == 0 { fail Sheet.stock.problem("there are no fish to project") }
-}
-
-fn read_transfers(text: Str, roster: Roster, edit events: Map<Date, Events>) {
-  for (place, row) in Sheet.transfers.read<TransferRow>(text) {
-    from = roster.id(row.from, place)
-    to = roster.id(row.to, place)
-    if from == to {
-      fail place.problem("fish can't be moved to the pen that they're in")
-    }
-
-    amount = read_amount(row.count, place)
-    events.get_or_insert(row.date, Events {}).transfers.push(Transfer { place, from, to, amount })
-  }
-}
-
-fn read_amount(text: Str, place: Place) -> Amount {
-  parse_amount(text) else fail place.problem("count must be a number of fish, or all")
-}
-
-fn parse_amount(text: Str) -> Amount? {
-  if text.equals_no_case_ascii("all") { return :all }
-  :exactly(try SomeFish.of(try text.to_int()))
-}
-
-fn read_harvests(text: Str, roster: Roster, edit events: Map<Date, Events>) {
-  for (place, row) in Sheet.harvests.read<HarvestRow>(text) {
-    if row.kind is :done and row.min_weight_g is not none {
-      fail place.problem("min_weight_g is only for a planned harvest")
-    }
-
-    harvest = Harvest {
-      place,
-      date: row.date,
-      pen: roster.id(row.pen, place),
-      amount: read_amount(row.count, place),
-      kind: row.kind,
-      min_grams: row.min_weight_g,
-    }
-
-    events.get_or_insert(row.date, Events {}).harvests.push(harvest)
-  }
-}
-
-fn read_deaths(text: Str, roster: Roster, edit events: Map<Date, Events>) {
-  for (place, row) in Sheet.deaths.read<DeathRow>(text) {
-    deaths = Deaths { place, pen: roster.id(row.pen, place), count: row.count }
-    events.get_or_insert(row.date, Events {}).deaths.push(deaths)
-  }
-}
-
-spec fn TreatmentRow.is_among(self, courses: [List<Course>], roster: Roster) -> Bool {
-  roster.find(@pen) is some(id) and id < courses.size and any course in courses[id] {
-    course.medicine == @medicine
-      and course.first_dose == @first_dose
-      and course.last_dose == @last_dose
-      and course.withdrawal == @withdrawal_degree_days
-  }
-}
-
-fn read_treatments(text: Str, roster: Roster) -> List<List<Course>> {
-  // No row is skipped, changed or given to another pen.
-  claim if succeeds {
-    Sheet.treatments.read<TreatmentRow>(text) returns rows
-      and every (_, row) in rows { row.is_among(result, roster) }
-  }
-
-  var courses = List.filled(roster.entries.size, List<Course>())
-  placed_rows = Sheet.treatments.read<TreatmentRow>(text)
-  for at, (place, row) in placed_rows {
-    invariant every (_, done) in placed_rows[..at] { done.is_among(courses, roster) }
-
-    if row.last_dose < row.first_dose { fail place.problem("last_dose is before first_dose") }
-    courses[roster.id(row.pen, place)].push(Course {
-      place,
-      medicine: row.medicine,
-      first_dose: row.first_dose,
-      last_dose: row.last_dose,
-      withdrawal: row.withdrawal_degree_days,
-    })
-  }
-
-  courses
 }
 
 // Nothing happens to any fish before `first`.
@@ -312,14 +146,6 @@ pub fn Farm.period(self) -> (Date, Date) {
   (first, end)
 }
 
-pub spec fn Events.stocks(self, pen: PenId) -> Bool {
-  any stocking in @stockings { stocking.pen == pen }
-}
-
-pub spec fn Events.fills(self, pen: PenId) -> Bool {
-  @stocks(pen) or any move in @transfers { move.to == pen }
-}
-
 // The pen is stocked on `date`, and no fish came to it before that.
 pub spec fn Farm.is_starting_count(self, pen: PenId, date: Date) -> Bool {
   @events_on(date).stocks(pen)
@@ -350,34 +176,26 @@ pub fn Farm.starting_counts(self) -> List<Date?> {
       }
     }
 
-    @events[date].note_arrivals(date, edit dates)
+    note_arrivals(@events[date], date, edit dates)
   }
 
   dates
 }
 
-fn Events.note_arrivals(self, date: Date, edit starts: List<Date?>) {
+fn note_arrivals(events: Events, date: Date, edit starts: List<Date?>) {
   claim starts.size == old starts.size
   claim every pen, start in starts {
-    if @stocks(pen) {
+    if events.stocks(pen) {
       start == date
-    } else if @fills(pen) {
+    } else if events.fills(pen) {
       start is none
     } else {
       start == (old starts)[pen]
     }
   }
 
-  for move in @transfers { starts[move.to] = none }
-  for stocking in @stockings { starts[stocking.pen] = date }
-}
-
-pub fn Events.dead_in(self, pen: PenId) -> i128 {
-  @deaths.sum(row => if row.pen == pen { i128(row.count) } else { 0 })
-}
-
-pub spec fn Events.has_deaths(self, pen: PenId) -> Bool {
-  any row in @deaths { row.pen == pen }
+  for move in events.transfers { starts[move.to] = none }
+  for stocking in events.stockings { starts[stocking.pen] = date }
 }
 
 // The pen has a row in deaths.csv on `date` or later.

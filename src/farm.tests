@@ -1,4 +1,5 @@
 import ./helpers { Files, day, steady }
+import ./stock { max_fish }
 
 fn problem_with(files: Files) -> Text {
   _ = files.farm().period() catch e { return e.message }

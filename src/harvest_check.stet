@@ -1,7 +1,8 @@
 // Answers whether one pen may be harvested on one date.
 import time { Date }
 import ./calendar
-import ./farm { Course, Farm }
+import ./course { Course }
+import ./farm { Farm }
 import ./cycle { Cycle }
 import ./plain_pen { PlainPen }
 import ./projection { Day, Outlook, has_dates, project }

@@ -6,7 +6,9 @@
 // asks the replay only which pens have fish, and which groups were there for the dose.
 import time { Date }
 import ./calendar { age, day_before }
-import ./farm { Course, Farm, Stocking }
+import ./course { Course }
+import ./events { Stocking }
+import ./farm { Farm }
 import ./plain_pen { PlainPen }
 import ./projection { Day, project }
 import ./replay { Replay, dosed, number_moved, stocked }

@@ -1,5 +1,5 @@
 // What became of each record in harvests.csv.
-import ./farm { Harvest }
+import ./events { Harvest }
 import ./projection { Day, Outlook, Projection, Taken }
 import ./queue { Queue }
 import ./status { Holds }

@@ -1,7 +1,8 @@
 // Applies one day's records to the pens.
 import time { Date }
 import ./calendar
-import ./farm { Events, Farm, Harvest, Transfer }
+import ./events { Events, Harvest, Transfer }
+import ./farm { Farm }
 import ./pen { Pen, transfer }
 import ./plain_pen { PlainPen }
 import ./projection { Day, Taken }

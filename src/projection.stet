@@ -1,7 +1,8 @@
 // Plays the farm's records forward, a day at a time.
 import time { Date }
 import ./calendar
-import ./farm { Events, Farm, Harvest }
+import ./events { Events, Harvest }
+import ./farm { Farm }
 import ./playback { Run }
 import ./queue { Queue }
 import ./replay { Plan, Replay, Taking }

@@ -1,5 +1,5 @@
 // One pen's planned harvests, which wait their turn.
-import ./farm { Harvest }
+import ./events { Harvest }
 import ./growth { Grams }
 import ./projection { Day }
 import ./status { Status }

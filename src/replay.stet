@@ -2,7 +2,9 @@
 // use this, and it shares no code with the projection, apart from `Temperatures.on`.
 import time { Date }
 import ./calendar { age, day_before }
-import ./farm { Course, Deaths, Events, Farm, Harvest, Kind, Stocking, Transfer }
+import ./course { Course }
+import ./events { Deaths, Events, Harvest, Kind, Stocking, Transfer }
+import ./farm { Farm }
 import ./plain_pen { Debt, PlainPen }
 import ./roster { PenId }
 import ./sheet { Place }
