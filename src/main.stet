@@ -11,6 +11,7 @@ import ./outcome { Outcome }
 import ./projection { Projection }
 import ./sheet { Problem, Sheet }
 import ./summary
+import ./timeline
 
 // Projects each salmon pen's biomass and feed, and blocks its harvest until every group in it has
 // cleared its medication. FOLDER holds pens.csv, stock.csv, deaths.csv, transfers.csv,
@@ -78,7 +79,7 @@ fn exit_code(outcomes: [Outcome]) -> u8 {
 fn run(command: Command) -> u8 {
   // No command answers for a farm whose dates have a jump, or spends any memory on its days.
   claim if succeeds { projection.project returned _ }
-  claim before projection.project(farm) { not farm.has_date_jump() }
+  claim before projection.project(farm) { not timeline.has_jump(farm) }
 
   // `check` gives the projection's answer for the pen and the date that were asked about. So it
   // gives 0 only if measured days alone clear the pen. See harvest_check.needs_no_forecast.

@@ -4,6 +4,7 @@ import ./calendar
 import ./events { Events, Harvest, Transfer }
 import ./farm { Farm }
 import ./pen { Pen, transfer }
+import ./pen_dates
 import ./plain_pen { PlainPen }
 import ./projection { Day, Taken }
 import ./replay {
@@ -46,8 +47,8 @@ pub fn Run.new(farm: Farm, temperatures: Temperatures) -> Run {
     farm,
     temperatures,
     pens: List.filled(farm.roster.entries.size, Pen.empty()),
-    starting_count: farm.starting_counts(),
-    last_death_record: farm.last_death_records(),
+    starting_count: pen_dates.starting_counts(farm),
+    last_death_record: pen_dates.last_death_records(farm),
   }
 }
 

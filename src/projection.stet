@@ -3,6 +3,7 @@ import time { Date }
 import ./calendar
 import ./events { Events, Harvest }
 import ./farm { Farm }
+import ./pen_dates
 import ./playback { Run }
 import ./queue { Queue }
 import ./replay { Plan, Replay, Taking }
@@ -129,7 +130,7 @@ pub fn project(farm: Farm) -> Projection {
     }
   }
 
-  starting_counts = farm.starting_counts()
+  starting_counts = pen_dates.starting_counts(farm)
   var outlooks = List.filled_by(farm.roster.entries.size, id => Outlook {
     pen: farm.roster.name(id),
     starting_count: starting_counts[id],
