@@ -82,73 +82,14 @@ pub spec fn Run.is_at_noon(self, date: Date) -> Bool {
   every id in 0..@pens.size { @is_at(id, date, @replay().move_count(date)) }
 }
 
+// No pen but this one has changed.
+spec fn differ_only_at(pens: [Pen], earlier: [Pen], id: PenId) -> Bool {
+  pens.size == earlier.size
+    and every other, pen in pens { other == id or identical(pen, earlier[other]) }
+}
+
 // The pen's status, between `start_day` and `finish_day`.
 pub fn Run.status(self, id: PenId) -> Status { Status.of(@pens[id], @departed[id]) }
-
-// Returns the day's row for each pen. `planned` has the planned harvest that goes ahead in each.
-pub fn Run.finish_day(edit self, date: Date, events: Events, planned: [Harvest?]) -> List<Day> {
-  proved require identical(events, @farm.events_on(date)), @is_at_noon(date)
-  claim identical(@replay(), (old self).replay().with_planned(date, planned))
-  claim if succeeds { result.size == @pens.size }
-  claim if succeeds {
-    every id, day in result {
-      day.status == (old self).status(id)
-        and (planned[id] is not none or not day.has_planned_harvest())
-    }
-  }
-
-  claim if succeeds {
-    every id, day in result { day.date == date and day.agrees_with(@replay(), id) }
-  }
-
-  claim if succeeds {
-    result.sum(day => day.fish) == (old self).fish()
-      and result.sum(day => day.survivors()) == @fish()
-  }
-
-  claim every next: Date {
-    if succeeds and calendar.day_before(next) == date and not @farm.starts_by(next) {
-      @is_ready_for(next)
-    }
-  }
-
-  @extend_plan(date, planned)
-  spec noon = @pens
-  var days = List<Day>()
-  days.reserve(@pens.size)
-  for id in 0..@pens.size {
-    invariant days.size == id
-    invariant every done, day in days { day.date == date and day.agrees_with(@replay(), done) }
-    invariant every done, day in days {
-      day.status == (old self).status(done)
-        and (planned[done] is not none or not day.has_planned_harvest())
-    }
-
-    invariant every done in 0..id { @has(done, @replay().at_dusk(done, date)) }
-    invariant every other in id..@pens.size { identical(@pens[other], noon[other]) }
-    invariant days.sum(day => day.fish) == noon[..id].sum(pen => pen.stock.fish)
-    invariant days.sum(day => day.survivors()) == @pens[..id].sum(pen => pen.stock.fish)
-
-    days.push(@finish_pen(id, date, events, planned[id]))
-  }
-
-  days
-}
-
-// Only the proofs read the plan.
-fn Run.extend_plan(edit self, date: Date, planned: [Harvest?]) {
-  proved require @is_at_noon(date)
-  claim identical(@replay(), (old self).replay().with_planned(date, planned))
-  claim every id in 0..@pens.size { @is_at(id, date, @replay().move_count(date)) }
-
-  spec earlier = @replay()
-  spec moves = earlier.move_count(date)
-  @plan = proof_only(@plan.with_entry(date, planned))
-  prove every id in 0..@pens.size { @is_at(id, date, moves) } by {
-    earlier.keeps_past(date, planned, id, date, moves)
-    earlier.keeps_departed(date, planned, id, date, moves)
-  }
-}
 
 // Plays the day up to its harvests.
 pub fn Run.start_day(edit self, date: Date, events: Events) {
@@ -213,6 +154,62 @@ fn Run.dose_pens(edit self, date: Date, events: Events) {
   }
 }
 
+// The fish of a starting count were already in their pen, so its earlier doses and temperatures
+// are theirs.
+fn Run.catch_up(edit self, id: PenId, today: Date) {
+  claim differ_only_at(@pens, old @pens, id) and @fish() == (old self).fish()
+  claim every plain: PlainPen {
+    if (old self).has(id, plain) { @has(id, @replay().kept_until(plain, id, today)) }
+  }
+
+  first_dose = @farm.courses[id].map(course => course.first_dose).min() else return
+  dates = first_dose.through(today)
+  prove any course in @replay().courses(id) { first_dose == course.first_dose }
+  for at, date in dates {
+    invariant every plain: PlainPen {
+      if (old self).has(id, plain) {
+        @has(id, @replay().kept_until(plain, id, dates.get(at) else today))
+      }
+    }
+
+    if date == today { break }
+
+    // The next date is one day on, so `kept_until` takes just one more step.
+    spec next = dates.get(at + 1) else today
+    prove calendar.day_before(next) == date and first_dose < next
+
+    @give_doses(id, date)
+    @pens[id].count_degrees(@temperatures.on(date, id)?.degree_days())
+  }
+}
+
+fn Run.give_doses(edit self, id: PenId, date: Date) {
+  claim differ_only_at(@pens, old @pens, id) and @fish() == (old self).fish()
+  claim every plain: PlainPen {
+    if (old self).has(id, plain) { @has(id, dosed(plain, @replay().courses(id), date)) }
+  }
+
+  for at, course in @farm.courses[id] {
+    invariant every plain: PlainPen {
+      if (old self).has(id, plain) { @has(id, dosed(plain, @farm.courses[id][..at], date)) }
+    }
+
+    if course.has_dose_on(date) { @pens[id].dose(date, course.medicine, course.withdrawal) }
+  }
+}
+
+// A dose in an empty pen means that a record is wrong, and that the treated fish are elsewhere.
+fn Run.check_doses_reach_fish(self, id: PenId, date: Date, events: Events) {
+  proved require identical(events, @farm.events_on(date))
+  proved require @has(id, @replay().after_moves(id, date, 0))
+  claim succeeds == @replay().doses_reach_fish(id, date)
+
+  if @pens[id].stock.fish > 0 or events.transfers.any(move => move.to == id) { return }
+  if @starting_count[id] is some(start) and date < start { return }  // See catch_up.
+  course = @farm.courses[id].first_where(course => course.has_dose_on(date)) else return
+  fail course.place.problem("pen {@farm.roster.name(id)} has no fish to dose on {date}")
+}
+
 fn Run.make_transfers(edit self, date: Date, events: Events) {
   proved require identical(events, @farm.events_on(date))
   proved require every id in 0..@pens.size { @has(id, @replay().after_moves(id, date, 0)) }
@@ -250,68 +247,6 @@ fn Run.make_transfer(edit self, date: Date, events: Events, at: Size) {
   prove @is_at(move.to, date, at + 1)
 }
 
-// No pen but this one has changed.
-spec fn differ_only_at(pens: [Pen], earlier: [Pen], id: PenId) -> Bool {
-  pens.size == earlier.size
-    and every other, pen in pens { other == id or identical(pen, earlier[other]) }
-}
-
-// The fish of a starting count were already in their pen, so its earlier doses and temperatures
-// are theirs.
-fn Run.catch_up(edit self, id: PenId, today: Date) {
-  claim differ_only_at(@pens, old @pens, id) and @fish() == (old self).fish()
-  claim every plain: PlainPen {
-    if (old self).has(id, plain) { @has(id, @replay().kept_until(plain, id, today)) }
-  }
-
-  first_dose = @farm.courses[id].map(course => course.first_dose).min() else return
-  dates = first_dose.through(today)
-  prove any course in @replay().courses(id) { first_dose == course.first_dose }
-  for at, date in dates {
-    invariant every plain: PlainPen {
-      if (old self).has(id, plain) {
-        @has(id, @replay().kept_until(plain, id, dates.get(at) else today))
-      }
-    }
-
-    if date == today { break }
-
-    // The next date is one day on, so `kept_until` takes just one more step.
-    spec next = dates.get(at + 1) else today
-    prove calendar.day_before(next) == date and first_dose < next
-
-    @give_doses(id, date)
-    @pens[id].count_degrees(@temperatures.on(date, id)?.degree_days())
-  }
-}
-
-// A dose in an empty pen means that a record is wrong, and that the treated fish are elsewhere.
-fn Run.check_doses_reach_fish(self, id: PenId, date: Date, events: Events) {
-  proved require identical(events, @farm.events_on(date))
-  proved require @has(id, @replay().after_moves(id, date, 0))
-  claim succeeds == @replay().doses_reach_fish(id, date)
-
-  if @pens[id].stock.fish > 0 or events.transfers.any(move => move.to == id) { return }
-  if @starting_count[id] is some(start) and date < start { return }  // See catch_up.
-  course = @farm.courses[id].first_where(course => course.has_dose_on(date)) else return
-  fail course.place.problem("pen {@farm.roster.name(id)} has no fish to dose on {date}")
-}
-
-fn Run.give_doses(edit self, id: PenId, date: Date) {
-  claim differ_only_at(@pens, old @pens, id) and @fish() == (old self).fish()
-  claim every plain: PlainPen {
-    if (old self).has(id, plain) { @has(id, dosed(plain, @replay().courses(id), date)) }
-  }
-
-  for at, course in @farm.courses[id] {
-    invariant every plain: PlainPen {
-      if (old self).has(id, plain) { @has(id, dosed(plain, @farm.courses[id][..at], date)) }
-    }
-
-    if course.has_dose_on(date) { @pens[id].dose(date, course.medicine, course.withdrawal) }
-  }
-}
-
 fn Run.count_to_move(self, move: Transfer, later: [Transfer], events: Events) -> Count {
   require move.from < @pens.size
   claim if succeeds {
@@ -332,6 +267,71 @@ fn Run.count_to_move(self, move: Transfer, later: [Transfer], events: Events) ->
       if count > 0 { return Int(count) }
       fail move.place.problem("pen {name} has no live fish to move by then")
     }
+  }
+}
+
+// Returns the day's row for each pen. `planned` has the planned harvest that goes ahead in each.
+pub fn Run.finish_day(edit self, date: Date, events: Events, planned: [Harvest?]) -> List<Day> {
+  proved require identical(events, @farm.events_on(date)), @is_at_noon(date)
+  claim identical(@replay(), (old self).replay().with_planned(date, planned))
+  claim if succeeds { result.size == @pens.size }
+  claim if succeeds {
+    every id, day in result {
+      day.status == (old self).status(id)
+        and (planned[id] is not none or not day.has_planned_harvest())
+    }
+  }
+
+  claim if succeeds {
+    every id, day in result { day.date == date and day.agrees_with(@replay(), id) }
+  }
+
+  claim if succeeds {
+    result.sum(day => day.fish) == (old self).fish()
+      and result.sum(day => day.survivors()) == @fish()
+  }
+
+  claim every next: Date {
+    if succeeds and calendar.day_before(next) == date and not @farm.starts_by(next) {
+      @is_ready_for(next)
+    }
+  }
+
+  @extend_plan(date, planned)
+  spec noon = @pens
+  var days = List<Day>()
+  days.reserve(@pens.size)
+  for id in 0..@pens.size {
+    invariant days.size == id
+    invariant every done, day in days { day.date == date and day.agrees_with(@replay(), done) }
+    invariant every done, day in days {
+      day.status == (old self).status(done)
+        and (planned[done] is not none or not day.has_planned_harvest())
+    }
+
+    invariant every done in 0..id { @has(done, @replay().at_dusk(done, date)) }
+    invariant every other in id..@pens.size { identical(@pens[other], noon[other]) }
+    invariant days.sum(day => day.fish) == noon[..id].sum(pen => pen.stock.fish)
+    invariant days.sum(day => day.survivors()) == @pens[..id].sum(pen => pen.stock.fish)
+
+    days.push(@finish_pen(id, date, events, planned[id]))
+  }
+
+  days
+}
+
+// Only the proofs read the plan.
+fn Run.extend_plan(edit self, date: Date, planned: [Harvest?]) {
+  proved require @is_at_noon(date)
+  claim identical(@replay(), (old self).replay().with_planned(date, planned))
+  claim every id in 0..@pens.size { @is_at(id, date, @replay().move_count(date)) }
+
+  spec earlier = @replay()
+  spec moves = earlier.move_count(date)
+  @plan = proof_only(@plan.with_entry(date, planned))
+  prove every id in 0..@pens.size { @is_at(id, date, moves) } by {
+    earlier.keeps_past(date, planned, id, date, moves)
+    earlier.keeps_departed(date, planned, id, date, moves)
   }
 }
 
