@@ -15,7 +15,7 @@ import ./sheet { Problem }
 import ./status { Status }
 import ./stock { Count }
 import ./temperatures { Temperatures }
-import ./withdrawal { Ledger, stand_for }
+import ./withdrawal { Celsius, Ledger, stand_for }
 
 // The lists are by pen.
 pub type Run {
@@ -352,48 +352,40 @@ fn Run.finish_pen(edit self, id: PenId, date: Date, events: Events, planned: Har
 
   claim differ_only_at(@pens, old @pens, id)
 
-  temperature = @temperatures.on(date, id)
-  celsius = temperature?.celsius
-  stock = @pens[id].stock
-  kilograms = stock.kilograms()
+  var day = @noon_row(id, date)
+  celsius = day.temperature?.celsius
+  day.harvests = @harvest(id, date, events, planned)
+  day.feed_kilograms = celsius.map(degrees => @feed_kilograms(id, degrees))
+  day.deaths = @remove_dead(id, date, events)
+  @grow(id, celsius)
+  @pens[id].count_degrees(day.temperature?.degree_days())
+  day
+}
+
+// The pen's row as it stands after the transfers, with no harvests, feed or deaths yet.
+fn Run.noon_row(self, id: PenId, date: Date) -> Day {
+  pen = @pens[id]
+  kilograms = pen.stock.kilograms()
   if not kilograms.is_finite() {
     fail Problem {
       message: "the fish in pen {@farm.roster.name(id)} are too heavy to count by {date}",
     }
   }
 
-  growth = @farm.growth
-  is_beyond_table =
-    celsius is some(degrees) and stock.lots.any(lot => not growth.covers(lot.grams, degrees))
-  fish = stock.fish
-  days_without_growth = @pens[id].days_without_growth
-  status = @status(id)
-
-  harvests = @harvest(id, date, events, planned)
-  feed_kilograms = celsius.map(degrees => {
-    lots = @pens[id].stock.lots
-    lots.sum(lot => lot.kilograms() * (growth.rates_for(lot.grams, degrees).feed / 100.0))
-  })
-
-  deaths = @remove_dead(id, date, events)
-  if celsius is some(degrees) {
-    @pens[id].grow(grams => grams * (1.0 + growth.rates_for(grams, degrees).growth / 100.0))
-  } else {
-    @pens[id].miss_growth()
-  }
-
-  @pens[id].count_degrees(temperature?.degree_days())
+  temperature = @temperatures.on(date, id)
+  is_beyond_table = temperature is some(reading)
+    and pen.stock.lots.any(lot => not @farm.growth.covers(lot.grams, reading.celsius))
   Day {
     date,
-    fish,
+    fish: pen.stock.fish,
     kilograms,
-    days_without_growth,
+    days_without_growth: pen.days_without_growth,
     temperature,
-    harvests,
-    deaths,
-    feed_kilograms,
+    harvests: [],
+    deaths: 0,
+    feed_kilograms: none,
     is_beyond_table,
-    status,
+    status: @status(id),
   }
 }
 
@@ -461,6 +453,11 @@ fn Run.count_to_harvest(self, harvest: Harvest, live: i128) -> Count {
   fail harvest.place.problem("can't harvest {count} fish, as pen {name} has {live} alive by then")
 }
 
+fn Run.feed_kilograms(self, id: PenId, celsius: Celsius) -> F64 {
+  lots = @pens[id].stock.lots
+  lots.sum(lot => lot.kilograms() * (@farm.growth.rates_for(lot.grams, celsius).feed / 100.0))
+}
+
 // Expected mortality takes over where a pen's records end, so that no death is counted twice.
 fn Run.remove_dead(edit self, id: PenId, date: Date, events: Events) -> Count {
   proved require id < @pens.size, identical(events, @farm.events_on(date))
@@ -497,4 +494,13 @@ fn Run.remove_dead(edit self, id: PenId, date: Date, events: Events) -> Count {
   }
 
   before - pen.stock.fish
+}
+
+fn Run.grow(edit self, id: PenId, celsius: Celsius?) {
+  growth = @farm.growth
+  if celsius is some(degrees) {
+    @pens[id].grow(grams => grams * (1.0 + growth.rates_for(grams, degrees).growth / 100.0))
+  } else {
+    @pens[id].miss_growth()
+  }
 }
