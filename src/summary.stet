@@ -44,53 +44,53 @@ fn row(pen: Str, cycle: Cycle) -> List<Text> {
 }
 
 fn notes_on(outlook: Outlook) -> List<Text> {
-  var notes = List<Text>()
-  pen = outlook.pen
-  days = outlook.days
-  last = days[days.size - 1]
-  if last.status is :blocked(_) {
-    notes.push("{pen} is still blocked on {last.date}. To get a date, add its later temperatures.")
-  }
+  remarks = [still_blocked(outlook.days), passing_clear_days(outlook.days)]
+    + Unread.all.map(kind => unread_days(outlook, kind))
+    + [days_beyond_table(outlook.days)]
+  remarks.filter_map(remark => "{outlook.pen} {try remark}.")
+}
 
-  clear_spells = Cycle.split(days).filter_map(cycle => {
+fn still_blocked(days: [Day]) -> Text? {
+  last = days[days.size - 1]
+  if last.status is not :blocked(_) { return none }
+  "is still blocked on {last.date}. To get a date, add its later temperatures"
+}
+
+fn passing_clear_days(days: [Day]) -> Text? {
+  spells = Cycle.split(days).filter_map(cycle => {
     before_harvest = cycle.earliest_harvest()?.days_before else cycle.days
     dates_where(before_harvest, day => day.status.allows_harvest())
   })
 
-  if not clear_spells.is_empty() {
-    notes.push("{pen} is clear {clear_spells.join(", ")}, but doesn't stay so.")
-  }
+  if spells.is_empty() { none } else { "is clear {spells.join(", ")}, but doesn't stay so" }
+}
 
-  early_gaps = dates_where(
-    days,
-    day => outlook.is_between_dose_and_count(day.date) and day.temperature?.degree_days() is none,
-  )
-  if early_gaps is some(dates) {
-    notes.push(
-      "{pen} has no temperature {dates}, between a dose and its starting count, so no degree-days are counted then."
-    )
-  }
+// The kinds of day with no temperature. Each has a note of its own.
+table Unread   | ending: Str {
+  before_count | "between a dose and its starting count, so no degree-days are counted then"
+  estimated    | "so an estimate is used for growth and feed, but adds no degree-days"
+  unestimated  | "so no degree-days, growth or feed are counted then"
+}
 
-  estimated = dates_where(days, day => day.fish > 0 and day.temperature?.source == :estimate)
-  if estimated is some(dates) {
-    notes.push(
-      "{pen} has no temperature {dates}, so an estimate is used for growth and feed, but adds no degree-days."
-    )
+fn Unread.includes(self, day: Day, outlook: Outlook) -> Bool {
+  match self {
+    :before_count =>
+      outlook.is_between_dose_and_count(day.date) and day.temperature?.degree_days() is none
+    :estimated => day.fish > 0 and day.temperature?.source == :estimate
+    // The last day comes after all the records, so it's no gap in them.
+    :unestimated =>
+      day.fish > 0 and day.temperature is none and day.date != outlook.days.last()?.date
   }
+}
 
-  // The last day comes after all the records, so it's no gap in them.
-  gaps = dates_where(days[..days.size - 1], day => day.fish > 0 and day.temperature is none)
-  if gaps is some(dates) {
-    notes.push(
-      "{pen} has no temperature {dates}, so no degree-days, growth or feed are counted then."
-    )
-  }
+fn unread_days(outlook: Outlook, kind: Unread) -> Text? {
+  dates = try dates_where(outlook.days, day => kind.includes(day, outlook))
+  "has no temperature {dates}, {kind.ending}"
+}
 
-  if dates_where(days, day => day.is_beyond_table) is some(dates) {
-    notes.push("{pen} is outside growth.csv {dates}, so the table's nearest edge is used.")
-  }
-
-  notes
+fn days_beyond_table(days: [Day]) -> Text? {
+  dates = try dates_where(days, day => day.is_beyond_table)
+  "is outside growth.csv {dates}, so the table's nearest edge is used"
 }
 
 // Words the matching days, as in "on 2027-01-04, from 2027-01-09 to 2027-01-12".
