@@ -36,17 +36,7 @@ fn Sheet.decode<T: csv.Csv + Owned>(self, text: Str) -> List<(Place, T)> {
 
   columns = csv.column_names<T>()
   distinct = number_other_columns(text, columns)
-  var reader = csv.named_reader(distinct, ','), rows = List<(Place, T)>()
-  Place { sheet: self, line: reader.line }.check_headings(reader.names)
-  reader.rename_columns(heading => column_name(heading))
-
-  // Without this, a file whose only record sits where the header should be would look empty.
-  for column in columns {
-    if not reader.names.has(column) {
-      fail @problem("the first line has no column called {column}")
-    }
-  }
-
+  var reader = @read_header(distinct, columns), rows = List<(Place, T)>()
   while reader.next() {
     if reader.row.all(cell => cell.is_blank()) { continue }
     place = Place { sheet: self, line: reader.line }
@@ -54,6 +44,27 @@ fn Sheet.decode<T: csv.Csv + Owned>(self, text: Str) -> List<(Place, T)> {
   }
 
   rows
+}
+
+// Returns a reader for the rows below the header, which has each of `columns` just once.
+fn Sheet.read_header(self, text: Str, columns: [Text]) -> csv.Reader {
+  var reader = csv.named_reader(text, ',')
+
+  // A record that's joined to the header would pass for more headings, and be ignored with them.
+  if reader.names.any(heading => contains_date(heading)) {
+    fail Place { sheet: self, line: reader.line }.problem(
+      "a heading can't have a date in it. "
+        + "If that's a record, put it on a line of its own, below the header."
+    )
+  }
+
+  // A file with no rows needs its columns too, or a lone record would pass for its header.
+  reader.rename_columns(heading => column_name(heading))
+  if columns.first_where(column => not reader.names.has(column)) is some(missing) {
+    fail @problem("the first line has no column called {missing}")
+  }
+
+  reader
 }
 
 fn column_name(heading: Str) -> Text { heading.trim().lower_ascii() }
@@ -72,15 +83,6 @@ fn number_other_columns(text: Str, used: [Text]) -> Text {
   }
 }
 
-// A record that's joined to the header would pass for more headings, and be ignored with them.
-fn Place.check_headings(self, headings: [Text]) {
-  if not headings.any(heading => contains_date(heading)) { return }
-  fail @problem(
-    "a heading can't have a date in it. "
-      + "If that's a record, put it on a line of its own, below the header."
-  )
-}
-
 fn contains_date(text: Str) -> Bool {
   text.bytes.map(byte => if byte.is_digit() { '0' } else { byte }).contains("0000-00-00")
 }
@@ -89,6 +91,9 @@ fn contains_date(text: Str) -> Bool {
 // quotes such as ditto marks would hide the records between them.
 fn Place.check_quotes(self, line: Str) {
   if not line.has('"') { return }
+
+  // What follows a CR can be ignored, since the file is refused either way. A CR inside quotes
+  // leaves them unclosed here, and the CSV reader refuses one outside them.
   (unbroken, _) = line.cut('\r')
   _ = csv.rows(unbroken, ',') catch e {
     if e.kind is not :unclosed_quote { fail @problem("{e.kind.message()}") }

@@ -141,3 +141,10 @@ test "a column that's used can't be given twice" {
   expect problem_with("date,count,{each("count", " Count")}\n2027-01-02,7,8\n")
     == "deaths.csv, line 1: two columns have the same name"
 }
+
+test "a header is refused for a repeat or a date before a missing column" {
+  repeated = "deaths.csv, line 1: two columns have the same name"
+  expect problem_with("count,count,2027-01-02") == repeated
+  expect problem_with("count,Count,2027-01-02") == "deaths.csv, line 1: {dated_heading}"
+  expect problem_with("count,Count") == repeated
+}

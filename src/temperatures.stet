@@ -47,6 +47,8 @@ pub type Temperatures {
     @weeks.has(week_of(slot.date)) and @weeks.has(week_of(slot.date) + 1)
   }
 
+// A day of a short gap is at most `gap.max_days` after a row. With weeks of that length, it's in
+// that row's week or the next, which is what lets `on` skip all the others.
 fn week_of(date: Date) -> Int { date.day_number().floor_div(gap.max_days) }
 
 pub fn Temperatures.read(text: Str, roster: Roster) -> Temperatures {
