@@ -2,57 +2,50 @@
 import csv
 import unicode
 import ./cycle { Cycle }
-import ./projection { Outlook }
+import ./projection { Day, Outlook }
 import ./wording { degrees, kilograms }
 
-const harvested_column = 4
+table Column | heading: Str | alignment: unicode.Align {
+  date       | "Date"       | :left
+  water      | "Water C"    | :right
+  source     | ""           | :left
+  fish       | "Fish"       | :right
+  harvested  | "Harvested"  | :right
+  deaths     | "Deaths"     | :right
+  mean       | "Mean g"     | :right
+  biomass    | "Biomass kg" | :right
+  feed       | "Feed kg"    | :right
+  status     | "Harvest"    | :left
+}
+
+fn Column.cell(self, day: Day) -> Text {
+  match self {
+    :date => "{day.date}"
+    :water => day.temperature.map(reading => degrees(reading.celsius)) else "-"
+    :source => match day.temperature?.source {
+      none | some(:measured) => ""
+      some(source) => source.name
+    }
+    :fish => day.fish.with_commas()
+    :harvested => day.harvested().with_commas()
+    :deaths => day.deaths.with_commas()
+    :mean => day.mean_grams().to_fixed(0).with_commas()
+    :biomass => kilograms(day.kilograms)
+    :feed => day.feed_kilograms.map(feed => kilograms(feed)) else "-"
+    :status => wording.clearance(day.status)
+  }
+}
 
 // A farm without harvests has no column for them.
 pub fn text(outlook: Outlook, has_harvests: Bool) -> Text {
-  var rows: List<List<Text>> = [
-    [
-      "Date", "Water C", "", "Fish", "Harvested", "Deaths", "Mean g", "Biomass kg", "Feed kg",
-      "Harvest",
-    ],
-  ]
+  columns = Column.all.filter(column => has_harvests or column is not :harvested)
+  var rows: List<List<Text>> = [columns.map(column => "{column.heading}")]
   for day in outlook.days {
-    if day.status is :empty { continue }
-    rows.push([
-      "{day.date}",
-      day.temperature.map(reading => degrees(reading.celsius)) else "-",
-      if day.temperature?.source is some(source) and source is not :measured {
-        source.name
-      } else {
-        ""
-      },
-      day.fish.with_commas(),
-      day.harvested().with_commas(),
-      day.deaths.with_commas(),
-      day.mean_grams().to_fixed(0).with_commas(),
-      kilograms(day.kilograms),
-      day.feed_kilograms.map(feed => kilograms(feed)) else "-",
-      wording.clearance(day.status),
-    ])
+    if day.status is not :empty { rows.push(columns.map(column => column.cell(day))) }
   }
 
   if rows.size == 1 { return "" }
-  var alignments: List<unicode.Align> = [
-    :left,
-    :right,
-    :left,
-    :right,
-    :right,
-    :right,
-    :right,
-    :right,
-    :right,
-  ]
-  if not has_harvests {
-    for edit row in rows { _ = row.remove(harvested_column) }
-    _ = alignments.remove(harvested_column)
-  }
-
-  "Pen {outlook.pen}\n{unicode.format_table(rows, alignments)}\n"
+  "Pen {outlook.pen}\n{unicode.format_table(rows, columns.map(column => column.alignment))}\n"
 }
 
 // The same days for a spreadsheet. An unknown value is an empty cell.

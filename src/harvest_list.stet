@@ -1,14 +1,39 @@
 // The list of harvests, with a row for each record.
 import csv
 import unicode
-import ./outcome { Outcome }
+import ./outcome { Obstacle, Outcome }
 import ./wording { blockers, kilograms }
+
+// One record's cells. A harvest that wasn't made has no date or figures.
+data Row {
+  pen: Text,
+  booked: Text,
+  date: Text = "",
+  fish: Text = "",
+  biomass_kg: Text = "",
+  mean_g: Text = "",
+  status: Text,
+  held_up_by: Text,
+  days_without_growth: Text = "",
+}
 
 pub fn text(outcomes: [Outcome]) -> Text {
   var rows: List<List<Text>> = [
     ["Pen", "Booked", "Date", "Fish", "Biomass kg", "Mean g", "Status", "Held up by"],
   ]
-  for each in outcomes { rows.push(cells(each, figure => figure.with_commas())) }
+  for each in outcomes {
+    row = Row.of(each)
+    rows.push([
+      row.pen,
+      row.booked,
+      row.date,
+      row.fish.with_commas(),
+      row.biomass_kg.with_commas(),
+      row.mean_g.with_commas(),
+      row.status,
+      row.held_up_by,
+    ])
+  }
 
   made = outcomes.filter_map(each => if each.fate is :made(harvest) { harvest } else { none })
   fish = made.sum(harvest => harvest.fish)
@@ -29,41 +54,52 @@ pub fn spreadsheet(outcomes: [Outcome]) -> Text {
     "days_without_growth",
   ])
   for each in outcomes {
-    var row = cells(each, figure => figure)
-    row.push(if each.fate is :made(made) { "{made.day.days_without_growth}" } else { "" })
-    sheet.write_row(row)
+    row = Row.of(each)
+    sheet.write_row([
+      row.pen,
+      row.booked,
+      row.date,
+      row.fish,
+      row.biomass_kg,
+      row.mean_g,
+      row.status,
+      row.held_up_by,
+      row.days_without_growth,
+    ])
   }
 
   sheet.take_text()
 }
 
-fn cells(entry: Outcome, styled: fn(Str) -> Text) -> List<Text> {
+fn Row.of(entry: Outcome) -> Row {
+  pen = entry.pen
   booked = "{entry.harvest.date}"
-  :made(made) =
-    entry.fate else return [entry.pen, booked, "", "", "", "", status(entry), held_up_by(entry)]
-  [
-    entry.pen,
-    booked,
-    "{made.day.date}",
-    styled("{made.fish}"),
-    styled(made.kilograms.to_fixed(1)),
-    styled(made.day.mean_grams().to_fixed(1)),
-    status(entry),
-    held_up_by(entry),
-  ]
-}
-
-fn status(entry: Outcome) -> Text {
+  held_up_by = entry.held_up_by.map(obstacle => obstacle_words(obstacle)) else ""
   match entry.fate {
-    :made(made) if made.day.status is :blocked(_) => wording.in_withdrawal
-    :made(made) => wording.clearance(made.day.status)
-    :lapsed => "lapsed"
-    :waiting => "waiting"
+    :lapsed => Row { pen, booked, status: "lapsed", held_up_by }
+    :waiting => Row { pen, booked, status: "waiting", held_up_by }
+    :made(made) => {
+      status = made.day.status
+      Row {
+        pen,
+        booked,
+        date: "{made.day.date}",
+        fish: "{made.fish}",
+        biomass_kg: made.kilograms.to_fixed(1),
+        mean_g: made.day.mean_grams().to_fixed(1),
+        status: if status is :blocked(_) {
+          wording.in_withdrawal
+        } else {
+          wording.clearance(status)
+        },
+        held_up_by,
+        days_without_growth: "{made.day.days_without_growth}",
+      }
+    }
   }
 }
 
-fn held_up_by(entry: Outcome) -> Text {
-  obstacle = entry.held_up_by else return ""
+fn obstacle_words(obstacle: Obstacle) -> Text {
   match obstacle {
     :groups(holds) => blockers(holds)
     :earlier_harvest => "earlier harvest"
