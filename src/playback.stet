@@ -352,41 +352,45 @@ fn Run.finish_pen(edit self, id: PenId, date: Date, events: Events, planned: Har
 
   claim differ_only_at(@pens, old @pens, id)
 
-  var day = @noon_row(id, date)
-  celsius = day.temperature?.celsius
-  day.harvests = @harvest(id, date, events, planned)
-  day.feed_kilograms = celsius.map(degrees => @feed_kilograms(id, degrees))
-  day.deaths = @remove_dead(id, date, events)
-  @grow(id, celsius)
-  @pens[id].count_degrees(day.temperature?.degree_days())
-  day
-}
-
-// The pen's row as it stands after the transfers, with no harvests, feed or deaths yet.
-fn Run.noon_row(self, id: PenId, date: Date) -> Day {
-  pen = @pens[id]
-  kilograms = pen.stock.kilograms()
-  if not kilograms.is_finite() {
-    fail Problem {
-      message: "the fish in pen {@farm.roster.name(id)} are too heavy to count by {date}",
-    }
-  }
-
   temperature = @temperatures.on(date, id)
-  is_beyond_table = temperature is some(reading)
-    and pen.stock.lots.any(lot => not @farm.growth.covers(lot.grams, reading.celsius))
+  celsius = temperature?.celsius
+
+  // The row shows the pen as it is now, before the rest of the day changes it.
+  fish = @pens[id].stock.fish
+  kilograms = @weigh(id, date)
+  days_without_growth = @pens[id].days_without_growth
+  is_beyond_table = celsius is some(degrees) and @is_beyond_table(id, degrees)
+  status = @status(id)
+
+  harvests = @harvest(id, date, events, planned)
+  feed_kilograms = celsius.map(degrees => @feed_kilograms(id, degrees))
+  deaths = @remove_dead(id, date, events)
+  @grow(id, celsius)
+  @pens[id].count_degrees(temperature?.degree_days())
   Day {
     date,
-    fish: pen.stock.fish,
+    fish,
     kilograms,
-    days_without_growth: pen.days_without_growth,
+    days_without_growth,
     temperature,
-    harvests: [],
-    deaths: 0,
-    feed_kilograms: none,
+    harvests,
+    deaths,
+    feed_kilograms,
     is_beyond_table,
-    status: @status(id),
+    status,
   }
+}
+
+fn Run.weigh(self, id: PenId, date: Date) -> F64 {
+  kilograms = @pens[id].stock.kilograms()
+  if kilograms.is_finite() { return kilograms }
+  fail Problem {
+    message: "the fish in pen {@farm.roster.name(id)} are too heavy to count by {date}",
+  }
+}
+
+fn Run.is_beyond_table(self, id: PenId, celsius: Celsius) -> Bool {
+  @pens[id].stock.lots.any(lot => not @farm.growth.covers(lot.grams, celsius))
 }
 
 fn Run.harvest(edit self, id: PenId, date: Date, events: Events, planned: Harvest?) -> List<Taken> {

@@ -44,9 +44,15 @@ fn row(pen: Str, cycle: Cycle) -> List<Text> {
 }
 
 fn notes_on(outlook: Outlook) -> List<Text> {
-  remarks = [still_blocked(outlook.days), passing_clear_days(outlook.days)]
-    + Unread.all.map(kind => unread_days(outlook, kind))
-    + [days_beyond_table(outlook.days)]
+  days = outlook.days
+  remarks = [
+    still_blocked(days),
+    passing_clear_days(days),
+    unread_before_count(outlook),
+    estimated_days(days),
+    days_without_growth(days),
+    days_beyond_table(days),
+  ]
   remarks.filter_map(remark => "{outlook.pen} {try remark}.")
 }
 
@@ -65,27 +71,33 @@ fn passing_clear_days(days: [Day]) -> Text? {
   if spells.is_empty() { none } else { "is clear {spells.join(", ")}, but doesn't stay so" }
 }
 
-// The kinds of day with no temperature. Each has a note of its own.
-table Unread   | ending: Str {
-  before_count | "between a dose and its starting count, so no degree-days are counted then"
-  estimated    | "so an estimate is used for growth and feed, but adds no degree-days"
-  unestimated  | "so no degree-days, growth or feed are counted then"
+fn unread_before_count(outlook: Outlook) -> Text? {
+  no_temperature(
+    outlook.days,
+    day => outlook.is_between_dose_and_count(day.date) and day.temperature?.degree_days() is none,
+    "between a dose and its starting count, so no degree-days are counted then",
+  )
 }
 
-fn Unread.includes(self, day: Day, outlook: Outlook) -> Bool {
-  match self {
-    :before_count =>
-      outlook.is_between_dose_and_count(day.date) and day.temperature?.degree_days() is none
-    :estimated => day.fish > 0 and day.temperature?.source == :estimate
-    // The last day comes after all the records, so it's no gap in them.
-    :unestimated =>
-      day.fish > 0 and day.temperature is none and day.date != outlook.days.last()?.date
-  }
+fn estimated_days(days: [Day]) -> Text? {
+  no_temperature(
+    days,
+    day => day.fish > 0 and day.temperature?.source == :estimate,
+    "so an estimate is used for growth and feed, but adds no degree-days",
+  )
 }
 
-fn unread_days(outlook: Outlook, kind: Unread) -> Text? {
-  dates = try dates_where(outlook.days, day => kind.includes(day, outlook))
-  "has no temperature {dates}, {kind.ending}"
+// The last day comes after all the records, so it's no gap in them.
+fn days_without_growth(days: [Day]) -> Text? {
+  no_temperature(
+    days[..days.size - 1],
+    day => day.fish > 0 and day.temperature is none,
+    "so no degree-days, growth or feed are counted then",
+  )
+}
+
+fn no_temperature(days: [Day], matches: fn(Day) -> Bool, ending: Str) -> Text? {
+  "has no temperature {try dates_where(days, matches)}, {ending}"
 }
 
 fn days_beyond_table(days: [Day]) -> Text? {
