@@ -1,10 +1,5 @@
-import ./helpers { Files, day, steady }
+import ./helpers { Files, day, problem_from, problem_with, steady }
 import ./stock { max_fish }
-
-fn problem_with(files: Files) -> Text {
-  _ = files.farm().period() catch e { return e.message }
-  "no problem"
-}
 
 test "one day's transfers keep their order" {
   farm = Files { transfers: "2027-01-05,P1,P2,10\n2027-01-02,P1,P3,1\n2027-01-05,P2,P3,ALL" }.farm()
@@ -133,7 +128,8 @@ test "a farm is refused just when its dates have a jump, and the earliest is poi
     if row.kind is :course { numbers.push(first + row.length.days) }
   }
 
-  problem = problem_with(files)
+  // These farms aren't projected, since their rows may need fish that aren't there.
+  problem = problem_from(() => files.farm().period())
   jumps = numbers.filter_map(early => {
     late = try numbers.filter(other => other > early).min()
     if late - early > 180 { (early, late) } else { none }

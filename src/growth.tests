@@ -1,13 +1,10 @@
+import ./helpers { Files, problem_with }
+
 const header = "weight_g,temp_c,growth_pct,feed_pct\n"
 
 // The rows are out of order on purpose.
 fn square() -> GrowthTable {
   GrowthTable.read(header + "3000,12,1,2\n1000,4,0.5,0.25\n3000,4,0.25,0.5\n1000,12,2,1\n")
-}
-
-fn problem_with(rows: Str) -> Text {
-  _ = GrowthTable.read(header + rows) catch e { return e.message }
-  "no problem"
 }
 
 test "a row's own weight and temperature give its rates" {
@@ -44,13 +41,16 @@ test "a table may have a single row" {
 }
 
 test "a table with a gap, a repeat or a bad number is refused" {
-  expect problem_with("") == "growth.csv: the table has no rows"
-  expect problem_with("100,4,1,1\n200,8,1,1") == "growth.csv: there's no row for 100 g at 8 C"
-  expect problem_with("100,4,1,1\n100.0,4,2,2")
+  expect problem_with(Files { growth: "" }) == "growth.csv: the table has no rows"
+  expect problem_with(Files { growth: "100,4,1,1\n200,8,1,1" })
+    == "growth.csv: there's no row for 100 g at 8 C"
+  expect problem_with(Files { growth: "100,4,1,1\n100.0,4,2,2" })
     == "growth.csv, line 3: this weight and temperature already have a row"
-  expect problem_with("0,4,1,1") == "growth.csv, line 2: weight_g must be above 0"
-  expect problem_with("1,4,1,-1") == "growth.csv, line 2: feed_pct must be 0 to 100"
-  expect problem_with("1,4,{each(-100, 101)},1")
+  expect problem_with(Files { growth: "0,4,1,1" }) == "growth.csv, line 2: weight_g must be above 0"
+  expect problem_with(Files { growth: "1,4,1,-1" })
+    == "growth.csv, line 2: feed_pct must be 0 to 100"
+  expect problem_with(Files { growth: "1,4,{each(-100, 101)},1" })
     == "growth.csv, line 2: growth_pct must be above -100 and at most 100"
-  expect problem_with("1,4,NaN,1").starts_with("growth.csv, line 2: growth_pct must be")
+  expect problem_with(Files { growth: "1,4,NaN,1" })
+    .starts_with("growth.csv, line 2: growth_pct must be")
 }

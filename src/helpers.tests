@@ -1,6 +1,8 @@
 import time { Date }
 import ./farm { Farm }
-import ./sheet { Sheet }
+import ./projection { Day, Outlook, project }
+import ./roster { PenId }
+import ./sheet { Problem, Sheet }
 
 // Day 1 is 2027-01-01.
 pub fn day(number: Int) -> Date {
@@ -39,3 +41,17 @@ pub fn Files.farm(self) -> Farm { Farm.read(sheet => @text(sheet), _ => true) }
 pub fn steady(pen: Str, first: Int, last: Int, celsius: Int, source: Str = "measured") -> Text {
   day(first).through(day(last)).map(date => "{date},{pen},{celsius},{source}\n").join("")
 }
+
+pub fn Files.outlook(self, pen: PenId = 0) -> Outlook { project(@farm()).outlooks[pen] }
+
+pub fn Files.days(self, pen: PenId = 0) -> List<Day> { @outlook(pen).days }
+
+// The number of fish that are harvested on each day.
+pub fn Files.harvested(self) -> List<Int> { @days().map(each => each.harvested()) }
+
+pub fn problem_from<T>(attempt: fn() -> T fails Problem) -> Text {
+  _ = attempt() catch e { return e.message }
+  "no problem"
+}
+
+pub fn problem_with(files: Files) -> Text { problem_from(() => project(files.farm())) }

@@ -1,22 +1,43 @@
-import ./helpers { Files, day, steady }
+import ./helpers { Files, day, problem_with, steady }
 import ./wording
 
-fn days_of(files: Files, pen: PenId) -> List<Day> { project(files.farm()).outlooks[pen].days }
-fn counts(files: Files, pen: PenId) -> List<Int> { days_of(files, pen).map(each => each.fish) }
+fn counts(files: Files, pen: PenId) -> List<Int> { files.days(pen).map(each => each.fish) }
 
-fn problem_with(files: Files) -> Text {
-  _ = project(files.farm()) catch e { return e.message }
-  "no problem"
+// Each day's status, with what each group owes as the day starts.
+fn statuses(files: Files, pen: PenId) -> Text {
+  words = files.days(pen).map(each => match each.status {
+    :empty => "-"
+    :clear | :clear_on_forecast => "clear"
+    :blocked(holds) => holds.map(hold => "{hold.group}{F64(hold.owed)}").join("+")
+  })
+
+  words.join(" ")
 }
 
+// Each day's status from day 6 on.
+fn later_statuses(files: Files, pen: PenId) -> List<Text> {
+  files.days(pen)[5..].map(each => wording.clearance(each.status))
+}
+
+// A is clear from day 4, but only on a forecast. By measurements it owes 10 degree-days until it
+// has had day 8. B follows it into the pen on day 6.
+fn cleared_on_forecast() -> Files {
+  Files {
+    stock: "2027-01-01,P1,A,1000,1000\n2027-01-06,P1,B,500,1000",
+    treatments: "P1,X,2027-01-01,2027-01-01,20",
+    temperatures: steady("*", 2, 2, 10) + steady("*", 3, 7, 10, "forecast") + steady("*", 8, 8, 10),
+    harvests: "2027-01-04,P1,all,planned,",
+  }
+}
+
+const on_forecast: Text = "clear on forecast"
+
 test "fish grow and eat only on days with a temperature or an estimate" {
-  days = days_of(
-    Files {
-      growth: "1000,10,50,25",
-      temperatures: steady("P1", 2, 2, 10) + steady("P1", 4, 4, 10),
-    },
-    0,
-  )
+  days = Files {
+    growth: "1000,10,50,25",
+    temperatures: steady("P1", 2, 2, 10) + steady("P1", 4, 4, 10),
+  }.days()
+
   expect days.map(each => each.kilograms) == [1000.0, 1000.0, 1500.0, 2250.0, 3375.0]
   expect days.map(each => each.feed_kilograms) == [none, 250.0, 375.0, 562.5, none]
   expect days.map(each => each.is_beyond_table) == [false, false, true, true, false]
@@ -29,8 +50,8 @@ test "each group in a mixed pen grows and eats by its own weight" {
     temperatures: steady("P1", 1, 1, 10),
   }
 
-  expect days_of(files, 0)[0].feed_kilograms == 150.0
-  expect days_of(files, 0)[1].kilograms == 650.0
+  expect files.days()[0].feed_kilograms == 150.0
+  expect files.days()[1].kilograms == 650.0
 }
 
 test "expected mortality starts after a pen's last record of deaths" {
@@ -72,17 +93,6 @@ test "fish that aren't there can't move or die" {
 test "a weight that overflows is refused" {
   files = Files { growth: "1000,10,100,1", temperatures: steady("P1", 1, 1100, 10) }
   expect problem_with(files).starts_with("the fish in pen P1 are too heavy to count by 2029-")
-}
-
-// Each day's status, with what each group owes as the day starts.
-fn statuses(files: Files, pen: PenId) -> Text {
-  words = days_of(files, pen).map(each => match each.status {
-    :empty => "-"
-    :clear | :clear_on_forecast => "clear"
-    :blocked(holds) => holds.map(hold => "{hold.group}{F64(hold.owed)}").join("+")
-  })
-
-  words.join(" ")
 }
 
 test "a pen is blocked from its first dose until the day after it reaches its degree-days" {
@@ -131,7 +141,7 @@ test "an estimate never counts toward clearance, even before the starting count"
     temperatures: steady("*", 2, 2, 10) + steady("*", 5, 5, 10),
   }
 
-  expect days_of(files, 0)[2].temperature == Reading { celsius: 10, source: :estimate }
+  expect files.days()[2].temperature == Reading { celsius: 10, source: :estimate }
   expect statuses(files, 0).ends_with(" A15 A5")
 }
 
@@ -143,7 +153,7 @@ test "an estimated frost subtracts, but not from the measured days" {
 
   expect statuses(files, 0) == "A10 A10 A12 A12 A12 A8 A2"
   warmed = Files { ..files, temperatures: files.temperatures + steady("*", 7, 7, 2, "forecast") }
-  expect wording.clearance(days_of(warmed, 0)[7].status) == "clear"
+  expect wording.clearance(warmed.days()[7].status) == "clear"
 }
 
 test "one fish from a mixed pen blocks its new pen, at that pen's temperature" {
@@ -269,7 +279,7 @@ test "a clear day rests on a forecast until measurements alone would clear it, i
   }
 
   expect statuses(files, 1) == "- - - clear clear"
-  expect days_of(files, each(0, 1)).map(each => each.status is :clear_on_forecast)
+  expect files.days(each(0, 1)).map(each => each.status is :clear_on_forecast)
     == [false, false, false, true, false]
 }
 
@@ -280,7 +290,7 @@ test "a pen's own forecast adds nothing to its measured days, even if the farm w
   }
 
   expect statuses(files, 0) == "A25 A25 A19 A9 clear clear"
-  expect days_of(files, 0).map(each => each.status is :clear_on_forecast)
+  expect files.days().map(each => each.status is :clear_on_forecast)
     == [false, false, false, false, true, false]
 }
 
@@ -294,11 +304,7 @@ test "a forecast frost takes nothing from a pen's measured days, even if the far
   }
 
   expect statuses(files, 0) == "A10 A10 A12 A7 clear"
-  expect days_of(files, 0)[4].status is :clear
-}
-
-fn harvested(files: Files, pen: PenId) -> List<Int> {
-  days_of(files, pen).map(each => each.harvested())
+  expect files.days()[4].status is :clear
 }
 
 test "a row shows the pen before its harvest, but only the fish that remain eat and die" {
@@ -309,7 +315,7 @@ test "a row shows the pen before its harvest, but only the fish that remain eat 
     temperatures: steady("P1", 1, 1, 10),
   }
 
-  days = days_of(files, 0)
+  days = files.days()
   expect days.map(each => (each.fish, each.harvested(), each.deaths))
     == [(1000, 500, 50), (450, 0, 45)]
   expect days.map(each => each.kilograms) == [4000.0, 1800.0]
@@ -324,13 +330,13 @@ test "done harvests follow the transfers, in the file's order, and leave the day
     deaths: "2027-01-02,P2,3\n2027-01-02,P2,4",
   }
 
-  expect days_of(files, 1)[1].harvests.map(taken => taken.fish) == [100, 193]
+  expect files.days(1)[1].harvests.map(taken => taken.fish) == [100, 193]
   expect [0, 1].map(pen => counts(files, pen)) == [[1000, 700, 695], [0, 300, 0]]
 }
 
 test "a done harvest of fish that aren't there is refused" {
   dying = Files { deaths: "2027-01-02,P1,10" }
-  expect harvested(Files { ..dying, harvests: "2027-01-02,P1,990,done," }, 0) == [0, 990, 0]
+  expect Files { ..dying, harvests: "2027-01-02,P1,990,done," }.harvested() == [0, 990, 0]
   expect problem_with(Files { ..dying, harvests: "2027-01-02,P1,991,done," })
     == "harvests.csv, line 2: can't harvest 991 fish, as pen P1 has 990 alive by then"
 
@@ -352,24 +358,6 @@ test "a done harvest happens in a blocked pen, and ends its withdrawals only by 
   expect statuses(Files { ..files, harvests: "2027-01-02,P1,all,done," }, 0)
     == "A10 A10 clear clear"
 }
-
-// A is clear from day 4, but only on a forecast. By measurements it owes 10 degree-days until it
-// has had day 8. B follows it into the pen on day 6.
-fn cleared_on_forecast() -> Files {
-  Files {
-    stock: "2027-01-01,P1,A,1000,1000\n2027-01-06,P1,B,500,1000",
-    treatments: "P1,X,2027-01-01,2027-01-01,20",
-    temperatures: steady("*", 2, 2, 10) + steady("*", 3, 7, 10, "forecast") + steady("*", 8, 8, 10),
-    harvests: "2027-01-04,P1,all,planned,",
-  }
-}
-
-// Each day's status from day 6 on.
-fn later_statuses(files: Files, pen: PenId) -> List<Text> {
-  days_of(files, pen)[5..].map(each => wording.clearance(each.status))
-}
-
-const on_forecast: Text = "clear on forecast"
 
 test "what a planned harvest's fish still owed stays in the pen, and counts its measured days" {
   files = cleared_on_forecast()

@@ -1,10 +1,6 @@
 import ./helpers { Files, steady }
 import ./projection { project }
 
-fn harvested(files: Files) -> List<Int> {
-  project(files.farm()).outlooks[0].days.map(each => each.harvested())
-}
-
 // The lines of the first pen's harvests that are still waiting, and of those that lapsed.
 fn unmade(files: Files) -> (List<Int>, List<Int>) {
   queue = project(files.farm()).queues[0]
@@ -17,8 +13,8 @@ test "a planned harvest waits for its date, and for its pen to clear even on a f
     temperatures: steady("*", 1, 4, 10, each("measured", "forecast")),
   }
 
-  expect harvested(Files { ..files, harvests: "2027-01-02,P1,7,planned," }) == [0, 0, 0, 7, 0]
-  expect harvested(Files { ..files, harvests: "2027-01-05,P1,7,planned," }) == [0, 0, 0, 0, 7, 0]
+  expect Files { ..files, harvests: "2027-01-02,P1,7,planned," }.harvested() == [0, 0, 0, 7, 0]
+  expect Files { ..files, harvests: "2027-01-05,P1,7,planned," }.harvested() == [0, 0, 0, 0, 7, 0]
 }
 
 test "a planned harvest waits out the day on which treated fish leave its pen" {
@@ -29,7 +25,7 @@ test "a planned harvest waits out the day on which treated fish leave its pen" {
     harvests: "2027-01-01,P1,all,planned,",
   }
 
-  expect harvested(files) == [0, 0, 20]
+  expect files.harvested() == [0, 0, 20]
 }
 
 test "planned harvests go by date and then the file's order, one a day, and take what there is" {
@@ -39,13 +35,13 @@ test "planned harvests go by date and then the file's order, one a day, and take
     temperatures: steady("*", 1, 4, 10),
   }
 
-  expect harvested(files) == [50, 10, 200, 740, 0]
+  expect files.harvested() == [50, 10, 200, 740, 0]
   expect unmade(files) == ([], [])
 }
 
 test "a harvest that waits for weight holds up those behind it" {
   files = Files { harvests: "2027-01-01,P1,5,planned,1000.1\n2027-01-02,P1,5,planned," }
-  expect harvested(files) == [0, 0, 0]
+  expect files.harvested() == [0, 0, 0]
   expect unmade(files) == ([2, 3], [])
 }
 
@@ -61,13 +57,13 @@ test "the weight that counts is the pen's mean, as the CSV rounds it" {
     harvests: "2027-01-01,P1,5,planned,{least}",
   }
 
-  expect harvested(files) == [fish, 0]
+  expect files.harvested() == [fish, 0]
 }
 
 test "a planned harvest follows the done ones, and leaves the day's dead" {
   files = Files { deaths: "2027-01-01,P1,10" }
   both = Files { ..files, harvests: "2027-01-01,P1,all,planned,\n2027-01-01,P1,250,done," }
-  expect project(both.farm()).outlooks[0].days[0].harvests.map(taken => taken.fish) == [250, 740]
+  expect both.days()[0].harvests.map(taken => taken.fish) == [250, 740]
   expect unmade(Files { ..files, harvests: "2027-01-01,P1,5,planned,\n2027-01-01,P1,all,done," })
     == ([], [2])
 }
@@ -83,7 +79,7 @@ test "planned harvests lapse when their pen ends a day empty, unless they're dat
     Files { ..files, deaths: "2027-01-02,P1,1000" },
     Files { ..files, stock: "2027-01-03,P1,Smolt,5000,100" },
   )
-  expect harvested(emptied) == [0, 0, 7, 0]
+  expect emptied.harvested() == [0, 0, 7, 0]
   expect unmade(emptied) == ([], [2, 3])
 }
 

@@ -1,17 +1,14 @@
 import time { Date }
-import ./helpers { day }
+import ./helpers { day, problem_from }
 
 data Sample { date: Date, count: Int }
 
 Sample is csv.Csv
 
-fn problem_with(text: Str) -> Text {
-  _ = Sheet.deaths.read<Sample>(text) catch e { return e.message }
-  "no problem"
-}
+fn samples(text: Str) -> List<(Place, Sample)> { Sheet.deaths.read<Sample>(text) }
 
 test "reads what a spreadsheet saves" {
-  rows = Sheet.deaths.read<Sample>("\u{feff}Count , Date,Note\r\n,,\r\n 7, 2027-01-02,\"a, b\"\r\n")
+  rows = samples("\u{feff}Count , Date,Note\r\n,,\r\n 7, 2027-01-02,\"a, b\"\r\n")
   expect rows == [(Place { sheet: :deaths, line: 3 }, Sample { date: day(2), count: 7 })]
 }
 
@@ -19,28 +16,30 @@ const dated_heading: Text = "a heading can't have a date in it. "
   + "If that's a record, put it on a line of its own, below the header."
 
 test "a file with no header isn't taken for an empty one" {
-  expect problem_with(each("", "P1,7\n")) == "deaths.csv: the first line has no column called date"
-  expect problem_with("2027-01-02,7\n") == "deaths.csv, line 1: {dated_heading}"
+  expect problem_from(() => samples(each("", "P1,7\n")))
+    == "deaths.csv: the first line has no column called date"
+  expect problem_from(() => samples("2027-01-02,7\n")) == "deaths.csv, line 1: {dated_heading}"
 }
 
 test "a heading with a date anywhere in it is refused, at the header's line" {
   heading = each("", "notes", "1", "a, ") + each("2027-01-02", "9999-99-99") + each("", "3", " x")
   header = with_cell(["date", "count"], each(0..=2), "\"{heading}\"")
   blanks = each(0, 2)
-  expect problem_with("\n".repeat(blanks) + header)
+  expect problem_from(() => samples("\n".repeat(blanks) + header))
     == "deaths.csv, line {blanks + 1}: {dated_heading}"
 }
 
 test "a heading may have other numbers" {
   heading =
     each("2027", "2027-01", "027-01-02", "2027-1-02", "2027-01-2", "2027/01/02", "2027-,01-02")
-  expect problem_with(with_cell(["date", "count"], each(0..=2), heading)) == "no problem"
+  expect problem_from(() => samples(with_cell(["date", "count"], each(0..=2), heading)))
+    == "no problem"
 }
 
 test "a mistake is reported with its line" {
-  expect problem_with("date,count\n2027-02-30,7\n")
+  expect problem_from(() => samples("date,count\n2027-02-30,7\n"))
     == "deaths.csv, line 2: date must be a date, such as 2026-01-02"
-  expect problem_with("date,count\n2027-02-03,1,000\n")
+  expect problem_from(() => samples("date,count\n2027-02-03,1,000\n"))
     == "deaths.csv, line 2: a row has a different number of cells than the header"
 }
 
@@ -75,11 +74,11 @@ test "every row that's written is read, unless the first slip stops the run at i
   }
 
   if ([heading] + notes).find_where(note => note.is_slip) is some(at) {
-    expect problem_with(text).starts_with("deaths.csv, line {at + 1}: ")
+    expect problem_from(() => samples(text)).starts_with("deaths.csv, line {at + 1}: ")
     return
   }
 
-  rows = Sheet.deaths.read<Sample>(text)
+  rows = samples(text)
   expect rows.map(((_, row)) => row.count) == List.filled_by(notes.size, count => count)
 }
 
@@ -90,7 +89,7 @@ fn with_cell(take cells: List<Text>, column: Column, cell: Str) -> Text {
 
 // The file has a record for each of `counts`.
 fn is_read_or_refused(text: Str, counts: [Int]) -> Bool {
-  rows = Sheet.deaths.read<Sample>(text) catch _ { return true }
+  rows = samples(text) catch _ { return true }
   rows.map(((_, row)) => row.count) == counts
 }
 
@@ -116,7 +115,7 @@ test "no quotes and commas in two rows can hide either of them" {
 }
 
 test "other columns may share a name" {
-  rows = Sheet.deaths.read<Sample>("date,count,feed,unit,oxygen,unit\n2027-01-02,7,80,kg,9,mg/l\n")
+  rows = samples("date,count,feed,unit,oxygen,unit\n2027-01-02,7,80,kg,9,mg/l\n")
   expect rows == [(Place { sheet: :deaths, line: 2 }, Sample { date: day(2), count: 7 })]
 }
 
@@ -133,18 +132,18 @@ test "a file is read the same whatever other columns it has" (
 
   above = (if has_mark { "\u{feff}" } else { "" }) + header.join(",") + "\n"
   place = Place { sheet: :deaths, line: above.count("\n") + 1 }
-  expect Sheet.deaths.read<Sample>(above + row.join(","))
-    == [(place, Sample { date: day(2), count: 7 })]
+  expect samples(above + row.join(",")) == [(place, Sample { date: day(2), count: 7 })]
 }
 
 test "a column that's used can't be given twice" {
-  expect problem_with("date,count,{each("count", " Count")}\n2027-01-02,7,8\n")
+  expect problem_from(() => samples("date,count,{each("count", " Count")}\n2027-01-02,7,8\n"))
     == "deaths.csv, line 1: two columns have the same name"
 }
 
 test "a header is refused for a repeat or a date before a missing column" {
   repeated = "deaths.csv, line 1: two columns have the same name"
-  expect problem_with("count,count,2027-01-02") == repeated
-  expect problem_with("count,Count,2027-01-02") == "deaths.csv, line 1: {dated_heading}"
-  expect problem_with("count,Count") == repeated
+  expect problem_from(() => samples("count,count,2027-01-02")) == repeated
+  expect problem_from(() => samples("count,Count,2027-01-02"))
+    == "deaths.csv, line 1: {dated_heading}"
+  expect problem_from(() => samples("count,Count")) == repeated
 }

@@ -1,16 +1,14 @@
 import ./helpers { Files, day, steady }
 import ./projection { project }
 
-fn first_pen(files: Files) -> Outlook { project(files.farm()).outlooks[0] }
-
 fn only_row(outlook: Outlook) -> List<Text> {
   [only] = rows_for(outlook) else panic("this pen has one cycle")
   only
 }
 
 test "an untreated pen is held up by nobody" {
-  expect only_row(first_pen(Files {})) == ["P1", "2027-01-01", "1,000", "1,000.0", ""]
-  expect notes_on(first_pen(Files { temperatures: steady("*", 1, 3, 10) })).is_empty()
+  expect only_row(Files {}.outlook()) == ["P1", "2027-01-01", "1,000", "1,000.0", ""]
+  expect notes_on(Files { temperatures: steady("*", 1, 3, 10) }.outlook()).is_empty()
 }
 
 test "the group that clears last is the one that's named" {
@@ -21,7 +19,7 @@ test "the group that clears last is the one that's named" {
     temperatures: steady("*", 1, 9, 10),
   }
 
-  expect only_row(first_pen(files))
+  expect only_row(files.outlook())
     == ["P1", "2027-01-05", "15", "15.0", "B (Salmosan, last dose 2027-01-01)"]
 }
 
@@ -32,7 +30,7 @@ test "groups that clear on the same day are all named" {
     temperatures: steady("*", 1, 3, 10),
   }
 
-  expect only_row(first_pen(files))[4]
+  expect only_row(files.outlook())[4]
     == "A (Slice, last dose 2027-01-02), B (Slice, last dose 2027-01-02)"
 }
 
@@ -41,16 +39,16 @@ test "a group with two medicines is named once, for the longer" {
     treatments: "P1,Slice,2027-01-01,2027-01-01,10\nP1,Salmosan,2027-01-01,2027-01-01,30",
   }
 
-  expect only_row(first_pen(files))[4] == "A (Salmosan, 30 degree-days to go)"
+  expect only_row(files.outlook())[4] == "A (Salmosan, 30 degree-days to go)"
 }
 
 test "each cycle that has fish has a row, and one note has the days that don't stay clear" {
-  outlook = first_pen(Files {
+  outlook = Files {
     stock: "2027-01-01,P1,A,10,1000\n2027-01-06,P1,B,20,1000\n2027-01-08,P1,C,30,1000",
     treatments: "P1,X,2027-01-02,2027-01-02,10\nP1,Y,2027-01-07,2027-01-07,10",
     temperatures: steady("*", 1, 9, 10),
     harvests: "2027-01-05,P1,all,done,\n2027-01-07,P1,all,done,\n2027-01-09,P1,all,planned,",
-  })
+  }.outlook()
 
   expect rows_for(outlook) == [
     ["P1", "2027-01-04", "10", "10.0", "A (X, last dose 2027-01-02)"],
@@ -67,7 +65,7 @@ test "the notes give each stretch of days" {
     temperatures: steady("*", 2, 4, 10) + steady("*", 7, 7, 11) + steady("*", 16, 16, 10),
   }
 
-  expect notes_on(first_pen(files)) == [
+  expect notes_on(files.outlook()) == [
     "P1 is clear from 2027-01-01 to 2027-01-02, but doesn't stay so.",
     "P1 has no temperature from 2027-01-05 to 2027-01-06, so an estimate is used for growth and feed, but adds no degree-days.",
     "P1 has no temperature on 2027-01-01, from 2027-01-08 to 2027-01-15, so no degree-days, growth or feed are counted then.",
@@ -81,7 +79,7 @@ test "the notes say why degree-days stall on estimated days" {
     temperatures: steady("*", 1, 3, 10) + steady("*", 6, 9, 10),
   }
 
-  expect notes_on(first_pen(files)) == [
+  expect notes_on(files.outlook()) == [
     "P1 has no temperature from 2027-01-04 to 2027-01-05, so an estimate is used for growth and feed, but adds no degree-days.",
   ]
 }
@@ -92,7 +90,7 @@ test "the notes give the days with no temperature between a dose and the startin
     temperatures: steady("*", 1, 2, 10),
   }
 
-  expect notes_on(first_pen(files)) == [
+  expect notes_on(files.outlook()) == [
     "P1 has no temperature from 2026-12-04 to 2026-12-31, between a dose and its starting count, so no degree-days are counted then.",
   ]
 }
@@ -104,7 +102,7 @@ test "an estimate before the starting count is noted as adding nothing, unless i
     growth: "1000,2,0,1",
   }
 
-  expect notes_on(first_pen(files))[1..] == [
+  expect notes_on(files.outlook())[1..] == [
     "P1 has no temperature from 2026-12-30 to 2026-12-31, between a dose and its starting count, so no degree-days are counted then.",
   ]
 }

@@ -1,13 +1,8 @@
-import ./helpers { day }
+import ./helpers { day, problem_from }
 
 fn temperatures_of(rows: Str) -> Temperatures {
   roster = Roster.read("pen,daily_mortality_pct\nP1,0\nP2,0")
   Temperatures.read("date,pen,temp_c,source\n" + rows, roster)
-}
-
-fn problem_with(rows: Str) -> Text {
-  _ = temperatures_of(rows) catch e { return e.message }
-  "no problem"
 }
 
 test "a measurement beats a warmer forecast, and then a pen's own beats the farm's" {
@@ -74,7 +69,7 @@ test "there's no gap beyond the ends of the calendar" {
 }
 
 test "a row can't give an estimate" {
-  expect problem_with("2027-01-01,P1,{each("8", "")},estimate")
+  expect problem_from(() => temperatures_of("2027-01-01,P1,{each("8", "")},estimate"))
     == "temperatures.csv, line 2: source must be one of the allowed values (measured, forecast)"
 }
 
@@ -93,15 +88,15 @@ test "a row with no temperature is the same as no row, unless a cell is wrong" {
   if is_right or row.split(',').all(cell => cell.is_blank()) {
     expect (temperatures_of(rows) == temperatures_of(others)) == celsius.is_blank()
   } else {
-    expect problem_with(rows).starts_with("temperatures.csv, line 4: ")
+    expect problem_from(() => temperatures_of(rows)).starts_with("temperatures.csv, line 4: ")
   }
 }
 
 test "a temperature that can't be right is refused" {
-  expect problem_with("2027-01-01,P1,{each(48, -99)},measured")
+  expect problem_from(() => temperatures_of("2027-01-01,P1,{each(48, -99)},measured"))
     == "temperatures.csv, line 2: temp_c must be -5 to 35"
-  expect problem_with("2027-01-01,P3,8,measured")
+  expect problem_from(() => temperatures_of("2027-01-01,P3,8,measured"))
     == "temperatures.csv, line 2: pen P3 isn't in pens.csv"
-  expect problem_with("2027-01-01,P1,8,measured\n2027-01-01,P1,9,measured")
+  expect problem_from(() => temperatures_of("2027-01-01,P1,8,measured\n2027-01-01,P1,9,measured"))
     == "temperatures.csv, line 3: pen P1 already has a measured temperature on 2027-01-01"
 }
