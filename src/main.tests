@@ -27,7 +27,7 @@ fn mixed_farm() -> Files {
 
 const mixed_farm_report: [u8] = embed "../test/mixed_farm.txt"
 
-test "prints each pen's days, and then its earliest harvest" with scenarios {
+test "the report prints each pen's days, and then its earliest harvest" with scenarios {
   with_farm(mixed_farm(), () => {
     expect run_command("project farm").stdout.bytes == mixed_farm_report
   })
@@ -89,7 +89,7 @@ fn refusal_of_quote(place: Str) -> CommandResult {
   CommandResult { exit_code: 2, stderr }
 }
 
-test "nor between ditto marks in three columns" with scenarios {
+test "a dose can't vanish between ditto marks in three columns" with scenarios {
   files = Files { pens: "P1,0\nP2,0\nP4,0", stock: "{two_pens}\n2027-01-01,P4,C,1000,4000" }
   with_farm(files, () => {
     write_file(
@@ -343,7 +343,7 @@ test "check counts no day outside the records" with scenarios {
 }
 
 // The CSV library quotes every cell of a row that has a minus sign, to guard against formulas.
-test "prints the days as CSV" with scenarios {
+test "project prints the days as CSV" with scenarios {
   files = Files {
     treatments: "P1,Slice,2027-01-01,2027-01-01,5",
     temperatures: steady("P1", 1, 1, -1) + steady("P1", 2, 2, 10, "forecast"),
@@ -824,7 +824,8 @@ test "check says how many days' growth is missing, even if it's from another pen
   })
 }
 
-test "so does harvests, and an emptied pen starts again" with scenarios {
+test "harvests says how many days' growth is missing, and an emptied pen starts again"
+    with scenarios {
   files = Files {
     ..gappy_farm(steady("*", 1, 2, 10)),
     stock: "{grown_fish}\n2027-01-07,P1,B,500,3000",

@@ -534,12 +534,15 @@ test "counts, weights, blocks and the groups that are named match the model" (
   compare(setup, plans.map(plan => Plan { ..plan, bookings: [none, none] }))
 }
 
-test "so do those of a farm with harvests, and what becomes of each" (setup: Setup, plans: Plans) {
+test "a farm with harvests, and what becomes of each, match the model" (
+  setup: Setup,
+  plans: Plans,
+) {
   compare(setup, plans)
 }
 
 // Few generated farms have a planned harvest that rests on a forecast, so these start with one.
-test "so does a farm whose fish were harvested on a forecast" (
+test "a farm whose fish were harvested on a forecast matches the model" (
   setup: Setup,
   count: Wanted?,
   plans: Plans,
@@ -555,8 +558,9 @@ test "so does a farm whose fish were harvested on a forecast" (
   compare(setup, [dosed, warm, warm, quiet_day()] + plans)
 }
 
-// Few have gaps of about a week, so these have no temperatures between their first and last plans.
-test "so does a farm with one long gap in its temperatures" (
+// Few farms have gaps of about a week, so these have no temperatures between their first and last
+// plans.
+test "a farm with one long gap in its temperatures matches the model" (
   setup: Setup,
   before: Water,
   after: Water,
@@ -567,8 +571,9 @@ test "so does a farm with one long gap in its temperatures" (
   compare(setup, [first] + unread + [Plan { ..quiet_day(), farm_water: :forecast(after) }])
 }
 
-// Few have a pen that's harvested out again and again, so these keep all their records to one pen.
-test "so does a pen that goes through several cycles" (setup: Setup, plans: Plans) {
+// Few farms have a pen that's harvested out again and again, so these keep all their records to one
+// pen.
+test "a pen that goes through several cycles matches the model" (setup: Setup, plans: Plans) {
   compare(setup, plans.map(plan => plan.kept_to(setup.first_pen)))
 }
 
