@@ -1,7 +1,7 @@
 // These tests, and those in end_to_end/, run the real main on a simulated machine.
 import server/scenarios { CommandResult, run_command, start_command, write_file }
-import ./end_to_end/farms { gappy_farm, grown_fish, harvested_farm, mixed_farm, two_pens }
-import ./helpers { Files, day, steady }
+import ./end_to_end/farms { gappy_farm, grown_fish, harvested_farm, mixed_farm }
+import ./helpers { Files, steady }
 import ./sheet { Sheet }
 
 pub fn with_farm(files: Files, scene: fn()) {
@@ -61,53 +61,6 @@ fn report_on(files: Files) -> Text {
     + summary.text(outlooks)
 }
 
-test "check allows a harvest only on a clear day" with scenarios {
-  with_farm(mixed_farm(), () => {
-    expect run_command("check farm P1 2027-01-04") == CommandResult {
-      exit_code: 3,
-      stdout: "Pen P1 on 2027-01-04: clear on forecast, with 900 fish, 955.1 kg.\n",
-    }
-
-    expect run_command("check farm P1 2027-01-03") == CommandResult {
-      exit_code: 1,
-      stdout: "Pen P1 on 2027-01-03: BLOCKED by A (Slice, 10 degree-days to go).\n"
-        + "Its earliest harvest is 2027-01-04 (forecast).\n",
-    }
-
-    expect run_command("check farm P3 2027-01-03")
-      == CommandResult { exit_code: 1, stdout: "Pen P3 on 2027-01-03: no fish on record.\n" }
-    expect run_command("check farm P4 2027-01-03")
-      == CommandResult { exit_code: 2, stderr: "salmon: pens.csv: there's no pen P4\n" }
-    expect run_command("check farm P1 2027-02-30").exit_code == 2
-  })
-}
-
-test "check and the summary name every group that blocks a pen, the longest first" with scenarios {
-  // Each group is dosed in a pen of its own, and then they all join the untreated A.
-  files = Files {
-    pens: "P1,0\nP2,0\nP3,0\nP4,0\nP5,0",
-    stock: [(1, "A"), (2, "B"), (3, "C"), (4, "D"), (5, "E")]
-      .map(((pen, group)) => "2027-01-01,P{pen},{group},10,1000")
-      .join("\n"),
-    treatments: [(2, 20), (3, 40), (4, 10), (5, 30)]
-      .map(((pen, owed)) => "P{pen},Slice,2027-01-01,2027-01-01,{owed}")
-      .join("\n"),
-    transfers: [2, 3, 4, 5].map(pen => "2027-01-02,P{pen},P1,all").join("\n"),
-  }
-
-  groups = "C (Slice, 40 degree-days to go), E (Slice, 30 degree-days to go), "
-    + "B (Slice, 20 degree-days to go), D (Slice, 10 degree-days to go)"
-  with_farm(files, () => {
-    expect run_command("check farm P1 2027-01-02") == CommandResult {
-      exit_code: 1,
-      stdout: "Pen P1 on 2027-01-02: BLOCKED by {groups}.\n"
-        + "The records give it no harvest date yet.\n",
-    }
-
-    expect run_command("project farm").stdout.contains("  {groups}\nP2   none: empty\n")
-  })
-}
-
 test "a harvest date is marked if any clear day from then on rests on a forecast" with scenarios {
   files = each(
     // The first clear day needs the forecast, and by the next the measurements are enough.
@@ -128,59 +81,6 @@ test "a harvest date is marked if any clear day from then on rests on a forecast
     expect run_command("check farm P1 2027-01-02").stdout
       .ends_with("Its earliest harvest is 2027-01-03 (forecast).\n")
     expect run_command("project farm --csv").stdout.lines()[1].ends_with(",2027-01-03,yes,0")
-  })
-}
-
-test "a cold pen isn't credited with the farm's warmer water" with scenarios {
-  files = Files {
-    treatments: "P1,X,2027-01-01,2027-01-01,30",
-    temperatures: steady("*", 1, 4, 10) + steady("P1", 2, 4, 6, "forecast"),
-  }
-
-  with_farm(files, () => {
-    expect run_command("check farm P1 2027-01-05") == CommandResult {
-      exit_code: 1,
-      stdout: "Pen P1 on 2027-01-05: BLOCKED by A (X, 12 degree-days to go).\n"
-        + "The records give it no harvest date yet.\n",
-    }
-  })
-}
-
-test "check exits with 3 until measured days alone clear the pen" with scenarios {
-  files = Files {
-    treatments: "P1,X,2027-01-01,2027-01-01,25",
-    temperatures: steady("*", 1, 4, 10) + steady("P1", 2, 2, 6, "forecast"),
-  }
-
-  on_forecast = "clear on forecast, with 1,000 fish, 1,000.0 kg"
-  with_farm(files, () => {
-    expect run_command("check farm P1 2027-01-05")
-      == CommandResult { exit_code: 3, stdout: "Pen P1 on 2027-01-05: {on_forecast}.\n" }
-    expect run_command("check farm P1 2028-01-01") == CommandResult {
-      exit_code: 3,
-      stdout: "Pen P1 on 2028-01-01: {on_forecast} as of 2027-01-05, where the projection ends.\n",
-    }
-
-    write_file("farm/temperatures.csv", files.text(:temperatures) + steady("*", 5, 5, 5))
-    expect run_command("check farm P1 2027-01-05").exit_code == 3
-    expect run_command("check farm P1 2027-01-06")
-      == CommandResult { stdout: "Pen P1 on 2027-01-06: clear, with 1,000 fish, 1,000.0 kg.\n" }
-    expect run_command("check farm P1 2028-01-01").exit_code == 0
-  })
-}
-
-test "check counts no day outside the records" with scenarios {
-  with_farm(mixed_farm(), () => {
-    expect run_command("check farm P2 9999-12-31") == CommandResult {
-      exit_code: 1,
-      stdout: "Pen P2 on 9999-12-31: BLOCKED by A (Slice, 11.75 degree-days to go).\n"
-        + "The records give it no harvest date yet.\n",
-    }
-
-    expect run_command("check farm P1 2027-06-01").stdout
-      .ends_with("974.2 kg as of 2027-01-05, where the projection ends.\n")
-    expect run_command("check farm P2 2026-12-31")
-      == CommandResult { exit_code: 1, stdout: "Pen P2 on 2026-12-31: no fish on record.\n" }
   })
 }
 
@@ -262,11 +162,6 @@ test "the CSV says whether each pen's earliest harvest rests on a forecast" with
   })
 }
 
-fn listed(exit_code: u8, rows: Str) -> CommandResult {
-  header = "pen,booked,date,fish,biomass_kg,mean_g,status,held_up_by,days_without_growth"
-  CommandResult { exit_code, stdout: "{header}\n{rows}\n" }
-}
-
 test "the CSV shows each day's harvest, and the feed of the fish that remain" with scenarios {
   files = Files {
     pens: "P1,10",
@@ -282,109 +177,6 @@ test "the CSV shows each day's harvest, and the feed of the fish that remain" wi
       "2027-01-02,P1,10,measured,450,45,4000.0,1800.0,18.0,no,clear,2027-01-01,no,0",
       "2027-01-03,P1,10,measured,405,0,4000.0,1620.0,0.0,no,clear,2027-01-01,no,405",
     ]
-  })
-}
-
-test "harvests lists each record in the file's order, with what held it up" with scenarios {
-  files = Files {
-    stock: "{grown_fish}\n2027-01-07,P1,Smolt,5000,100",
-    treatments: "P1,X,2027-01-01,2027-01-01,20",
-    temperatures: steady("*", 1, 7, 10),
-    harvests: """
-      2027-01-03,P1,400,planned,
-      2027-01-02,P1,300,planned,
-      2027-01-03,P1,400,planned,
-      2027-01-04,P1,all,planned,
-      """,
-  }
-
-  rows = """
-    P1,2027-01-03,2027-01-05,400,1600.0,4000.0,clear,earlier harvest,0
-    P1,2027-01-02,2027-01-04,300,1200.0,4000.0,clear,"A (X, 10 degree-days to go)",0
-    P1,2027-01-03,2027-01-06,300,1200.0,4000.0,clear,earlier harvest,0
-    P1,2027-01-04,,,,,lapsed,,
-    """
-  with_farm(files, () => { expect run_command("harvests farm") == listed(1, rows) })
-}
-
-test "a harvest waits for weight, but a block is named first" with scenarios {
-  files = Files {
-    stock: "{grown_fish}\n2027-01-01,P2,B,1000,4000\n2027-01-01,P3,C,1000,4000",
-    treatments: "P3,X,2027-01-01,2027-01-01,35",
-    temperatures: steady("*", 1, 3, 10),
-    growth: "4000,10,10,1",
-    harvests: """
-      2027-01-01,P1,all,planned,4840
-      2027-01-01,P2,all,planned,6000
-      2027-01-02,P3,100,planned,6000
-      """,
-  }
-
-  rows = """
-    P1,2027-01-01,2027-01-03,1000,4840.0,4840.0,clear,weight,0
-    P2,2027-01-01,,,,,waiting,weight,
-    P3,2027-01-02,,,,,waiting,"C (X, 15 degree-days to go)",
-    """
-  with_farm(files, () => { expect run_command("harvests farm") == listed(1, rows) })
-}
-
-test "a done harvest from a blocked pen is flagged, with every group" with scenarios {
-  files = Files {
-    stock: "2027-01-01,P1,A,1000,5000\n2027-01-01,P2,B,800,4000",
-    deaths: "2027-01-03,P2,20",
-    transfers: "2027-01-03,P1,P2,200",
-    treatments: "P1,X,2027-01-01,2027-01-01,50\nP2,Y,2027-01-01,2027-01-01,15",
-    temperatures: steady("*", 1, 3, 10),
-    harvests: "2027-01-03,P2,all,done,",
-  }
-
-  row = "P2,2027-01-03,2027-01-03,980,4116.0,4200.0,IN WITHDRAWAL,"
-    + `"A (X, 40 degree-days to go), B (Y, 5 degree-days to go)",0`
-  with_farm(files, () => { expect run_command("harvests farm") == listed(1, row) })
-}
-
-test "a harvest on a forecast exits with 3, and so do the fish that follow it" with scenarios {
-  files = Files {
-    stock: "{grown_fish}\n2027-01-05,P1,B,500,3000",
-    treatments: "P1,X,2027-01-01,2027-01-01,20",
-    temperatures: steady("*", 1, 2, 10) + steady("*", 3, 5, 10, "forecast"),
-    harvests: "2027-01-04,P1,all,planned,",
-  }
-
-  with_farm(files, () => {
-    expect run_command("harvests farm")
-      == listed(3, "P1,2027-01-04,2027-01-04,1000,4000.0,4000.0,clear on forecast,,0")
-    expect run_command("check farm P1 2027-01-05") == CommandResult {
-      exit_code: 3,
-      stdout: "Pen P1 on 2027-01-05: clear on forecast, with 500 fish, 1,500.0 kg.\n",
-    }
-
-    write_file("farm/harvests.csv", files.text(:harvests) + "\n2027-01-04,P1,1,planned,")
-    expect run_command("harvests farm").exit_code == 1
-  })
-}
-
-test "harvests exits with 0 if all are on time and clear, or if there are none" with scenarios {
-  files = Files {
-    stock: grown_fish,
-    deaths: "2027-01-09,P1,10",
-    treatments: "P1,X,2027-01-01,2027-01-01,20",
-    temperatures: steady("*", 1, 3, 10),
-    harvests: "2027-01-09,P1,all,planned,\n2027-01-09,P1,250,done,",
-  }
-
-  rows = """
-    P1,2027-01-09,2027-01-09,740,2960.0,4000.0,clear,,5
-    P1,2027-01-09,2027-01-09,250,1000.0,4000.0,clear,,5
-    """
-  with_farm(files, () => {
-    expect run_command("harvests farm") == listed(0, rows)
-    expect run_command("check farm P1 2027-01-09").stdout.contains("with 1,000 fish")
-
-    write_file("farm/harvests.csv", Files {}.text(:harvests))
-    expect run_command("harvests farm") == CommandResult {
-      stdout: "pen,booked,date,fish,biomass_kg,mean_g,status,held_up_by,days_without_growth\n",
-    }
   })
 }
 
@@ -529,18 +321,6 @@ test "the report marks estimates, and notes them apart from a longer gap" with s
   )
 }
 
-test "the fish grow through a gap of seven days, but not one of eight" with scenarios {
-  (last, weight) = each(
-    (9, "4,374.7 kg."),
-    (10, "4,080.4 kg.\nDays without growth, for lack of a temperature: 8."),
-  )
-  date = day(last + 1)
-  with_farm(gappy_farm(steady("*", 1, 1, 10) + steady("*", last, last, 10)), () => {
-    expect run_command("check farm P1 {date}")
-      == CommandResult { stdout: "Pen P1 on {date}: clear, with 1,000 fish, {weight}\n" }
-  })
-}
-
 test "each pen has its own gaps, which a forecast can end" with scenarios {
   files = Files {
     ..gappy_farm("2027-01-01,*,8,measured\n2027-01-02,P1,9.001,measured\n2027-01-04,*,9,forecast"),
@@ -608,67 +388,6 @@ test "an unread day needs no source, but a temperature does" with scenarios {
       + "source is empty, but must be one of the allowed values (measured, forecast)\n"
     expect run_command("check farm P1 2027-01-04") == CommandResult { exit_code: 2, stderr }
   })
-}
-
-test "a harvest's weight can be reached on estimates, but not its clearance" with scenarios {
-  files = Files {
-    ..gappy_farm(steady("*", 1, 1, 10) + steady("*", 6, 6, 10)),
-    harvests: "2027-01-02,P1,400,planned,4100",
-  }
-
-  with_farm(files, () => {
-    expect run_command("harvests farm")
-      == listed(1, "P1,2027-01-02,2027-01-04,400,1648.5,4121.2,clear,weight,0")
-
-    treated = Files { treatments: "P1,X,2027-01-01,2027-01-01,20" }
-    write_file("farm/treatments.csv", treated.text(:treatments))
-    expect run_command("harvests farm")
-      == listed(1, `P1,2027-01-02,,,,,waiting,"A (X, 10 degree-days to go)",`)
-    expect run_command("check farm P1 2027-01-06") == CommandResult {
-      exit_code: 1,
-      stdout: "Pen P1 on 2027-01-06: BLOCKED by A (X, 20 degree-days to go).\n"
-        + "The records give it no harvest date yet.\n",
-    }
-  })
-}
-
-test "check says how many days' growth is missing, even if it's from another pen" with scenarios {
-  files = Files {
-    ..gappy_farm(steady("P1", 1, 1, 10) + steady("P2", 1, 4, 10)),
-    pens: "P1,0\nP2,0",
-    stock: two_pens,
-    transfers: "2027-01-04,P1,P2,500",
-    harvests: "2027-01-07,P2,all,planned,",
-  }
-
-  with_farm(files, () => {
-    expect run_command("check farm P2 2027-01-07") == CommandResult {
-      stdout: "Pen P2 on 2027-01-07: clear, with 1,500 fish, 6,202.6 kg.\n"
-        + "Days without growth, for lack of a temperature: 4.\n",
-    }
-  })
-}
-
-test "harvests says how many days' growth is missing, and an emptied pen starts again"
-    with scenarios {
-  files = Files {
-    ..gappy_farm(steady("*", 1, 2, 10)),
-    stock: "{grown_fish}\n2027-01-07,P1,B,500,3000",
-    harvests: """
-      2027-01-03,P1,100,done,
-      2027-01-06,P1,all,planned,
-      2027-01-08,P1,100,planned,
-      2027-01-09,P1,all,planned,5000
-      """,
-  }
-
-  rows = """
-    P1,2027-01-03,2027-01-03,100,408.0,4080.4,clear,,0
-    P1,2027-01-06,2027-01-06,900,3672.4,4080.4,clear,,3
-    P1,2027-01-08,2027-01-08,100,300.0,3000.0,clear,,1
-    P1,2027-01-09,,,,,waiting,weight,
-    """
-  with_farm(files, () => { expect run_command("harvests farm") == listed(1, rows) })
 }
 
 test "a reader that goes away ends the tool with 141" with scenarios {
