@@ -2,7 +2,7 @@
 import server/scenarios { CommandResult, run_command, write_file }
 import ../helpers { Files, day, steady }
 import ../main { with_farm }
-import ./farms { gappy_farm, mixed_farm, two_pens }
+import ./farms { gappy_farm, grown_fish, mixed_farm, no_growth, two_pens }
 
 test "check allows a harvest only on a clear day" with scenarios {
   with_farm(mixed_farm(), () => {
@@ -130,5 +130,51 @@ test "the fish grow through a gap of seven days, but not one of eight" with scen
   with_farm(gappy_farm(steady("*", 1, 1, 10) + steady("*", last, last, 10)), () => {
     expect run_command("check farm P1 {date}")
       == CommandResult { stdout: "Pen P1 on {date}: clear, with 1,000 fish, {weight}\n" }
+  })
+}
+
+test "check blocks a refilled pen on the day that its treated fish leave" with scenarios {
+  files = Files {
+    stock: "{grown_fish}\n2027-01-01,P2,B,500,3000",
+    transfers: "2027-01-02,P1,P3,all\n2027-01-02,P2,P1,all",
+    treatments: "P1,X,2027-01-01,2027-01-01,50",
+    temperatures: steady("*", 1, 3, 10),
+    growth: no_growth,
+  }
+
+  with_farm(files, () => {
+    stdout = """
+      Pen P1 on 2027-01-02: BLOCKED by A (X, 50 degree-days to go).
+      Its earliest harvest is 2027-01-03.
+
+      """
+    expect run_command("check farm P1 2027-01-02") == CommandResult { exit_code: 1, stdout }
+  })
+}
+
+test "check counts frosts in a repeated course while more is owed" with scenarios {
+  files = Files {
+    pens: "P1,0",
+    stock: grown_fish,
+    treatments: "P1,X,2027-01-01,2027-01-01,10\nP1,X,2027-01-03,2027-01-09,10",
+    temperatures: steady("*", 1, 9, -1) + steady("*", 10, 12, 6),
+    growth: no_growth,
+  }
+
+  with_farm(files, () => {
+    stdout = """
+      Pen P1 on 2027-01-10: BLOCKED by A (X, 18 degree-days to go).
+      Its earliest harvest is 2027-01-13.
+
+      """
+    expect run_command("check farm P1 2027-01-10") == CommandResult { exit_code: 1, stdout }
+  })
+}
+
+test "check finds no fish before the starting count" with scenarios {
+  temperatures = steady("*", 1, 2, 10)
+  with_farm(Files { pens: "P1,0", stock: grown_fish, temperatures, growth: no_growth }, () => {
+    expect run_command("check farm P1 2026-12-31")
+      == CommandResult { exit_code: 1, stdout: "Pen P1 on 2026-12-31: no fish on record.\n" }
   })
 }

@@ -2,8 +2,10 @@
 import ../helpers { Files, steady }
 
 pub const grown_fish: Text = "2027-01-01,P1,A,1000,4000"
-
 pub const two_pens: Text = "2027-01-01,P1,A,1000,4000\n2027-01-01,P2,B,1000,4000"
+
+// From 1 to 6 kg and -2 to 12 °C, the fish don't grow, and eat 1% of their weight.
+pub const no_growth: Text = "1000,-2,0,1\n1000,12,0,1\n6000,-2,0,1\n6000,12,0,1"
 
 // Some of the treated group A joins the untreated B, in colder water that has a day unrecorded.
 pub fn mixed_farm() -> Files {

@@ -3,7 +3,7 @@ import server/scenarios { CommandResult, run_command, write_file }
 import ../helpers { Files, steady }
 import ../main { with_farm }
 import ../sheet { Sheet }
-import ./farms { two_pens }
+import ./farms { grown_fish, no_growth, two_pens }
 
 fn refusal_of_quote(place: Str) -> CommandResult {
   stderr =
@@ -143,4 +143,20 @@ test "a jump of 181 days is refused, even with an empty temperature in it" with 
       )
     },
   )
+}
+
+test "a course that goes on in an emptied pen stops the run" with scenarios {
+  files = Files {
+    pens: "P1,0\nP2,0",
+    stock: grown_fish,
+    transfers: "2027-01-02,P1,P2,all",
+    treatments: "P1,X,2027-01-01,2027-01-03,20",
+    temperatures: steady("*", 1, 4, 10),
+    growth: no_growth,
+  }
+
+  with_farm(files, () => {
+    stderr = "salmon: treatments.csv, line 2: pen P1 has no fish to dose on 2027-01-03\n"
+    expect run_command("check farm P2 2027-01-04") == CommandResult { exit_code: 2, stderr }
+  })
 }

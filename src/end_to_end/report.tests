@@ -2,7 +2,7 @@
 import server/scenarios { CommandResult, run_command, write_file }
 import ../helpers { Files, steady }
 import ../main { with_farm }
-import ./farms { gappy_farm, harvested_farm, mixed_farm }
+import ./farms { gappy_farm, grown_fish, harvested_farm, mixed_farm, no_growth }
 
 const mixed_farm_report: [u8] = embed "../../test/mixed_farm.txt"
 
@@ -87,5 +87,91 @@ test "an unread day needs no source, but a temperature does" with scenarios {
     stderr = "salmon: temperatures.csv, line 4: "
       + "source is empty, but must be one of the allowed values (measured, forecast)\n"
     expect run_command("check farm P1 2027-01-04") == CommandResult { exit_code: 2, stderr }
+  })
+}
+
+test "a daily row names three groups, and the summary names them all" with scenarios {
+  files = Files {
+    pens: "P1,0\nP2,0",
+    stock: ["A", "B", "C", "D"].map(group => "2027-01-01,P1,{group},100,4000").join("\n"),
+    treatments: "P1,X,2027-01-01,2027-01-01,30",
+    temperatures: steady("*", 1, 2, 10),
+    growth: no_growth,
+  }
+
+  with_farm(files, () => {
+    stdout = """
+      Pen P1
+      Date        Water C    Fish  Deaths  Mean g  Biomass kg  Feed kg  Harvest
+      2027-01-01       10     400       0   4,000     1,600.0     16.0  BLOCKED by A (X, 30 degree-days to go), B (X, 30 degree-days to go), C (X, 30 degree-days to go) and 1 more
+      2027-01-02       10     400       0   4,000     1,600.0     16.0  BLOCKED by A (X, 30 degree-days to go), B (X, 30 degree-days to go), C (X, 30 degree-days to go) and 1 more
+      2027-01-03        -     400       0   4,000     1,600.0        -  BLOCKED by A (X, 20 degree-days to go), B (X, 20 degree-days to go), C (X, 20 degree-days to go) and 1 more
+
+      Pen  Earliest harvest      Fish  Biomass kg  Held up by
+      P1   BLOCKED: no date yet                    A (X, 20 degree-days to go), B (X, 20 degree-days to go), C (X, 20 degree-days to go), D (X, 20 degree-days to go)
+      P2   none: empty
+
+      Notes
+      - P1 is still blocked on 2027-01-03. To get a date, add its later temperatures.
+
+      """
+    expect run_command("project farm") == CommandResult { stdout }
+  })
+}
+
+test "the report notes an unread day between a dose and the starting count" with scenarios {
+  files = Files {
+    pens: "P1,0",
+    stock: "2027-01-04,P1,A,1000,4000",
+    treatments: "P1,X,2027-01-01,2027-01-01,20",
+    temperatures: steady("*", 3, 4, 10),
+    growth: no_growth,
+  }
+
+  with_farm(files, () => {
+    stdout = """
+      Pen P1
+      Date        Water C     Fish  Deaths  Mean g  Biomass kg  Feed kg  Harvest
+      2027-01-04       10    1,000       0   4,000     4,000.0     40.0  BLOCKED by A (X, 10 degree-days to go)
+      2027-01-05        -    1,000       0   4,000     4,000.0        -  clear
+
+      Pen  Earliest harvest   Fish  Biomass kg  Held up by
+      P1   2027-01-05        1,000     4,000.0  A (X, last dose 2027-01-01)
+
+      Notes
+      - P1 has no temperature on 2027-01-02, between a dose and its starting count, so no degree-days are counted then.
+
+      """
+    expect run_command("project farm") == CommandResult { stdout }
+  })
+}
+
+test "the report notes a passing clear day, and a day outside growth.csv" with scenarios {
+  files = Files {
+    pens: "P1,0",
+    stock: grown_fish,
+    treatments: "P1,X,2027-01-02,2027-01-02,0",
+    temperatures: steady("*", 1, 2, 10) + steady("*", 3, 3, 14),
+    growth: no_growth,
+  }
+
+  with_farm(files, () => {
+    stdout = """
+      Pen P1
+      Date        Water C     Fish  Deaths  Mean g  Biomass kg  Feed kg  Harvest
+      2027-01-01       10    1,000       0   4,000     4,000.0     40.0  clear
+      2027-01-02       10    1,000       0   4,000     4,000.0     40.0  BLOCKED by A (X, 0 degree-days to go)
+      2027-01-03       14    1,000       0   4,000     4,000.0     40.0  clear
+      2027-01-04        -    1,000       0   4,000     4,000.0        -  clear
+
+      Pen  Earliest harvest   Fish  Biomass kg  Held up by
+      P1   2027-01-03        1,000     4,000.0  A (X, last dose 2027-01-02)
+
+      Notes
+      - P1 is clear on 2027-01-01, but doesn't stay so.
+      - P1 is outside growth.csv on 2027-01-03, so the table's nearest edge is used.
+
+      """
+    expect run_command("project farm") == CommandResult { stdout }
   })
 }

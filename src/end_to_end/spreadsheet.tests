@@ -1,8 +1,8 @@
 // The days as `project --csv` prints them.
-import server/scenarios { run_command }
+import server/scenarios { CommandResult, run_command }
 import ../helpers { Files, steady }
 import ../main { with_farm }
-import ./farms { gappy_farm, grown_fish }
+import ./farms { gappy_farm, grown_fish, no_growth }
 
 // The CSV library quotes every cell of a row that has a minus sign, to guard against formulas.
 test "project prints the days as CSV" with scenarios {
@@ -151,5 +151,30 @@ test "a gap may begin before the pen has fish, and with an empty cell" with scen
         2027-01-03,P1,2.5,measured,1000,0,4008.0,4008.0,18.0,no,clear,2027-01-02,no,0
         2027-01-04,P1,,,1000,0,4018.0,4018.0,,no,clear,2027-01-02,no,0
         """.lines()
+  })
+}
+
+test "the CSV shows that only an estimated frost changes what is owed" with scenarios {
+  files = Files {
+    pens: "P1,0",
+    stock: grown_fish,
+    treatments: "P1,X,2027-01-01,2027-01-01,2",
+    temperatures: steady("*", 1, 1, -2) + steady("*", 5, 5, 2) + steady("*", 6, 6, 1),
+    growth: no_growth,
+  }
+
+  with_farm(files, () => {
+    stdout = """
+      date,pen,temp_c,source,fish,deaths,mean_g,biomass_kg,feed_kg,outside_table,harvest,earliest_harvest,earliest_on_forecast,harvested
+      "2027-01-01","P1","-2","measured","1000","0","4000.0","4000.0","40.0","no","BLOCKED by A (X, 2 degree-days to go)","2027-01-07","no","0"
+      "2027-01-02","P1","-1","estimate","1000","0","4000.0","4000.0","40.0","no","BLOCKED by A (X, 2 degree-days to go)","2027-01-07","no","0"
+      2027-01-03,P1,0,estimate,1000,0,4000.0,4000.0,40.0,no,"BLOCKED by A (X, 3 degree-days to go)",2027-01-07,no,0
+      2027-01-04,P1,1,estimate,1000,0,4000.0,4000.0,40.0,no,"BLOCKED by A (X, 3 degree-days to go)",2027-01-07,no,0
+      2027-01-05,P1,2,measured,1000,0,4000.0,4000.0,40.0,no,"BLOCKED by A (X, 3 degree-days to go)",2027-01-07,no,0
+      2027-01-06,P1,1,measured,1000,0,4000.0,4000.0,40.0,no,"BLOCKED by A (X, 1 degree-days to go)",2027-01-07,no,0
+      2027-01-07,P1,,,1000,0,4000.0,4000.0,,no,clear,2027-01-07,no,0
+
+      """
+    expect run_command("project farm --csv") == CommandResult { stdout }
   })
 }
