@@ -1,31 +1,54 @@
 # Salmon pen harvest projector
 
-`salmon` projects each pen's biomass and feed by day. It blocks a pen's harvest until every group
-that's been mixed into it has cleared its medication, and names the group that's holding it up. It
-also says when each planned harvest can really go ahead, and what it yields.
+`salmon` tells a farm manager when each pen may be harvested, and projects its biomass (total live
+weight) and feed for each day. It reads the farm's records from a folder of CSV files.
 
-    stet build && cp tmp/main tmp/salmon
-    tmp/salmon project example                # each pen's days and earliest harvest, and the harvests
-    tmp/salmon project example --csv          # the days, for a spreadsheet
-    tmp/salmon check example P2 2027-01-31    # may this pen be harvested on this date?
-    tmp/salmon harvests example               # each harvest's date and yield, as CSV
+Fish that have had a medicine can't be harvested until it has left their bodies. That wait is the
+**withdrawal**. It takes longer in cold water, so it's counted in **degree-days**, the running sum
+of each day's water temperature in °C. A withdrawal of 175 degree-days takes 25 days at 7 °C, and 35
+days at 5 °C. Neither the day of the last dose nor the day of the harvest counts, so fish that reach
+their degree-days on the 10th can be harvested from the 11th.
 
-In example/, some treated fish are moved from P1 into the colder P2, so the report's summary is:
+A **group** is a batch of fish that you name when you stock it. A move from a mixed pen carries some
+of every group, along with their withdrawals. A pen is **blocked** until every group in it has
+finished its withdrawal, and then it's **clear**.
 
+## Checking a harvest
+Build the program with `stet build && cp tmp/main tmp/salmon`. In the farm in example/, the group
+Spring-25 is treated in P1, and some of it is then moved into the colder P2. Ask whether P2 may be
+harvested on 31 January, and then on the day after:
+
+    $ tmp/salmon check example P2 2027-01-31
+    Pen P2 on 2027-01-31: BLOCKED by Spring-25 (Emamectin, 3.1 degree-days to go).
+    Its earliest harvest is 2027-02-01 (forecast).
+
+    $ tmp/salmon check example P2 2027-02-01
+    Pen P2 on 2027-02-01: clear on forecast, with 59,655 fish, 246,425.8 kg.
+
+"Clear on forecast" and "(forecast)" mean that measured temperatures alone don't clear the pen. So
+enter the real temperatures, and check again before you harvest. The answer is only as good as the
+records, so also read [Slips that it believes](#slips-that-it-believes).
+
+`check` exits with 0 if measured days alone clear the pen, with 3 if it's clear on forecast, and
+with 1 if it's blocked or empty. Every command exits with 2 if it finds a mistake in the files, and
+says where it is.
+
+## Projecting the whole farm
+`project` prints each pen's days, then a summary with any notes, and then the harvests. This is the
+summary:
+
+    $ tmp/salmon project example | grep -A 4 'Earliest harvest'
     Pen  Earliest harvest         Fish  Biomass kg  Held up by
     P1   2027-01-27 (forecast)  44,757   205,759.5  Spring-25 (Emamectin, last dose 2027-01-03)
     P2   2027-02-01 (forecast)  59,655   246,425.8  Spring-25 (Emamectin, last dose 2027-01-03)
     P3   BLOCKED: no date yet                       Spring-26 (Florfenicol, 172.2 degree-days to go)
     P4   2027-01-01             52,000   249,600.0
 
-"(forecast)" means that measured temperatures alone don't clear the pen, so run it again before you
-harvest. The CSV's `earliest_on_forecast` is `yes` for such a date, `no` for any other, and empty if
-there's no date. Its last column, `harvested`, is in fish. The projection ends the day after the
-last record. To see further, add forecasts.
+The projection ends the day after the last record. To see further, add forecasts.
 
-`check` exits with 0 if measured days alone clear the pen, with 3 if it's "clear on forecast", and
-with 1 if it's blocked or empty. Every command exits with 2 for a mistake in the files, and says
-where it is.
+`project example --csv` prints the days for a spreadsheet. Its `earliest_on_forecast` is `yes` for a
+date that needs a forecast, `no` for any other, and empty if there's no date. Its last column,
+`harvested`, is in fish.
 
 ## The files
 A farm is a folder of seven comma-separated UTF-8 files, and harvests.csv if it has any harvests.
@@ -104,6 +127,7 @@ follow one that rested on a forecast may be "clear on forecast" too.
 `harvests` prints a row for each record, in the file's order. The report ends with the same list,
 and its total. For example/, it's:
 
+    $ tmp/salmon harvests example
     pen,booked,date,fish,biomass_kg,mean_g,status,held_up_by,days_without_growth
     P4,2027-01-04,2027-01-04,20000,96994.6,4849.7,clear,,0
     P1,2027-01-20,2027-01-27,20000,91945.2,4597.3,clear on forecast,"Spring-25 (Emamectin, 6.2 degree-days to go)",0
@@ -147,75 +171,87 @@ The summary has a row for each cycle that has fish, in date order, or one for a 
 any. A cycle that was harvested out while blocked says `IN WITHDRAWAL`, and names the groups.
 
 ## What's proved, and what's tested
-### Proved
-These hold for every farm that's accepted. They cover the calculation, and not printing its results
-or, for the most part, reading the files. **A record that's lost in reading is outside all of them.**
-That every record is read or stops the run is only tested.
-- **No fish in withdrawal is in a clear pen.** Take any dosed fish, along any route that the
-  transfers allow. Until the temperatures of the pens that it was in have added up to its withdrawal
-  since its last dose, its pen is blocked, in its group's name, for at least what it has to go. A
-  day with no temperature adds nothing, even if it has an estimate, and an estimated frost
-  subtracts. (src/one_fish.stet. A dose from before a starting count is covered only by "Every pen
-  has a row", below.)
-- **A planned harvest never takes fish from a blocked pen.**
-- **A done harvest from a blocked pen is always flagged.** It's listed as in withdrawal, with all
-  that blocks the pen, and `harvests` answers 1. That command never answers 0 if a harvest's day is
-  clear only on a forecast.
-- **The fish add up.** Each day the farm has the previous day's fish, less that day's deaths and
-  harvests, plus the new stock. A transfer also keeps each group's total.
-- **Every pen has a row for every date, and the row follows from the records.** Its temperature,
-  fish, days without growth, harvests, deaths and status match a second, simpler calculation, which
-  covers `all`, expected mortality and doses from before a starting count. So a pen is blocked only
-  for a real withdrawal, no group that owes is left out, and the longest comes first. Which day a
-  planned harvest falls on is only tested. (src/replay.stet and src/plain_pen.stet. They follow the
-  rules in NOTES.md, and a proof can't show that those are what the spec means.)
-- **No fish has missed more days of growth than its pen's number,** along any route that the
-  transfers allow. A harvest is listed with its day's number. That `check` and `harvests` print it,
-  and that the fish do grow on all other days, are only tested.
-- **A pen gets the right measurement or forecast for the day,** its own or `*`'s, in the order
-  above. Unless it was itself measured that day, it's never counted warmer than its own forecast.
-- **Every day of a short gap gets an estimate, and no other day does.** So none replaces a
-  measurement or a forecast, and a farm with no short gap has none. It's on the line between the
-  gap's ends, rounded as above, and never outside them.
-- **A clear day is marked as a forecast** just when the measured days alone wouldn't clear the pen.
-  In deciding that, the harvests stay on their days, and any withdrawal that a planned harvest's
-  fish hadn't finished stays with their pen.
-- **A dose in an empty pen stops the run,** unless that pen's starting count is still to come. Then
-  it goes to that count's fish, however much later they're counted.
-- **A farm with more than 180 days between neighboring dates is never projected,** by any
-  command. That no other farm is refused for its dates, and what the message says, are only tested.
-- **`check` answers 0** just when the pen that was asked for is clear on that date, and would be by
-  its measured days alone. It answers 3 if the pen is clear only with forecasts, and otherwise 1. A
-  later date than the projection's last is judged by the last, after which no withdrawal can begin.
-- **Each of a pen's days is in just one cycle,** which ends when the pen is harvested out or the
-  projection ends, and at no other time.
-- **A cycle's earliest harvest** is the first of its days from which all the rest of them are clear.
-  It has one just when its last day is clear. That `check`, the CSV and the summary print the right
-  cycle's is only tested.
+A proof is checked by machine, and holds for every farm that the program accepts. A test tries only
+some farms. The proofs cover the calculation. Printing its results, and most of reading the files,
+are only tested, so **a record that's wrong, or that's lost in reading, is outside every proof.**
 
-Once a file has been split into rows, three things are proved of reading it. Every treatment is
-kept, unchanged and under its own pen. Every temperature comes from a row for its date, pen and
-source. And a pen's name finds that pen alone.
+### Proved
+**Treated fish block their pen.**
+- Wherever a dosed fish is moved, its pen is blocked until the water that it has been in since its
+  last dose adds up to its withdrawal. The block is in its group's name, for at least what it has to
+  go. For a dose from before a starting count, only the match with a second calculation, below, is
+  proved.
+- A day with no temperature adds nothing, even if it has an estimate. An estimated frost subtracts.
+- A planned harvest never takes fish from a blocked pen.
+- A done harvest from a blocked pen is always listed, with all that blocks the pen, and `harvests`
+  answers 1.
+
+**A forecast never passes for a measurement.**
+- A clear day is marked as a forecast just when measured days alone wouldn't clear the pen, with the
+  same harvests on the same days.
+- `check` answers 0 just when measured days alone clear the pen on that date, 3 if it needs a
+  forecast, and otherwise 1. A date after the projection is judged by its last day, after which no
+  withdrawal can begin.
+- `harvests` never answers 0 if a harvest's day is clear only on a forecast.
+
+**The earliest harvest is the right day.**
+- It's the first day from which the rest of its cycle is clear. A cycle has one just when its last
+  day is clear.
+- Each of a pen's days is in just one cycle, which ends only when the pen is harvested out or the
+  projection ends.
+
+**The fish add up, and each day follows from the records.**
+- Each day the farm has the previous day's fish, less that day's deaths and harvests, plus the new
+  stock. A transfer also keeps each group's total.
+- Every pen has a row for every date. Its temperature, fish, days without growth, harvests, deaths
+  and status match a second, simpler calculation. So a pen is blocked only for a real withdrawal, no
+  group that owes is left out, and the one that owes most comes first. Both calculations follow the
+  rules here and in NOTES.md, and no proof can show that those are the right rules for your farm.
+- No fish has missed more days of growth than its pen's number says, and a harvest has its day's
+  number.
+
+**Each pen gets the right temperature.**
+- Its own or `*`'s measurement or forecast is chosen in the order above. Unless the pen was itself
+  measured that day, it's never counted warmer than its own forecast.
+- Every day of a short gap gets an estimate, and no other day does. It's on the line between the
+  gap's ends, rounded as above, and never outside them.
+
+**Some mistakes can't get through.**
+- A dose in an empty pen stops the run, unless fish are moved in that day or the pen's starting
+  count is still to come.
+- A farm with more than 180 days between neighboring dates never gets an answer.
+- Once a file has been split into rows, every treatment is kept, unchanged and under its own pen.
+  Every measurement or forecast comes from a row for its date, pen and source, and a pen's name
+  finds that pen alone.
 
 ### Only tested
-- That a valid farm is accepted. The proofs say nothing of a run that's refused or crashes.
-- The rest of reading the command line and the files, and refusing their other mistakes. That
+- A valid farm is accepted. The proofs say nothing of a run that's refused or crashes.
+- The command line and the files are read correctly, and their other mistakes are refused. That
   includes splitting a file into rows, and keeping every stocking, transfer, death, harvest and
   temperature.
-- Biomass, growth and feed, on estimated days too, and that a whole move, harvest or loss is shared
-  among the groups in proportion.
-- Which day a planned harvest falls on, apart from its pen being clear: its date, its turn, its
-  weight and whether it lapses. Also what it's said to have waited for, and that the list has just
-  one row for each record, in the file's order.
-- The printed words and figures, including the lists of groups and a date's forecast mark in the
-  summary and the CSV, the rest of `harvests`' answers, and passing an answer on as the exit code.
+- Biomass, growth and feed are right, and the fish grow on every day that has a temperature or an
+  estimate. A whole move, harvest or loss is shared among the groups in proportion.
+- A planned harvest waits for its date, its turn and its weight, or lapses, and the list says what
+  it waited for. The list has just one row for each record, in the file's order.
+- The printed words and figures are right. That includes `IN WITHDRAWAL`, the lists of groups, the
+  days without growth, which cycle's earliest harvest is shown, and that date's forecast mark.
+- The rest of `harvests`' answers are right, and each answer becomes the exit code.
 
-The tests also compare generated farms with a separate model (src/model.tests). Each farm has to be
-accepted, and to match in its temperatures, counts, biomass, feed, blocks, forecast marks and
-harvests, in each earliest harvest that `check`, the CSV and the summary print, and in the days
-without growth that `check` and `harvests` print. Those farms have three pens, and last up to 19
-days.
+The tests also generate farms of three pens and up to 19 days, and compare the answers with a
+separate model's.
 
 ### Checked on every run
 No move, harvest or death takes more fish than a pen has, and no count or sum of degree-days
 overflows.
+
+## For programmers
+`stet prove --thorough` checks the proofs, and `stet test --thorough --scripts` runs the tests,
+including this page's examples. slow/largest.sh tries the largest farms.
+
+In src/, farm.stet gathers the records, and projection.stet has playback.stet apply them a day at a
+time. harvest_check.stet, daily.stet, summary.stet and harvest_list.stet word the answers. Each
+module's tests are beside it, and the tests of whole commands are in end_to_end/.
+
+replay.stet and plain_pen.stet are the second calculation, one_fish.stet follows a single fish, and
+model.tests has the tests' model. They and the spec functions repeat the code on purpose, so keep
+them apart from it.
