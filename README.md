@@ -59,9 +59,6 @@ header, even if it has no rows. Other columns are ignored, and dates are written
 a quoted cell that doesn't close on the line where it opens stops the run. Otherwise stray quotes,
 such as ditto marks, could hide a record.
 
-**A valid quoted note on one line is a note, even if it looks like a record.** So if two rows that
-end in ditto marks are joined, as in `P2,X,…,175,"P4,X,…,175,"`, P4's dose is read as P2's note.
-
 **A heading can't have a date anywhere in it** (four digits, a hyphen, two digits, a hyphen, two
 digits). That stops the run too, since it may be a record that's been joined to the header.
 
@@ -102,8 +99,7 @@ subtracts. So a treated pen clears sooner if its temperature is read every day.
 To catch a mistyped year, all the dates in the files are put in order, with both dates of each
 treatment, and without the temperature rows whose `temp_c` is empty. If two neighbors are more than
 180 days apart, the run stops, and points to the earliest such pair. If both dates are right, add
-temperatures between them. **A wrong date that's nearer than that is believed.** The date that you
-give to `check` isn't a record, and may be any date.
+temperatures between them. The date that you give to `check` isn't a record, and may be any date.
 
 ## Harvests
 A harvest takes from every group in proportion, and always leaves that day's recorded dead.
@@ -169,6 +165,59 @@ A row of the CSV gives its own cycle's, and so does `check` on a blocked date.
 
 The summary has a row for each cycle that has fish, in date order, or one for a pen that never has
 any. A cycle that was harvested out while blocked says `IN WITHDRAWAL`, and names the groups.
+
+## Slips that it believes
+The program can't tell these slips from true records, and gives no warning of them.
+
+### Slips that can wrongly clear a pen
+- **A `measured` day may be in the future.** If you copy `measured` down over your forecasts, the
+  pen is called clear, and not clear on forecast.
+- **A wrong date is believed if it's within 180 days of the others.** A dose that's typed as
+  2027-02-01 for 2027-01-02 leaves its pen clear in January.
+- **A dose under the wrong pen is believed** if that pen has fish, or its starting count is still to
+  come. The pen that was really dosed stays clear.
+- **A dose from before the starting counts reaches only the pen that's named,** and counts that
+  pen's temperatures. If the group starts in two pens, enter the dose under both. If it was
+  elsewhere when it was dosed, start it there and record the transfer.
+- **Fish that are moved during a course are taken to have stopped it** on the day that they leave.
+  If the medicine followed them, the course needs a row for each pen.
+- **A cold pen takes a warmer `*` on days when it isn't read.** If it's 5 °C on Friday and Monday,
+  and `*` is 10 °C, the weekend counts 20 degree-days and not 10. Give it rows of its own.
+- **Any temperature from -5 to 35 is read as °C.** Others are refused, which keeps out most
+  Fahrenheit values and sensor error codes, but not all.
+- **An unquoted `1,000` can spill into a spare column.** If the header ends with a notes column and
+  the row has no cell for it, a withdrawal of `1,000` is read as 1. In the same way, a
+  `min_weight_g` of `5,300` is read as 5.
+- **A file that's cut short in its last number is believed,** since it needn't end with a line
+  break. A withdrawal of `175` can become 17.
+- **A valid quoted note on one line is a note, even if it looks like a record.** If two rows that
+  end in ditto marks are joined, as in `P2,X,…,175,"P4,X,…,175,"`, P4's dose is read as P2's note.
+- **Moving exactly the estimated count empties a pen and ends its withdrawals,** though real treated
+  fish may be left. If 10 of 1,000 are expected to die, moving 990 does that, and moving 995 is
+  refused.
+
+### Slips that give a wrong figure or plan
+- **A stocking, transfer or death that's entered twice counts twice.** A recount in stock.csv adds
+  fish too, and a booking that's left beside its `done` row is harvested again.
+- **A harvest's real count may differ from the estimate.** If you harvest out a pen of 1,000 and
+  record 950, then 50 grown fish stay on record. The cycle doesn't end, and they're weighed with the
+  next smolts. A count above the estimate stops every command. To empty a pen, write `all`.
+- **One late row in deaths.csv turns off all of that pen's expected mortality before it.**
+- **A file called Harvests.csv is ignored** where file names are case-sensitive. `harvests` then
+  lists nothing, and exits with 0.
+
+### Answers that are easy to misread
+- **`check` can offer fish that are already booked.** After the projection ends, it answers for the
+  last day, before any harvest on that day. Its days without growth leave out the days since.
+- **A booking that falls short isn't flagged.** One for 1,000 fish may get 1, and `harvests` still
+  exits with 0. Its row doesn't show how many were booked.
+- **A planned harvest can take smolts,** since it doesn't lapse if its pen is emptied and refilled
+  on the same day. A `min_weight_g` prevents that.
+- **The summary's "last dose" is the one that owes most,** which may not be the latest. After 175
+  degree-days on 1 January and 50 on the 10th, it can give 1 January. In a tie between rejoined
+  parts of a group, it can also give the earlier date.
+- **A pen that a transfer leaves empty has no earliest harvest,** even if it's clear for weeks
+  before the move.
 
 ## What's proved, and what's tested
 A proof is checked by machine, and holds for every farm that the program accepts. A test tries only
