@@ -26,9 +26,9 @@ fn Column.cell(self, day: Day) -> Text {
       none | some(:measured) => ""
       some(source) => source.name
     }
-    :fish => day.fish.with_commas()
-    :harvested => day.harvested().with_commas()
-    :deaths => day.deaths.with_commas()
+    :fish => wording.fish(day.fish)
+    :harvested => wording.fish(day.harvested())
+    :deaths => wording.fish(day.deaths)
     :mean => day.mean_grams().to_fixed(0).with_commas()
     :biomass => kilograms(day.kilograms)
     :feed => day.feed_kilograms.map(feed => kilograms(feed)) else "-"

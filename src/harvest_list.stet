@@ -14,7 +14,7 @@ data Row {
   mean_g: Text = "",
   status: Text,
   held_up_by: Text,
-  days_without_growth: Text = "",
+  days_without_growth: Size? = none,  // Only the CSV has this.
 }
 
 pub fn text(outcomes: [Outcome]) -> Text {
@@ -64,7 +64,7 @@ pub fn spreadsheet(outcomes: [Outcome]) -> Text {
       row.mean_g,
       row.status,
       row.held_up_by,
-      row.days_without_growth,
+      row.days_without_growth.map(days => "{days}") else "",
     ])
   }
 
@@ -93,7 +93,7 @@ fn Row.of(entry: Outcome) -> Row {
           wording.clearance(status)
         },
         held_up_by,
-        days_without_growth: "{made.day.days_without_growth}",
+        days_without_growth: made.day.days_without_growth,
       }
     }
   }

@@ -40,7 +40,7 @@ fn row(pen: Str, cycle: Cycle) -> List<Text> {
     ""
   }
 
-  [pen, date, day.fish.with_commas(), kilograms(day.kilograms), held_up_by]
+  [pen, date, wording.fish(day.fish), kilograms(day.kilograms), held_up_by]
 }
 
 fn notes_on(outlook: Outlook) -> List<Text> {

@@ -5,6 +5,11 @@ import ./withdrawal { DegreeDays, Hold }
 
 pub fn degrees(value: DegreeDays) -> Text { value.text().without_trailing_zeros() }
 
+// Most counts of deaths and harvests are small, and adding commas is slow.
+pub fn fish(count: Int) -> Text {
+  if count < 1000 { "{count}" } else { count.with_commas() }
+}
+
 pub fn kilograms(value: F64) -> Text { value.to_fixed(1).with_commas() }
 
 // Returns each group's longest hold. `holds` has the longest first, and so does the result.
