@@ -35,15 +35,9 @@ pub fn text(outcomes: [Outcome]) -> Text {
     ])
   }
 
-  made = outcomes.filter_map(each => if each.fate is :made(harvest) { harvest } else { none })
-  fish = made.sum(harvest => harvest.fish)
-  rows.push([
-    "Total",
-    "",
-    "",
-    fish.with_commas(),
-    kilograms(made.sum(harvest => harvest.kilograms)),
-  ])
+  fish = outcomes.sum(each => if each.fate is :made(made) { made.fish } else { 0 })
+  biomass = outcomes.sum(each => if each.fate is :made(made) { made.kilograms } else { 0.0 })
+  rows.push(["Total", "", "", fish.with_commas(), kilograms(biomass)])
   "\nHarvests\n" + unicode.format_table(rows, [:left, :left, :left, :right, :right, :right])
 }
 
@@ -74,26 +68,27 @@ pub fn spreadsheet(outcomes: [Outcome]) -> Text {
 fn Row.of(entry: Outcome) -> Row {
   pen = entry.pen
   booked = "{entry.harvest.date}"
-  held_up_by = entry.held_up_by.map(obstacle => obstacle_words(obstacle)) else ""
+  held_up_by = entry.waited_for.map(obstacle => obstacle_words(obstacle)) else ""
   match entry.fate {
     :lapsed => Row { pen, booked, status: "lapsed", held_up_by }
     :waiting => Row { pen, booked, status: "waiting", held_up_by }
     :made(made) => {
-      status = made.day.status
+      (status, cause): (Text, Text) = if made.status is :blocked(holds) {
+        (wording.in_withdrawal, blockers(holds))
+      } else {
+        (wording.clearance(made.status), held_up_by)
+      }
+
       Row {
         pen,
         booked,
-        date: "{made.day.date}",
+        date: "{made.date}",
         fish: "{made.fish}",
         biomass_kg: made.kilograms.to_fixed(1),
-        mean_g: made.day.mean_grams().to_fixed(1),
-        status: if status is :blocked(_) {
-          wording.in_withdrawal
-        } else {
-          wording.clearance(status)
-        },
-        held_up_by,
-        days_without_growth: made.day.days_without_growth,
+        mean_g: made.mean_grams.to_fixed(1),
+        status,
+        held_up_by: cause,
+        days_without_growth: made.days_without_growth,
       }
     }
   }

@@ -140,8 +140,7 @@ fn run(command: Command) -> u8 {
       }
     }
     :harvests(folder) => {
-      projected = load(folder)
-      outcomes = outcome.list(projected)
+      outcomes = outcome.list(load(folder))
       print(harvest_list.spreadsheet(outcomes))
       exit_code(outcomes)
     }

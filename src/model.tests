@@ -677,7 +677,9 @@ fn compare_warnings(outlook: Outlook, days: [Expected]) {
 fn compare_outcome(actual: Outcome, expected: Record, tolerance: F64) {
   expect actual.pen == "P{expected.booking.pen + 1}"
   expect actual.harvest.date == day(expected.booked)
-  expect expected.held_up_by == match actual.held_up_by {
+  expect expected.held_up_by == match actual.waited_for {
+    none if actual.fate is :made(made) and made.status is :blocked(holds) =>
+      "{owed_by_group(holds)}"
     none => ""
     some(:groups(holds)) => "{owed_by_group(holds)}"
     some(:earlier_harvest) => "earlier harvest"
@@ -688,7 +690,7 @@ fn compare_outcome(actual: Outcome, expected: Record, tolerance: F64) {
     :lapsed => expect expected.status == "lapsed"
     :waiting => expect expected.status == "waiting"
     :made(made) => {
-      expect expected.status == match made.day.status {
+      expect expected.status == match made.status {
         :empty => "empty"
         :blocked(_) => "in_withdrawal"
         :clear_on_forecast => "clear_on_forecast"
@@ -696,9 +698,9 @@ fn compare_outcome(actual: Outcome, expected: Record, tolerance: F64) {
       }
 
       taken = expected.made else panic("it has the status of one that was made")
-      expect (made.day.date, made.fish) == (day(taken.date), taken.fish)
+      expect (made.date, made.fish) == (day(taken.date), taken.fish)
       expect (made.kilograms - taken.kilograms).abs() < tolerance
-      expect (made.day.mean_grams() / 1000.0 - taken.kilograms / F64(taken.fish)).abs() < tolerance
+      expect (made.mean_grams / 1000.0 - taken.kilograms / F64(taken.fish)).abs() < tolerance
     }
   }
 }

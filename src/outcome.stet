@@ -1,36 +1,45 @@
 // What became of each record in harvests.csv.
+import time { Date }
 import ./events { Harvest }
 import ./projection { Day, Outlook, Projection, Taken }
 import ./queue { Queue }
-import ./status { Holds }
+import ./status { Holds, Status }
 import ./stock { Count }
 
-// A harvest that took fish on `day`. It was in withdrawal if that day is blocked.
-pub data Made { day: read Day, fish: Count, kilograms: F64 }
+// `status` is its pen's on that day. If that's blocked, the harvest was in withdrawal.
+pub data Made {
+  date: Date,
+  fish: Count,
+  kilograms: F64,
+  mean_grams: F64,
+  days_without_growth: Size,
+  status: Status,
+}
 
 pub type Fate = made(Made) | lapsed | waiting
 pub type Obstacle = groups(Holds) | earlier_harvest | weight
 
-pub data Outcome { pen: Text, harvest: Harvest, fate: Fate, held_up_by: Obstacle? }
+pub data Outcome { pen: Text, harvest: Harvest, fate: Fate, waited_for: Obstacle? }
 
 // It's late, lapsed, waiting or in withdrawal.
 pub fn Outcome.is_amiss(self) -> Bool {
   :made(made) = @fate else return true
-  made.day.date > @harvest.date or made.day.status is :blocked(_)
+  made.date > @harvest.date or made.status is :blocked(_)
 }
 
 pub fn Outcome.is_on_forecast(self) -> Bool {
-  @fate is :made(made) and made.day.status is :clear_on_forecast
+  @fate is :made(made) and made.status is :clear_on_forecast
 }
 
-// This is the outcome of fish that were taken on `day`. If the pen was blocked, it gives all the
-// holds.
+// This is the outcome of fish that were taken on `day`. If the pen was blocked, its status says
+// so, and has all the holds.
 pub spec fn Outcome.reports(self, taken: Taken, day: Day) -> Bool {
   :made(made) = @fate else return false
   identical(@harvest, taken.harvest)
     and made.fish == taken.fish
-    and identical(made.day, day)
-    and if day.status is :blocked(holds) { @held_up_by == :groups(holds) } else { true }
+    and made.date == day.date
+    and made.days_without_growth == day.days_without_growth
+    and made.status == day.status
 }
 
 // Every harvest that takes fish from the pen has its outcome.
@@ -70,25 +79,33 @@ fn made_on(outlook: Outlook, at: Size, taken: Taken) -> Outcome {
   claim result.pen == outlook.pen and result.reports(taken, outlook.days[at])
 
   day = outlook.days[at]
-  var held_up_by: Obstacle? = none
-  if day.status is :blocked(holds) {
-    held_up_by = :groups(holds)
-  } else if day.date > taken.harvest.date {
-    held_up_by = obstacle(outlook.days[at - 1], is_first: true)
+  is_late = day.date > taken.harvest.date
+  waited_for: Obstacle? = if is_late {
+    obstacle(outlook.days[at - 1], is_first: true)
+  } else {
+    none
   }
 
-  made = Made { day, fish: taken.fish, kilograms: taken.kilograms }
-  Outcome { pen: outlook.pen, harvest: taken.harvest, fate: :made(made), held_up_by }
+  made = Made {
+    date: day.date,
+    fish: taken.fish,
+    kilograms: taken.kilograms,
+    mean_grams: day.mean_grams(),
+    days_without_growth: day.days_without_growth,
+    status: day.status,
+  }
+
+  Outcome { pen: outlook.pen, harvest: taken.harvest, fate: :made(made), waited_for }
 }
 
 fn unmade_in(outlook: Outlook, queue: Queue) -> List<Outcome> {
   pen = outlook.pen
   last_day = outlook.days[outlook.days.size - 1]
   var outcomes =
-    queue.lapsed.map(harvest => Outcome { pen, harvest, fate: :lapsed, held_up_by: none })
+    queue.lapsed.map(harvest => Outcome { pen, harvest, fate: :lapsed, waited_for: none })
   for at, harvest in queue.waiting {
-    held_up_by = obstacle(last_day, is_first: at == 0)
-    outcomes.push(Outcome { pen, harvest, fate: :waiting, held_up_by })
+    waited_for = obstacle(last_day, is_first: at == 0)
+    outcomes.push(Outcome { pen, harvest, fate: :waiting, waited_for })
   }
 
   outcomes
